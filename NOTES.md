@@ -1,0 +1,18 @@
+# Notes
+
+## Open questions about the spec
+None of these blocks anything. Each has the answer that the package gives today.
+- Can "another takes a certain value" be about a real setting? No. A real almost never takes one
+  exact value, so a condition is on a categorical or an integer setting.
+- Is the order in which results arrived part of "the same history"? No. The history is each trial's
+  configuration and status, in the order that the trials were started.
+
+## Rules that must always hold
+1. I'm never told to run an experiment that I can't: a suggestion has exactly the active settings,
+   and each is within its range.
+2. The same history and the same random numbers give me the same suggestion.
+3. It doesn't matter in what order I report my results.
+4. Reporting an unknown or finished trial is refused, and changes nothing.
+5. A result that I reported is never lost, altered or credited to another trial.
+6. Suggestions come to resemble my better results, and beat picking at random.
+7. Trials that I run at the same time are steered away from each other.
