@@ -1,0 +1,84 @@
+// The search space: a list of settings that has been checked to make sense.
+
+import ./config { Config }
+import ./domain { Domain }
+import ./setting { Condition, Setting }
+
+pub type Space<C: Owned> { pub readonly settings: List<Setting<C>> }
+
+// Says which setting was described wrongly, and how.
+pub data BadSetting { name: Text, flaw: Flaw }
+
+pub table Flaw      | description: Str {
+  repeated_name     | "has the name of an earlier setting"
+  no_values         | "has no values to choose from"
+  not_finite        | "has a bound that isn't finite"
+  log_not_positive  | "is on a log scale, so its bounds must be above 0"
+  repeated_category | "lists a category twice, or one that doesn't equal itself"
+  unknown_parent    | "has a condition on a setting that isn't listed before it"
+  bad_condition     | "has a condition on values that the other setting can't take"
+}
+
+pub BadSetting is Shown {
+  fn text(self) -> Text { "the setting {@name} {@flaw.description}" }
+}
+
+// A setting has to come after those that its conditions name, which rules out cycles.
+pub fn Space.new<C: Owned + Equal>(take settings: List<Setting<C>>) -> Space<C> fails BadSetting {
+  for at, setting in settings {
+    if setting_flaw(setting, settings[..at]) is some(flaw) {
+      fail BadSetting { name: setting.name, flaw }
+    }
+  }
+
+  Space { settings }
+}
+
+fn setting_flaw<C: Owned + Equal>(setting: Setting<C>, earlier: [Setting<C>]) -> Flaw? {
+  if earlier.any(other => other.name == setting.name) { return :repeated_name }
+  if domain_flaw(setting.domain) is some(flaw) { return flaw }
+  for condition in setting.conditions {
+    parent =
+      earlier.first_where(other => other.name == condition.parent) else return :unknown_parent
+    if not suits(condition, parent.domain) { return :bad_condition }
+  }
+
+  none
+}
+
+fn domain_flaw<C: Owned + Equal>(domain: Domain<C>) -> Flaw? {
+  match domain {
+    :integers(range) => if range.scale == :log and range.low <= 0 { return :log_not_positive }
+    :reals(range) => {
+      if not (range.low.is_finite() and range.high.is_finite()) { return :not_finite }
+      if range.scale == :log and range.low <= 0.0 { return :log_not_positive }
+    }
+    :categories(categories) => for at, category in categories {
+      if categories.find(category) != at { return :repeated_category }
+    }
+  }
+
+  if domain.is_empty() { :no_values } else { none }
+}
+
+// A condition that can't hold is a slip that would leave its setting untuned without a word. A
+// range only has to overlap the parent's, so that "2 or more" can be written with any upper end.
+fn suits<C: Owned + Equal>(condition: Condition<C>, parent: Domain<C>) -> Bool {
+  match condition.values {
+    :integers(wanted) =>
+      parent is :integers(range) and max(wanted.low, range.low) <= min(wanted.high, range.high)
+    :categories(wanted) => parent is :categories(categories)
+      and not wanted.is_empty()
+      and wanted.all(category => categories.has(category))
+    :reals(_) => false
+  }
+}
+
+// Whether the configuration has exactly the active settings, each within its range.
+pub fn Space.allows<C: Owned + Equal>(self, config: Config<C>) -> Bool {
+  config.values.all((name, _) => @settings.any(setting => setting.name == name))
+    and @settings.all(setting => match config.values.get(setting.name) {
+      some(value) => setting.is_active(config) and setting.domain.has(value)
+      none => not setting.is_active(config)
+    })
+}

@@ -1,0 +1,78 @@
+import ./config { Value }
+
+type Flux = borax | soda | potash
+type Part = Setting<Flux>
+
+fn refusal(take settings: List<Part>) -> (Text, Flaw)? {
+  _ = Space.new(settings) catch e { return (e.name, e.flaw) }
+  none
+}
+
+test "a range or a list of categories has to make sense" {
+  expect refusal([Part.integer("a", 2, 1)]) == ("a", :no_values)
+  expect refusal([Part.real("a", 2.0, 1.0)]) == ("a", :no_values)
+  expect refusal([Part.category("a", [])]) == ("a", :no_values)
+  expect refusal([Part.real("a", each(F64.nan(), -F64.infinity()), 1.0)]) == ("a", :not_finite)
+  expect refusal([Part.real("a", 0.0, each(F64.nan(), F64.infinity()))]) == ("a", :not_finite)
+  expect refusal([Part.real("a", 0.0, 1.0, :log)]) == ("a", :log_not_positive)
+  expect refusal([Part.integer("a", 0, 9, :log)]) == ("a", :log_not_positive)
+  expect refusal([Part.category("a", [:soda, :borax, :soda])]) == ("a", :repeated_category)
+  expect refusal([Part.integer("a", 1, 2), Part.real("a", 1.0, 2.0)]) == ("a", :repeated_name)
+}
+
+test "a category that doesn't equal itself is refused" {
+  settings: List<Setting<F64>> = [Setting.category("a", [1.0, F64.nan()])]
+  expect Space.new(settings) fails BadSetting { name: "a", flaw: :repeated_category }
+}
+
+test "a setting may have a single value, and a space may be empty" {
+  expect refusal([Part.integer("a", 1, 1), Part.real("b", 1.0, 1.0, :log)]) is none
+  expect refusal([]) is none
+}
+
+test "a condition has to name an earlier setting, and values that it can take" {
+  flux = Part.category("flux", [:borax, :soda])
+  coats = Part.integer("coats", 1, 3)
+  hours = Part.real("hours", 1.0, 2.0)
+  child = Part.real("x", 0.0, 1.0)
+  expect refusal([child.when("flux", [:soda]), flux]) == ("x", :unknown_parent)
+  expect refusal([child.when("x", [:soda])]) == ("x", :unknown_parent)
+  expect refusal([flux, coats, child.when_between("coats", 3, 99)]) is none
+  for bad in [
+    child.when("flux", []),
+    child.when("flux", [:soda, :potash]),
+    child.when("coats", [:soda]),
+    child.when_between("flux", 0, 1),
+    child.when_between("hours", 1, 2),
+    child.when_between("coats", 4, 5),
+    child.when_between("coats", 3, 2),
+  ] {
+    expect refusal([flux, coats, hours, bad]) == ("x", :bad_condition)
+  }
+}
+
+test "a space allows exactly the active settings, within their ranges" {
+  space = Space<Flux>.new([
+    Part.category("flux", [:borax, :soda]),
+    Part.integer("coats", 1, 3).when("flux", [:soda]),
+    Part.real("hours", 1.0, 2.0).when_between("coats", 2, 3),
+  ])
+
+  var values = Map<Text, Value<Flux>>()
+  flux = each(Flux.all)
+  coats = each(none, some(0), some(1), some(2), some(3), some(4))
+  hours = each(none, some(0.5), some(1.0), some(2.0), some(2.5), some(F64.nan()))
+  values["flux"] = :category(flux)
+  if coats is some(number) { values["coats"] = :integer(number) }
+  if hours is some(number) { values["hours"] = :real(number) }
+
+  expected = match (flux, coats) {
+    (:borax, none) | (:soda, some(1)) => hours is none
+    (:soda, some(2 | 3)) => hours == 1.0 or hours == 2.0
+    else => false
+  }
+
+  expect space.allows(Config { values }) == expected
+  values["stray"] = :integer(1)
+  expect not space.allows(Config { values })
+}
