@@ -1,0 +1,108 @@
+// Lays each setting's values along an axis from 0 to 1, so that the estimators needn't know about
+// ranges, scales or the user's categories.
+
+import ./config { Value }
+import ./domain { Domain, Integers, Reals }
+
+pub type Position = F64 where 0.0 <= it <= 1.0
+
+// The stretch of an axis that one value covers. A real covers a point, so its width is 0.
+pub data Cell { center: Position, width: F64 }
+
+// Returns the value whose cell has this position.
+pub fn value_at<C: Owned + Copy + Equal>(domain: Domain<C>, position: Position) -> Value<C> {
+  require not domain.is_empty()
+
+  match domain {
+    :integers(range) => :integer(integer_at(range, position))
+    :reals(range) => :real(real_at(range, position))
+    :categories(categories) => :category(categories[slot_at(categories.size, position)])
+  }
+}
+
+pub fn cell_of<C: Owned + Equal>(domain: Domain<C>, value: Value<C>) -> Cell {
+  match domain {
+    :integers(range) if value is :integer(number) => integer_cell(range, number)
+    :reals(range) if value is :real(number) => real_cell(range, number)
+    :categories(categories) if value is :category(category) => {
+      slot_cell(categories.size, categories.find(category) else panic("the category is listed"))
+    }
+    else => panic("a value has the kind of its setting")
+  }
+}
+
+// Which of `count` equal cells has this position. The last one also has position 1.
+pub fn slot_at(count: Size, position: Position) -> Int {
+  require count >= 1
+
+  (position * F64(count)).to_int_clamped(0, count - 1)
+}
+
+pub fn slot_cell(count: Size, slot: Int) -> Cell {
+  Cell { center: (F64(slot) + 0.5) / F64(count), width: 1.0 / F64(count) }
+}
+
+// The integer n covers n - 0.5 to n + 0.5. Integers are counted from the low end before they become
+// floats, since a float can't tell large neighbors apart.
+fn integer_at(range: Integers, position: Position) -> Int {
+  require range.low <= range.high
+
+  count = distance(range.low, range.high) + 1.0
+  steps = match range.scale {
+    :linear => position * count
+    :log => (F64(range.low) - 0.5) * (position * log_distance(range, count)).expm1()
+  }
+
+  // A range can be wider than an Int, but all of it is within an Int of its member nearest to 0.
+  origin = 0.clamp(range.low, range.high)
+  offset = (steps - distance(range.low, origin)).floor()
+  origin + offset.to_int_clamped(range.low - origin, range.high - origin)
+}
+
+fn integer_cell(range: Integers, number: Int) -> Cell {
+  count = distance(range.low, range.high) + 1.0
+  steps = distance(range.low, number)
+  (start, end) = match range.scale {
+    :linear => (steps / count, (steps + 1.0) / count)
+    :log => {
+      whole = log_distance(range, count)
+      (log_distance(range, steps) / whole, log_distance(range, steps + 1.0) / whole)
+    }
+  }
+
+  Cell { center: ((start + end) / 2.0).clamp(0.0, 1.0), width: end - start }
+}
+
+fn distance(from: Int, to: Int) -> F64 { F64(i128(to) - i128(from)) }
+
+// The log of how many times larger a number is, `steps` above the edge of the range's first cell.
+fn log_distance(range: Integers, steps: F64) -> F64 { (steps / (F64(range.low) - 0.5)).log1p() }
+
+fn real_at(range: Reals, position: Position) -> F64 {
+  number = match range.scale {
+    :linear => between(range.low, range.high, position)
+    :log => between(range.low.ln(), range.high.ln(), position).exp()
+  }
+
+  if number.is_nan() {
+    panic("a space's bounds are finite, and positive on a log scale")
+  }
+
+  number.clamp(range.low, range.high)  // Rounding can carry it just past an end.
+}
+
+// This doesn't use high - low, which can overflow.
+fn between(low: F64, high: F64, position: Position) -> F64 {
+  low * (1.0 - position) + high * position
+}
+
+fn real_cell(range: Reals, number: F64) -> Cell {
+  (low, high, at) = match range.scale {
+    :log => (range.low.ln(), range.high.ln(), number.ln())
+    :linear if (range.high - range.low).is_finite() => (range.low, range.high, number)
+    :linear => (range.low / 2.0, range.high / 2.0, number / 2.0)
+  }
+
+  if low >= high { return slot_cell(1, 0) }
+  Cell { center: ((at - low) / (high - low)).clamp(0.0, 1.0), width: 0.0 }
+}

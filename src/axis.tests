@@ -1,0 +1,74 @@
+import ./domain { Scale }
+
+fn integers(low: Int, high: Int, scale: Scale = :linear) -> Domain<Text> {
+  :integers(Integers { low, high, scale })
+}
+
+fn reals(low: F64, high: F64, scale: Scale = :linear) -> Domain<Text> {
+  :reals(Reals { low, high, scale })
+}
+
+test "integers and categories get equal shares of a linear axis" {
+  positions: List<Position> = [0.0, 0.33, 0.34, 0.66, 0.67, 1.0]
+  numbers =
+    positions.map(position => integer_at(Integers { low: -1, high: 1, scale: :linear }, position))
+  expect numbers == [-1, -1, 0, 0, 1, 1]
+  expect positions.map(position => slot_at(3, position)) == [0, 0, 1, 1, 2, 2]
+}
+
+test "the middle of a log axis is the geometric mean" {
+  expect real_at(Reals { low: 1e-4, high: 1.0, scale: :log }, 0.5).is_near(1e-2, 1e-12)
+  expect cell_of(reals(1e-4, 1.0, :log), :real(1e-3)).center.is_near(0.25, 1e-12)
+  expect value_at(integers(1, 1000, :log), 0.5) == :integer(22)  // That's the root of 0.5 * 1000.5.
+}
+
+test "an integer's cell leads back to it, however large it is" {
+  low = each(Int.min_value(), -3, 1, 1000, 1 << 60, Int.max_value() - 6)
+  scale = if low > 0 { each(Scale.all) } else { Scale.linear }
+  domain = integers(low, low + 6, scale)
+  var covered = 0.0
+  for step in 0..=6 {
+    cell = cell_of(domain, :integer(low + step))
+    expect value_at(domain, cell.center) == :integer(low + step)
+    covered += cell.width
+  }
+
+  expect covered.is_near(1.0, 1e-12)
+}
+
+test "a category's cell leads back to it" {
+  domain: Domain<Text> = :categories(["a", "b", "c"])
+  value: Value<Text> = :category(each("a", "b", "c"))
+  expect value_at(domain, cell_of(domain, value).center) == value
+}
+
+test "the widest ranges are covered from end to end" {
+  most = F64.max_value()
+  position: Position = each(0.0, 0.25, 0.5, 0.75, 1.0)
+  for domain in [
+    integers(Int.min_value(), Int.max_value()),
+    reals(-most, most),
+    reals(5e-324, most, :log),
+    reals(0.0, 2e-323),
+  ] {
+    value = value_at(domain, position)
+    expect domain.has(value)
+    expect cell_of(domain, value).center.is_near(position, 1e-9)
+  }
+}
+
+test "any real range gives values within it" (a: F64, b: F64, step: u8, scale: Scale) {
+  if not (a.is_finite() and b.is_finite()) or (scale == :log and min(a, b) <= 0.0) { return }
+  domain = reals(min(a, b), max(a, b), scale)
+  value = value_at(domain, F64(step) / 255.0)
+  expect domain.has(value)
+  expect 0.0 <= cell_of(domain, value).width <= 1.0
+}
+
+test "any integer range gives values within it" (a: Int, b: Int, step: u8, scale: Scale) {
+  if scale == :log and min(a, b) <= 0 { return }
+  domain = integers(min(a, b), max(a, b), scale)
+  value = value_at(domain, F64(step) / 255.0)
+  expect domain.has(value)
+  expect 0.0 <= cell_of(domain, value).width <= 1.0
+}
