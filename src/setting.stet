@@ -3,44 +3,55 @@
 import ./config { Config }
 import ./domain { Domain, Integers, Reals, Scale }
 
-// Holds when the setting named `parent` is active and its value is among `values`.
-pub data Condition<C: Owned> { parent: Text, values: Domain<C> }
-
+// A setting is active when all of its conditions hold, and so always if it has none.
 pub type Setting<C: Owned> {
   pub readonly name: Text,
   pub readonly domain: Domain<C>,
-  pub readonly conditions: List<Condition<C>> = [],
+  pub readonly conditions: List<Condition<C>>,
 }
 
+// Holds when the setting named `parent` is active and its value is among `values`.
+pub type Condition<C: Owned> { pub readonly parent: Text, pub readonly values: Domain<C> }
+
 // A whole number from `low` to `high`, including both.
-pub fn Setting.integer(name: Str, low: Int, high: Int, scale: Scale = :linear) -> Setting<C> {
-  Setting { name, domain: :integers(Integers { low, high, scale }) }
+pub fn Setting.integer(
+  name: Str,
+  low: Int,
+  high: Int,
+  scale: Scale = :linear,
+  take when: List<Condition<C>> = [],
+) -> Setting<C> {
+  Setting { name, domain: :integers(Integers { low, high, scale }), conditions: when }
 }
 
 // A real number from `low` to `high`, including both.
-pub fn Setting.real(name: Str, low: F64, high: F64, scale: Scale = :linear) -> Setting<C> {
-  Setting { name, domain: :reals(Reals { low, high, scale }) }
+pub fn Setting.real(
+  name: Str,
+  low: F64,
+  high: F64,
+  scale: Scale = :linear,
+  take when: List<Condition<C>> = [],
+) -> Setting<C> {
+  Setting { name, domain: :reals(Reals { low, high, scale }), conditions: when }
 }
 
 // One of these categories, whose order means nothing.
-pub fn Setting.category(name: Str, take categories: List<C>) -> Setting<C> {
-  Setting { name, domain: :categories(categories) }
+pub fn Setting.category(
+  name: Str,
+  take categories: List<C>,
+  take when: List<Condition<C>> = [],
+) -> Setting<C> {
+  Setting { name, domain: :categories(categories), conditions: when }
 }
 
-// Makes the setting active only when `parent` is one of these categories. A setting that's given
-// several conditions needs all of them to hold.
-pub fn Setting.when(take self, parent: Str, take categories: List<C>) -> Setting<C> {
-  var setting = self
-  setting.conditions.push(Condition { parent, values: :categories(categories) })
-  setting
+// Holds when the categorical setting `parent` is one of these categories.
+pub fn Condition.one_of(parent: Str, take categories: List<C>) -> Condition<C> {
+  Condition { parent, values: :categories(categories) }
 }
 
-// Makes the setting active only when the integer setting `parent` is from `low` to `high`.
-pub fn Setting.when_between(take self, parent: Str, low: Int, high: Int) -> Setting<C> {
-  var setting = self
-  values = Integers { low, high, scale: :linear }
-  setting.conditions.push(Condition { parent, values: :integers(values) })
-  setting
+// Holds when the integer setting `parent` is from `low` to `high`, including both.
+pub fn Condition.between(parent: Str, low: Int, high: Int) -> Condition<C> {
+  Condition { parent, values: :integers(Integers { low, high, scale: :linear }) }
 }
 
 pub fn Setting.is_active<C: Owned + Equal>(self, config: Config<C>) -> Bool {

@@ -30,22 +30,23 @@ test "a setting may have a single value, and a space may be empty" {
   expect refusal([]) is none
 }
 
+fn child(condition: Condition<Flux>) -> Part { Part.real("x", 0.0, 1.0, when: [condition]) }
+
 test "a condition has to name an earlier setting, and values that it can take" {
   flux = Part.category("flux", [:borax, :soda])
   coats = Part.integer("coats", 1, 3)
   hours = Part.real("hours", 1.0, 2.0)
-  child = Part.real("x", 0.0, 1.0)
-  expect refusal([child.when("flux", [:soda]), flux]) == ("x", :unknown_parent)
-  expect refusal([child.when("x", [:soda])]) == ("x", :unknown_parent)
-  expect refusal([flux, coats, child.when_between("coats", 3, 99)]) is none
+  expect refusal([child(Condition.one_of("flux", [:soda])), flux]) == ("x", :unknown_parent)
+  expect refusal([child(Condition.one_of("x", [:soda]))]) == ("x", :unknown_parent)
+  expect refusal([flux, coats, child(Condition.between("coats", 3, 99))]) is none
   for bad in [
-    child.when("flux", []),
-    child.when("flux", [:soda, :potash]),
-    child.when("coats", [:soda]),
-    child.when_between("flux", 0, 1),
-    child.when_between("hours", 1, 2),
-    child.when_between("coats", 4, 5),
-    child.when_between("coats", 3, 2),
+    child(Condition.one_of("flux", [])),
+    child(Condition.one_of("flux", [:soda, :potash])),
+    child(Condition.one_of("coats", [:soda])),
+    child(Condition.between("flux", 0, 1)),
+    child(Condition.between("hours", 1, 2)),
+    child(Condition.between("coats", 4, 5)),
+    child(Condition.between("coats", 3, 2)),
   ] {
     expect refusal([flux, coats, hours, bad]) == ("x", :bad_condition)
   }
@@ -54,8 +55,8 @@ test "a condition has to name an earlier setting, and values that it can take" {
 test "a space allows exactly the active settings, within their ranges" {
   space = Space<Flux>.new([
     Part.category("flux", [:borax, :soda]),
-    Part.integer("coats", 1, 3).when("flux", [:soda]),
-    Part.real("hours", 1.0, 2.0).when_between("coats", 2, 3),
+    Part.integer("coats", 1, 3, when: [Condition.one_of("flux", [:soda])]),
+    Part.real("hours", 1.0, 2.0, when: [Condition.between("coats", 2, 3)]),
   ])
 
   var values = Map<Text, Value<Flux>>()
