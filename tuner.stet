@@ -2,18 +2,21 @@
 
 pub module
 
+import random { Rng }
 import ./src/config
 import ./src/domain
+import ./src/point
 import ./src/setting
 import ./src/space
+import ./src/trial
 
-pub type Condition<C> = setting.Condition<C>
+pub type Condition<C: Owned> = setting.Condition<C>
 
 pub type Reals = domain.Reals
 
 pub type Integers = domain.Integers
 
-pub type Domain<C> = domain.Domain<C>
+pub type Domain<C: Owned> = domain.Domain<C>
 
 pub type Setting<C: Owned> = setting.Setting<C>
 pub type Scale = domain.Scale
@@ -23,3 +26,67 @@ pub type Flaw = space.Flaw
 pub type Config<C: Owned> = config.Config<C>
 pub type Value<C: Owned> = config.Value<C>
 pub type LookupError = config.LookupError
+pub type Trial<C: Owned> = trial.Trial<C>
+pub type Status = trial.Status
+pub type Goal = trial.Goal
+
+// C is the user's own type of category. A trial's id is its position in `trials`.
+pub type Tuner<C: Owned + Copy + Equal> {
+  pub readonly space: Space<C>,
+  pub readonly goal: Goal,
+  pub readonly trials: List<Trial<C>>,
+}
+
+// Why a report was refused. Each case holds the id that was reported.
+pub type Refusal = unknown_trial(Int) | already_finished(Int) | score_not_finite(Int)
+
+pub Refusal is Shown {
+  fn text(self) -> Text {
+    match self {
+      :unknown_trial(id) => "there's no trial {id}"
+      :already_finished(id) => "trial {id} has already finished"
+      :score_not_finite(id) => "the score for trial {id} isn't a finite number"
+    }
+  }
+}
+
+pub fn Tuner.new(take space: Space<C>, goal: Goal) -> Tuner<C> { Tuner { space, goal, trials: [] } }
+
+// Starts a trial, and returns it. It's pending until it's reported, and any number may be pending.
+pub fn Tuner.ask(edit self, edit rng: Rng) -> Trial<C> uses nothing {
+  config = point.config_at(@space, List.filled_by(@space.settings.size, _ => rng.float()))
+  started = Trial { id: @trials.size, config, status: :pending }
+  @trials.push(started)
+  started
+}
+
+// Reports a pending trial's score. If the score is NaN or infinite, the trial stays pending.
+pub fn Tuner.tell(edit self, id: Int, score: F64) fails Refusal { @finish(id, :scored(score)) }
+
+// Reports that a pending trial's settings gave no score, as when training diverges or a sample
+// cracks.
+pub fn Tuner.tell_failed(edit self, id: Int) fails Refusal { @finish(id, :failed) }
+
+// Gives up a pending trial for a reason that has nothing to do with its settings, such as a power
+// cut.
+pub fn Tuner.abandon(edit self, id: Int) fails Refusal { @finish(id, :abandoned) }
+
+fn Tuner.finish(edit self, id: Int, status: Status) fails Refusal {
+  if not (0 <= id < @trials.size) { fail :unknown_trial(id) }
+  if @trials[id].status is not :pending { fail :already_finished(id) }
+  if status is :scored(score) and not score.is_finite() { fail :score_not_finite(id) }
+  @trials[id].status = status
+}
+
+// Returns the trial with the best score, or the earliest of those that tie for it.
+pub fn Tuner.best(self) -> Trial<C>? {
+  var best: (Int, F64)? = none
+  for id, each in @trials {
+    :scored(score) = each.status else continue
+    loss = @goal.loss(score)
+    if best is some((_, least)) and least <= loss { continue }
+    best = (id, loss)
+  }
+
+  @trials[(try best).0]
+}

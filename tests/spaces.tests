@@ -1,0 +1,45 @@
+// Spaces that several files of tests use.
+
+import tuner { Condition, Config, Setting, Space }
+
+pub type Choice = sgd | adam | constant | cosine
+
+// Has every kind of setting, a condition within a condition, and a setting with two conditions.
+pub fn training() -> Space<Choice> {
+  Space.new([
+    Setting.category("optimizer", [:sgd, :adam]),
+    Setting.real("rate", 1e-5, 1.0, :log),
+    Setting.integer("layers", 1, 4),
+    Setting.category("schedule", [:constant, :cosine], when: [
+      Condition.one_of("optimizer", [:sgd]),
+    ]),
+    Setting.integer("period", 1, 1000, :log, when: [Condition.one_of("schedule", [:cosine])]),
+    Setting.real("dropout", 0.0, 0.5, when: [
+      Condition.between("layers", 2, 4),
+      Condition.one_of("optimizer", [:adam]),
+    ]),
+  ])
+}
+
+// Says in its own words what a configuration of that space has to be.
+pub fn expect_valid_training(config: Config<Choice>) {
+  optimizer = config.category("optimizer")
+  layers = config.integer("layers")
+  expect optimizer is :sgd | :adam
+  expect 1e-5 <= config.real("rate") <= 1.0 and 1 <= layers <= 4
+
+  var count = 3
+  if optimizer == :sgd {
+    expect config.category("schedule") is :constant | :cosine
+    count += 1
+    if config.category("schedule") == :cosine {
+      expect 1 <= config.integer("period") <= 1000
+      count += 1
+    }
+  } else if layers >= 2 {
+    expect 0.0 <= config.real("dropout") <= 0.5
+    count += 1
+  }
+
+  expect config.values.size == count
+}
