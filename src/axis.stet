@@ -9,6 +9,12 @@ pub type Position = F64 where 0.0 <= it <= 1.0
 // The stretch of an axis that one value covers. A real covers a point, so its width is 0.
 pub data Cell { center: Position, width: F64 }
 
+// Neighbors on an ordered axis are alike. An unordered one has this many unrelated categories.
+pub type Axis = ordered | unordered(Size)
+
+// A configuration as a cell on each axis, or none where a setting is inactive.
+pub type Point = List<Cell?>
+
 // Returns the value whose cell has this position.
 pub fn value_at<C: Owned + Copy + Equal>(domain: Domain<C>, position: Position) -> Value<C> {
   require not domain.is_empty()
