@@ -5,7 +5,7 @@ pub module
 import random { Rng }
 import ./src/config
 import ./src/domain
-import ./src/point
+import ./src/search
 import ./src/setting
 import ./src/space
 import ./src/trial
@@ -29,11 +29,13 @@ pub type LookupError = config.LookupError
 pub type Trial<C: Owned> = trial.Trial<C>
 pub type Status = trial.Status
 pub type Goal = trial.Goal
+pub type Options = search.Options
 
 // C is the user's own type of category. A trial's id is its position in `trials`.
 pub type Tuner<C: Owned + Copy + Equal> {
   pub readonly space: Space<C>,
   pub readonly goal: Goal,
+  pub readonly options: Options,
   pub readonly trials: List<Trial<C>>,
 }
 
@@ -50,11 +52,13 @@ pub Refusal is Shown {
   }
 }
 
-pub fn Tuner.new(take space: Space<C>, goal: Goal) -> Tuner<C> { Tuner { space, goal, trials: [] } }
+pub fn Tuner.new(take space: Space<C>, goal: Goal, options: Options = Options {}) -> Tuner<C> {
+  Tuner { space, goal, options, trials: [] }
+}
 
 // Starts a trial, and returns it. It's pending until it's reported, and any number may be pending.
 pub fn Tuner.ask(edit self, edit rng: Rng) -> Trial<C> uses nothing {
-  config = point.config_at(@space, List.filled_by(@space.settings.size, _ => rng.float()))
+  config = search.suggest(@space, @goal, @options, @trials, edit rng)
   started = Trial { id: @trials.size, config, status: :pending }
   @trials.push(started)
   started
@@ -64,7 +68,7 @@ pub fn Tuner.ask(edit self, edit rng: Rng) -> Trial<C> uses nothing {
 pub fn Tuner.tell(edit self, id: Int, score: F64) fails Refusal { @finish(id, :scored(score)) }
 
 // Reports that a pending trial's settings gave no score, as when training diverges or a sample
-// cracks.
+// cracks. Later suggestions treat it as one of the worse results.
 pub fn Tuner.tell_failed(edit self, id: Int) fails Refusal { @finish(id, :failed) }
 
 // Gives up a pending trial for a reason that has nothing to do with its settings, such as a power

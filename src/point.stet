@@ -1,6 +1,6 @@
 // Converts between configurations and the unit cube, which has one axis for each setting.
 
-import ./axis { Position }
+import ./axis { Axis, Point, Position }
 import ./config { Config }
 import ./space { Space }
 
@@ -17,4 +17,18 @@ pub fn config_at<C: Owned + Copy + Equal>(space: Space<C>, positions: [Position]
   }
 
   config
+}
+
+// The configuration has to be one that the space allows.
+pub fn point_of<C: Owned + Equal>(space: Space<C>, config: Config<C>) -> Point {
+  space.settings.map(setting => {
+    some(axis.cell_of(setting.domain, try config.values.get(setting.name)))
+  })
+}
+
+pub fn axes_of<C: Owned>(space: Space<C>) -> List<Axis> {
+  space.settings.map(setting => match setting.domain {
+    :integers(_) | :reals(_) => Axis.ordered
+    :categories(categories) => Axis.unordered(categories.size)
+  })
 }

@@ -43,3 +43,24 @@ pub fn expect_valid_training(config: Config<Choice>) {
 
   expect config.values.size == count
 }
+
+// This is 0 at its best, which is in the deepest branch.
+pub fn training_loss(config: Config<Choice>) -> F64 {
+  rate_error = config.real("rate").log10() + 2.0
+  common = rate_error.powi(2) + 0.2 * F64(config.integer("layers") - 3).abs()
+  if config.category("optimizer") == :adam { return common + 1.0 }
+  if config.category("schedule") == :constant { return common + 0.8 }
+  common + 0.3 * (F64(config.integer("period")).log10() - 2.0).powi(2)
+}
+
+// The reals x0, x1 and so on, each from 0 to 1.
+pub fn cube(dimensions: Size) -> Space<Choice> {
+  Space.new(List.filled_by(dimensions, at => Setting<Choice>.real("x{at}", 0.0, 1.0)))
+}
+
+// The squared distance from 0.3 on every axis of a cube.
+pub fn bowl(config: Config<Choice>) -> F64 {
+  var total = 0.0
+  for name, _ in config.values { total += (config.real(name) - 0.3).powi(2) }
+  total
+}

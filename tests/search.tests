@@ -1,0 +1,145 @@
+// How good the suggestions are, and that they can be reproduced. Seeds are fixed, and the limits
+// leave room for a change to the random numbers.
+
+import random
+import tuner { Config, Goal, Options, Setting, Space, Tuner }
+import ./spaces { Choice, bowl, cube, expect_valid_training, training, training_loss }
+
+const never_stop_opening = Options { opening_trials: 1000 }
+
+fn run<E>(
+  edit study: Tuner<Choice>,
+  seed: Int,
+  count: Int,
+  score_of: fn(Config<Choice>) -> F64 fails E,
+) {
+  var rng = random.new(seed)
+  for _ in 0..count {
+    trial = study.ask(edit rng)
+    study.tell(trial.id, score_of(trial.config))
+  }
+}
+
+// The median, over nine seeds, of the lowest loss in 70 trials.
+fn typical_loss<E>(
+  space: Space<Choice>,
+  options: Options,
+  loss_of: fn(Config<Choice>) -> F64 fails E,
+) -> F64 {
+  var losses = List<F64>()
+  for seed in 0..9 {
+    var study = Tuner.new(space, :minimize, options)
+    run(edit study, seed, 70, config => loss_of(config))
+    best = study.best() else panic("every trial has a score")
+    losses.push(loss_of(best.config))
+  }
+
+  losses.sorted()[4]
+}
+
+test "it gets far closer than random search in a bowl" {
+  expect typical_loss(cube(4), Options {}, bowl)
+    < typical_loss(cube(4), never_stop_opening, bowl) / 5.0
+}
+
+test "it gets far closer than random search among conditional settings" {
+  at_random = typical_loss(training(), never_stop_opening, training_loss)
+  expect typical_loss(training(), Options {}, training_loss) < at_random / 5.0
+}
+
+test "only the ranks of the scores matter, whichever the goal is" {
+  var lowest = Tuner.new(training(), :minimize), highest = Tuner.new(training(), :maximize)
+  run(edit lowest, 1, 40, training_loss)
+  run(edit highest, 1, 40, config => -1e300 * training_loss(config).powi(3))
+  expect lowest.trials.map(trial => trial.config) == highest.trials.map(trial => trial.config)
+}
+
+test "scores make no difference until the opening is over" {
+  options = Options { opening_trials: 6 }
+  var lowest = Tuner.new(cube(2), :minimize, options)
+  var highest = Tuner.new(cube(2), :maximize, options)
+  run(edit lowest, 1, 7, bowl)
+  run(edit highest, 1, 7, bowl)
+  expect lowest.trials[..6] == highest.trials[..6] and lowest.trials[6] != highest.trials[6]
+}
+
+test "it learns to avoid settings that fail" {
+  var failures = 0
+  for seed in 0..5 {
+    var study = Tuner.new(cube(2), :minimize), rng = random.new(seed)
+    for _ in 0..60 {
+      trial = study.ask(edit rng)
+      if trial.config.real("x0") > 0.4 {
+        study.tell_failed(trial.id)
+      } else {
+        study.tell(trial.id, 1.0)
+      }
+    }
+
+    failures += study.trials[40..].count(trial => trial.status == :failed)
+  }
+
+  expect failures < 10  // Of these 100 trials, 60 would fail at random.
+}
+
+test "an abandoned trial has no effect on suggestions" {
+  var plain = Tuner.new(training(), :minimize), other_rng = random.new(9)
+  run(edit plain, 1, 15, training_loss)
+  var interrupted = copy plain
+  interrupted.abandon(interrupted.ask(edit other_rng).id)
+  var a = random.new(2), b = random.new(2)
+  expect plain.ask(edit a).config == interrupted.ask(edit b).config
+}
+
+test "the order of reports has no effect on suggestions, even with ties" (seed: u8, goal: Goal) {
+  var first = Tuner.new(training(), goal), rng = random.new(seed)
+  var ids = List.filled_by(16, _ => first.ask(edit rng).id), second = copy first
+  for id in ids {
+    if id % 5 != 0 { first.tell(id, F64(id % 3)) }
+  }
+
+  rng.shuffle(edit ids)
+  for id in ids {
+    if id % 5 != 0 { second.tell(id, F64(id % 3)) }
+  }
+
+  var same_rng = copy rng
+  expect first.ask(edit rng) == second.ask(edit same_rng)
+}
+
+test "suggestions are valid whatever the scores and options" (
+  scores: List<F64>,
+  seed: u8,
+  opening: Few,
+  extra: Few,
+) {
+  options = Options { opening_trials: opening, candidates: 1 + extra }
+  var study = Tuner.new(training(), :minimize, options), rng = random.new(seed)
+  for score in scores {
+    trial = study.ask(edit rng)
+    expect_valid_training(trial.config)
+    if score.is_finite() { study.tell(trial.id, score) } else { study.tell_failed(trial.id) }
+  }
+}
+
+type Few = Int where 0 <= it <= 3
+
+test "suggestions are valid in the widest and narrowest spaces" {
+  most = F64.max_value()
+  extremes = Space<Choice>.new([
+    Setting.integer("any integer", Int.min_value(), Int.max_value()),
+    Setting.integer("any count", 1, Int.max_value(), :log),
+    Setting.integer("top two", Int.max_value() - 1, Int.max_value(), :log),
+    Setting.integer("one integer", 7, 7),
+    Setting.real("any real", -most, most),
+    Setting.real("any size", 5e-324, most, :log),
+    Setting.real("top reals", most.nextafter(0.0), most, :log),
+    Setting.real("tiny reals", 0.0, 5e-324),
+    Setting.real("one real", 0.1, 0.1),
+    Setting.category("one category", [:sgd]),
+  ])
+
+  var study = Tuner.new(each(extremes, cube(0)), :minimize), scores = random.new(2)
+  run(edit study, 1, 60, _ => scores.float())
+  expect study.trials.all(trial => study.space.allows(trial.config))
+}
