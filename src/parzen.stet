@@ -39,6 +39,8 @@ pub fn Parzen.new(axes: [Axis], points: [Point], weights: [F64]) -> Parzen {
   parzen
 }
 
+pub fn Parzen.uniform(axes: [Axis]) -> Parzen { Parzen.new(axes, [], []) }
+
 fn Parzen.add(edit self, weight: F64, take kernels: List<Kernel>) {
   @weights.push(weight)
   @components.push(Component { log_weight: weight.ln(), kernels })

@@ -53,7 +53,7 @@ test "the density is higher near the points, and near heavier ones" {
 }
 
 test "with no points it's uniform" {
-  expect Parzen.new([:unordered(3), :ordered], [], []).log_density([category(1), real(0.3)]) == 0.0
+  expect Parzen.uniform([:unordered(3), :ordered]).log_density([category(1), real(0.3)]) == 0.0
 }
 
 test "the log density stays finite with a thousand axes" {

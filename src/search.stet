@@ -4,6 +4,7 @@
 import random { Rng }
 import ./axis { Axis, Point, Position }
 import ./config { Config }
+import ./crowding
 import ./parzen { Parzen }
 import ./point
 import ./space { Space }
@@ -22,8 +23,20 @@ pub data Options {
 const better_percent = 10
 const max_better = 25
 
-// The trials as points. `better` has the best first.
-data History { better: List<Point>, worse: List<Point>, scored_count: Size }
+// How many more candidates are drawn at random when all of the first ones are repeats.
+const spare_draws = 100
+
+// The trials as points, apart from the abandoned ones. `better` has the best first, and `worse` has
+// the other finished trials, including those that failed.
+data History { better: List<Point>, worse: List<Point>, pending: List<Point>, scored_count: Size }
+
+// The counts say how many trials have this very configuration.
+data Candidate<C: Owned> {
+  config: Config<C>,
+  point: Point,
+  pending_repeats: Size,
+  finished_repeats: Size,
+}
 
 pub fn suggest<C: Owned + Copy + Equal>(
   space: Space<C>,
@@ -32,31 +45,88 @@ pub fn suggest<C: Owned + Copy + Equal>(
   trials: [Trial<C>],
   edit rng: Rng,
 ) -> Config<C> {
+  axes = point.axes_of(space)
   history = history_of(space, goal, trials)
   if history.scored_count < options.opening_trials {
-    return point.config_at(space, uniform_positions(space.settings.size, edit rng))
+    candidates = draw(space, history, Parzen.uniform(axes), options.candidates, edit rng)
+    return choose(axes, history, candidates, candidates.map(_ => gumbel(edit rng)))
   }
 
-  axes = point.axes_of(space)
+  // A pending trial counts as a poor result until it's known to be anything else.
+  others = history.worse + history.pending
   better = Parzen.new(axes, history.better, rank_weights(history.better.size))
-  worse = Parzen.new(axes, history.worse, List.filled(history.worse.size, 1.0))
-  candidates =
-    List.filled_by(options.candidates, _ => point.config_at(space, better.sample(edit rng)))
-  best = candidates.max_by(config => {
-    at = point.point_of(space, config)
-    better.log_density(at) - worse.log_density(at)
-  })
-
-  best else panic("there's at least one candidate")
+  worse = Parzen.new(axes, others, List.filled(others.size, 1.0))
+  candidates = draw(space, history, better, options.candidates, edit rng)
+  merits = candidates.map(each => better.log_density(each.point) - worse.log_density(each.point))
+  choose(axes, history, candidates, merits)
 }
 
+fn draw<C: Owned + Copy + Equal>(
+  space: Space<C>,
+  history: History,
+  source: Parzen,
+  count: Size,
+  edit rng: Rng,
+) -> List<Candidate<C>> {
+  var candidates = List.filled_by(count, _ => candidate_at(space, history, source.sample(edit rng)))
+  if candidates.all(each => each.pending_repeats + each.finished_repeats > 0) {
+    anywhere = Parzen.uniform(point.axes_of(space))
+    for _ in 0..spare_draws {
+      candidates.push(candidate_at(space, history, anywhere.sample(edit rng)))
+    }
+  }
+
+  candidates
+}
+
+fn candidate_at<C: Owned + Copy + Equal>(
+  space: Space<C>,
+  history: History,
+  positions: [Position],
+) -> Candidate<C> {
+  config = point.config_at(space, positions)
+  at = point.point_of(space, config)
+  Candidate {
+    config,
+    point: at,
+    pending_repeats: history.pending.count(other => other == at),
+    finished_repeats: history.better.count(other => other == at)
+      + history.worse.count(other => other == at),
+  }
+}
+
+// Something new beats repeating a finished trial, which beats repeating a pending one. After that,
+// the highest merit wins, less a penalty for being near pending trials. Their share of the worse
+// density isn't enough by itself, since it shrinks as the history grows.
+fn choose<C: Owned + Copy>(
+  axes: [Axis],
+  history: History,
+  candidates: [Candidate<C>],
+  merits: [F64],
+) -> Config<C> {
+  radius = crowding.radius_after(history.scored_count)
+  ranks = List.filled_by(candidates.size, at => {
+    each = candidates[at]
+    clearance = crowding.log_clearance(axes, each.point, history.pending, radius)
+    (each.pending_repeats, each.finished_repeats > 0, -(merits[at] + clearance))
+  })
+
+  winner = ranks.find_min_by(rank => rank) else panic("there's at least one candidate")
+  candidates[winner].config
+}
+
+// With this noise for their merits, each candidate's chance is in proportion to its clearance. Just
+// taking the clearest would drive the opening into the corners of the space.
+fn gumbel(edit rng: Rng) -> F64 { -(-rng.float().ln()).ln() }
+
 fn history_of<C: Owned + Equal>(space: Space<C>, goal: Goal, trials: [Trial<C>]) -> History {
-  var scored = List<(F64, Point)>(), worse = List<Point>()
+  var scored = List<(F64, Point)>(), worse = List<Point>(), pending = List<Point>()
   for trial in trials {
     match trial.status {
       :scored(score) => scored.push((goal.loss(score), point.point_of(space, trial.config)))
       :failed => worse.push(point.point_of(space, trial.config))
-      :pending | :abandoned => {}
+      :pending => pending.push(point.point_of(space, trial.config))
+      :abandoned => {}
     }
   }
 
@@ -69,15 +139,11 @@ fn history_of<C: Owned + Equal>(space: Space<C>, goal: Goal, trials: [Trial<C>])
     if better.size < better_count { better.push(at) } else { worse.push(at) }
   }
 
-  History { better, worse, scored_count }
+  History { better, worse, pending, scored_count }
 }
 
 // These fall evenly from the best point to the last, and average 1. Only ranks count, so a score's
 // scale and its outliers make no difference.
 fn rank_weights(count: Size) -> List<F64> {
   List.filled_by(count, rank => 2.0 * F64(count - rank) / F64(count + 1))
-}
-
-fn uniform_positions(count: Size, edit rng: Rng) -> List<Position> {
-  List.filled_by(count, _ => rng.float())
 }

@@ -2,7 +2,7 @@
 // leave room for a change to the random numbers.
 
 import random
-import tuner { Config, Goal, Options, Setting, Space, Tuner }
+import tuner { Config, Goal, Options, Setting, Space, Trial, Tuner }
 import ./spaces { Choice, bowl, cube, expect_valid_training, training, training_loss }
 
 const never_stop_opening = Options { opening_trials: 1000 }
@@ -142,4 +142,69 @@ test "suggestions are valid in the widest and narrowest spaces" {
   var study = Tuner.new(each(extremes, cube(0)), :minimize), scores = random.new(2)
   run(edit study, 1, 60, _ => scores.float())
   expect study.trials.all(trial => study.space.allows(trial.config))
+}
+
+// Asks for eight trials of a square at once, and returns the distance between the closest two.
+fn closest_in_batch(edit study: Tuner<Choice>, seed: Int) -> F64 {
+  var rng = random.new(seed), closest = F64.infinity()
+  batch = List.filled_by(8, _ => study.ask(edit rng).config)
+  for at, a in batch {
+    for b in batch[..at] {
+      closest = min(closest, (a.real("x0") - b.real("x0")).hypot(a.real("x1") - b.real("x1")))
+    }
+  }
+
+  closest
+}
+
+// If pending trials were ignored, these distances would average about 0.085, 0.02 and 0.007.
+test "pending trials keep new ones at a distance, early and late" {
+  (finished, least) = each((0, 0.11), (20, 0.05), (60, 0.02))
+  var total = 0.0
+  for seed in 0..20 {
+    var study = Tuner.new(cube(2), :minimize)
+    run(edit study, seed, finished, bowl)
+    total += closest_in_batch(edit study, 100 + seed)
+  }
+
+  expect total / 20.0 > least
+}
+
+test "batches that finish out of order still beat random search" {
+  var losses = List<F64>()
+  for seed in 0..9 {
+    var study = Tuner.new(training(), :minimize), rng = random.new(seed)
+    var running = List.filled_by(5, _ => study.ask(edit rng))
+    for _ in 0..70 {
+      done = running.swap_remove(rng.below(running.size))
+      study.tell(done.id, training_loss(done.config))
+      running.push(study.ask(edit rng))
+    }
+
+    best = study.best() else panic("most trials have a score")
+    losses.push(training_loss(best.config))
+  }
+
+  expect losses.sorted()[4] < typical_loss(training(), never_stop_opening, training_loss) / 3.0
+}
+
+fn six_ways() -> Space<Choice> {
+  Space.new([Setting.category("optimizer", [:sgd, :adam]), Setting.integer("layers", 1, 3)])
+}
+
+fn times_tried(trials: [Trial<Choice>]) -> List<Int> {
+  trials.map(trial => trials.count(other => other.config == trial.config))
+}
+
+test "a small space is used up before anything is repeated" {
+  var study = Tuner.new(six_ways(), :minimize, Options { opening_trials: each(0, 2, 10) })
+  run(edit study, each(0..10), 6, config => F64(config.integer("layers")))
+  expect times_tried(study.trials) == List.filled(6, 1)
+
+  // After that, trials that run at the same time are shared out evenly.
+  var rng = random.new(1)
+  for rounds in 1..=2 {
+    for _ in 0..6 { _ = study.ask(edit rng) }
+    expect times_tried(study.trials[6..]) == List.filled(6 * rounds, rounds)
+  }
 }
