@@ -52,13 +52,32 @@ pub Refusal is Shown {
   }
 }
 
+// Names a setting that keeps a configuration from being valid.
+pub data BadConfig { name: Text }
+
+pub BadConfig is Shown {
+  fn text(self) -> Text {
+    "the setting {@name} is unknown, inactive, missing or out of range"
+  }
+}
+
 pub fn Tuner.new(take space: Space<C>, goal: Goal, options: Options = Options {}) -> Tuner<C> {
   Tuner { space, goal, options, trials: [] }
 }
 
 // Starts a trial, and returns it. It's pending until it's reported, and any number may be pending.
 pub fn Tuner.ask(edit self, edit rng: Rng) -> Trial<C> uses nothing {
-  config = search.suggest(@space, @goal, @options, @trials, edit rng)
+  @start(search.suggest(@space, @goal, @options, @trials, edit rng))
+}
+
+// Starts a trial with a configuration of the caller's own, such as a known recipe. Adding and
+// reporting the trials of a saved history, in order, carries on from where it stopped.
+pub fn Tuner.add(edit self, take config: Config<C>) -> Trial<C> fails BadConfig {
+  if @space.misfit(config) is some(name) { fail BadConfig { name } }
+  @start(config)
+}
+
+fn Tuner.start(edit self, take config: Config<C>) -> Trial<C> {
   started = Trial { id: @trials.size, config, status: :pending }
   @trials.push(started)
   started

@@ -41,10 +41,10 @@ pub fn Config.category<C: Owned + Copy>(self, name: Str) -> C fails LookupError 
   category
 }
 
-pub Config<C: Owned + Shown> is Shown {
-  fn text(self) -> Text {
-    @values.map((name, value) => "{name}={value_text(value)}").join(" ")
-  }
+// Gives a line such as "flux=soda coats=3". This isn't a line for Shown, since that would stop
+// users from saving a Config as JSON or in any other format.
+pub fn Config.summary<C: Owned + Shown>(self) -> Text {
+  @values.map((name, value) => "{name}={value_text(value)}").join(" ")
 }
 
 fn value_text<C: Owned + Shown>(value: Value<C>) -> Text {

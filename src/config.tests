@@ -24,4 +24,4 @@ test "a missing name or the wrong kind is a failure" {
   expect recipe().real("coats") fails :wrong_kind("coats")
 }
 
-expect "{recipe()}" == "flux=soda coats=3 hours=1.5"
+expect recipe().summary() == "flux=soda coats=3 hours=1.5"

@@ -75,10 +75,23 @@ fn suits<C: Owned + Equal>(condition: Condition<C>, parent: Domain<C>) -> Bool {
 }
 
 // Whether the configuration has exactly the active settings, each within its range.
-pub fn Space.allows<C: Owned + Equal>(self, config: Config<C>) -> Bool {
-  config.values.all((name, _) => @settings.any(setting => setting.name == name))
-    and @settings.all(setting => match config.values.get(setting.name) {
+pub fn Space.allows<C: Owned + Equal>(self, config: Config<C>) -> Bool { @misfit(config) is none }
+
+// Names a setting that's unknown, out of range, missing though it's active, or present though it
+// isn't.
+pub fn Space.misfit<C: Owned + Equal>(self, config: Config<C>) -> Text? {
+  for name, _ in config.values {
+    if not @settings.any(setting => setting.name == name) { return name }
+  }
+
+  for setting in @settings {
+    fits = match config.values.get(setting.name) {
       some(value) => setting.is_active(config) and setting.domain.has(value)
       none => not setting.is_active(config)
-    })
+    }
+
+    if not fits { return setting.name }
+  }
+
+  none
 }

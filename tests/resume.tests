@@ -1,0 +1,72 @@
+// Trials with the user's own configurations, and carrying on from a saved history.
+
+import json { Json }
+import random
+import tuner { BadConfig, Config, Trial, Tuner, Value }
+import ./spaces { Choice, training, training_loss }
+
+fn known_recipe() -> Config<Choice> {
+  var values = Map<Text, Value<Choice>>()
+  values["layers"] = :integer(1)
+  values["rate"] = :real(0.01)
+  values["optimizer"] = :category(:adam)
+  Config { values }
+}
+
+test "a known recipe becomes a trial like any other" {
+  var study = Tuner.new(training(), :minimize)
+  expect study.add(known_recipe()) == Trial { id: 0, config: known_recipe(), status: :pending }
+  study.tell(0, 1.4)
+  expect study.best()?.id == 0
+}
+
+test "an invalid configuration is refused, with the setting that's at fault" {
+  changes: List<(Text, Value<Choice>, Text)> = [
+    ("rate", :real(2.0), "rate"),
+    ("rate", :real(F64.nan()), "rate"),
+    ("rate", :integer(1), "rate"),
+    ("optimizer", :category(:cosine), "optimizer"),
+    ("dropout", :real(0.1), "dropout"),
+    ("layers", :integer(2), "dropout"),
+    ("width", :integer(2), "width"),
+  ]
+
+  for (name, value, at_fault) in changes {
+    var study = Tuner.new(training(), :minimize), config = known_recipe()
+    config.values[name] = value
+    expect study.add(config) fails BadConfig(e) and e.name == at_fault
+    expect study.trials.is_empty()
+  }
+}
+
+data Saved { trials: List<Trial<Choice>> }
+
+Saved is Json
+
+test "a history that's saved and added again gives the same suggestion" (seed: u8) {
+  var original = Tuner.new(training(), :minimize), rng = random.new(seed)
+  for id in 0..24 {
+    trial = original.ask(edit rng)
+    match id % 8 {
+      1 => original.tell_failed(id)
+      3 => original.abandon(id)
+      5 => {}
+      else => original.tell(id, training_loss(trial.config))
+    }
+  }
+
+  saved = json.decode<Saved>(json.encode(Saved { trials: original.trials }))
+  var resumed = Tuner.new(training(), :minimize)
+  for trial in saved.trials {
+    id = resumed.add(trial.config).id
+    match trial.status {
+      :scored(score) => resumed.tell(id, score)
+      :failed => resumed.tell_failed(id)
+      :abandoned => resumed.abandon(id)
+      :pending => {}
+    }
+  }
+
+  var same_rng = copy rng
+  expect resumed.ask(edit rng) == original.ask(edit same_rng)
+}
