@@ -3,6 +3,7 @@
 
 import ./config { Value }
 import ./domain { Domain, Integers, Reals }
+import ./validity { is_within }
 
 pub type Position = F64 where 0.0 <= it <= 1.0
 
@@ -18,6 +19,8 @@ pub type Point = List<Cell?>
 // Returns the value whose cell has this position.
 pub fn value_at<C: Owned + Copy + Equal>(domain: Domain<C>, position: Position) -> Value<C> {
   require not domain.is_empty()
+
+  claim is_within(result, domain)
 
   match domain {
     :integers(range) => :integer(integer_at(range, position))

@@ -3,11 +3,14 @@
 import ./axis { Axis, Point, Position }
 import ./config { Config }
 import ./space { Space }
+import ./validity { is_valid }
 
 // Turns a position for every setting into a configuration, leaving out the inactive settings. Every
 // suggestion is made here, so it's valid however its positions were chosen.
 pub fn config_at<C: Owned + Copy + Equal>(space: Space<C>, positions: [Position]) -> Config<C> {
   require positions.size == space.settings.size
+
+  claim is_valid(space.settings, result)
 
   var config = Config<C> { values: Map() }
   for at, setting in space.settings {

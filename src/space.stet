@@ -3,8 +3,17 @@
 import ./config { Config }
 import ./domain { Domain }
 import ./setting { Condition, Setting }
+import ./validity { is_valid }
 
 pub type Space<C: Owned> { pub readonly settings: List<Setting<C>> }
+  claim every at in 0..@settings.size {
+    every earlier in 0..at { @settings[earlier].name != @settings[at].name }
+  }
+  claim every at in 0..@settings.size {
+    every condition in @settings[at].conditions {
+      any earlier in 0..at { @settings[earlier].name == condition.parent }
+    }
+  }
 
 // Says which setting was described wrongly, and how.
 pub data BadSetting { name: Text, flaw: Flaw }
@@ -25,6 +34,8 @@ pub BadSetting is Shown {
 
 // A setting has to come after those that its conditions name, which rules out cycles.
 pub fn Space.new<C: Owned + Equal>(take settings: List<Setting<C>>) -> Space<C> fails BadSetting {
+  claim if succeeds { identical(result.settings, old settings) }
+
   for at, setting in settings {
     if setting_flaw(setting, settings[..at]) is some(flaw) {
       fail BadSetting { name: setting.name, flaw }
@@ -75,11 +86,17 @@ fn suits<C: Owned + Equal>(condition: Condition<C>, parent: Domain<C>) -> Bool {
 }
 
 // Whether the configuration has exactly the active settings, each within its range.
-pub fn Space.allows<C: Owned + Equal>(self, config: Config<C>) -> Bool { @misfit(config) is none }
+pub fn Space.allows<C: Owned + Equal>(self, config: Config<C>) -> Bool {
+  claim result == is_valid(@settings, config)
+
+  @misfit(config) is none
+}
 
 // Names a setting that's unknown, out of range, missing though it's active, or present though it
 // isn't.
 pub fn Space.misfit<C: Owned + Equal>(self, config: Config<C>) -> Text? {
+  claim (result is none) == is_valid(@settings, config)
+
   for name, _ in config.values {
     if not @settings.any(setting => setting.name == name) { return name }
   }

@@ -1,0 +1,41 @@
+// What "valid" means in the claims. It's written from the spec, and shares no code with the
+// functions that make or check a configuration.
+
+import ./config { Config, Value }
+import ./domain { Domain }
+import ./setting { Setting }
+
+// Exactly the active settings are present, and each is within its range.
+pub spec fn is_valid<C: Owned + Equal>(settings: [Setting<C>], config: Config<C>) -> Bool {
+  has_only(settings, config) and every setting in settings { is_right(setting, config) }
+}
+
+pub spec fn has_only<C: Owned + Equal>(settings: [Setting<C>], config: Config<C>) -> Bool {
+  every name, _ in config.values {
+    any setting in settings { setting.name == name }
+  }
+}
+
+pub spec fn is_right<C: Owned + Equal>(setting: Setting<C>, config: Config<C>) -> Bool {
+  if conditions_hold(setting, config) {
+    takes(config, setting.name, setting.domain)
+  } else {
+    not config.values.has(setting.name)
+  }
+}
+
+pub spec fn conditions_hold<C: Owned + Equal>(setting: Setting<C>, config: Config<C>) -> Bool {
+  every condition in setting.conditions { takes(config, condition.parent, condition.values) }
+}
+
+pub spec fn takes<C: Owned + Equal>(config: Config<C>, name: Str, domain: Domain<C>) -> Bool {
+  config.values.get(name) is some(value) and is_within(value, domain)
+}
+
+pub spec fn is_within<C: Owned + Equal>(value: Value<C>, domain: Domain<C>) -> Bool {
+  match value {
+    :integer(number) => domain is :integers(range) and range.low <= number <= range.high
+    :real(number) => domain is :reals(range) and range.low <= number <= range.high
+    :category(category) => domain is :categories(categories) and categories.has(category)
+  }
+}
