@@ -5,10 +5,12 @@ pub module
 import random { Rng }
 import ./src/config
 import ./src/domain
+import ./src/point
 import ./src/search
 import ./src/setting
 import ./src/space
 import ./src/trial
+import ./src/validity { is_valid }
 
 pub type Condition<C: Owned> = setting.Condition<C>
 
@@ -38,6 +40,19 @@ pub type Tuner<C: Owned + Copy + Equal> {
   pub readonly options: Options,
   pub readonly trials: List<Trial<C>>,
 }
+  claim every id, each in @trials { each.id == id and is_valid(@space.settings, each.config) }
+  claim every each in @trials {
+    if each.status is :scored(score) { score.is_finite() }
+  }
+  // Only a pending trial ever changes, and only in its status.
+  claim every pub method {
+    identical(self, Tuner { ..old self, trials: @trials })
+      and @trials.size >= old @trials.size
+      and every id, before in old @trials {
+        identical(@trials[id].config, before.config)
+          and (before.status is :pending or identical(@trials[id].status, before.status))
+      }
+  }
 
 // Why a report was refused. Each case holds the id that was reported.
 pub type Refusal = unknown_trial(Int) | already_finished(Int) | score_not_finite(Int)
@@ -67,32 +82,62 @@ pub fn Tuner.new(take space: Space<C>, goal: Goal, options: Options = Options {}
 
 // Starts a trial, and returns it. It's pending until it's reported, and any number may be pending.
 pub fn Tuner.ask(edit self, edit rng: Rng) -> Trial<C> uses nothing {
-  @start(search.suggest(@space, @goal, @options, @trials, edit rng))
+  claim is_valid(@space.settings, result.config)
+  claim result.status is :pending and identical(@trials, old @trials + [result])
+
+  positions = search.propose(@space, @goal, @options, @trials, edit rng)
+  @start(point.config_at(@space, positions))
 }
 
 // Starts a trial with a configuration of the caller's own, such as a known recipe. Adding and
 // reporting the trials of a saved history, in order, carries on from where it stopped.
 pub fn Tuner.add(edit self, take config: Config<C>) -> Trial<C> fails BadConfig {
+  claim succeeds == is_valid(@space.settings, old config)
+  claim if succeeds {
+    identical(result.config, old config)
+      and result.status is :pending
+      and identical(@trials, old @trials + [result])
+  } else {
+    identical(self, old self)
+  }
+
   if @space.misfit(config) is some(name) { fail BadConfig { name } }
   @start(config)
 }
 
 fn Tuner.start(edit self, take config: Config<C>) -> Trial<C> {
+  proved require is_valid(@space.settings, config)
+
   started = Trial { id: @trials.size, config, status: :pending }
   @trials.push(started)
   started
 }
 
 // Reports a pending trial's score. If the score is NaN or infinite, the trial stays pending.
-pub fn Tuner.tell(edit self, id: Int, score: F64) fails Refusal { @finish(id, :scored(score)) }
+pub fn Tuner.tell(edit self, id: Int, score: F64) fails Refusal {
+  claim succeeds == ((old self).is_pending(id) and score.is_finite())
+  claim if succeeds { @differs_by(old self, id, :scored(score)) } else { identical(self, old self) }
+
+  @finish(id, :scored(score))
+}
 
 // Reports that a pending trial's settings gave no score, as when training diverges or a sample
 // cracks. Later suggestions treat it as one of the worse results.
-pub fn Tuner.tell_failed(edit self, id: Int) fails Refusal { @finish(id, :failed) }
+pub fn Tuner.tell_failed(edit self, id: Int) fails Refusal {
+  claim succeeds == (old self).is_pending(id)
+  claim if succeeds { @differs_by(old self, id, :failed) } else { identical(self, old self) }
+
+  @finish(id, :failed)
+}
 
 // Gives up a pending trial for a reason that has nothing to do with its settings, such as a power
 // cut.
-pub fn Tuner.abandon(edit self, id: Int) fails Refusal { @finish(id, :abandoned) }
+pub fn Tuner.abandon(edit self, id: Int) fails Refusal {
+  claim succeeds == (old self).is_pending(id)
+  claim if succeeds { @differs_by(old self, id, :abandoned) } else { identical(self, old self) }
+
+  @finish(id, :abandoned)
+}
 
 fn Tuner.finish(edit self, id: Int, status: Status) fails Refusal {
   if not (0 <= id < @trials.size) { fail :unknown_trial(id) }
@@ -103,8 +148,23 @@ fn Tuner.finish(edit self, id: Int, status: Status) fails Refusal {
 
 // Returns the trial with the best score, or the earliest of those that tie for it.
 pub fn Tuner.best(self) -> Trial<C>? {
+  claim (result is none) == @trials.all(each => each.status is not :scored(_))
+  claim if result is some(winner) {
+    0 <= winner.id < @trials.size
+      and identical(winner, @trials[winner.id])
+      and every other in @trials { @is_no_worse(winner, other) }
+  }
+
   var best: (Int, F64)? = none
   for id, each in @trials {
+    invariant match best {
+      none => every other in @trials[..id] { other.status is not :scored(_) }
+      some((winner, least)) => 0 <= winner < id
+        and @trials[winner].status is :scored(top)
+        and least == @goal.loss(top)
+        and every other in @trials[..id] { @is_no_worse(@trials[winner], other) }
+    }
+
     :scored(score) = each.status else continue
     loss = @goal.loss(score)
     if best is some((_, least)) and least <= loss { continue }
@@ -112,4 +172,30 @@ pub fn Tuner.best(self) -> Trial<C>? {
   }
 
   @trials[(try best).0]
+}
+
+// The claims above are written in terms of these definitions, which are never compiled.
+
+pub spec fn Tuner.is_pending(self, id: Int) -> Bool {
+  0 <= id < @trials.size and @trials[id].status is :pending
+}
+
+// The trial with this id has the new status, and every other trial is as it was.
+pub spec fn Tuner.differs_by(self, before: Tuner<C>, id: Int, status: Status) -> Bool {
+  @trials.size == before.trials.size and every at, each in before.trials {
+    identical(@trials[at], if at == id { Trial { ..each, status } } else { each })
+  }
+}
+
+// The winner has a score. If the other has one too, it's worse, or it's equal and no earlier.
+spec fn Tuner.is_no_worse(self, winner: Trial<C>, other: Trial<C>) -> Bool {
+  :scored(best) = winner.status else return false
+  :scored(score) = other.status else return true
+  if score == best {
+    winner.id <= other.id
+  } else if @goal == :minimize {
+    best < score
+  } else {
+    best > score
+  }
 }

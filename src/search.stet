@@ -3,7 +3,6 @@
 
 import random { Rng }
 import ./axis { Axis, Point, Position }
-import ./config { Config }
 import ./crowding
 import ./parzen { Parzen }
 import ./point
@@ -31,20 +30,22 @@ const spare_draws = 100
 data History { better: List<Point>, worse: List<Point>, pending: List<Point>, scored_count: Size }
 
 // The counts say how many trials have this very configuration.
-data Candidate<C: Owned> {
-  config: Config<C>,
+data Candidate {
+  positions: List<Position>,
   point: Point,
   pending_repeats: Size,
   finished_repeats: Size,
 }
 
-pub fn suggest<C: Owned + Copy + Equal>(
+// Returns a position for each setting. Nothing here can make a suggestion invalid, since
+// point.config_at makes a valid one from any positions.
+pub fn propose<C: Owned + Copy + Equal>(
   space: Space<C>,
   goal: Goal,
   options: Options,
   trials: [Trial<C>],
   edit rng: Rng,
-) -> Config<C> {
+) -> List<Position> {
   axes = point.axes_of(space)
   history = history_of(space, goal, trials)
   if history.scored_count < options.opening_trials {
@@ -67,7 +68,7 @@ fn draw<C: Owned + Copy + Equal>(
   source: Parzen,
   count: Size,
   edit rng: Rng,
-) -> List<Candidate<C>> {
+) -> List<Candidate> {
   var candidates = List.filled_by(count, _ => candidate_at(space, history, source.sample(edit rng)))
   if candidates.all(each => each.pending_repeats + each.finished_repeats > 0) {
     anywhere = Parzen.uniform(point.axes_of(space))
@@ -82,12 +83,11 @@ fn draw<C: Owned + Copy + Equal>(
 fn candidate_at<C: Owned + Copy + Equal>(
   space: Space<C>,
   history: History,
-  positions: [Position],
-) -> Candidate<C> {
-  config = point.config_at(space, positions)
-  at = point.point_of(space, config)
+  take positions: List<Position>,
+) -> Candidate {
+  at = point.point_of(space, point.config_at(space, positions))
   Candidate {
-    config,
+    positions,
     point: at,
     pending_repeats: history.pending.count(other => other == at),
     finished_repeats: history.better.count(other => other == at)
@@ -98,12 +98,12 @@ fn candidate_at<C: Owned + Copy + Equal>(
 // Something new beats repeating a finished trial, which beats repeating a pending one. After that,
 // the highest merit wins, less a penalty for being near pending trials. Their share of the worse
 // density isn't enough by itself, since it shrinks as the history grows.
-fn choose<C: Owned + Copy>(
+fn choose(
   axes: [Axis],
   history: History,
-  candidates: [Candidate<C>],
+  candidates: [Candidate],
   merits: [F64],
-) -> Config<C> {
+) -> List<Position> {
   radius = crowding.radius_after(history.scored_count)
   ranks = List.filled_by(candidates.size, at => {
     each = candidates[at]
@@ -112,7 +112,7 @@ fn choose<C: Owned + Copy>(
   })
 
   winner = ranks.find_min_by(rank => rank) else panic("there's at least one candidate")
-  candidates[winner].config
+  candidates[winner].positions
 }
 
 // With this noise for their merits, each candidate's chance is in proportion to its clearance. Just
