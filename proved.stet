@@ -1,0 +1,59 @@
+// Rules about more than one call. This file is only here for its proofs, and users can't import it.
+
+import random { Rng }
+import ./tuner { Tuner }
+
+pub type Report = score(F64) | failure | abandonment
+
+// Returns whether the report was accepted.
+fn send(edit study: Tuner<Text>, id: Int, report: Report) -> Bool {
+  {
+    match report {
+      :score(score) => study.tell(id, score)
+      :failure => study.tell_failed(id)
+      :abandonment => study.abandon(id)
+    }
+  } catch _ {
+    return false
+  }
+
+  true
+}
+
+// Two reports on different trials get the same answers in either order, and leave the same tuner.
+// Swapping neighbors in this way leads from any order to any other.
+pub fn reports_commute(
+  study: Tuner<Text>,
+  a: Int,
+  for_a: Report,
+  b: Int,
+  for_b: Report,
+) -> ProofOnly<Bool> {
+  require a != b
+
+  claim result
+
+  var one = copy study, other = copy study
+  a_first = send(edit one, a, for_a)
+  b_second = send(edit one, b, for_b)
+  b_first = send(edit other, b, for_b)
+  a_second = send(edit other, a, for_a)
+  proof_only(a_first == a_second and b_first == b_second and identical(one, other))
+}
+
+// A suggestion depends on nothing but what a user can read from the tuner, and the random numbers.
+pub fn same_history_same_suggestion(
+  take one: Tuner<Text>,
+  take other: Tuner<Text>,
+  rng: Rng,
+) -> ProofOnly<Bool> {
+  proved require identical(one.space, other.space) and identical(one.trials, other.trials)
+  proved require one.goal == other.goal and one.options == other.options
+
+  claim result
+
+  var first = one, second = other, first_rng = copy rng, second_rng = copy rng
+  first_trial = first.ask(edit first_rng)
+  second_trial = second.ask(edit second_rng)
+  proof_only(identical(first_trial, second_trial) and identical(first_rng, second_rng))
+}
