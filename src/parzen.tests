@@ -62,3 +62,10 @@ test "the log density stays finite with a thousand axes" {
   expect parzen.log_density(near) > 1000.0 and parzen.log_density(near).is_finite()
   expect parzen.log_density(List.filled(1000, real(1.0))).is_near((0.1).ln(), 1e-9)
 }
+
+test "however many points agree on an integer, its neighbors stay within reach" {
+  agreed: Point = [axis.slot_cell(5, 2)]
+  parzen = Parzen.new([:ordered], List.filled(25, agreed), List.filled(25, 1.0))
+  neighbor = parzen.log_density([axis.slot_cell(5, 3)])
+  expect neighbor > parzen.log_density([axis.slot_cell(5, 4)]) + 2.0
+}

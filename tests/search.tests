@@ -144,30 +144,44 @@ test "suggestions are valid in the widest and narrowest spaces" {
   expect study.trials.all(trial => study.space.allows(trial.config))
 }
 
-// Asks for eight trials of a square at once, and returns the distance between the closest two.
+// Asks for eight trials of a cube at once, and returns the distance between the closest two.
 fn closest_in_batch(edit study: Tuner<Choice>, seed: Int) -> F64 {
   var rng = random.new(seed), closest = F64.infinity()
   batch = List.filled_by(8, _ => study.ask(edit rng).config)
   for at, a in batch {
     for b in batch[..at] {
-      closest = min(closest, (a.real("x0") - b.real("x0")).hypot(a.real("x1") - b.real("x1")))
+      var distance = 0.0
+      for name, _ in a.values { distance = distance.hypot(a.real(name) - b.real(name)) }
+      closest = min(closest, distance)
     }
   }
 
   closest
 }
 
-// If pending trials were ignored, these distances would average about 0.085, 0.02 and 0.007.
+// If pending trials were ignored, these distances would average about 0.085, 0.02, 0.007 and 0.14.
 test "pending trials keep new ones at a distance, early and late" {
-  (finished, least) = each((0, 0.11), (20, 0.05), (60, 0.02))
+  (dimensions, finished, least) = each((2, 0, 0.11), (2, 20, 0.05), (2, 60, 0.02), (4, 20, 0.2))
   var total = 0.0
   for seed in 0..20 {
-    var study = Tuner.new(cube(2), :minimize)
+    var study = Tuner.new(cube(dimensions), :minimize)
     run(edit study, seed, finished, bowl)
     total += closest_in_batch(edit study, 100 + seed)
   }
 
   expect total / 20.0 > least
+}
+
+test "an opening batch isn't driven to the edges" {
+  var near_edge = 0
+  for seed in 0..50 {
+    var study = Tuner.new(cube(2), :minimize), rng = random.new(seed)
+    for _ in 0..8 {
+      if (study.ask(edit rng).config.real("x0") - 0.5).abs() > 0.4 { near_edge += 1 }
+    }
+  }
+
+  expect 55 <= near_edge <= 115  // An even spread would put 80 of these 400 there.
 }
 
 test "batches that finish out of order still beat random search" {
