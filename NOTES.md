@@ -16,3 +16,16 @@ None of these blocks anything. Each has the answer that the package gives today.
 5. A result that I reported is never lost, altered or credited to another trial.
 6. Suggestions come to resemble my better results, and beat picking at random.
 7. Trials that I run at the same time are steered away from each other.
+
+## Other rules that a user would notice
+- A description is refused for a repeated name or category, an empty range or list, a bound that isn't
+  finite, a log scale that reaches 0, or a condition on values that its parent can't take.
+- An integer condition only has to overlap its parent's range. Conditions that contradict each other
+  aren't noticed, and their setting is never active.
+- A setting may have a single value, and a space may have no settings.
+- Ids count up from 0 in each tuner, so an id from another tuner can't be told from one of its own.
+- Failed trials don't count toward the opening, so while every trial fails, suggestions stay random.
+- Only the ranks of scores matter, and of two equal scores the earlier trial ranks higher.
+- `ask` never refuses. Once a small space is used up it repeats, and prefers configurations with the
+  fewest pending trials.
+- `add` accepts a configuration that has been tried before, as for measuring noise.
