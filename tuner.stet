@@ -12,26 +12,25 @@ import ./src/space
 import ./src/trial
 import ./src/validity { is_valid }
 
-pub type Condition<C: Owned> = setting.Condition<C>
-
-pub type Reals = domain.Reals
-
-pub type Integers = domain.Integers
-
-pub type Domain<C: Owned> = domain.Domain<C>
-
+// Describing the settings.
 pub type Setting<C: Owned> = setting.Setting<C>
+pub type Condition<C: Owned> = setting.Condition<C>
 pub type Scale = domain.Scale
+pub type Domain<C: Owned> = domain.Domain<C>
+pub type Integers = domain.Integers
+pub type Reals = domain.Reals
 pub type Space<C: Owned> = space.Space<C>
 pub type BadSetting = space.BadSetting
 pub type Flaw = space.Flaw
+
+// Running trials.
+pub type Goal = trial.Goal
+pub type Options = search.Options
+pub type Trial<C: Owned> = trial.Trial<C>
+pub type Status = trial.Status
 pub type Config<C: Owned> = config.Config<C>
 pub type Value<C: Owned> = config.Value<C>
 pub type LookupError = config.LookupError
-pub type Trial<C: Owned> = trial.Trial<C>
-pub type Status = trial.Status
-pub type Goal = trial.Goal
-pub type Options = search.Options
 
 // C is the user's own type of category. A trial's id is its position in `trials`.
 pub type Tuner<C: Owned + Copy + Equal> {
