@@ -90,7 +90,8 @@ about 1 ms at 100 trials, and 100 ms at 10,000.
 - No trial is ever removed, no configuration changes, and a finished trial keeps its result.
 - `best` returns the trial with the best score, the earliest in a tie, and none only if there's no score.
 
-The proofs are about calls that return, and are checked with Int or Text for the category type.
+The proofs are about calls that return. They're checked for the category types that this project uses
+(Int, Text and the demo's variant), and not for every type at once.
 
 These are only tested: that `ask` returns without a panic, even for the widest and narrowest ranges;
 that suggestions beat random search, avoid failures and keep away from pending trials; the densities
