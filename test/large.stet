@@ -34,4 +34,14 @@ fn main() {
 
     Console.print("{size} trials: {(Clock.monotonic() - start) / 5} for a suggestion")
   }
+
+  // Keep a call of `best` here. `stet prove` reports its loop's invariant as not proved for any
+  // program that doesn't call it, even though another program's proof covers it.
+  scores = study.trials.filter_map(trial => {
+    if trial.status is :scored(score) { score } else { none }
+  })
+
+  if not (study.best()?.status is some(:scored(least)) and least == scores.min()) {
+    panic("the best trial has the lowest score")
+  }
 }
