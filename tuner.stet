@@ -76,7 +76,8 @@ pub BadConfig is Shown {
 }
 
 pub fn Tuner.new(take space: Space<C>, goal: Goal, options: Options = Options {}) -> Tuner<C> {
-  claim identical(result.space, old space) and result.goal == goal and result.trials.is_empty()
+  claim identical(result.space, old space) and result.goal == goal and result.options == options
+  claim result.trials.is_empty()
 
   Tuner { space, goal, options, trials: [] }
 }

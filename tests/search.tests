@@ -2,8 +2,8 @@
 // leave room for a change to the random numbers.
 
 import random
-import tuner { Config, Goal, Options, Setting, Space, Trial, Tuner }
-import ./spaces { Choice, bowl, cube, expect_valid_training, training, training_loss }
+import tuner { Config, Goal, Options, Setting, Space, Status, Trial, Tuner }
+import ./spaces { Choice, bowl, cube, expect_valid_training, set_status, training, training_loss }
 
 const never_stop_opening = Options { opening_trials: 1000 }
 
@@ -61,6 +61,33 @@ test "scores make no difference until the opening is over" {
   run(edit lowest, 1, 7, bowl)
   run(edit highest, 1, 7, bowl)
   expect lowest.trials[..6] == highest.trials[..6] and lowest.trials[6] != highest.trials[6]
+}
+
+test "by default the opening lasts for 10 scores, and 24 candidates are compared" {
+  expect Tuner.new(cube(2), :minimize).options == Options { opening_trials: 10, candidates: 24 }
+}
+
+test "only trials with a score count toward the opening" {
+  var study = Tuner.new(cube(2), :minimize), rng = random.new(1)
+  var still_opening = Tuner.new(cube(2), :minimize, never_stop_opening)
+  without_score = each(Status.failed, Status.abandoned, Status.pending)
+  for id in 0..22 {
+    var same_rng = copy rng
+    trial = study.ask(edit rng)
+    expect still_opening.ask(edit same_rng) == trial
+
+    status = if id < 12 { without_score } else { Status.scored(bowl(trial.config)) }
+    set_status(edit study, id, status)
+    set_status(edit still_opening, id, status)
+  }
+
+  var same_rng = copy rng
+  expect study.ask(edit rng) != still_opening.ask(edit same_rng)
+}
+
+test "more candidates make the search greedier" {
+  losses = [1, 4, 24].map(candidates => typical_loss(cube(4), Options { candidates }, bowl))
+  expect losses[0] > losses[1] > losses[2]
 }
 
 test "it learns to avoid settings that fail" {

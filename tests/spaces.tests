@@ -1,6 +1,6 @@
-// Spaces that several files of tests use.
+// Spaces and helpers that several files of tests use.
 
-import tuner { Condition, Config, Setting, Space }
+import tuner { Condition, Config, Setting, Space, Status, Tuner }
 
 pub type Choice = sgd | adam | constant | cosine
 
@@ -63,4 +63,14 @@ pub fn bowl(config: Config<Choice>) -> F64 {
   var total = 0.0
   for name, _ in config.values { total += (config.real(name) - 0.3).powi(2) }
   total
+}
+
+// Gives a pending trial this status.
+pub fn set_status(edit study: Tuner<Choice>, id: Int, status: Status) {
+  match status {
+    :scored(score) => study.tell(id, score)
+    :failed => study.tell_failed(id)
+    :abandoned => study.abandon(id)
+    :pending => {}
+  }
 }
