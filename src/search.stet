@@ -120,8 +120,19 @@ fn choose(
 fn gumbel(edit rng: Rng) -> F64 { -(-rng.float().ln()).ln() }
 
 fn history_of<C: Owned + Equal>(space: Space<C>, goal: Goal, trials: [Trial<C>]) -> History {
+  spec scores = trials.count(trial => trial.status is :scored(_))
+
+  // Only scores count toward the opening. The better group is a tenth of them, and at most 25.
+  claim result.scored_count == scores and result.better.size == min((scores + 9) / 10, 25)
+  claim result.worse.size
+    == scores - result.better.size + trials.count(trial => trial.status is :failed)
+  claim result.pending.size == trials.count(trial => trial.status is :pending)
+
   var scored = List<(F64, Point)>(), worse = List<Point>(), pending = List<Point>()
-  for trial in trials {
+  for id, trial in trials {
+    invariant scored.size == trials[..id].count(each => each.status is :scored(_))
+    invariant worse.size == trials[..id].count(each => each.status is :failed)
+
     match trial.status {
       :scored(score) => scored.push((goal.loss(score), point.point_of(space, trial.config)))
       :failed => worse.push(point.point_of(space, trial.config))
@@ -135,7 +146,11 @@ fn history_of<C: Owned + Equal>(space: Space<C>, goal: Goal, trials: [Trial<C>])
   scored_count = scored.size
   better_count = min((scored_count * better_percent).ceil_div(100), max_better)
   var better = List<Point>()
-  for (_, at) in take scored {
+  spec failed_count = worse.size
+  for rank, (_, at) in take scored {
+    invariant better.size == min(rank, better_count)
+    invariant worse.size == failed_count + rank - better.size
+
     if better.size < better_count { better.push(at) } else { worse.push(at) }
   }
 

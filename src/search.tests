@@ -1,2 +1,44 @@
+import ./config { Config, Value }
+import ./setting { Setting }
+import ./trial { Status }
+
 expect rank_weights(3) == [1.5, 1.0, 0.5]
 expect rank_weights(1) == [1.0]
+
+// The ids of the trials in each group.
+data Groups { better: List<Int>, worse: List<Int>, pending: List<Int> }
+
+// Each trial has its id as its only value, so its point says which trial it is.
+fn groups_of(goal: Goal, statuses: [Status]) -> Groups {
+  space = Space<Text>.new([Setting.integer("id", 0, 999)])
+  trials = List.filled_by(statuses.size, id => {
+    config = Config<Text> { values: Map.of_pairs([("id", Value<Text>.integer(id))]) }
+    Trial { id, config, status: statuses[id] }
+  })
+
+  history = history_of(space, goal, trials)
+  Groups { better: ids(history.better), worse: ids(history.worse), pending: ids(history.pending) }
+}
+
+fn ids(points: [Point]) -> List<Int> {
+  points.map(at => axis.slot_at(1000, at[0]?.center else panic("the id is always active")))
+}
+
+test "the better group is the best tenth, rounded up, and at most 25" {
+  (count, size) = each((0, 0), (1, 1), (10, 1), (11, 2), (240, 24), (241, 25), (251, 25), (999, 25))
+  rising = List.filled_by(count, id => Status.scored(F64(id)))
+  expect groups_of(:minimize, rising).better == List.filled_by(size, rank => rank)
+  expect groups_of(:maximize, rising).better == List.filled_by(size, rank => count - 1 - rank)
+  expect groups_of(:minimize, rising).worse == List.filled_by(count - size, rank => size + rank)
+}
+
+test "a failed trial is a worse one, and an abandoned trial is in no group" {
+  groups = groups_of(:minimize, [:failed, :abandoned, :scored(2.0), :pending, :scored(1.0)])
+  expect groups == Groups { better: [4], worse: [0, 2], pending: [3] }
+}
+
+test "of equal scores the earlier ranks higher, even if they're zeros of opposite signs" {
+  first = each(0.0, -0.0)
+  tied = List.filled_by(30, id => Status.scored(if id % 2 == 0 { first } else { -first }))
+  expect groups_of(each(Goal.all), tied).better == [0, 1, 2]
+}
