@@ -21,3 +21,5 @@ test "another category or branch isn't a neighbor" {
   expect clearance(at(1, 0.5), [at(0, 0.5)]) == 0.0
   expect clearance([axis.slot_cell(1000, 0), none], [at(0, 0.5)]) == 0.0
 }
+
+expect radius_after(0) == 0.1 and radius_after(3) == 0.05 and radius_after(99) == 0.01

@@ -1,0 +1,164 @@
+// A slow, plain version of README.md's "How it chooses", with its own copy of every number there.
+// It shares two things with the package, which have their own tests: laying values along axes, and
+// drawing from a density. Change it only when the README changes.
+
+import math
+import random { Rng }
+import tuner { Goal, Options, Setting, Space, Status, Tuner }
+import /src/axis { Axis, Cell, Point }
+import /src/parzen { Parzen }
+import /src/point
+import ./spaces { Choice, cube, set_status, training }
+
+data Group { points: List<Point> = [], weights: List<F64> = [] }
+
+fn Group.add(edit self, at: Point, weight: F64) {
+  @points.push(at)
+  @weights.push(weight)
+}
+
+// The density on one axis at x, of the kernel around a cell. `cells` are all that its group has.
+fn kernel(kind: Axis, cells: [Cell], cell: Cell, x: F64) -> F64 {
+  n = F64(cells.size)
+  if kind is :unordered(categories) {
+    k = F64(categories)
+    stray = k / (k + n)
+    return if x == cell.center { stray + (1.0 - stray) * k } else { stray }
+  }
+
+  mean = math.sum_of(cells, other => other.center) / n
+  deviation = (math.sum_of(cells, other => (other.center - mean).powi(2)) / n).sqrt()
+  width = max(max(deviation * n.pow(-0.2), 0.5 / (n + 1.0)), max(0.01, cell.width / 2.0))
+  inside = normal_below((1.0 - cell.center) / width) - normal_below(-cell.center / width)
+  (-((x - cell.center) / width).powi(2) / 2.0).exp() / (width * math.tau.sqrt() * inside)
+}
+
+fn normal_below(z: F64) -> F64 { (-z / (2.0).sqrt()).erfc() / 2.0 }
+
+fn Group.density(self, axes: [Axis], at: Point) -> F64 {
+  var heights = copy @weights
+  for index, kind in axes {
+    some(x) = at[index] else continue
+    cells = @points.filter_map(member => member[index])
+    for member, other in @points {
+      if other[index] is some(cell) { heights[member] *= kernel(kind, cells, cell, x.center) }
+    }
+  }
+
+  (math.sum(heights) + 1.0) / (math.sum(@weights) + 1.0)  // The prior has a weight of 1.
+}
+
+// From 0, where the points are the same, to 1 where they're far apart or on different branches.
+fn clearance(axes: [Axis], a: Point, b: Point, radius: F64) -> F64 {
+  var distance = 0.0
+  for index, kind in axes {
+    if a[index] == b[index] { continue }
+    (some(x), some(y), :ordered) = (a[index], b[index], kind) else return 1.0
+    distance = distance.hypot(x.center - y.center)
+  }
+
+  1.0 - (-(distance / radius).powi(2) / 2.0).exp()
+}
+
+fn draw(space: Space<Choice>, source: Parzen, count: Size, edit rng: Rng) -> List<Point> {
+  List.filled_by(count, _ => point.point_of(space, point.config_at(space, source.sample(edit rng))))
+}
+
+// Returns the points that `ask` may choose. There's more than one if only rounding separates them.
+fn choices(study: Tuner<Choice>, edit rng: Rng) -> List<Point> {
+  axes = point.axes_of(study.space)
+  losses = study.trials.filter_map(trial => match trial.status {
+    :scored(score) => some((if study.goal == :minimize { score } else { -score }, trial.id))
+    else => none
+  })
+
+  size = min(25, (losses.size + 9) / 10)
+  best_ids = losses.sorted().first_items(size).map(entry => entry.1)
+  var better = Group {}, worse = Group {}, pending = List<Point>(), finished = List<Point>()
+  for rank, id in best_ids {
+    weight = 2.0 * F64(size - rank) / F64(size + 1)
+    better.add(point.point_of(study.space, study.trials[id].config), weight)
+  }
+
+  for trial in study.trials {
+    if trial.status == :abandoned { continue }
+    at = point.point_of(study.space, trial.config)
+    if not best_ids.has(trial.id) { worse.add(at, 1.0) }
+    if trial.status == :pending { pending.push(at) } else { finished.push(at) }
+  }
+
+  is_opening = losses.size < study.options.opening_trials
+  anywhere = Parzen.uniform(axes)
+  source = if is_opening { anywhere } else { Parzen.new(axes, better.points, better.weights) }
+  var candidates = draw(study.space, source, study.options.candidates, edit rng)
+  if candidates.all(at => pending.has(at) or finished.has(at)) {
+    candidates += draw(study.space, anywhere, 100, edit rng)
+  }
+
+  radius = 0.1 / F64(losses.size + 1).sqrt()
+  ranks = candidates.map(at => {
+    var merit = if is_opening {
+      -1.0 / rng.float().ln()
+    } else {
+      better.density(axes, at) / worse.density(axes, at)
+    }
+
+    for other in pending { merit *= clearance(axes, at, other, radius) }
+    ((pending.count(other => other == at), finished.has(at)), -merit, at)
+  })
+
+  (repeats, cost, _) = ranks.min_by(rank => (rank.0, rank.1)) else panic("there's a candidate")
+  ranks.filter(rank => rank.0 == repeats and rank.1 <= cost * (1.0 - 1e-9)).map(rank => rank.2)
+}
+
+fn ask_both(edit study: Tuner<Choice>, edit rng: Rng) -> Int {
+  var same_rng = copy rng
+  expected = choices(study, edit same_rng)
+  trial = study.ask(edit rng)
+  expect expected.has(point.point_of(study.space, trial.config))
+  expect rng.next() == same_rng.next()  // They drew equally many numbers.
+  trial.id
+}
+
+// Scores often tie, and favor low values of the first setting.
+fn outcome(study: Tuner<Choice>, id: Int, edit rng: Rng) -> Status {
+  first = point.point_of(study.space, study.trials[id].config)[0]?.center else 0.0
+  match rng.below(8) {
+    0 => :failed
+    1 => :abandoned
+    2 | 3 => :pending
+    else => :scored((first * 20.0).floor() + F64(rng.below(2)))
+  }
+}
+
+type Opening = Int where 0 <= it <= 12
+type Candidates = Int where 1 <= it <= 30
+
+test "each suggestion is the one that the README's rules choose" (
+  seed: u8,
+  goal: Goal,
+  opening_trials: Opening,
+  candidates: Candidates,
+) {
+  small = Space<Choice>.new([Setting.integer("layers", 1, 4), Setting.category("a", [:sgd, :adam])])
+  for space in [training(), cube(1), small] {
+    var study = Tuner.new(space, goal, Options { opening_trials, candidates })
+    var rng = random.new(seed)
+    for _ in 0..32 {
+      id = ask_both(edit study, edit rng)
+      set_status(edit study, id, outcome(study, id, edit rng))
+    }
+  }
+}
+
+test "the README's rules still choose once the better group is full" {
+  var study = Tuner.new(cube(2), :minimize), rng = random.new(each(0..3))
+  for id in 0..600 {
+    var fresh = Tuner.new(cube(2), :minimize, Options { candidates: 1 })
+    _ = study.add(fresh.ask(edit rng).config)
+    set_status(edit study, id, outcome(study, id, edit rng))
+  }
+
+  expect study.trials.count(trial => trial.status is :scored(_)) > 260
+  for _ in 0..5 { _ = ask_both(edit study, edit rng) }
+}
