@@ -19,7 +19,7 @@ pub type Scale = domain.Scale
 pub type Domain<C: Owned> = domain.Domain<C>
 pub type Integers = domain.Integers
 pub type Reals = domain.Reals
-pub type Space<C: Owned> = space.Space<C>
+pub type Space<C: Owned + Equal> = space.Space<C>
 pub type BadSetting = space.BadSetting
 pub type Flaw = space.Flaw
 

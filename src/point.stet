@@ -29,7 +29,7 @@ pub fn point_of<C: Owned + Equal>(space: Space<C>, config: Config<C>) -> Point {
   })
 }
 
-pub fn axes_of<C: Owned>(space: Space<C>) -> List<Axis> {
+pub fn axes_of<C: Owned + Equal>(space: Space<C>) -> List<Axis> {
   space.settings.map(setting => match setting.domain {
     :integers(_) | :reals(_) => Axis.ordered
     :categories(categories) => Axis.unordered(categories.size)

@@ -1,11 +1,13 @@
 // The search space: a list of settings that has been checked to make sense.
 
 import ./config { Config }
+import ./description { can_take, is_good, is_good_at, is_searchable, may_follow }
 import ./domain { Domain }
 import ./setting { Condition, Setting }
 import ./validity { is_valid }
 
-pub type Space<C: Owned> { pub readonly settings: List<Setting<C>> }
+pub type Space<C: Owned + Equal> { pub readonly settings: List<Setting<C>> }
+  claim every setting in @settings { is_searchable(setting.domain) }
   claim every at in 0..@settings.size {
     every earlier in 0..at { @settings[earlier].name != @settings[at].name }
   }
@@ -33,10 +35,22 @@ pub BadSetting is Shown {
 }
 
 // A setting has to come after those that its conditions name, which rules out cycles.
-pub fn Space.new<C: Owned + Equal>(take settings: List<Setting<C>>) -> Space<C> fails BadSetting {
+pub fn Space.new(take settings: List<Setting<C>>) -> Space<C> fails BadSetting {
+  claim succeeds == is_good(old settings)
   claim if succeeds { identical(result.settings, old settings) }
 
+  // A refusal names the first setting that's at fault.
+  claim if fails BadSetting(bad) {
+    any at, setting in old settings {
+      setting.name == bad.name
+        and not is_good_at(old settings, at)
+        and every before in 0..at { is_good_at(old settings, before) }
+    }
+  }
+
   for at, setting in settings {
+    invariant every before in 0..at { is_good_at(settings, before) }
+
     if setting_flaw(setting, settings[..at]) is some(flaw) {
       fail BadSetting { name: setting.name, flaw }
     }
@@ -46,6 +60,12 @@ pub fn Space.new<C: Owned + Equal>(take settings: List<Setting<C>>) -> Space<C> 
 }
 
 fn setting_flaw<C: Owned + Equal>(setting: Setting<C>, earlier: [Setting<C>]) -> Flaw? {
+  proved require every at in 0..earlier.size {
+    every before in 0..at { earlier[before].name != earlier[at].name }
+  }
+
+  claim (result is none) == may_follow(setting, earlier)
+
   if earlier.any(other => other.name == setting.name) { return :repeated_name }
   if domain_flaw(setting.domain) is some(flaw) { return flaw }
   for condition in setting.conditions {
@@ -58,6 +78,8 @@ fn setting_flaw<C: Owned + Equal>(setting: Setting<C>, earlier: [Setting<C>]) ->
 }
 
 fn domain_flaw<C: Owned + Equal>(domain: Domain<C>) -> Flaw? {
+  claim (result is none) == is_searchable(domain)
+
   match domain {
     :integers(range) => if range.scale == :log and range.low <= 0 { return :log_not_positive }
     :reals(range) => {
@@ -75,6 +97,8 @@ fn domain_flaw<C: Owned + Equal>(domain: Domain<C>) -> Flaw? {
 // A condition that can't hold is a slip that would leave its setting untuned without a word. A
 // range only has to overlap the parent's, so that "2 or more" can be written with any upper end.
 fn suits<C: Owned + Equal>(condition: Condition<C>, parent: Domain<C>) -> Bool {
+  claim result == can_take(parent, condition.values)
+
   match condition.values {
     :integers(wanted) =>
       parent is :integers(range) and max(wanted.low, range.low) <= min(wanted.high, range.high)
@@ -86,7 +110,7 @@ fn suits<C: Owned + Equal>(condition: Condition<C>, parent: Domain<C>) -> Bool {
 }
 
 // Whether the configuration has exactly the active settings, each within its range.
-pub fn Space.allows<C: Owned + Equal>(self, config: Config<C>) -> Bool {
+pub fn Space.allows(self, config: Config<C>) -> Bool {
   claim result == is_valid(@settings, config)
 
   @misfit(config) is none
@@ -94,7 +118,7 @@ pub fn Space.allows<C: Owned + Equal>(self, config: Config<C>) -> Bool {
 
 // Names a setting that's unknown, out of range, missing though it's active, or present though it
 // isn't.
-pub fn Space.misfit<C: Owned + Equal>(self, config: Config<C>) -> Text? {
+pub fn Space.misfit(self, config: Config<C>) -> Text? {
   claim (result is none) == is_valid(@settings, config)
 
   for name, _ in config.values {
