@@ -1,7 +1,7 @@
 // Rules about more than one call. This file is only here for its proofs, and users can't import it.
 
 import random { Rng }
-import ./tuner { Tuner }
+import ./tuner { Scale, Setting, Space, Tuner }
 
 pub type Report = score(F64) | failure | abandonment
 
@@ -56,4 +56,26 @@ pub fn same_history_same_suggestion(
   first_trial = first.ask(edit first_rng)
   second_trial = second.ask(edit second_rng)
   proof_only(identical(first_trial, second_trial) and identical(first_rng, second_rng))
+}
+
+// A category that holds a float needn't equal itself, so the proofs are checked for one of those
+// too.
+pub type Additive = plain | salt(F64)
+
+// Whatever description was accepted, the range that the user wrote is the one that holds for the
+// value that they read.
+pub fn reads_within_range(
+  take others: List<Setting<Additive>>,
+  low: F64,
+  high: F64,
+  scale: Scale,
+  rng: Rng,
+) -> Bool {
+  claim succeeds and result
+
+  var settings = others, own_rng = copy rng
+  settings.push(Setting.real("x", low, high, scale))
+  space = Space.new(settings) catch _ { return true }
+  var study = Tuner.new(space, :minimize)
+  low <= study.ask(edit own_rng).config.real("x") <= high
 }

@@ -2,6 +2,7 @@
 // ranges, scales or the user's categories.
 
 import ./config { Value }
+import ./description { is_searchable }
 import ./domain { Domain, Integers, Reals }
 import ./validity { is_within }
 
@@ -19,6 +20,7 @@ pub type Point = List<Cell?>
 // Returns the value whose cell has this position.
 pub fn value_at<C: Owned + Copy + Equal>(domain: Domain<C>, position: Position) -> Value<C> {
   require not domain.is_empty()
+  proved require is_searchable(domain)
 
   claim is_within(result, domain)
 

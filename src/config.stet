@@ -19,23 +19,45 @@ pub LookupError is Shown {
 }
 
 // Whether the setting is active in this configuration.
-pub fn Config.has(self, name: Str) -> Bool { @values.has(name) }
+pub fn Config.has(self, name: Str) -> Bool {
+  claim result == (@values.get(name) is not none)
+
+  @values.has(name)
+}
 
 // These three fail where they could return none, so that a misspelled name doesn't quietly give
 // every experiment the caller's fallback value.
 pub fn Config.integer(self, name: Str) -> Int fails LookupError {
+  claim if @values.get(name) is some(:integer(held)) {
+    succeeds and identical(result, held)
+  } else {
+    fails
+  }
+
   value = @values.get(name) else fail :absent(name)
   :integer(number) = value else fail :wrong_kind(name)
   number
 }
 
 pub fn Config.real(self, name: Str) -> F64 fails LookupError {
+  claim if @values.get(name) is some(:real(held)) {
+    succeeds and identical(result, held)
+  } else {
+    fails
+  }
+
   value = @values.get(name) else fail :absent(name)
   :real(number) = value else fail :wrong_kind(name)
   number
 }
 
 pub fn Config.category<C: Owned + Copy>(self, name: Str) -> C fails LookupError {
+  claim if @values.get(name) is some(:category(held)) {
+    succeeds and identical(result, held)
+  } else {
+    fails
+  }
+
   value = @values.get(name) else fail :absent(name)
   :category(category) = value else fail :wrong_kind(name)
   category

@@ -21,6 +21,9 @@ pub fn Setting.integer(
   scale: Scale = :linear,
   take when: List<Condition<C>> = [],
 ) -> Setting<C> {
+  claim result.name == name and identical(result.conditions, old when)
+  claim result.domain is :integers(range) and range == Integers { low, high, scale }
+
   Setting { name, domain: :integers(Integers { low, high, scale }), conditions: when }
 }
 
@@ -32,6 +35,9 @@ pub fn Setting.real(
   scale: Scale = :linear,
   take when: List<Condition<C>> = [],
 ) -> Setting<C> {
+  claim result.name == name and identical(result.conditions, old when)
+  claim result.domain is :reals(range) and identical(range, Reals { low, high, scale })
+
   Setting { name, domain: :reals(Reals { low, high, scale }), conditions: when }
 }
 
@@ -41,16 +47,25 @@ pub fn Setting.category(
   take categories: List<C>,
   take when: List<Condition<C>> = [],
 ) -> Setting<C> {
+  claim result.name == name and identical(result.conditions, old when)
+  claim result.domain is :categories(listed) and identical(listed, old categories)
+
   Setting { name, domain: :categories(categories), conditions: when }
 }
 
 // Holds when the categorical setting `parent` is one of these categories.
 pub fn Condition.one_of(parent: Str, take categories: List<C>) -> Condition<C> {
+  claim result.parent == parent
+  claim result.values is :categories(listed) and identical(listed, old categories)
+
   Condition { parent, values: :categories(categories) }
 }
 
 // Holds when the integer setting `parent` is from `low` to `high`, including both.
 pub fn Condition.between(parent: Str, low: Int, high: Int) -> Condition<C> {
+  claim result.parent == parent
+  claim result.values is :integers(range) and range.low == low and range.high == high
+
   Condition { parent, values: :integers(Integers { low, high, scale: :linear }) }
 }
 
