@@ -1,6 +1,8 @@
 // Lays each setting's values along an axis from 0 to 1, so that the estimators needn't know about
 // ranges, scales or the user's categories.
 
+must not panic
+
 import ./config { Value }
 import ./description { is_searchable }
 import ./domain { Domain, Integers, Reals }
@@ -32,13 +34,15 @@ pub fn value_at<C: Owned + Copy + Equal>(domain: Domain<C>, position: Position) 
 }
 
 pub fn cell_of<C: Owned + Equal>(domain: Domain<C>, value: Value<C>) -> Cell {
+  proved require is_within(value, domain)
+
   match domain {
     :integers(range) if value is :integer(number) => integer_cell(range, number)
     :reals(range) if value is :real(number) => real_cell(range, number)
     :categories(categories) if value is :category(category) => {
-      slot_cell(categories.size, categories.find(category) else panic("the category is listed"))
+      slot_cell(categories.size, categories.find(category) else never)
     }
-    else => panic("a value has the kind of its setting")
+    else => never
   }
 }
 
@@ -46,11 +50,20 @@ pub fn cell_of<C: Owned + Equal>(domain: Domain<C>, value: Value<C>) -> Cell {
 pub fn slot_at(count: Size, position: Position) -> Int {
   require count >= 1
 
+  claim 0 <= result < count
+
   (position * F64(count)).to_int_clamped(0, count - 1)
 }
 
 pub fn slot_cell(count: Size, slot: Int) -> Cell {
-  Cell { center: (F64(slot) + 0.5) / F64(count), width: 1.0 / F64(count) }
+  Cell { center: kept_within((F64(slot) + 0.5) / F64(count), 0.0, 1.0), width: 1.0 / F64(count) }
+}
+
+// Rounding can carry a number just past an end of its range, and this brings it back. It also turns
+// NaN into `low`. The tests find that no caller passes NaN, but the prover can't follow ln or exp,
+// and a poor suggestion would cost less than a panic in the middle of a study.
+inline fn kept_within(number: F64, low: F64, high: F64) -> F64 {
+  number.max_ignoring_nan(low).min_ignoring_nan(high)
 }
 
 // The integer n covers n - 0.5 to n + 0.5. Integers are counted from the low end before they become
@@ -71,17 +84,20 @@ fn integer_at(range: Integers, position: Position) -> Int {
 }
 
 fn integer_cell(range: Integers, number: Int) -> Cell {
+  (start, end) = integer_edges(range, number)
+  Cell { center: kept_within((start + end) / 2.0, 0.0, 1.0), width: end - start }
+}
+
+fn integer_edges(range: Integers, number: Int) -> (F64, F64) {
   count = distance(range.low, range.high) + 1.0
   steps = distance(range.low, number)
-  (start, end) = match range.scale {
+  match range.scale {
     :linear => (steps / count, (steps + 1.0) / count)
     :log => {
       whole = log_distance(range, count)
       (log_distance(range, steps) / whole, log_distance(range, steps + 1.0) / whole)
     }
   }
-
-  Cell { center: ((start + end) / 2.0).clamp(0.0, 1.0), width: end - start }
 }
 
 fn distance(from: Int, to: Int) -> F64 { F64(i128(to) - i128(from)) }
@@ -90,16 +106,14 @@ fn distance(from: Int, to: Int) -> F64 { F64(i128(to) - i128(from)) }
 fn log_distance(range: Integers, steps: F64) -> F64 { (steps / (F64(range.low) - 0.5)).log1p() }
 
 fn real_at(range: Reals, position: Position) -> F64 {
-  number = match range.scale {
+  kept_within(rough_real_at(range, position), range.low, range.high)
+}
+
+fn rough_real_at(range: Reals, position: Position) -> F64 {
+  match range.scale {
     :linear => between(range.low, range.high, position)
     :log => between(range.low.ln(), range.high.ln(), position).exp()
   }
-
-  if number.is_nan() {
-    panic("a space's bounds are finite, and positive on a log scale")
-  }
-
-  number.clamp(range.low, range.high)  // Rounding can carry it just past an end.
 }
 
 // This doesn't use high - low, which can overflow.
@@ -108,12 +122,18 @@ fn between(low: F64, high: F64, position: Position) -> F64 {
 }
 
 fn real_cell(range: Reals, number: F64) -> Cell {
+  position = rough_position(range, number) else return slot_cell(1, 0)
+  Cell { center: kept_within(position, 0.0, 1.0), width: 0.0 }
+}
+
+// Returns none if the range is too narrow to tell its ends apart.
+fn rough_position(range: Reals, number: F64) -> F64? {
   (low, high, at) = match range.scale {
     :log => (range.low.ln(), range.high.ln(), number.ln())
     :linear if (range.high - range.low).is_finite() => (range.low, range.high, number)
     :linear => (range.low / 2.0, range.high / 2.0, number / 2.0)
   }
 
-  if low >= high { return slot_cell(1, 0) }
-  Cell { center: ((at - low) / (high - low)).clamp(0.0, 1.0), width: 0.0 }
+  if low >= high { return none }
+  (at - low) / (high - low)
 }

@@ -72,3 +72,49 @@ test "any integer range gives values within it" (a: Int, b: Int, step: u8, scale
   expect domain.has(value)
   expect 0.0 <= cell_of(domain, value).width <= 1.0
 }
+
+// kept_within would hide a NaN or a wild number, so these look at what's passed to it.
+
+fn expect_only_rounding_in_reals(a: F64, b: F64, scale: Scale, position: Position) {
+  if not (a.is_finite() and b.is_finite()) or (scale == :log and min(a, b) <= 0.0) { return }
+  range = Reals { low: min(a, b), high: max(a, b), scale }
+  rough = rough_real_at(range, position).clamp(-F64.max_value(), F64.max_value())
+  expect (rough - real_at(range, position)).abs() <= 1e-12 * rough.abs() + 1e-323
+  for number in [a, b, real_at(range, position)] {
+    if rough_position(range, number) is some(found) { expect 0.0 <= found <= 1.0 + 1e-12 }
+  }
+}
+
+fn expect_only_rounding_in_integers(a: Int, b: Int, scale: Scale, position: Position) {
+  if scale == :log and min(a, b) <= 0 { return }
+  range = Integers { low: min(a, b), high: max(a, b), scale }
+  for number in [a, b, integer_at(range, position)] {
+    (start, end) = integer_edges(range, number)
+    expect 0.0 <= start <= end <= 1.0 + 1e-12
+  }
+}
+
+test "only rounding takes a real out of its range" (a: F64, b: F64, scale: Scale, at: Position) {
+  expect_only_rounding_in_reals(a, b, scale, at)
+}
+
+test "only rounding takes an integer off its axis" (a: Int, b: Int, scale: Scale, at: Position) {
+  expect_only_rounding_in_integers(a, b, scale, at)
+}
+
+test "that holds for every pair of extreme bounds" {
+  scale = each(Scale.all)
+  position: Position = each(0.0, 5e-324, 0.1, 0.5, (1.0).nextafter(0.0), 1.0)
+  most = F64.max_value()
+  sizes = [0.0, 5e-324, F64.smallest_normal(), 1.0, (1.0).nextafter(2.0), most.nextafter(0.0), most]
+  bounds = sizes.flat_map(size => [size, -size])
+  for a in bounds {
+    for b in bounds { expect_only_rounding_in_reals(a, b, scale, position) }
+  }
+
+  counts = [0, 1, 2, 1 << 53, (1 << 53) + 1, Int.max_value() - 1, Int.max_value()]
+  ends = counts.flat_map(count => [count, -1 - count])
+  for a in ends {
+    for b in ends { expect_only_rounding_in_integers(a, b, scale, position) }
+  }
+}

@@ -22,14 +22,19 @@ pub fn config_at<C: Owned + Copy + Equal>(space: Space<C>, positions: [Position]
   config
 }
 
-// The configuration has to be one that the space allows.
 pub fn point_of<C: Owned + Equal>(space: Space<C>, config: Config<C>) -> Point {
+  proved require is_valid(space.settings, config)
+
+  claim result.size == space.settings.size
+
   space.settings.map(setting => {
     some(axis.cell_of(setting.domain, try config.values.get(setting.name)))
   })
 }
 
 pub fn axes_of<C: Owned + Equal>(space: Space<C>) -> List<Axis> {
+  claim result.size == space.settings.size
+
   space.settings.map(setting => match setting.domain {
     :integers(_) | :reals(_) => Axis.ordered
     :categories(categories) => Axis.unordered(categories.size)

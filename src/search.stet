@@ -8,6 +8,7 @@ import ./parzen { Parzen }
 import ./point
 import ./space { Space }
 import ./trial { Goal, Trial }
+import ./validity { is_valid }
 
 pub data Options {
   // Suggestions are random until this many trials have a score.
@@ -46,6 +47,8 @@ pub fn propose<C: Owned + Copy + Equal>(
   trials: [Trial<C>],
   edit rng: Rng,
 ) -> List<Position> {
+  proved require every trial in trials { is_valid(space.settings, trial.config) }
+
   axes = point.axes_of(space)
   history = history_of(space, goal, trials)
   if history.scored_count < options.opening_trials {
@@ -120,6 +123,8 @@ fn choose(
 fn gumbel(edit rng: Rng) -> F64 { -(-rng.float().ln()).ln() }
 
 fn history_of<C: Owned + Equal>(space: Space<C>, goal: Goal, trials: [Trial<C>]) -> History {
+  proved require every trial in trials { is_valid(space.settings, trial.config) }
+
   spec scores = trials.count(trial => trial.status is :scored(_))
 
   // Only scores count toward the opening. The better group is a tenth of them, and at most 25.
