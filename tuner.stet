@@ -84,6 +84,9 @@ pub fn Tuner.new(take space: Space<C>, goal: Goal, options: Options = Options {}
 
 // Starts a trial, and returns it. It's pending until it's reported, and any number may be pending.
 pub fn Tuner.ask(edit self, edit rng: Rng) -> Trial<C> uses nothing {
+  // A panic or a hang would end a costly study midway.
+  claim never panics
+  claim terminates
   claim is_valid(@space.settings, result.config)
   claim result.status is :pending and identical(@trials, old @trials + [result])
 

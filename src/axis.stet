@@ -1,8 +1,6 @@
 // Lays each setting's values along an axis from 0 to 1, so that the estimators needn't know about
 // ranges, scales or the user's categories.
 
-must not panic
-
 import ./config { Value }
 import ./description { is_searchable }
 import ./domain { Domain, Integers, Reals }
@@ -22,9 +20,8 @@ pub type Point = List<Cell?>
 // Returns the value whose cell has this position.
 pub fn value_at<C: Owned + Copy + Equal>(domain: Domain<C>, position: Position) -> Value<C> {
   require not domain.is_empty()
-  proved require is_searchable(domain)
 
-  claim is_within(result, domain)
+  claim if is_searchable(domain) { is_within(result, domain) }
 
   match domain {
     :integers(range) => :integer(integer_at(range, position))
@@ -33,16 +30,17 @@ pub fn value_at<C: Owned + Copy + Equal>(domain: Domain<C>, position: Position) 
   }
 }
 
-pub fn cell_of<C: Owned + Equal>(domain: Domain<C>, value: Value<C>) -> Cell {
-  proved require is_within(value, domain)
+// Returns none for a value of another kind, or a category that isn't listed.
+pub fn cell_of<C: Owned + Equal>(domain: Domain<C>, value: Value<C>) -> Cell? {
+  claim if is_within(value, domain) { result is not none }
 
   match domain {
     :integers(range) if value is :integer(number) => integer_cell(range, number)
     :reals(range) if value is :real(number) => real_cell(range, number)
     :categories(categories) if value is :category(category) => {
-      slot_cell(categories.size, categories.find(category) else never)
+      slot_cell(categories.size, try categories.find(category))
     }
-    else => never
+    else => none
   }
 }
 

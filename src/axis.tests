@@ -8,6 +8,10 @@ fn reals(low: F64, high: F64, scale: Scale = :linear) -> Domain<Text> {
   :reals(Reals { low, high, scale })
 }
 
+fn cell(domain: Domain<Text>, value: Value<Text>) -> Cell {
+  cell_of(domain, value) else panic("the value is in the domain")
+}
+
 test "integers and categories get equal shares of a linear axis" {
   positions: List<Position> = [0.0, 0.33, 0.34, 0.66, 0.67, 1.0]
   numbers =
@@ -18,7 +22,7 @@ test "integers and categories get equal shares of a linear axis" {
 
 test "the middle of a log axis is the geometric mean" {
   expect real_at(Reals { low: 1e-4, high: 1.0, scale: :log }, 0.5).is_near(1e-2, 1e-12)
-  expect cell_of(reals(1e-4, 1.0, :log), :real(1e-3)).center.is_near(0.25, 1e-12)
+  expect cell(reals(1e-4, 1.0, :log), :real(1e-3)).center.is_near(0.25, 1e-12)
   expect value_at(integers(1, 1000, :log), 0.5) == :integer(22)  // That's the root of 0.5 * 1000.5.
 }
 
@@ -28,9 +32,9 @@ test "an integer's cell leads back to it, however large it is" {
   domain = integers(low, low + 6, scale)
   var covered = 0.0
   for step in 0..=6 {
-    cell = cell_of(domain, :integer(low + step))
-    expect value_at(domain, cell.center) == :integer(low + step)
-    covered += cell.width
+    found = cell(domain, :integer(low + step))
+    expect value_at(domain, found.center) == :integer(low + step)
+    covered += found.width
   }
 
   expect covered.is_near(1.0, 1e-12)
@@ -39,7 +43,7 @@ test "an integer's cell leads back to it, however large it is" {
 test "a category's cell leads back to it" {
   domain: Domain<Text> = :categories(["a", "b", "c"])
   value: Value<Text> = :category(each("a", "b", "c"))
-  expect value_at(domain, cell_of(domain, value).center) == value
+  expect value_at(domain, cell(domain, value).center) == value
 }
 
 test "the widest ranges are covered from end to end" {
@@ -53,7 +57,7 @@ test "the widest ranges are covered from end to end" {
   ] {
     value = value_at(domain, position)
     expect domain.has(value)
-    expect cell_of(domain, value).center.is_near(position, 1e-9)
+    expect cell(domain, value).center.is_near(position, 1e-9)
   }
 }
 
@@ -62,7 +66,7 @@ test "any real range gives values within it" (a: F64, b: F64, step: u8, scale: S
   domain = reals(min(a, b), max(a, b), scale)
   value = value_at(domain, F64(step) / 255.0)
   expect domain.has(value)
-  expect 0.0 <= cell_of(domain, value).width <= 1.0
+  expect 0.0 <= cell(domain, value).width <= 1.0
 }
 
 test "any integer range gives values within it" (a: Int, b: Int, step: u8, scale: Scale) {
@@ -70,7 +74,7 @@ test "any integer range gives values within it" (a: Int, b: Int, step: u8, scale
   domain = integers(min(a, b), max(a, b), scale)
   value = value_at(domain, F64(step) / 255.0)
   expect domain.has(value)
-  expect 0.0 <= cell_of(domain, value).width <= 1.0
+  expect 0.0 <= cell(domain, value).width <= 1.0
 }
 
 // kept_within would hide a NaN or a wild number, so these look at what's passed to it.

@@ -14,6 +14,10 @@ type Kernel = uniform | bell(Bell) | favorite(Favorite)
 // A normal density that's cut off at 0 and 1, and scaled up to make up for it.
 data Bell { center: Position, deviation: F64, log_height: F64 }
 
+// A deviation is at most 0.5, so at least 47% of a bell's draws land from 0 to 1, and the chance
+// that this many all miss is below 1e-27.
+const max_bell_draws = 100
+
 // Keeps to one category, except that with probability `stray` it's uniform.
 data Favorite { center: Position, stray: F64, log_same: F64, log_other: F64 }
 
@@ -21,29 +25,41 @@ data Component { log_weight: F64, kernels: List<Kernel> }
 
 // The weights add up to 1. The last component is the prior, which is uniform on every axis. It
 // keeps the density above 0 everywhere, so no part of the space is ever ruled out.
-pub type Parzen { weights: List<F64>, components: List<Component> }
+pub type Parzen { pub readonly axis_count: Size, weights: List<F64>, components: List<Component> }
+  where weights.size == components.size
+    and components.size >= 1
+    and components.all(component => component.kernels.size == axis_count)
 
 // Each point has a positive weight, and the prior counts as much as a point of weight 1.
 pub fn Parzen.new(axes: [Axis], points: [Point], weights: [F64]) -> Parzen {
-  require weights.size == points.size
+  require weights.size == points.size, points.all(point => point.size == axes.size)
+
+  claim result.axis_count == axes.size
 
   spreads = List.filled_by(axes.size, at => spread(axes[at], points.filter_map(point => point[at])))
   total = math.sum(weights) + 1.0
-  var parzen = Parzen { weights: [], components: [] }
+  var shares = List<F64>(), components = List<Component>()
   for index, point in points {
+    invariant components.all(component => component.kernels.size == axes.size)
+
     kernels = List.filled_by(axes.size, at => kernel_at(axes[at], point[at], spreads[at]))
-    parzen.add(weights[index] / total, kernels)
+    shares.push(weights[index] / total)
+    components.push(component_of(weights[index] / total, kernels))
   }
 
-  parzen.add(1.0 / total, List.filled(axes.size, Kernel.uniform))
-  parzen
+  shares.push(1.0 / total)
+  components.push(component_of(1.0 / total, List.filled(axes.size, Kernel.uniform)))
+  Parzen { axis_count: axes.size, weights: shares, components }
 }
 
-pub fn Parzen.uniform(axes: [Axis]) -> Parzen { Parzen.new(axes, [], []) }
+pub fn Parzen.uniform(axes: [Axis]) -> Parzen {
+  claim result.axis_count == axes.size
 
-fn Parzen.add(edit self, weight: F64, take kernels: List<Kernel>) {
-  @weights.push(weight)
-  @components.push(Component { log_weight: weight.ln(), kernels })
+  Parzen.new(axes, [], [])
+}
+
+inline fn component_of(weight: F64, take kernels: List<Kernel>) -> Component {
+  Component { log_weight: weight.ln(), kernels }
 }
 
 // How far the kernels on an axis reach, given the cells that the points have there. That's a
@@ -80,7 +96,11 @@ fn kernel_at(kind: Axis, cell: Cell?, reach: F64) -> Kernel {
 
 // Draws a position on every axis.
 pub fn Parzen.sample(self, edit rng: Rng) -> List<Position> {
-  index = rng.weighted(@weights) else panic("the weights add up to 1")
+  claim result.size == @axis_count
+
+  // There's always an answer, since the weights add up to 1, but that's only tested. Without one, a
+  // draw from the prior would cost less than a panic in the middle of a study.
+  index = rng.weighted(@weights) else (@components.size - 1)
   @components[index].kernels.map(kernel => kernel.sample(edit rng))
 }
 
@@ -88,9 +108,14 @@ fn Kernel.sample(self, edit rng: Rng) -> Position {
   match self {
     :uniform => rng.float()
     :favorite(favorite) => if rng.chance(favorite.stray) { rng.float() } else { favorite.center }
-    // A deviation is at most 0.5, so nearly half of the draws land inside, at the least.
-    :bell(bell) => loop {
-      if Position.of(bell.center + bell.deviation * rng.normal()) is some(inside) { return inside }
+    :bell(bell) => {
+      for _ in 0..max_bell_draws {
+        if Position.of(bell.center + bell.deviation * rng.normal()) is some(inside) {
+          return inside
+        }
+      }
+
+      bell.center
     }
   }
 }
@@ -98,12 +123,16 @@ fn Kernel.sample(self, edit rng: Rng) -> Position {
 // The log of the density at a point, where a uniform density is 1. With many axes the density
 // itself would overflow or underflow.
 pub fn Parzen.log_density(self, point: Point) -> F64 {
+  require point.size == @axis_count
+
   terms = @components.map(component => component.log_density(point))
-  largest = terms.max() else panic("there's always the prior")
+  largest = terms.max() else never
   largest + math.sum_of(terms, term => (term - largest).exp()).ln()
 }
 
 fn Component.log_density(self, point: Point) -> F64 {
+  require point.size == @kernels.size
+
   var total = @log_weight
   for at, kernel in @kernels {
     if point[at] is some(cell) { total += kernel.log_density(cell.center) }

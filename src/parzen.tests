@@ -69,3 +69,15 @@ test "however many points agree on an integer, its neighbors stay within reach" 
   neighbor = parzen.log_density([axis.slot_cell(5, 3)])
   expect neighbor > parzen.log_density([axis.slot_cell(5, 4)]) + 2.0
 }
+
+// Sampling has a way out if either of these is false, which would hide the fault.
+test "the weights add up to 1, and no bell is too wide to draw from" (
+  cells: List<(Position, Position, u8)>,
+) {
+  points: List<Point> = cells.map(((center, width, _)) => [Cell { center, width }])
+  parzen = Parzen.new([:ordered], points, cells.map(cell => F64(Int(cell.2) + 1) / 128.0))
+  expect math.sum(parzen.weights).is_near(1.0, 1e-12)
+  for component in parzen.components.first_items(cells.size) {
+    expect component.kernels is [:bell(bell)] and 0.01 <= bell.deviation <= 0.5
+  }
+}

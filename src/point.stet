@@ -23,13 +23,14 @@ pub fn config_at<C: Owned + Copy + Equal>(space: Space<C>, positions: [Position]
 }
 
 pub fn point_of<C: Owned + Equal>(space: Space<C>, config: Config<C>) -> Point {
-  proved require is_valid(space.settings, config)
-
   claim result.size == space.settings.size
 
-  space.settings.map(setting => {
-    some(axis.cell_of(setting.domain, try config.values.get(setting.name)))
-  })
+  // A valid configuration loses none of its values.
+  claim if is_valid(space.settings, config) {
+    every at, setting in space.settings { (result[at] is not none) == config.has(setting.name) }
+  }
+
+  space.settings.map(setting => axis.cell_of(setting.domain, try config.values.get(setting.name)))
 }
 
 pub fn axes_of<C: Owned + Equal>(space: Space<C>) -> List<Axis> {

@@ -3,12 +3,12 @@
 
 import random { Rng }
 import ./axis { Axis, Point, Position }
+import ./config { Config }
 import ./crowding
 import ./parzen { Parzen }
 import ./point
 import ./space { Space }
 import ./trial { Goal, Trial }
-import ./validity { is_valid }
 
 pub data Options {
   // Suggestions are random until this many trials have a score.
@@ -30,12 +30,18 @@ const spare_draws = 100
 // the other finished trials, including those that failed.
 data History { better: List<Point>, worse: List<Point>, pending: List<Point>, scored_count: Size }
 
+fn have_axes(points: [Point], count: Size) -> Bool { points.all(at => at.size == count) }
+
 // The counts say how many trials have this very configuration.
 data Candidate {
   positions: List<Position>,
   point: Point,
   pending_repeats: Size,
   finished_repeats: Size,
+}
+
+fn Candidate.has_axes(self, count: Int) -> Bool {
+  @positions.size == count and @point.size == count
 }
 
 // Returns a position for each setting. Nothing here can make a suggestion invalid, since
@@ -47,7 +53,7 @@ pub fn propose<C: Owned + Copy + Equal>(
   trials: [Trial<C>],
   edit rng: Rng,
 ) -> List<Position> {
-  proved require every trial in trials { is_valid(space.settings, trial.config) }
+  claim result.size == space.settings.size
 
   axes = point.axes_of(space)
   history = history_of(space, goal, trials)
@@ -57,7 +63,13 @@ pub fn propose<C: Owned + Copy + Equal>(
   }
 
   // A pending trial counts as a poor result until it's known to be anything else.
-  others = history.worse + history.pending
+  var others = copy history.worse
+  for at in history.pending {
+    invariant have_axes(others, axes.size)
+
+    others.push(at)
+  }
+
   better = Parzen.new(axes, history.better, rank_weights(history.better.size))
   worse = Parzen.new(axes, others, List.filled(others.size, 1.0))
   candidates = draw(space, history, better, options.candidates, edit rng)
@@ -72,6 +84,11 @@ fn draw<C: Owned + Copy + Equal>(
   count: Size,
   edit rng: Rng,
 ) -> List<Candidate> {
+  require source.axis_count == space.settings.size
+
+  claim result.size >= count
+  claim result.all(each => each.has_axes(space.settings.size))
+
   var candidates = List.filled_by(count, _ => candidate_at(space, history, source.sample(edit rng)))
   if candidates.all(each => each.pending_repeats + each.finished_repeats > 0) {
     anywhere = Parzen.uniform(point.axes_of(space))
@@ -88,6 +105,10 @@ fn candidate_at<C: Owned + Copy + Equal>(
   history: History,
   take positions: List<Position>,
 ) -> Candidate {
+  require positions.size == space.settings.size
+
+  claim result.has_axes(space.settings.size)
+
   at = point.point_of(space, point.config_at(space, positions))
   Candidate {
     positions,
@@ -107,6 +128,11 @@ fn choose(
   candidates: [Candidate],
   merits: [F64],
 ) -> List<Position> {
+  require merits.size == candidates.size and candidates.size >= 1
+  require have_axes(history.pending, axes.size) and candidates.all(each => each.has_axes(axes.size))
+
+  claim result.size == axes.size
+
   radius = crowding.radius_after(history.scored_count)
   ranks = List.filled_by(candidates.size, at => {
     each = candidates[at]
@@ -114,7 +140,7 @@ fn choose(
     (each.pending_repeats, each.finished_repeats > 0, -(merits[at] + clearance))
   })
 
-  winner = ranks.find_min_by(rank => rank) else panic("there's at least one candidate")
+  winner = ranks.find_min_by(rank => rank) else never
   candidates[winner].positions
 }
 
@@ -123,8 +149,6 @@ fn choose(
 fn gumbel(edit rng: Rng) -> F64 { -(-rng.float().ln()).ln() }
 
 fn history_of<C: Owned + Equal>(space: Space<C>, goal: Goal, trials: [Trial<C>]) -> History {
-  proved require every trial in trials { is_valid(space.settings, trial.config) }
-
   spec scores = trials.count(trial => trial.status is :scored(_))
 
   // Only scores count toward the opening. The better group is a tenth of them, and at most 25.
@@ -132,14 +156,18 @@ fn history_of<C: Owned + Equal>(space: Space<C>, goal: Goal, trials: [Trial<C>])
   claim result.worse.size
     == scores - result.better.size + trials.count(trial => trial.status is :failed)
   claim result.pending.size == trials.count(trial => trial.status is :pending)
+  claim have_axes(result.better, space.settings.size)
+  claim have_axes(result.worse, space.settings.size)
+  claim have_axes(result.pending, space.settings.size)
 
-  var scored = List<(F64, Point)>(), worse = List<Point>(), pending = List<Point>()
+  var scored = List<(F64, read Config<C>)>(), worse = List<Point>(), pending = List<Point>()
   for id, trial in trials {
     invariant scored.size == trials[..id].count(each => each.status is :scored(_))
     invariant worse.size == trials[..id].count(each => each.status is :failed)
+    invariant have_axes(worse, space.settings.size) and have_axes(pending, space.settings.size)
 
     match trial.status {
-      :scored(score) => scored.push((goal.loss(score), point.point_of(space, trial.config)))
+      :scored(score) => scored.push((goal.loss(score), trial.config))
       :failed => worse.push(point.point_of(space, trial.config))
       :pending => pending.push(point.point_of(space, trial.config))
       :abandoned => {}
@@ -152,10 +180,12 @@ fn history_of<C: Owned + Equal>(space: Space<C>, goal: Goal, trials: [Trial<C>])
   better_count = min((scored_count * better_percent).ceil_div(100), max_better)
   var better = List<Point>()
   spec failed_count = worse.size
-  for rank, (_, at) in take scored {
+  for rank, (_, config) in scored {
     invariant better.size == min(rank, better_count)
     invariant worse.size == failed_count + rank - better.size
+    invariant have_axes(better, space.settings.size) and have_axes(worse, space.settings.size)
 
+    at = point.point_of(space, config)
     if better.size < better_count { better.push(at) } else { worse.push(at) }
   }
 
@@ -165,5 +195,7 @@ fn history_of<C: Owned + Equal>(space: Space<C>, goal: Goal, trials: [Trial<C>])
 // These fall evenly from the best point to the last, and average 1. Only ranks count, so a score's
 // scale and its outliers make no difference.
 fn rank_weights(count: Size) -> List<F64> {
+  claim result.size == count
+
   List.filled_by(count, rank => 2.0 * F64(count - rank) / F64(count + 1))
 }
