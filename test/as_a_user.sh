@@ -1,0 +1,18 @@
+#!/bin/sh
+# Adds the package to a new project, and releases and runs the README's example there. A `must` line
+# or a contract can pass every check in this project, and still stop a user's release.
+set -eu
+
+package=$PWD
+work=$(mktemp -d)
+trap 'rm -rf "$work"' EXIT
+cd "$work"
+
+stet new . tool empty > /dev/null
+stet add "$package" lab/tuner > added.txt 2>&1 || { cat added.txt; exit 1; }
+if grep -E 'calls? of `panic`|may not terminate' added.txt; then exit 1; fi
+
+rm -f src/main.tests
+sed -n '/^```stet$/,/^```$/p' "$package/README.md" | grep -v '^```' > src/main.stet
+stet release
+out/main | grep '^optimizer=sgd rate='
