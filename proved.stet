@@ -1,9 +1,7 @@
 // Rules about more than one call. This file is only here for its proofs, and users can't import it.
 
-// These cover the whole package. Don't move them to tuner.stet, or give a `pub` function a
-// `proved require`: each user's build would then have to repeat the proofs, and their release can
-// fail on a guard in generic code.
-must not panic
+// This covers the whole package. It's here since in tuner.stet it makes `stet prove` report the
+// invariants in generic code as not built.
 must terminate
 
 import random { Rng }

@@ -2,6 +2,10 @@
 
 pub module
 
+// A panic would end a costly study midway. Give no `pub` function in src/ a `proved require`: each
+// user's build would have to prove it again, and with this line their release failed.
+must not panic
+
 import random { Rng }
 import ./src/config
 import ./src/domain
@@ -84,7 +88,6 @@ pub fn Tuner.new(take space: Space<C>, goal: Goal, options: Options = Options {}
 
 // Starts a trial, and returns it. It's pending until it's reported, and any number may be pending.
 pub fn Tuner.ask(edit self, edit rng: Rng) -> Trial<C> uses nothing {
-  // A panic or a hang would end a costly study midway.
   claim never panics
   claim terminates
   claim is_valid(@space.settings, result.config)

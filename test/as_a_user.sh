@@ -10,7 +10,7 @@ cd "$work"
 
 stet new . tool empty > /dev/null
 stet add "$package" lab/tuner > added.txt 2>&1 || { cat added.txt; exit 1; }
-if grep -E 'calls? of `panic`|may not terminate' added.txt; then exit 1; fi
+if grep -E 'calls? of `panic`|unproved guard|may not terminate' added.txt; then exit 1; fi
 
 rm -f src/main.tests
 sed -n '/^```stet$/,/^```$/p' "$package/README.md" | grep -v '^```' > src/main.stet
