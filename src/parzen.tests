@@ -81,3 +81,6 @@ test "the weights add up to 1, and no bell is too wide to draw from" (
     expect component.kernels is [:bell(bell)] and 0.01 <= bell.deviation <= 0.5
   }
 }
+
+// Even the widest bell, at an end of its axis, nearly never runs out of draws.
+expect (1.0 - (2.0).sqrt().erf() / 2.0).powi(max_bell_draws) < 1e-27

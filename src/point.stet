@@ -36,6 +36,15 @@ pub fn point_of<C: Owned + Equal>(space: Space<C>, config: Config<C>) -> Point {
 pub fn axes_of<C: Owned + Equal>(space: Space<C>) -> List<Axis> {
   claim result.size == space.settings.size
 
+  // Neighboring numbers are alike, and no category is nearer to one than to another.
+  claim every at, setting in space.settings {
+    if setting.domain is :categories(listed) {
+      result[at] is :unordered(count) and count == listed.size
+    } else {
+      result[at] is :ordered
+    }
+  }
+
   space.settings.map(setting => match setting.domain {
     :integers(_) | :reals(_) => Axis.ordered
     :categories(categories) => Axis.unordered(categories.size)

@@ -33,6 +33,12 @@ test "a refused report changes nothing" {
   expect study.trials == before
 }
 
+test "a refusal says why, and for which trial" {
+  expect "{Refusal.unknown_trial(7)}" == "there's no trial 7"
+  expect "{Refusal.already_finished(7)}" == "trial 7 has already finished"
+  expect "{Refusal.score_not_finite(7)}" == "the score for trial 7 isn't a finite number"
+}
+
 type Id = Int where -1 <= it <= 12
 type Step = ask | ask_three | tell(Id, F64) | tell_failed(Id) | abandon(Id)
 
