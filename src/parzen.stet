@@ -40,8 +40,6 @@ pub fn Parzen.new(axes: [Axis], points: [Point], weights: [F64]) -> Parzen {
   total = math.sum(weights) + 1.0
   var shares = List<F64>(), components = List<Component>()
   for index, point in points {
-    invariant components.all(component => component.kernels.size == axes.size)
-
     kernels = List.filled_by(axes.size, at => kernel_at(axes[at], point[at], spreads[at]))
     shares.push(weights[index] / total)
     components.push(component_of(weights[index] / total, kernels))

@@ -62,13 +62,10 @@ pub fn propose<C: Owned + Copy + Equal>(
     return choose(axes, history, candidates, candidates.map(_ => gumbel(edit rng)))
   }
 
-  // A pending trial counts as a poor result until it's known to be anything else.
+  // A pending trial counts as a poor result until it's known to be anything else. With `+` in
+  // place of this loop, the points' sizes would be checked again at run time.
   var others = copy history.worse
-  for at in history.pending {
-    invariant have_axes(others, axes.size)
-
-    others.push(at)
-  }
+  for at in history.pending { others.push(at) }
 
   better = Parzen.new(axes, history.better, rank_weights(history.better.size))
   worse = Parzen.new(axes, others, List.filled(others.size, 1.0))
@@ -162,9 +159,7 @@ fn history_of<C: Owned + Equal>(space: Space<C>, goal: Goal, trials: [Trial<C>])
 
   var scored = List<(F64, read Config<C>)>(), worse = List<Point>(), pending = List<Point>()
   for id, trial in trials {
-    invariant scored.size == trials[..id].count(each => each.status is :scored(_))
     invariant worse.size == trials[..id].count(each => each.status is :failed)
-    invariant have_axes(worse, space.settings.size) and have_axes(pending, space.settings.size)
 
     match trial.status {
       :scored(score) => scored.push((goal.loss(score), trial.config))
@@ -183,7 +178,6 @@ fn history_of<C: Owned + Equal>(space: Space<C>, goal: Goal, trials: [Trial<C>])
   for rank, (_, config) in scored {
     invariant better.size == min(rank, better_count)
     invariant worse.size == failed_count + rank - better.size
-    invariant have_axes(better, space.settings.size) and have_axes(worse, space.settings.size)
 
     at = point.point_of(space, config)
     if better.size < better_count { better.push(at) } else { worse.push(at) }

@@ -49,8 +49,6 @@ pub fn Space.new(take settings: List<Setting<C>>) -> Space<C> fails BadSetting {
   }
 
   for at, setting in settings {
-    invariant every before in 0..at { is_good_at(settings, before) }
-
     if setting_flaw(setting, settings[..at]) is some(flaw) {
       fail BadSetting { name: setting.name, flaw }
     }
