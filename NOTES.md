@@ -16,10 +16,14 @@ None of these blocks anything. Each has the answer that the package gives today.
 5. A result that I reported is never lost, altered or credited to another trial.
 6. Suggestions come to resemble my better results, and beat picking at random.
 7. Trials that I run at the same time are steered away from each other.
+8. The tuner never ends my study by a panic or a hang.
+9. A description is refused only for one of the reasons below.
 
 ## Other rules that a user would notice
-- A description is refused for a repeated name or category, an empty range or list, a bound that isn't
-  finite, a log scale that reaches 0, or a condition on values that its parent can't take.
+- A description is refused for a repeated name or category, a category that doesn't equal itself (such
+  as NaN), an empty range or list, a bound that isn't finite, or a log scale that reaches 0. It's also
+  refused for a condition that names no earlier setting, has no values, or has values that its parent
+  can't take.
 - An integer condition only has to overlap its parent's range. Conditions that contradict each other
   aren't noticed, and their setting is never active.
 - A setting may have a single value, and a space may have no settings.

@@ -79,9 +79,14 @@ about 1 ms at 100 trials, and 100 ms at 10,000.
 
 ## What's proved
 
+- No call panics or loops forever, short of running out of memory. A huge `candidates` can do that.
+- `Space.new` accepts exactly the descriptions that NOTES.md allows, keeps them as you wrote them, and
+  otherwise names the first setting at fault. So a space's ranges are non-empty, finite, and positive on
+  a log scale.
 - Every suggestion, and every trial in the history, has exactly the active settings, each within its
-  range. `add` accepts exactly the configurations that do. (That a real isn't NaN is checked as it's
-  made.)
+  range. `add` accepts exactly the configurations that do. Reading a value gives the one that's held,
+  and fails only if it's absent or of another kind.
+- A tuner keeps the space, goal and options that it was given.
 - The same space, goal, options, history and random generator give the same suggestion. `ask` reads
   no clock and no other source of chance.
 - A report is accepted exactly when its trial is pending and any score is finite. It then sets that
@@ -89,12 +94,30 @@ about 1 ms at 100 trials, and 100 ms at 10,000.
 - Two reports on different trials leave the same tuner in either order.
 - No trial is ever removed, no configuration changes, and a finished trial keeps its result.
 - `best` returns the trial with the best score, the earliest in a tie, and none only if there's no score.
+- When the history is split up, the better group has a tenth as many trials as there are scores, rounded
+  up and at most 25. Which trials those are, and what's done with them, is only tested.
 
-The proofs are about calls that return. They're checked for the category types that this project uses
-(Int, Text and the demo's variant), and not for every type at once.
+Each proof is checked for one or more of the category types that this project uses (Int, Text, the
+demo's variant and a variant that holds a float), and not for every type at once. The two rules that
+compare calls, on the same suggestion and on the order of reports, are checked for Text. The proofs
+assume the claims of Stet's own libraries.
 
-These are only tested: that `ask` returns without a panic, even for the widest and narrowest ranges;
-that suggestions beat random search, avoid failures and keep away from pending trials; the densities
-and scales; building settings, and which descriptions are refused; reading a configuration's values;
-and resuming from a saved history. Seeds repeat exactly with one release of Stet, but another may round
-the last digits of its math differently, and so suggest something else.
+That `candidates` is at least 1 is checked where you make the `Options`, and 0 is your code's panic.
+
+## What's only tested
+
+- **How it chooses.** tests/model.tests compares suggestions with a plain version of that section.
+  Other tests cover the scales, drawing from a density, avoiding failures, and keeping away from pending
+  trials.
+- **That it beats random search.** test/benchmarks.stet runs nine problems for 100 trials, from 400 seeds
+  each. The median run, and the unlucky runs that only 1 in 10 and 1 in 50 are worse than, each have to
+  beat random search's and stay under a limit. Rarer runs and other problems may do worse. To see the
+  table, build that file and run it.
+- **That the arithmetic makes sense.** The prover can't follow `ln` or `exp`. A NaN would give the low end
+  of a range, and unusable weights a random draw, so the suggestion would be valid but poor. Tests on
+  generated and extreme inputs find neither.
+- Which reason a refusal gives, which setting `add` names, the default options, `summary`, and resuming
+  from a saved history.
+
+Seeds repeat exactly with one release of Stet, but another may round the last digits of its math
+differently, and so suggest something else.
