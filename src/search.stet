@@ -3,7 +3,6 @@
 
 import random { Rng }
 import ./axis { Axis, Point, Position }
-import ./config { Config }
 import ./crowding
 import ./parzen { Parzen }
 import ./point
@@ -157,12 +156,13 @@ fn history_of<C: Owned + Equal>(space: Space<C>, goal: Goal, trials: [Trial<C>])
   claim have_axes(result.worse, space.settings.size)
   claim have_axes(result.pending, space.settings.size)
 
-  var scored = List<(F64, read Config<C>)>(), worse = List<Point>(), pending = List<Point>()
+  var scored = List<(F64, Point)>(), worse = List<Point>(), pending = List<Point>()
   for id, trial in trials {
     invariant worse.size == trials[..id].count(each => each.status is :failed)
+    invariant scored.all(entry => entry.1.size == space.settings.size)
 
     match trial.status {
-      :scored(score) => scored.push((goal.loss(score), trial.config))
+      :scored(score) => scored.push((goal.loss(score), point.point_of(space, trial.config)))
       :failed => worse.push(point.point_of(space, trial.config))
       :pending => pending.push(point.point_of(space, trial.config))
       :abandoned => {}
@@ -171,15 +171,17 @@ fn history_of<C: Owned + Equal>(space: Space<C>, goal: Goal, trials: [Trial<C>])
 
   // The sort is stable, so a tie goes to the earlier trial, whichever was reported first.
   scored.sort_by(entry => entry.0)
+  prove scored.all(entry => entry.1.size == space.settings.size)
   scored_count = scored.size
   better_count = min((scored_count * better_percent).ceil_div(100), max_better)
   var better = List<Point>()
   spec failed_count = worse.size
-  for rank, (_, config) in scored {
+  for rank, (_, at) in take scored {
     invariant better.size == min(rank, better_count)
     invariant worse.size == failed_count + rank - better.size
 
-    at = point.point_of(space, config)
+    // `stet check` forgets this in the sort, and would test whole lists for it later.
+    if at.size != space.settings.size { never }
     if better.size < better_count { better.push(at) } else { worse.push(at) }
   }
 
