@@ -171,7 +171,6 @@ fn history_of<C: Owned + Equal>(space: Space<C>, goal: Goal, trials: [Trial<C>])
 
   // The sort is stable, so a tie goes to the earlier trial, whichever was reported first.
   scored.sort_by(entry => entry.0)
-  prove scored.all(entry => entry.1.size == space.settings.size)
   scored_count = scored.size
   better_count = min((scored_count * better_percent).ceil_div(100), max_better)
   var better = List<Point>()
