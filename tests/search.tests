@@ -109,6 +109,29 @@ test "it learns to avoid settings that fail" {
   expect failures < 10  // Of these 100 trials, 60 would fail at random.
 }
 
+// Whether 100 trials find a small basin, where everything else scores the same. A strip along one
+// side of the cube has its own result.
+fn finds_basin(seed: Int, in_strip: Status) -> Bool {
+  var study = Tuner.new(cube(8), :minimize), rng = random.new(seed)
+  for _ in 0..100 {
+    trial = study.ask(edit rng)
+    if bowl(trial.config) < 0.33 { return true }
+    set_status(
+      edit study,
+      trial.id,
+      if trial.config.real("x0") > 0.9 { in_strip } else { :scored(1.0) },
+    )
+  }
+
+  false
+}
+
+test "on a plateau it finds a basin about as often as random search does" {
+  in_strip = each(Status.scored(1.0), Status.scored(2.0), Status.failed)
+  found = List.filled_by(300, seed => finds_basin(seed, in_strip)).count(is_found => is_found)
+  expect found >= 272  // Random search finds it in about 285 of these 300.
+}
+
 test "an abandoned trial has no effect on suggestions" {
   var plain = Tuner.new(training(), :minimize), other_rng = random.new(9)
   run(edit plain, 1, 15, training_loss)
