@@ -132,6 +132,37 @@ test "on a plateau it finds a basin about as often as random search does" {
   expect found >= 272  // Random search finds it in about 285 of these 300.
 }
 
+// The trials that score 0 outnumber the others. They're added in one order, and then in reverse.
+test "when most trials share a score, none of them is favored for coming first" (
+  others: List<Outcome>,
+  seed: u8,
+  goal: Goal,
+) {
+  var rng = random.new(seed), source = Tuner.new(training(), goal)
+  var common = List.filled_by(others.size + 10, _ => source.ask(edit rng).config)
+  rest = others.map(other => (source.ask(edit rng).config, other.status()))
+  var suggestions = List<Config<Choice>>()
+  for _ in 0..2 {
+    var study = Tuner.new(training(), goal), same_rng = copy rng
+    for config in common { study.tell(study.add(config).id, 0.0) }
+    for (config, status) in rest { set_status(edit study, study.add(config).id, status) }
+    suggestions.push(study.ask(edit same_rng).config)
+    common.reverse()
+  }
+
+  expect suggestions[0] == suggestions[1]
+}
+
+type Outcome = score(i8) | failure | no_report
+
+fn Outcome.status(self) -> Status {
+  match self {
+    :score(score) => :scored(F64(score))
+    :failure => :failed
+    :no_report => :pending
+  }
+}
+
 test "an abandoned trial has no effect on suggestions" {
   var plain = Tuner.new(training(), :minimize), other_rng = random.new(9)
   run(edit plain, 1, 15, training_loss)
