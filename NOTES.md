@@ -29,7 +29,8 @@ None of these blocks anything. Each has the answer that the package gives today.
 - A setting may have a single value, and a space may have no settings.
 - Ids count up from 0 in each tuner, so an id from another tuner can't be told from one of its own.
 - Failed trials don't count toward the opening, so while every trial fails, suggestions stay random.
-- Only the ranks of scores matter, and of two equal scores the earlier trial ranks higher.
+- Only the ranks of scores matter. Of two equal scores that both count as better, the earlier trial
+  ranks higher. Only exactly equal scores make a plateau, so noise on one is taken for a signal.
 - `ask` never refuses. Once a small space is used up it repeats, and prefers configurations with the
   fewest pending trials.
 - `add` accepts a configuration that has been tried before, as for measuring noise.

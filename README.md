@@ -68,6 +68,10 @@ trial to a new tuner in order, and report it again, as tests/resume.tests does.
 - **Better and worse.** The best tenth of the scores (rounded up, and at most 25) make one density,
   weighted by rank. The rest make another, with the failed and the pending trials. Candidates are
   drawn from the first, and compared by the ratio of the two. Both include a uniform prior.
+- **Equal scores.** A score is only among the better ones if it beats at least half of the finished
+  trials, counting the failed ones as worst, or if it's the only score. When none does, most trials tie
+  for the best, and the study is on a plateau. Suggestions are then random again, weighted by the fourth
+  power of the share of nearby trials that tie for the best, with the prior counting as one of those.
 - **Bandwidths.** With a range scaled to 1, and n of a group's trials having the setting, the bandwidth
   is their standard deviation times n^-0.2. It's at least 0.5 / (n + 1), 0.01, and half an integer
   step. A kernel over k categories is uniform with probability k / (k + n).
@@ -94,8 +98,9 @@ about 1 ms at 100 trials, and 100 ms at 10,000.
 - Two reports on different trials leave the same tuner in either order.
 - No trial is ever removed, no configuration changes, and a finished trial keeps its result.
 - `best` returns the trial with the best score, the earliest in a tie, and none only if there's no score.
-- When the history is split up, the better group has a tenth as many trials as there are scores, rounded
-  up and at most 25. Which trials those are, and what's done with them, is only tested.
+- Off a plateau, the better group has at least one trial if any has a score, and no more than a tenth of
+  the scores (rounded up) or 25. Given scores that are in order and all differ, it has that full number.
+  Sorting them, telling a plateau, which trials those are and what's done with them are only tested.
 
 Each proof is checked for one or more of the category types that this project uses (Int, Text, the
 demo's variant and a variant that holds a float), and not for every type at once. The two rules that
@@ -107,8 +112,8 @@ That `candidates` is at least 1 is checked where you make the `Options`, and 0 i
 ## What's only tested
 
 - **How it chooses.** tests/model.tests compares suggestions with a plain version of that section.
-  Other tests cover the scales, drawing from a density, avoiding failures, and keeping away from pending
-  trials.
+  Other tests cover the scales, drawing from a density, avoiding failures, searching a plateau, and
+  keeping away from pending trials.
 - **That it beats random search.** test/benchmarks.stet runs nine problems for 100 trials, from 400 seeds
   each. The median run, and the unlucky runs that only 1 in 10 and 1 in 50 are worse than, each have to
   beat random search's and stay under a limit. Rarer runs and other problems may do worse. To see the

@@ -25,9 +25,20 @@ const max_better = 25
 // How many more candidates are drawn at random when all of the first ones are repeats.
 const spare_draws = 100
 
+// On a plateau, a candidate's chance of doing as well as the best is raised to this power. At 2,
+// about twice as many trials land among failed ones.
+const plateau_caution = 4.0
+
 // The trials as points, apart from the abandoned ones. `better` has the best first, and `worse` has
-// the other finished trials, including those that failed.
-data History { better: List<Point>, worse: List<Point>, pending: List<Point>, scored_count: Size }
+// the other finished trials, including those that failed. On a plateau, most finished trials tie
+// for the best score, and `better` has all of those.
+data History {
+  better: List<Point>,
+  worse: List<Point>,
+  pending: List<Point>,
+  scored_count: Size,
+  is_plateau: Bool,
+}
 
 fn have_axes(points: [Point], count: Size) -> Bool { points.all(at => at.size == count) }
 
@@ -59,6 +70,12 @@ pub fn propose<C: Owned + Copy + Equal>(
   if history.scored_count < options.opening_trials {
     candidates = draw(space, history, Parzen.uniform(axes), options.candidates, edit rng)
     return choose(axes, history, candidates, candidates.map(_ => gumbel(edit rng)))
+  }
+
+  // Staying near trials that all score the same would find less than random search does.
+  if history.is_plateau {
+    candidates = draw(space, history, Parzen.uniform(axes), options.candidates, edit rng)
+    return choose(axes, history, candidates, plateau_merits(axes, history, candidates, edit rng))
   }
 
   // A pending trial counts as a poor result until it's known to be anything else. With `+` in
@@ -144,11 +161,38 @@ fn choose(
 // taking the clearest would drive the opening into the corners of the space.
 fn gumbel(edit rng: Rng) -> F64 { -(-rng.float().ln()).ln() }
 
+// These are as random as the opening's, less a penalty for being where worse trials are common.
+fn plateau_merits(
+  axes: [Axis],
+  history: History,
+  candidates: [Candidate],
+  edit rng: Rng,
+) -> List<F64> {
+  require have_axes(history.better, axes.size) and have_axes(history.worse, axes.size)
+  require candidates.all(each => each.has_axes(axes.size))
+
+  claim result.size == candidates.size
+
+  better = Parzen.new(axes, history.better, List.filled(history.better.size, 1.0))
+  worse = Parzen.new(axes, history.worse, List.filled(history.worse.size, 1.0))
+  candidates.map(each => {
+    // How many of each group's trials are near, where its prior counts as one everywhere.
+    log_better = better.log_density(each.point) + F64(history.better.size).log1p()
+    log_worse = worse.log_density(each.point) + F64(history.worse.size).log1p()
+
+    // Without the worse group's prior, there's no penalty for being far from every trial.
+    odds_of_worse = (log_worse - log_better).exp() - (-log_better).exp()
+    gumbel(edit rng) - plateau_caution * odds_of_worse.log1p()
+  })
+}
+
 fn history_of<C: Owned + Equal>(space: Space<C>, goal: Goal, trials: [Trial<C>]) -> History {
   spec scores = trials.count(trial => trial.status is :scored(_))
 
-  // Only scores count toward the opening. The better group is a tenth of them, and at most 25.
-  claim result.scored_count == scores and result.better.size == min((scores + 9) / 10, 25)
+  // Only scores count toward the opening. Off a plateau, the better group is at most a tenth of
+  // them and at most 25, and it's only empty if there are none.
+  claim result.scored_count == scores
+  claim result.is_plateau or min(scores, 1) <= result.better.size <= min((scores + 9) / 10, 25)
   claim result.worse.size
     == scores - result.better.size + trials.count(trial => trial.status is :failed)
   claim result.pending.size == trials.count(trial => trial.status is :pending)
@@ -172,7 +216,7 @@ fn history_of<C: Owned + Equal>(space: Space<C>, goal: Goal, trials: [Trial<C>])
   // The sort is stable, so a tie goes to the earlier trial, whichever was reported first.
   scored.sort_by(entry => entry.0)
   scored_count = scored.size
-  better_count = min((scored_count * better_percent).ceil_div(100), max_better)
+  Split { better_count, is_plateau } = split_of(scored.map(entry => entry.0), worse.size)
   var better = List<Point>()
   spec failed_count = worse.size
   for rank, (_, at) in take scored {
@@ -184,7 +228,36 @@ fn history_of<C: Owned + Equal>(space: Space<C>, goal: Goal, trials: [Trial<C>])
     if better.size < better_count { better.push(at) } else { worse.push(at) }
   }
 
-  History { better, worse, pending, scored_count }
+  History { better, worse, pending, scored_count, is_plateau }
+}
+
+data Split { better_count: Size, is_plateau: Bool }
+
+// Says how many of the losses, which are in rising order, go in the better group. Each has to beat
+// the middle finished trial, or some would count as better just for having come first.
+fn split_of(losses: [F64], failed_count: Size) -> Split {
+  spec tenth = min((losses.size + 9) / 10, 25)
+
+  claim result.better_count <= losses.size
+  claim result.is_plateau or min(losses.size, 1) <= result.better_count <= tenth
+
+  // Only equal scores make the group anything but a full tenth.
+  claim if (every at in 0..losses.size {
+    every before in 0..at { losses[before] < losses[at] }
+  }) {
+    not result.is_plateau and result.better_count == tenth
+  }
+
+  most = min((losses.size * better_percent).ceil_div(100), max_better)
+
+  // There's no middle loss if that trial failed, or if there's only one.
+  middle = losses.get(max((losses.size + failed_count) / 2, 1))
+    else return Split { better_count: most, is_plateau: false }
+
+  match losses[..most].find_where(loss => loss >= middle) {
+    some(0) => Split { better_count: losses.count(loss => loss == middle), is_plateau: true }
+    first_tied => Split { better_count: first_tied else most, is_plateau: false }
+  }
 }
 
 // These fall evenly from the best point to the last, and average 1. Only ranks count, so a score's

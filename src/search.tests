@@ -40,5 +40,23 @@ test "a failed trial is a worse one, and an abandoned trial is in no group" {
 test "of equal scores the earlier ranks higher, even if they're zeros of opposite signs" {
   first = each(0.0, -0.0)
   tied = List.filled_by(30, id => Status.scored(if id % 2 == 0 { first } else { -first }))
-  expect groups_of(each(Goal.all), tied).better == [0, 1, 2]
+  goal = each(Goal.all)
+  expect groups_of(goal, tied + List.filled(30, Status.failed)).better == [0, 1, 2]
+  expect groups_of(goal, tied).better == List.filled_by(30, id => id)
+}
+
+fn scores(score: F64, count: Size) -> List<Status> { List.filled(count, Status.scored(score)) }
+
+test "a better trial has to beat half of the finished ones" {
+  expect groups_of(:minimize, scores(1.0, 29) + scores(0.0, 1)).better == [29]
+  expect groups_of(:minimize, scores(0.0, 1) + scores(1.0, 15) + scores(2.0, 14)).better == [0]
+  expect groups_of(:minimize, scores(0.0, 1) + scores(1.0, 14) + scores(2.0, 15)).better
+    == [0, 1, 2]
+}
+
+test "it's a plateau once more than half of the finished trials tie for the best score" {
+  poor = List.filled(10, each(Status.scored(2.0), Status.failed))
+  unfinished = List.filled(30, each(Status.pending, Status.abandoned))
+  expect groups_of(:minimize, scores(1.0, 10) + poor + unfinished).better.size <= 2
+  expect groups_of(:minimize, scores(1.0, 11) + poor + unfinished).better.size == 11
 }

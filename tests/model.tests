@@ -72,24 +72,43 @@ fn choices(study: Tuner<Choice>, edit rng: Rng) -> List<Point> {
     else => none
   })
 
-  size = min(25, (losses.size + 9) / 10)
-  best_ids = losses.sorted().first_items(size).map(entry => entry.1)
+  failures = study.trials.count(trial => trial.status == :failed)
+  standouts = losses.sorted().filter(((loss, _)) => {
+    beaten = failures + losses.count(other => other.0 > loss)
+    2 * beaten >= failures + losses.size or losses.size == 1
+  })
+
+  is_plateau = standouts.is_empty() and not losses.is_empty()
+  best = if is_plateau {
+    losses.filter(entry => entry.0 == losses.min()?.0)
+  } else {
+    copy standouts.first_items(min(25, (losses.size + 9) / 10))
+  }
+
+  size = best.size
+  best_ids = best.map(entry => entry.1)
   var better = Group {}, worse = Group {}, pending = List<Point>(), finished = List<Point>()
   for rank, id in best_ids {
-    weight = 2.0 * F64(size - rank) / F64(size + 1)
+    weight = if is_plateau { 1.0 } else { 2.0 * F64(size - rank) / F64(size + 1) }
     better.add(point.point_of(study.space, study.trials[id].config), weight)
   }
 
   for trial in study.trials {
     if trial.status == :abandoned { continue }
     at = point.point_of(study.space, trial.config)
-    if not best_ids.has(trial.id) { worse.add(at, 1.0) }
+    is_left_out = is_plateau and trial.status == :pending
+    if not (best_ids.has(trial.id) or is_left_out) { worse.add(at, 1.0) }
     if trial.status == :pending { pending.push(at) } else { finished.push(at) }
   }
 
   is_opening = losses.size < study.options.opening_trials
   anywhere = Parzen.uniform(axes)
-  source = if is_opening { anywhere } else { Parzen.new(axes, better.points, better.weights) }
+  source = if is_opening or is_plateau {
+    anywhere
+  } else {
+    Parzen.new(axes, better.points, better.weights)
+  }
+
   var candidates = draw(study.space, source, study.options.candidates, edit rng)
   if candidates.all(at => pending.has(at) or finished.has(at)) {
     candidates += draw(study.space, anywhere, 100, edit rng)
@@ -99,6 +118,10 @@ fn choices(study: Tuner<Choice>, edit rng: Rng) -> List<Point> {
   ranks = candidates.map(at => {
     var merit = if is_opening {
       -1.0 / rng.float().ln()
+    } else if is_plateau {
+      near_better = better.density(axes, at) * F64(size + 1)
+      near_worse = worse.density(axes, at) * F64(worse.points.size + 1) - 1.0
+      -(near_better / (near_better + near_worse)).powi(4) / rng.float().ln()
     } else {
       better.density(axes, at) / worse.density(axes, at)
     }
@@ -147,6 +170,18 @@ test "each suggestion is the one that the README's rules choose" (
     for _ in 0..32 {
       id = ask_both(edit study, edit rng)
       set_status(edit study, id, outcome(study, id, edit rng))
+    }
+  }
+}
+
+test "the README's rules still choose when most scores are equal" (seed: u8, goal: Goal) {
+  for space in [training(), cube(1)] {
+    var study = Tuner.new(space, goal, Options { opening_trials: seed % 4 })
+    var rng = random.new(seed)
+    for _ in 0..32 {
+      id = ask_both(edit study, edit rng)
+      status = if rng.chance(0.6) { Status.scored(10.0) } else { outcome(study, id, edit rng) }
+      set_status(edit study, id, status)
     }
   }
 }
