@@ -24,4 +24,9 @@ test "a missing name or the wrong kind is a failure" {
   expect recipe().real("coats") fails :wrong_kind("coats")
 }
 
+test "a failed lookup says why, and for which setting" {
+  expect "{LookupError.absent("glaze")}" == "there's no active setting called glaze"
+  expect "{LookupError.wrong_kind("coats")}" == "the setting coats has another kind of value"
+}
+
 expect recipe().summary() == "flux=soda coats=3 hours=1.5"

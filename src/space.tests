@@ -20,6 +20,11 @@ test "a range or a list of categories has to make sense" {
   expect refusal([Part.integer("a", 1, 2), Part.real("a", 1.0, 2.0)]) == ("a", :repeated_name)
 }
 
+test "a refusal says which setting is at fault, and how" {
+  bad = BadSetting { name: "hours", flaw: :no_values }
+  expect "{bad}" == "the setting hours has no values to choose from"
+}
+
 test "a category that doesn't equal itself is refused" {
   settings: List<Setting<F64>> = [Setting.category("a", [1.0, F64.nan()])]
   expect Space.new(settings) fails BadSetting { name: "a", flaw: :repeated_category }

@@ -39,6 +39,11 @@ test "an invalid configuration is refused, with the setting that's at fault" {
   }
 }
 
+test "the refusal's words name the setting" {
+  bad = BadConfig { name: "rate" }
+  expect "{bad}" == "the setting rate is unknown, inactive, missing or out of range"
+}
+
 data Saved { trials: List<Trial<Choice>> }
 
 Saved is Json
