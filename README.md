@@ -59,8 +59,10 @@ demo/main.stet refines a ceramic recipe with four trials running at once, some o
 | `best()`, `trials` | The trial with the best score, and the whole history. |
 | `config.integer(name)`, `real`, `category`, `has` | Read a value. The first three fail if it's absent or of another kind. |
 
-The package saves nothing. `trials` is plain data, so save it as you like. To resume, `add` each
-trial to a new tuner in order, and report it again, as tests/resume.tests does.
+The package saves nothing. `trials` is plain data, so save it as you like, along with the random
+generator. To resume, `add` each trial to a new tuner in order, and report it again, as
+tests/resume.tests does. Save after each `ask` and before its experiment starts. Otherwise a resumed
+tuner gives that id to a new trial, and would credit the first experiment's result to it.
 
 ## How it chooses
 

@@ -1,7 +1,7 @@
 // Trials with the user's own configurations, and carrying on from a saved history.
 
 import json { Json }
-import random
+import random { Rng }
 import tuner { BadConfig, Config, Trial, Tuner, Value }
 import ./spaces { Choice, training, training_loss }
 
@@ -44,7 +44,7 @@ test "the refusal's words name the setting" {
   expect "{bad}" == "the setting rate is unknown, inactive, missing or out of range"
 }
 
-data Saved { trials: List<Trial<Choice>> }
+data Saved { trials: List<Trial<Choice>>, rng: Rng }
 
 Saved is Json
 
@@ -60,7 +60,7 @@ test "a history that's saved and added again gives the same suggestion" (seed: u
     }
   }
 
-  saved = json.decode<Saved>(json.encode(Saved { trials: original.trials }))
+  saved = json.decode<Saved>(json.encode(Saved { trials: original.trials, rng }))
   var resumed = Tuner.new(training(), :minimize)
   for trial in saved.trials {
     id = resumed.add(trial.config).id
@@ -72,6 +72,6 @@ test "a history that's saved and added again gives the same suggestion" (seed: u
     }
   }
 
-  var same_rng = copy rng
-  expect resumed.ask(edit rng) == original.ask(edit same_rng)
+  var saved_rng = copy saved.rng
+  expect resumed.ask(edit saved_rng) == original.ask(edit rng)
 }
