@@ -6,6 +6,16 @@ None of these blocks anything. Each has the answer that the package gives today.
   exact value, so a condition is on a categorical or an integer setting.
 - Is the order in which results arrived part of "the same history"? No. The history is each trial's
   configuration and status, in the order that the trials were started.
+- Is a trial from another tuner "unknown"? Not if this tuner has a pending trial with the same id, since
+  ids count up from 0 in each. Its result is then credited to that trial. Reports could take the whole
+  trial and compare its configuration, but that would change every caller.
+- Should conditions that contradict each other be refused? They aren't, and their setting is never
+  active. Someone who writes two `one_of`s on one parent, meaning "or", gets no warning.
+- Must every configuration of a finite space be tried before one repeats? No. A repeat is allowed once
+  the candidates and 100 more draws find nothing new. Asking for all 96 of a grid at once repeats one in
+  about a third of studies. Listing the untried ones would prevent that.
+- Should failures steer the opening? They don't, and they don't count toward it. So where 9 in 10 trials
+  fail, about the first 100 are random. The opening could avoid failures as a plateau's search does.
 
 ## Rules that must always hold
 1. I'm never told to run an experiment that I can't: a suggestion has exactly the active settings,
@@ -24,13 +34,12 @@ None of these blocks anything. Each has the answer that the package gives today.
   as NaN), an empty range or list, a bound that isn't finite, or a log scale that reaches 0. It's also
   refused for a condition that names no earlier setting, has no values, or has values that its parent
   can't take.
-- An integer condition only has to overlap its parent's range. Conditions that contradict each other
-  aren't noticed, and their setting is never active.
+- An integer condition only has to overlap its parent's range.
 - A setting may have a single value, and a space may have no settings.
-- Ids count up from 0 in each tuner, so an id from another tuner can't be told from one of its own.
-- Failed trials don't count toward the opening, so while every trial fails, suggestions stay random.
+- Values are drawn with a float's precision. So in a range of over 2^53 integers some are never
+  suggested, and a log range whose ends agree to about 15 digits gives only a few values.
 - Only the ranks of scores matter. Of two equal scores that both count as better, the earlier trial
   ranks higher. Only exactly equal scores make a plateau, so noise on one is taken for a signal.
-- `ask` never refuses. Once a small space is used up it repeats, and prefers configurations with the
-  fewest pending trials.
+- `ask` never refuses. When it finds nothing new it repeats, and prefers configurations with the fewest
+  pending trials.
 - `add` accepts a configuration that has been tried before, as for measuring noise.

@@ -53,7 +53,7 @@ demo/main.stet refines a ceramic recipe with four trials running at once, some o
 | `Tuner.new(space, goal, options)` | The goal is `:minimize` or `:maximize`. `Options` has `opening_trials` (10) and `candidates` (24). |
 | `ask(edit rng)` | Starts a pending trial, and returns its `id` and `config`. |
 | `tell(id, score)` | Reports a score. NaN and infinity are refused, and the trial stays pending. |
-| `tell_failed(id)` | Reports that the settings gave no score, so that ones like them are avoided. |
+| `tell_failed(id)` | Reports that the settings gave no score, so that ones like them are avoided after the opening. |
 | `abandon(id)` | Drops a trial that was lost for some other reason. It no longer affects suggestions. |
 | `add(config)` | Starts a pending trial with a configuration of your own, if it's valid. |
 | `best()`, `trials` | The trial with the best score, and the whole history. |
@@ -79,9 +79,11 @@ tuner gives that id to a new trial, and would credit the first experiment's resu
   step. A kernel over k categories is uniform with probability k / (k + n).
 - **Pending trials.** A candidate is also penalized for being near one, within a radius of
   0.1 / sqrt(scores + 1). Exact repeats are a last resort, for when no draw turns up anything new.
+  With `candidates: 1` there's nothing to compare, so only exact repeats are avoided.
 
 A suggestion takes time in proportion to trials × settings × candidates. With 30 settings, that was
-about 1 ms at 100 trials, and 100 ms at 10,000.
+about 1 ms at 100 trials, and 100 ms at 10,000. `Space.new` compares each pair of a setting's
+categories, which took 0.1 s for 10,000 of them, and 11 s for 100,000.
 
 ## What's proved
 
@@ -118,7 +120,8 @@ That `candidates` is at least 1 is checked where you make the `Options`, and 0 i
   keeping away from pending trials.
 - **That it beats random search.** test/benchmarks.stet runs nine problems for 100 trials, from 400 seeds
   each. The median run, and the unlucky runs that only 1 in 10 and 1 in 50 are worse than, each have to
-  beat random search's and stay under a limit. Rarer runs and other problems may do worse. To see the
+  beat random search's and stay under a limit. Rarer runs and other problems may do worse. For
+  instance, it can settle on the wrong branch of a condition if that branch has more settings. To see the
   table, build that file and run it.
 - **That the arithmetic makes sense.** The prover can't follow `ln` or `exp`. A NaN would give the low end
   of a range, and unusable weights a random draw, so the suggestion would be valid but poor. Tests on
