@@ -1,7 +1,7 @@
 // Asking and telling, as a user sees them.
 
 import random
-import tuner { Goal, Refusal, Status, Trial, Tuner }
+import tuner { Config, Goal, Refusal, Setting, Space, Status, Trial, Tuner, Value }
 import ./spaces { Choice, expect_valid_training, training }
 
 fn with_pending(count: Int, goal: Goal = :minimize) -> Tuner<Choice> {
@@ -31,6 +31,31 @@ test "a refused report changes nothing" {
   expect study.abandon(0) fails :already_finished(0)
   expect study.tell(1, each(F64.nan(), F64.infinity(), -F64.infinity())) fails :score_not_finite(1)
   expect study.trials == before
+}
+
+fn with_temps(temps: [Int]) -> Tuner<Choice> {
+  var study = Tuner.new(Space<Choice>.new([Setting.integer("temp", 900, 1300)]), :minimize)
+  for temp in temps {
+    _ = study.add(Config { values: Map.of_pairs([("temp", Value<Choice>.integer(temp))]) })
+  }
+
+  study
+}
+
+test "a trial is known only if its id and its configuration both match" {
+  theirs = with_temps([1000, 1100]).trials
+  var study = with_temps([1000, 1250])
+  before = study.trials
+  expect study.tell(theirs[1].id, each(0.2, F64.nan())) fails :unknown_trial(1)
+  expect study.tell_failed(theirs[1].id) fails :unknown_trial(1)
+  expect study.abandon(theirs[1].id) fails :unknown_trial(1)
+  expect study.trials == before
+
+  study.tell(theirs[0].id, 1.0)
+  expect study.tell(theirs[0].id, 1.0) fails :already_finished(0)
+  study.tell(before[1].id, 3.0)
+  expect study.tell(theirs[1].id, 0.2) fails :unknown_trial(1)
+  expect study.best()?.id == 0
 }
 
 test "a refusal says why, and for which trial" {
