@@ -33,7 +33,7 @@ fn main() {
   var study = Tuner.new(space, :minimize), rng = random.new(42)
   for _ in 0..60 {
     trial = study.ask(edit rng)
-    study.tell(trial.id, train(trial.config))
+    study.tell(trial, train(trial.config))
   }
 
   if study.best() is some(best) { Console.print(best.config.summary()) }
@@ -52,9 +52,9 @@ demo/main.stet refines a ceramic recipe with four trials running at once, some o
 | `Space.new(settings)` | Checks the description, and fails with the setting that's at fault. |
 | `Tuner.new(space, goal, options)` | The goal is `:minimize` or `:maximize`. `Options` has `opening_trials` (10) and `candidates` (24). |
 | `ask(edit rng)` | Starts a pending trial, and returns its `id` and `config`. |
-| `tell(id, score)` | Reports a score. NaN and infinity are refused, and the trial stays pending. |
-| `tell_failed(id)` | Reports that the settings gave no score, so that ones like them are avoided after the opening. |
-| `abandon(id)` | Drops a trial that was lost for some other reason. It no longer affects suggestions. |
+| `tell(trial, score)` | Reports a score. NaN and infinity are refused, and the trial stays pending. |
+| `tell_failed(trial)` | Reports that the settings gave no score, so that ones like them are avoided after the opening. |
+| `abandon(trial)` | Drops a trial that was lost for some other reason. It no longer affects suggestions. |
 | `add(config)` | Starts a pending trial with a configuration of your own, if it's valid. |
 | `best()`, `trials` | The trial with the best score, and the whole history. |
 | `config.integer(name)`, `real`, `category`, `has` | Read a value. The first three fail if it's absent or of another kind. |

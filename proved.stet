@@ -5,17 +5,17 @@
 must terminate
 
 import random { Rng }
-import ./tuner { Scale, Setting, Space, Tuner }
+import ./tuner { Scale, Setting, Space, Trial, Tuner }
 
 pub type Report = score(F64) | failure | abandonment
 
 // Returns whether the report was accepted.
-fn send(edit study: Tuner<Text>, id: Int, report: Report) -> Bool {
+fn send(edit study: Tuner<Text>, ran: Trial<Text>, report: Report) -> Bool {
   {
     match report {
-      :score(score) => study.tell(id, score)
-      :failure => study.tell_failed(id)
-      :abandonment => study.abandon(id)
+      :score(score) => study.tell(ran, score)
+      :failure => study.tell_failed(ran)
+      :abandonment => study.abandon(ran)
     }
   } catch _ {
     return false
@@ -28,12 +28,12 @@ fn send(edit study: Tuner<Text>, id: Int, report: Report) -> Bool {
 // Swapping neighbors in this way leads from any order to any other.
 pub fn reports_commute(
   study: Tuner<Text>,
-  a: Int,
+  a: Trial<Text>,
   for_a: Report,
-  b: Int,
+  b: Trial<Text>,
   for_b: Report,
 ) -> ProofOnly<Bool> {
-  require a != b
+  require a.id != b.id
 
   claim result
 

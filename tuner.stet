@@ -57,7 +57,7 @@ pub type Tuner<C: Owned + Copy + Equal> {
       }
   }
 
-// Why a report was refused. Each case holds the id that was reported.
+// Why a report was refused. Each case holds the id of the trial that was reported.
 pub type Refusal = unknown_trial(Int) | already_finished(Int) | score_not_finite(Int)
 
 pub Refusal is Shown {
@@ -92,6 +92,7 @@ pub fn Tuner.ask(edit self, edit rng: Rng) -> Trial<C> uses nothing {
   claim terminates
   claim is_valid(@space.settings, result.config)
   claim result.status is :pending and identical(@trials, old @trials + [result])
+  claim @is_pending(result)
 
   positions = search.propose(@space, @goal, @options, @trials, edit rng)
   @start(point.config_at(@space, positions))
@@ -104,6 +105,7 @@ pub fn Tuner.add(edit self, take config: Config<C>) -> Trial<C> fails BadConfig 
   claim if succeeds {
     identical(result.config, old config)
       and result.status is :pending
+      and @is_pending(result)
       and identical(@trials, old @trials + [result])
   } else {
     identical(self, old self)
@@ -122,32 +124,33 @@ fn Tuner.start(edit self, take config: Config<C>) -> Trial<C> {
 }
 
 // Reports a pending trial's score. If the score is NaN or infinite, the trial stays pending.
-pub fn Tuner.tell(edit self, id: Int, score: F64) fails Refusal {
-  claim succeeds == ((old self).is_pending(id) and score.is_finite())
-  claim if succeeds { @differs_by(old self, id, :scored(score)) } else { identical(self, old self) }
+pub fn Tuner.tell(edit self, ran: Trial<C>, score: F64) fails Refusal {
+  claim succeeds == ((old self).is_pending(ran) and score.is_finite())
+  claim if succeeds { @differs_by(old self, ran, :scored(score)) } else { identical(self, old self) }
 
-  @finish(id, :scored(score))
+  @finish(ran, :scored(score))
 }
 
 // Reports that a pending trial's settings gave no score, as when training diverges or a sample
 // cracks. Later suggestions treat it as one of the worse results.
-pub fn Tuner.tell_failed(edit self, id: Int) fails Refusal {
-  claim succeeds == (old self).is_pending(id)
-  claim if succeeds { @differs_by(old self, id, :failed) } else { identical(self, old self) }
+pub fn Tuner.tell_failed(edit self, ran: Trial<C>) fails Refusal {
+  claim succeeds == (old self).is_pending(ran)
+  claim if succeeds { @differs_by(old self, ran, :failed) } else { identical(self, old self) }
 
-  @finish(id, :failed)
+  @finish(ran, :failed)
 }
 
 // Gives up a pending trial for a reason that has nothing to do with its settings, such as a power
 // cut.
-pub fn Tuner.abandon(edit self, id: Int) fails Refusal {
-  claim succeeds == (old self).is_pending(id)
-  claim if succeeds { @differs_by(old self, id, :abandoned) } else { identical(self, old self) }
+pub fn Tuner.abandon(edit self, ran: Trial<C>) fails Refusal {
+  claim succeeds == (old self).is_pending(ran)
+  claim if succeeds { @differs_by(old self, ran, :abandoned) } else { identical(self, old self) }
 
-  @finish(id, :abandoned)
+  @finish(ran, :abandoned)
 }
 
-fn Tuner.finish(edit self, id: Int, status: Status) fails Refusal {
+fn Tuner.finish(edit self, ran: Trial<C>, status: Status) fails Refusal {
+  id = ran.id
   if not (0 <= id < @trials.size) { fail :unknown_trial(id) }
   if @trials[id].status is not :pending { fail :already_finished(id) }
   if status is :scored(score) and not score.is_finite() { fail :score_not_finite(id) }
@@ -184,14 +187,22 @@ pub fn Tuner.best(self) -> Trial<C>? {
 
 // The claims above are written in terms of these definitions, which are never compiled.
 
-pub spec fn Tuner.is_pending(self, id: Int) -> Bool {
-  0 <= id < @trials.size and @trials[id].status is :pending
+// The tuner has a pending trial with this one's id and configuration.
+pub spec fn Tuner.is_pending(self, ran: Trial<C>) -> Bool {
+  0 <= ran.id < @trials.size
+    and @trials[ran.id].config == ran.config
+    and @trials[ran.id].status is :pending
 }
 
-// The trial with this id has the new status, and every other trial is as it was.
-pub spec fn Tuner.differs_by(self, before: Tuner<C>, id: Int, status: Status) -> Bool {
+// The trial with this id has the new status, and the settings that were run. Every other trial is
+// as it was.
+pub spec fn Tuner.differs_by(self, before: Tuner<C>, ran: Trial<C>, status: Status) -> Bool {
   @trials.size == before.trials.size and every at, each in before.trials {
-    identical(@trials[at], if at == id { Trial { ..each, status } } else { each })
+    if at == ran.id {
+      identical(@trials[at], Trial { ..each, status }) and each.config == ran.config
+    } else {
+      identical(@trials[at], each)
+    }
   }
 }
 

@@ -49,8 +49,8 @@ fn main() {
     // Any of the kilns may be the next to finish.
     trial = running.swap_remove(lab.below(running.size))
     match fire(trial.config) {
-      some(strength) => study.tell(trial.id, strength)
-      none => study.tell_failed(trial.id)
+      some(strength) => study.tell(trial, strength)
+      none => study.tell_failed(trial)
     }
 
     if study.best() is some(best) and best.id == trial.id and best.status is :scored(strength) {

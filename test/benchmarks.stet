@@ -95,8 +95,8 @@ fn tuned(problem: Problem, edit rng: Rng) -> F64 {
 
     done = running.swap_remove(rng.below(running.size))
     match problem.loss(done.config) {
-      some(loss) => study.tell(done.id, loss)
-      none => study.tell_failed(done.id)
+      some(loss) => study.tell(done, loss)
+      none => study.tell_failed(done)
     }
   }
 

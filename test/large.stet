@@ -23,8 +23,8 @@ fn main() {
   for size in [100, 1000, 10_000] {
     while study.trials.size < size {
       var fresh = Tuner.new(space, :minimize, Options { candidates: 1 })
-      id = study.add(fresh.ask(edit rng).config).id
-      if id % 10 != 0 { study.tell(id, rng.float()) }
+      trial = study.add(fresh.ask(edit rng).config)
+      if trial.id % 10 != 0 { study.tell(trial, rng.float()) }
     }
 
     start = Clock.monotonic()

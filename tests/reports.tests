@@ -13,23 +13,24 @@ fn with_pending(count: Int, goal: Goal = :minimize) -> Tuner<Choice> {
 test "results arrive in any order, and the earliest of the best wins" {
   (goal, winner) = each((Goal.minimize, 1), (Goal.maximize, 2))
   var study = with_pending(6, goal)
-  study.tell_failed(0)
+  study.tell_failed(study.trials[0])
   expect study.best() is none
-  for (id, score) in [(4, 9.0), (3, -2.0), (1, -2.0), (2, 9.0)] { study.tell(id, score) }
+  for (id, score) in [(4, 9.0), (3, -2.0), (1, -2.0), (2, 9.0)] { study.tell(study.trials[id], score) }
   expect study.best()?.id == winner
   expect study.trials[5].status == :pending
 }
 
 test "a refused report changes nothing" {
   var study = with_pending(2)
-  study.tell(0, 1.0)
+  study.tell(study.trials[0], 1.0)
   before = study.trials
   unknown = each(Int.min_value(), -1, 2, Int.max_value())
-  expect study.tell(unknown, 1.0) fails :unknown_trial(unknown)
-  expect study.tell(0, 0.5) fails :already_finished(0)
-  expect study.tell_failed(0) fails :already_finished(0)
-  expect study.abandon(0) fails :already_finished(0)
-  expect study.tell(1, each(F64.nan(), F64.infinity(), -F64.infinity())) fails :score_not_finite(1)
+  expect study.tell(Trial { ..before[1], id: unknown }, 1.0) fails :unknown_trial(unknown)
+  expect study.tell(before[0], 0.5) fails :already_finished(0)
+  expect study.tell_failed(before[0]) fails :already_finished(0)
+  expect study.abandon(before[0]) fails :already_finished(0)
+  not_finite = each(F64.nan(), F64.infinity(), -F64.infinity())
+  expect study.tell(before[1], not_finite) fails :score_not_finite(1)
   expect study.trials == before
 }
 
@@ -46,16 +47,26 @@ test "a trial is known only if its id and its configuration both match" {
   theirs = with_temps([1000, 1100]).trials
   var study = with_temps([1000, 1250])
   before = study.trials
-  expect study.tell(theirs[1].id, each(0.2, F64.nan())) fails :unknown_trial(1)
-  expect study.tell_failed(theirs[1].id) fails :unknown_trial(1)
-  expect study.abandon(theirs[1].id) fails :unknown_trial(1)
+  expect study.tell(theirs[1], each(0.2, F64.nan())) fails :unknown_trial(1)
+  expect study.tell_failed(theirs[1]) fails :unknown_trial(1)
+  expect study.abandon(theirs[1]) fails :unknown_trial(1)
   expect study.trials == before
 
-  study.tell(theirs[0].id, 1.0)
-  expect study.tell(theirs[0].id, 1.0) fails :already_finished(0)
-  study.tell(before[1].id, 3.0)
-  expect study.tell(theirs[1].id, 0.2) fails :unknown_trial(1)
+  study.tell(theirs[0], 1.0)
+  expect study.tell(theirs[0], 1.0) fails :already_finished(0)
+  study.tell(before[1], 3.0)
+  expect study.tell(theirs[1], 0.2) fails :unknown_trial(1)
   expect study.best()?.id == 0
+}
+
+test "the status in my copy of a trial, and the order of its values, are ignored" {
+  var study = with_pending(1)
+  values = study.trials[0].config.values.map((name, value) => (name, value)).reversed()
+  status = each(Status.pending, Status.scored(F64.nan()), Status.failed, Status.abandoned)
+  mine = Trial { id: 0, config: Config { values: Map.of_pairs(values) }, status }
+  study.tell(mine, 2.0)
+  expect study.trials[0].status == :scored(2.0)
+  expect study.tell(mine, 1.0) fails :already_finished(0)
 }
 
 test "a refusal says why, and for which trial" {
@@ -65,14 +76,26 @@ test "a refusal says why, and for which trial" {
 }
 
 type Id = Int where -1 <= it <= 12
-type Step = ask | ask_three | tell(Id, F64) | tell_failed(Id) | abandon(Id)
 
-fn report(edit study: Tuner<Choice>, id: Int, status: Status) -> Refusal? {
+// A stranger has the id of one trial, and the configuration of another.
+type Copied = own(Id) | stranger(Id, Id)
+type Step = ask | ask_three | tell(Copied, F64) | tell_failed(Copied) | abandon(Copied)
+
+fn Copied.trial(self, trials: [Trial<Choice>]) -> Trial<Choice> {
+  (id, source) = match self {
+    :own(id) => (id, id)
+    :stranger(id, source) => (id, source)
+  }
+
+  Trial { id, config: trials.get(source)?.config else Config { values: Map() }, status: :pending }
+}
+
+fn report(edit study: Tuner<Choice>, ran: Trial<Choice>, status: Status) -> Refusal? {
   {
     match status {
-      :scored(score) => study.tell(id, score)
-      :failed => study.tell_failed(id)
-      :abandoned => study.abandon(id)
+      :scored(score) => study.tell(ran, score)
+      :failed => study.tell_failed(ran)
+      :abandoned => study.abandon(ran)
       :pending => panic("a trial isn't reported as pending")
     }
   } catch e {
@@ -85,10 +108,10 @@ fn report(edit study: Tuner<Choice>, id: Int, status: Status) -> Refusal? {
 test "the history agrees with a plain list" (steps: List<Step>, seed: u8, goal: Goal) {
   var study = Tuner.new(training(), goal), rng = random.new(seed), model = List<Trial<Choice>>()
   for step in steps {
-    (id, status) = match step {
-      :tell(id, score) => (id, Status.scored(score))
-      :tell_failed(id) => (id, Status.failed)
-      :abandon(id) => (id, Status.abandoned)
+    (copied, status) = match step {
+      :tell(copied, score) => (copied, Status.scored(score))
+      :tell_failed(copied) => (copied, Status.failed)
+      :abandon(copied) => (copied, Status.abandoned)
       :ask | :ask_three => {
         for _ in 0..(if step is :ask { 1 } else { 3 }) {
           trial = study.ask(edit rng)
@@ -101,14 +124,17 @@ test "the history agrees with a plain list" (steps: List<Step>, seed: u8, goal: 
       }
     }
 
-    expected: Refusal? = match (model.get(id)?.status, status) {
+    ran = copied.trial(model)
+    id = ran.id
+    known = model.first_where(trial => trial.id == id and trial.config == ran.config)
+    expected: Refusal? = match (known?.status, status) {
       (none, _) => :unknown_trial(id)
       (some(:pending), :scored(score)) if not score.is_finite() => :score_not_finite(id)
       (some(:pending), _) => none
       else => :already_finished(id)
     }
 
-    expect report(edit study, id, status) == expected
+    expect report(edit study, ran, status) == expected
     if expected is none { model[id].status = status }
     expect study.trials == model
   }

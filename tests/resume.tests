@@ -16,7 +16,7 @@ fn known_recipe() -> Config<Choice> {
 test "a known recipe becomes a trial like any other" {
   var study = Tuner.new(training(), :minimize)
   expect study.add(known_recipe()) == Trial { id: 0, config: known_recipe(), status: :pending }
-  study.tell(0, 1.4)
+  study.tell(study.trials[0], 1.4)
   expect study.best()?.id == 0
 }
 
@@ -53,25 +53,28 @@ test "a history that's saved and added again gives the same suggestion" (seed: u
   for id in 0..24 {
     trial = original.ask(edit rng)
     match id % 8 {
-      1 => original.tell_failed(id)
-      3 => original.abandon(id)
+      1 => original.tell_failed(trial)
+      3 => original.abandon(trial)
       5 => {}
-      else => original.tell(id, training_loss(trial.config))
+      else => original.tell(trial, training_loss(trial.config))
     }
   }
 
   saved = json.decode<Saved>(json.encode(Saved { trials: original.trials, rng }))
   var resumed = Tuner.new(training(), :minimize)
   for trial in saved.trials {
-    id = resumed.add(trial.config).id
+    _ = resumed.add(trial.config)
     match trial.status {
-      :scored(score) => resumed.tell(id, score)
-      :failed => resumed.tell_failed(id)
-      :abandoned => resumed.abandon(id)
+      :scored(score) => resumed.tell(trial, score)
+      :failed => resumed.tell_failed(trial)
+      :abandoned => resumed.abandon(trial)
       :pending => {}
     }
   }
 
   var saved_rng = copy saved.rng
   expect resumed.ask(edit saved_rng) == original.ask(edit rng)
+
+  // An experiment that was running all along can still be reported.
+  expect resumed.tell(original.trials[5], 1.0) succeeds
 }

@@ -16,7 +16,7 @@ fn run<E>(
   var rng = random.new(seed)
   for _ in 0..count {
     trial = study.ask(edit rng)
-    study.tell(trial.id, score_of(trial.config))
+    study.tell(trial, score_of(trial.config))
   }
 }
 
@@ -97,9 +97,9 @@ test "it learns to avoid settings that fail" {
     for _ in 0..60 {
       trial = study.ask(edit rng)
       if trial.config.real("x0") > 0.4 {
-        study.tell_failed(trial.id)
+        study.tell_failed(trial)
       } else {
-        study.tell(trial.id, 1.0)
+        study.tell(trial, 1.0)
       }
     }
 
@@ -144,7 +144,7 @@ test "when most trials share a score, none of them is favored for coming first" 
   var suggestions = List<Config<Choice>>()
   for _ in 0..2 {
     var study = Tuner.new(training(), goal), same_rng = copy rng
-    for config in common { study.tell(study.add(config).id, 0.0) }
+    for config in common { study.tell(study.add(config), 0.0) }
     for (config, status) in rest { set_status(edit study, study.add(config).id, status) }
     suggestions.push(study.ask(edit same_rng).config)
     common.reverse()
@@ -167,7 +167,7 @@ test "an abandoned trial has no effect on suggestions" {
   var plain = Tuner.new(training(), :minimize), other_rng = random.new(9)
   run(edit plain, 1, 15, training_loss)
   var interrupted = copy plain
-  interrupted.abandon(interrupted.ask(edit other_rng).id)
+  interrupted.abandon(interrupted.ask(edit other_rng))
   var a = random.new(2), b = random.new(2)
   expect plain.ask(edit a).config == interrupted.ask(edit b).config
 }
@@ -176,12 +176,12 @@ test "the order of reports has no effect on suggestions, even with ties" (seed: 
   var first = Tuner.new(training(), goal), rng = random.new(seed)
   var ids = List.filled_by(16, _ => first.ask(edit rng).id), second = copy first
   for id in ids {
-    if id % 5 != 0 { first.tell(id, F64(id % 3)) }
+    if id % 5 != 0 { first.tell(first.trials[id], F64(id % 3)) }
   }
 
   rng.shuffle(edit ids)
   for id in ids {
-    if id % 5 != 0 { second.tell(id, F64(id % 3)) }
+    if id % 5 != 0 { second.tell(second.trials[id], F64(id % 3)) }
   }
 
   var same_rng = copy rng
@@ -199,7 +199,7 @@ test "suggestions are valid whatever the scores and options" (
   for score in scores {
     trial = study.ask(edit rng)
     expect_valid_training(trial.config)
-    if score.is_finite() { study.tell(trial.id, score) } else { study.tell_failed(trial.id) }
+    if score.is_finite() { study.tell(trial, score) } else { study.tell_failed(trial) }
   }
 }
 
@@ -272,7 +272,7 @@ test "batches that finish out of order still beat random search" {
     var running = List.filled_by(5, _ => study.ask(edit rng))
     for _ in 0..70 {
       done = running.swap_remove(rng.below(running.size))
-      study.tell(done.id, training_loss(done.config))
+      study.tell(done, training_loss(done.config))
       running.push(study.ask(edit rng))
     }
 

@@ -67,10 +67,11 @@ pub fn bowl(config: Config<Choice>) -> F64 {
 
 // Gives a pending trial this status.
 pub fn set_status(edit study: Tuner<Choice>, id: Int, status: Status) {
+  trial = study.trials[id]
   match status {
-    :scored(score) => study.tell(id, score)
-    :failed => study.tell_failed(id)
-    :abandoned => study.abandon(id)
+    :scored(score) => study.tell(trial, score)
+    :failed => study.tell_failed(trial)
+    :abandoned => study.abandon(trial)
     :pending => {}
   }
 }
