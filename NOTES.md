@@ -2,13 +2,6 @@
 
 ## Open questions about the spec
 None of these blocks anything. Each has the answer that the package gives today.
-- Can "another takes a certain value" be about a real setting? No. A real almost never takes one
-  exact value, so a condition is on a categorical or an integer setting.
-- Is the order in which results arrived part of "the same history"? No. The history is each trial's
-  configuration and status, in the order that the trials were started.
-- Is a trial from another tuner "unknown"? Not if this tuner has a pending trial with the same id, since
-  ids count up from 0 in each. Its result is then credited to that trial. Reports could take the whole
-  trial and compare its configuration, but that would change every caller.
 - Should conditions that contradict each other be refused? They aren't, and their setting is never
   active. Someone who writes two `one_of`s on one parent, meaning "or", gets no warning.
 - Must every configuration of a finite space be tried before one repeats? No. A repeat is allowed once
@@ -23,7 +16,8 @@ None of these blocks anything. Each has the answer that the package gives today.
 2. The same history and the same random numbers give me the same suggestion.
 3. It doesn't matter in what order I report my results.
 4. Reporting an unknown or finished trial is refused, and changes nothing.
-5. A result that I reported is never lost, altered or credited to another trial.
+5. A result that I reported is never lost or altered, and is only ever credited to a trial with the
+   settings that I ran.
 6. Suggestions come to resemble my better results, and beat picking at random.
 7. Trials that I run at the same time are steered away from each other.
 8. The tuner never ends my study by a panic or a hang.
@@ -34,6 +28,10 @@ None of these blocks anything. Each has the answer that the package gives today.
   as NaN), an empty range or list, a bound that isn't finite, or a log scale that reaches 0. It's also
   refused for a condition that names no earlier setting, has no values, or has values that its parent
   can't take.
+- A condition is never on a real setting.
+- The history is each trial's configuration and status, in the order that the trials were started. The
+  order in which results arrived is no part of it.
+- A report is refused as unknown ahead of "already finished", and as that ahead of "not finite".
 - An integer condition only has to overlap its parent's range.
 - A setting may have a single value, and a space may have no settings.
 - Values are drawn with a float's precision. So in a range of over 2^53 integers some are never

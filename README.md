@@ -62,7 +62,10 @@ demo/main.stet refines a ceramic recipe with four trials running at once, some o
 The package saves nothing. `trials` is plain data, so save it as you like, along with the random
 generator. To resume, `add` each trial to a new tuner in order, and report it again, as
 tests/resume.tests does. Save after each `ask` and before its experiment starts. Otherwise a resumed
-tuner gives that id to a new trial, and would credit the first experiment's result to it.
+tuner won't know that trial, and you'll have to `add` its configuration to report its result.
+
+A report takes the trial that you ran. It's known only if the tuner has a trial with that id and an equal
+configuration, wherever your copy came from. The status in your copy is ignored.
 
 ## How it chooses
 
@@ -97,9 +100,10 @@ categories, which took 0.1 s for 10,000 of them, and 11 s for 100,000.
 - A tuner keeps the space, goal and options that it was given.
 - The same space, goal, options, history and random generator give the same suggestion. `ask` reads
   no clock and no other source of chance.
-- A report is accepted exactly when its trial is pending and any score is finite. It then sets that
-  trial's status and nothing else. A refused report changes nothing.
-- Two reports on different trials leave the same tuner in either order.
+- A report is accepted exactly when the tuner has a pending trial with its id and an equal configuration,
+  and any score is finite. It then sets that trial's status and nothing else. A refused report changes
+  nothing. What `ask` and `add` return is such a trial.
+- Two reports with different ids leave the same tuner in either order.
 - No trial is ever removed, no configuration changes, and a finished trial keeps its result.
 - `best` returns the trial with the best score, the earliest in a tie, and none only if there's no score.
 - Off a plateau, the better group has at least one trial if any has a score, and no more than a tenth of

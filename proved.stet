@@ -24,7 +24,7 @@ fn send(edit study: Tuner<Text>, ran: Trial<Text>, report: Report) -> Bool {
   true
 }
 
-// Two reports on different trials get the same answers in either order, and leave the same tuner.
+// Two reports with different ids get the same answers in either order, and leave the same tuner.
 // Swapping neighbors in this way leads from any order to any other.
 pub fn reports_commute(
   study: Tuner<Text>,

@@ -126,7 +126,11 @@ fn Tuner.start(edit self, take config: Config<C>) -> Trial<C> {
 // Reports a pending trial's score. If the score is NaN or infinite, the trial stays pending.
 pub fn Tuner.tell(edit self, ran: Trial<C>, score: F64) fails Refusal {
   claim succeeds == ((old self).is_pending(ran) and score.is_finite())
-  claim if succeeds { @differs_by(old self, ran, :scored(score)) } else { identical(self, old self) }
+  claim if succeeds {
+    @differs_by(old self, ran, :scored(score))
+  } else {
+    identical(self, old self)
+  }
 
   @finish(ran, :scored(score))
 }
@@ -149,9 +153,11 @@ pub fn Tuner.abandon(edit self, ran: Trial<C>) fails Refusal {
   @finish(ran, :abandoned)
 }
 
+// An id isn't enough to know a trial by, since every tuner counts from 0, even one that was resumed
+// from before this trial was started.
 fn Tuner.finish(edit self, ran: Trial<C>, status: Status) fails Refusal {
   id = ran.id
-  if not (0 <= id < @trials.size) { fail :unknown_trial(id) }
+  if not (0 <= id < @trials.size and @trials[id].config == ran.config) { fail :unknown_trial(id) }
   if @trials[id].status is not :pending { fail :already_finished(id) }
   if status is :scored(score) and not score.is_finite() { fail :score_not_finite(id) }
   @trials[id].status = status

@@ -15,7 +15,10 @@ test "results arrive in any order, and the earliest of the best wins" {
   var study = with_pending(6, goal)
   study.tell_failed(study.trials[0])
   expect study.best() is none
-  for (id, score) in [(4, 9.0), (3, -2.0), (1, -2.0), (2, 9.0)] { study.tell(study.trials[id], score) }
+  for (id, score) in [(4, 9.0), (3, -2.0), (1, -2.0), (2, 9.0)] {
+    study.tell(study.trials[id], score)
+  }
+
   expect study.best()?.id == winner
   expect study.trials[5].status == :pending
 }

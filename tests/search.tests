@@ -96,11 +96,7 @@ test "it learns to avoid settings that fail" {
     var study = Tuner.new(cube(2), :minimize), rng = random.new(seed)
     for _ in 0..60 {
       trial = study.ask(edit rng)
-      if trial.config.real("x0") > 0.4 {
-        study.tell_failed(trial)
-      } else {
-        study.tell(trial, 1.0)
-      }
+      if trial.config.real("x0") > 0.4 { study.tell_failed(trial) } else { study.tell(trial, 1.0) }
     }
 
     failures += study.trials[40..].count(trial => trial.status == :failed)
