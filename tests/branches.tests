@@ -1,7 +1,8 @@
 // Spaces with conditions, where the search has to choose among branches.
 
 import random
-import tuner { Condition, Config, Setting, Space, Tuner }
+import tuner { Condition, Config, Setting, Space, Status, Tuner }
+import ./spaces { Choice, set_status, training }
 
 type Model = linear | forest | net
 
@@ -44,4 +45,41 @@ test "it seldom settles on the wrong model, and still refines the right one" {
 
   expect losses.count(loss => loss >= 0.1) <= 20
   expect losses.sorted()[200] < 0.0001
+}
+
+// The branches of the training space, and how many of 480 random trials each would get.
+table Branch   | at_random: Int {
+  sgd_constant | 120
+  sgd_cosine   | 120
+  adam_shallow | 60
+  adam_deep    | 180
+}
+
+fn branch_of(config: Config<Choice>) -> Branch {
+  if config.has("schedule") {
+    return if config.has("period") { :sgd_cosine } else { :sgd_constant }
+  }
+
+  if config.has("dropout") { :adam_deep } else { :adam_shallow }
+}
+
+test "every branch is still suggested after poor scores or failures, on a plateau or not" {
+  set_time_limit(120s)
+  branch = each(Branch.all)
+  poor = each(Status.scored(9.0), Status.failed)
+  is_plateau = each(false, true)
+  var study = Tuner.new(training(), :minimize), rng = random.new(each(0..3))
+  for trial in List.filled_by(40, _ => study.ask(edit rng)) {
+    good = Status.scored(if is_plateau { 1.0 } else { rng.float() })
+    set_status(edit study, trial.id, if branch_of(trial.config) == branch { poor } else { good })
+  }
+
+  var visits = 0
+  for _ in 0..480 {
+    trial = study.ask(edit rng)
+    study.abandon(trial)
+    if branch_of(trial.config) == branch { visits += 1 }
+  }
+
+  expect visits >= branch.at_random / 6
 }
