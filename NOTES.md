@@ -18,7 +18,8 @@ None of these blocks anything. Each has the answer that the package gives today.
 4. Reporting an unknown or finished trial is refused, and changes nothing.
 5. A result that I reported is never lost or altered, and is only ever credited to a trial with the
    settings that I ran.
-6. Suggestions come to resemble my better results, and beat picking at random.
+6. Suggestions come to resemble my better results, and beat picking at random. A few poor early results
+   don't write off a branch.
 7. Trials that I run at the same time are steered away from each other.
 8. The tuner never ends my study by a panic or a hang.
 9. A description is refused only for one of the reasons below.

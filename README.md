@@ -77,6 +77,12 @@ configuration, wherever your copy came from. The status in your copy is ignored.
   trials, counting the failed ones as worst, or if it's the only score. When none does, most trials tie
   for the best, and the study is on a plateau. Suggestions are then random again, weighted by the fourth
   power of the share of nearby trials that tie for the best, with the prior counting as one of those.
+- **Branches.** In a space with conditions, each suggestion after the opening has one chance in three of
+  going to a random branch. The settings that conditions name are then drawn once, whatever the results
+  so far, and every candidate has those values. The other settings are chosen as usual. So a branch with
+  anything left to try gets, on average, at least a third of the trials that random search would give it.
+  That's also the rule's limit. A branch that random search seldom reaches, or that needs many trials
+  before it looks good, can still be missed. One that always fails still gets its share.
 - **Bandwidths.** With a range scaled to 1, and n of a group's trials having the setting, the bandwidth
   is their standard deviation times n^-0.2. It's at least 0.5 / (n + 1), 0.01, and half an integer
   step. A kernel over k categories is uniform with probability k / (k + n).
@@ -120,12 +126,11 @@ That `candidates` is at least 1 is checked where you make the `Options`, and 0 i
 ## What's only tested
 
 - **How it chooses.** tests/model.tests compares suggestions with a plain version of that section.
-  Other tests cover the scales, drawing from a density, avoiding failures, searching a plateau, and
-  keeping away from pending trials.
+  Other tests cover the scales, drawing from a density, avoiding failures, searching a plateau,
+  returning to a branch after poor results, and keeping away from pending trials.
 - **That it beats random search.** test/benchmarks.stet runs nine problems for 100 trials, from 400 seeds
   each. The median run, and the unlucky runs that only 1 in 10 and 1 in 50 are worse than, each have to
-  beat random search's and stay under a limit. Rarer runs and other problems may do worse. For
-  instance, it can settle on the wrong branch of a condition if that branch has more settings. To see the
+  beat random search's and stay under a limit. Rarer runs and other problems may do worse. To see the
   table, build that file and run it.
 - **That the arithmetic makes sense.** The prover can't follow `ln` or `exp`. A NaN would give the low end
   of a range, and unusable weights a random draw, so the suggestion would be valid but poor. Tests on

@@ -3,6 +3,7 @@
 
 import random { Rng }
 import ./axis { Axis, Point, Position }
+import ./branch { Branch }
 import ./crowding
 import ./parzen { Parzen }
 import ./point
@@ -66,15 +67,19 @@ pub fn propose<C: Owned + Copy + Equal>(
   claim result.size == space.settings.size
 
   axes = point.axes_of(space)
+  anywhere = Parzen.uniform(axes)
   history = history_of(space, goal, trials)
   if history.scored_count < options.opening_trials {
-    candidates = draw(space, history, Parzen.uniform(axes), options.candidates, edit rng)
+    candidates = draw(space, history, anywhere, Branch.free(), options.candidates, edit rng)
     return choose(axes, history, candidates, candidates.map(_ => gumbel(edit rng)))
   }
 
+  // Candidates that all share a branch can't lose to one on a branch with better results.
+  within = Branch.pick(space, edit rng)
+
   // Staying near trials that all score the same would find less than random search does.
   if history.is_plateau {
-    candidates = draw(space, history, Parzen.uniform(axes), options.candidates, edit rng)
+    candidates = draw(space, history, anywhere, within, options.candidates, edit rng)
     return choose(axes, history, candidates, plateau_merits(axes, history, candidates, edit rng))
   }
 
@@ -85,7 +90,7 @@ pub fn propose<C: Owned + Copy + Equal>(
 
   better = Parzen.new(axes, history.better, rank_weights(history.better.size))
   worse = Parzen.new(axes, others, List.filled(others.size, 1.0))
-  candidates = draw(space, history, better, options.candidates, edit rng)
+  candidates = draw(space, history, better, within, options.candidates, edit rng)
   merits = candidates.map(each => better.log_density(each.point) - worse.log_density(each.point))
   choose(axes, history, candidates, merits)
 }
@@ -94,6 +99,7 @@ fn draw<C: Owned + Copy + Equal>(
   space: Space<C>,
   history: History,
   source: Parzen,
+  within: Branch,
   count: Size,
   edit rng: Rng,
 ) -> List<Candidate> {
@@ -102,7 +108,10 @@ fn draw<C: Owned + Copy + Equal>(
   claim result.size >= count
   claim result.all(each => each.has_axes(space.settings.size))
 
-  var candidates = List.filled_by(count, _ => candidate_at(space, history, source.sample(edit rng)))
+  var candidates = List.filled_by(count, _ => {
+    candidate_at(space, history, within.hold(source.sample(edit rng)))
+  })
+
   if candidates.all(each => each.pending_repeats + each.finished_repeats > 0) {
     anywhere = Parzen.uniform(point.axes_of(space))
     for _ in 0..spare_draws {

@@ -18,7 +18,7 @@ table Problem | at_once: Int | limits: [F64; 3] {
   rosenbrock  | 1            | [1.8, 6.2, 7.4]
   ackley      | 1            | [3.7, 4.8, 5.9]
   mixed       | 1            | [0.015, 0.31, 0.75]
-  branches    | 1            | [0.00015, 0.00066, 0.0031]
+  branches    | 1            | [0.00026, 0.0023, 0.018]
   cliff       | 1            | [0.00026, 0.0007, 0.0015]
   batches     | 8            | [0.00078, 0.0029, 0.0086]
 }

@@ -5,7 +5,7 @@
 import math
 import random { Rng }
 import tuner { Goal, Options, Setting, Space, Status, Tuner }
-import /src/axis { Axis, Cell, Point }
+import /src/axis { Axis, Cell, Point, Position }
 import /src/parzen { Parzen }
 import /src/point
 import ./spaces { Choice, cube, set_status, training }
@@ -60,8 +60,31 @@ fn clearance(axes: [Axis], a: Point, b: Point, radius: F64) -> F64 {
   1.0 - (-(distance / radius).powi(2) / 2.0).exp()
 }
 
-fn draw(space: Space<Choice>, source: Parzen, count: Size, edit rng: Rng) -> List<Point> {
-  List.filled_by(count, _ => point.point_of(space, point.config_at(space, source.sample(edit rng))))
+fn draw(
+  space: Space<Choice>,
+  source: Parzen,
+  held: [(Int, Position)],
+  count: Size,
+  edit rng: Rng,
+) -> List<Point> {
+  List.filled_by(count, _ => {
+    var positions = source.sample(edit rng)
+    for (index, position) in held { positions[index] = position }
+    point.point_of(space, point.config_at(space, positions))
+  })
+}
+
+// One time in three, gives a random position to each setting that a condition names.
+fn held_positions(settings: [Setting<Choice>], edit rng: Rng) -> List<(Int, Position)> {
+  named = settings.flat_map(setting => setting.conditions.map(condition => condition.parent))
+  var held = List<(Int, Position)>()
+  if named.size > 0 and rng.chance(1.0 / 3.0) {
+    for index, setting in settings {
+      if named.has(setting.name) { held.push((index, rng.float())) }
+    }
+  }
+
+  held
 }
 
 // Returns the points that `ask` may choose. There's more than one if only rounding separates them.
@@ -109,9 +132,15 @@ fn choices(study: Tuner<Choice>, edit rng: Rng) -> List<Point> {
     Parzen.new(axes, better.points, better.weights)
   }
 
-  var candidates = draw(study.space, source, study.options.candidates, edit rng)
+  held = if is_opening {
+    List<(Int, Position)>()
+  } else {
+    held_positions(study.space.settings, edit rng)
+  }
+
+  var candidates = draw(study.space, source, held, study.options.candidates, edit rng)
   if candidates.all(at => pending.has(at) or finished.has(at)) {
-    candidates += draw(study.space, anywhere, 100, edit rng)
+    candidates += draw(study.space, anywhere, [], 100, edit rng)
   }
 
   radius = 0.1 / F64(losses.size + 1).sqrt()
