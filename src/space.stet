@@ -28,6 +28,7 @@ pub table Flaw      | description: Str {
   repeated_category | "lists a category twice, or one that doesn't equal itself"
   unknown_parent    | "has a condition on a setting that isn't listed before it"
   bad_condition     | "has a condition on values that the other setting can't take"
+  never_active      | "can never be active, since its conditions can't all hold at once"
 }
 
 pub BadSetting is Shown {
