@@ -2,6 +2,7 @@
 
 import random
 import tuner { BadSetting, Condition, Config, Setting, Space, Tuner }
+import ./small { any_settings, configs_of }
 
 type Optimizer = sgd | rms | adam
 
@@ -57,4 +58,17 @@ test "a setting's ranges on one integer have to share a value" {
   configs = suggestions(after_warmup("dropout", [shallow, Condition.between("layers", 3, 8)]))
   expect configs.any(config => config.has("dropout"))
   expect configs.all(config => config.has("dropout") == (config.integer("layers") == 3))
+}
+
+test "the setting that's refused is the first that no configuration has" (seed: u32) {
+  var rng = random.new(seed)
+  for count in 2..=8 {
+    settings = any_settings(count, edit rng)
+    configs = configs_of(settings)
+    match settings.first_where(setting => not configs.any(config => config.has(setting.name))) {
+      some(idle) => expect Space.new(settings) fails BadSetting(e)
+        and e == BadSetting { name: idle.name, flaw: :never_active }
+      none => expect Space.new(settings) succeeds
+    }
+  }
 }

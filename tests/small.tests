@@ -1,0 +1,66 @@
+// Random spaces with no real setting, that are small enough to list in full.
+
+import random { Rng }
+import tuner { Condition, Config, Scale, Setting, Value }
+
+// Each condition makes sense by itself, but they often clash. Categories are numbers too.
+pub fn any_settings(count: Size, edit rng: Rng) -> List<Setting<Int>> {
+  var settings = List<Setting<Int>>()
+  for at in 0..count {
+    when = List.filled_by(
+      if at == 0 { 0 } else { rng.below(4) },
+      _ => any_condition(settings[rng.below(at)], edit rng),
+    )
+    size = 1 + rng.below(3)
+    low = 1 + rng.below(3)
+    settings.push(
+      if rng.chance(0.5) {
+        Setting.category("s{at}", rng.sample([1, 2, 3], size), when)
+      } else {
+        Setting.integer("s{at}", low, low + size - 1, Scale.all[rng.below(2)], when)
+      }
+    )
+  }
+
+  settings
+}
+
+fn any_condition(parent: Setting<Int>, edit rng: Rng) -> Condition<Int> {
+  match parent.domain {
+    :categories(listed) =>
+      Condition.one_of(parent.name, rng.sample(listed, 1 + rng.below(listed.size)))
+    :integers(range) => {
+      inside = range.low + rng.below(range.high - range.low + 1)
+      Condition.between(parent.name, inside - rng.below(2), inside + rng.below(2))
+    }
+    :reals(_) => panic("a small space has no real setting")
+  }
+}
+
+fn values_of(setting: Setting<Int>) -> List<Value<Int>> {
+  match setting.domain {
+    :categories(listed) => listed.map(category => Value<Int>.category(category))
+    :integers(range) =>
+      List.filled_by(range.high - range.low + 1, step => Value<Int>.integer(range.low + step))
+    :reals(_) => panic("a small space has no real setting")
+  }
+}
+
+// Every valid configuration, once.
+pub fn configs_of(settings: [Setting<Int>]) -> List<Config<Int>> {
+  var configs: List<Config<Int>> = [Config { values: Map() }]
+  for setting in settings {
+    var longer = configs.filter(config => not setting.is_active(config))
+    for config in configs.filter(config => setting.is_active(config)) {
+      for value in values_of(setting) {
+        var values = copy config.values
+        values[setting.name] = value
+        longer.push(Config { values })
+      }
+    }
+
+    configs = longer
+  }
+
+  configs
+}
