@@ -2,8 +2,6 @@
 
 ## Open questions about the spec
 None of these blocks anything. Each has the answer that the package gives today.
-- Should conditions that contradict each other be refused? They aren't, and their setting is never
-  active. Someone who writes two `one_of`s on one parent, meaning "or", gets no warning.
 - Must every configuration of a finite space be tried before one repeats? No. A repeat is allowed once
   the candidates and 100 more draws find nothing new. Asking for all 96 of a grid at once repeats one in
   about a third of studies. Listing the untried ones would prevent that.
@@ -23,12 +21,14 @@ None of these blocks anything. Each has the answer that the package gives today.
 7. Trials that I run at the same time are steered away from each other.
 8. The tuner never ends my study by a panic or a hang.
 9. A description is refused only for one of the reasons below.
+10. Every setting of an accepted space can be active.
 
 ## Other rules that a user would notice
 - A description is refused for a repeated name or category, a category that doesn't equal itself (such
   as NaN), an empty range or list, a bound that isn't finite, or a log scale that reaches 0. It's also
   refused for a condition that names no earlier setting, has no values, or has values that its parent
-  can't take.
+  can't take. Failing those, a setting is refused if no valid configuration has it active. The refusal
+  names the first setting that has any of these faults.
 - A condition is never on a real setting.
 - The history is each trial's configuration and status, in the order that the trials were started. The
   order in which results arrived is no part of it.

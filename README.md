@@ -48,8 +48,8 @@ demo/main.stet refines a ceramic recipe with four trials running at once, some o
 |-|-|
 | `Setting.integer`, `Setting.real` | A range that includes both ends, on a `:linear` or a `:log` scale. |
 | `Setting.category` | One of a list of your own values. With no such setting, use `Space<Text>`. |
-| `when: [Condition.one_of(…), Condition.between(…)]` | Makes a setting active only while all of these hold. Each names an earlier categorical or integer setting, which has to be active itself. |
-| `Space.new(settings)` | Checks the description, and fails with the setting that's at fault. |
+| `when: [Condition.one_of(…), Condition.between(…)]` | Makes a setting active only while all of these hold. Each names an earlier categorical or integer setting, which has to be active itself. For "or", list several categories in one `one_of`. |
+| `Space.new(settings)` | Checks the description, and fails with the first setting that's at fault. One whose conditions clash, with each other or with those of the settings that it depends on, is refused as `:never_active`. |
 | `Tuner.new(space, goal, options)` | The goal is `:minimize` or `:maximize`. `Options` has `opening_trials` (10) and `candidates` (24). |
 | `ask(edit rng)` | Starts a pending trial, and returns its `id` and `config`. |
 | `tell(trial, score)` | Reports a score. NaN and infinity are refused, and the trial stays pending. |
@@ -99,7 +99,7 @@ categories, which took 0.1 s for 10,000 of them, and 11 s for 100,000.
 - No call panics or loops forever, short of running out of memory. A huge `candidates` can do that.
 - `Space.new` accepts exactly the descriptions that NOTES.md allows, keeps them as you wrote them, and
   otherwise names the first setting at fault. So a space's ranges are non-empty, finite, and positive on
-  a log scale.
+  a log scale. And for each setting, the ones that it depends on have values that make it active.
 - Every suggestion, and every trial in the history, has exactly the active settings, each within its
   range. `add` accepts exactly the configurations that do. Reading a value gives the one that's held,
   and fails only if it's absent or of another kind.
@@ -135,6 +135,8 @@ That `candidates` is at least 1 is checked where you make the `Options`, and 0 i
 - **That the arithmetic makes sense.** The prover can't follow `ln` or `exp`. A NaN would give the low end
   of a range, and unusable weights a random draw, so the suggestion would be valid but poor. Tests on
   generated and extreme inputs find neither.
+- **That each setting is in some whole configuration.** The proof only gives values to the settings that
+  it depends on. Tests compare `Space.new` with a list of every configuration, for random small spaces.
 - Which reason a refusal gives, which setting `add` names, the default options, `summary`, and resuming
   from a saved history.
 

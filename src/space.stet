@@ -1,10 +1,14 @@
 // The search space: a list of settings that has been checked to make sense.
 
-import ./config { Config }
-import ./description { can_take, is_good, is_good_at, is_searchable, may_follow }
+part activity
+
+import ./config { Config, Value }
+import ./description {
+  can_all_hold, can_take, is_good, is_good_at, is_possible, is_searchable, may_follow, meets,
+}
 import ./domain { Domain }
 import ./setting { Condition, Setting }
-import ./validity { is_valid }
+import ./validity { is_valid, is_within }
 
 pub type Space<C: Owned + Equal> { pub readonly settings: List<Setting<C>> }
   claim every setting in @settings { is_searchable(setting.domain) }
@@ -52,6 +56,10 @@ pub fn Space.new(take settings: List<Setting<C>>) -> Space<C> fails BadSetting {
   for at, setting in settings {
     if setting_flaw(setting, settings[..at]) is some(flaw) {
       fail BadSetting { name: setting.name, flaw }
+    }
+
+    if not can_be_active(setting, settings[..at]) {
+      fail BadSetting { name: setting.name, flaw: :never_active }
     }
   }
 

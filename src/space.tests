@@ -57,6 +57,36 @@ test "a condition has to name an earlier setting, and values that it can take" {
   }
 }
 
+test "a setting that's never active is refused in its turn, and for any other flaw first" {
+  flux = Part.category("flux", [:borax, :soda])
+  clash: List<Condition<Flux>> = [
+    Condition.one_of("flux", [:borax]),
+    Condition.one_of("flux", [:soda]),
+  ]
+  expect refusal([flux, Part.integer("x", 1, 2, when: clash), Part.integer("y", 2, 1)])
+    == ("x", :never_active)
+  expect refusal([flux, Part.integer("x", 2, 1, when: clash)]) == ("x", :no_values)
+  expect refusal([flux, Part.integer("flux", 1, 2, when: clash)]) == ("flux", :repeated_name)
+
+  (parent, flaw) = each(("flux", Flaw.bad_condition), ("glaze", Flaw.unknown_parent))
+  conditions = clash + [Condition<Flux>.one_of(parent, [:potash])]
+  expect refusal([flux, Part.integer("x", 1, 2, when: conditions)]) == ("x", flaw)
+}
+
+test "a clash is found through a long chain of conditions" {
+  var chain: List<Part> = [Part.integer("s0", 1, 2)]
+  for at in 1..200 {
+    chain.push(Part.integer("s{at}", 1, 2, when: [Condition.between("s{at - 1}", 2, 2)]))
+  }
+
+  root = each(1, 2)
+  chain.push(Part.real("x", 0.0, 1.0, when: [
+    Condition.between("s0", root, root),
+    Condition.between("s199", 1, 2),
+  ]))
+  expect refusal(chain)?.1 == if root == 1 { some(Flaw.never_active) } else { none }
+}
+
 test "a space allows exactly the active settings, within their ranges" {
   space = Space<Flux>.new([
     Part.category("flux", [:borax, :soda]),
