@@ -1,0 +1,88 @@
+// Spaces with no real setting, which are used up before anything is repeated.
+
+import random { Rng }
+import tuner { Condition, Config, Options, Setting, Space, Tuner, Value }
+
+type Report = no_report | score | failure
+
+// Asks for this many trials, and reports each in turn. Expects them all to differ.
+fn expect_no_repeats(edit study: Tuner<Int>, count: Int, report: Report, edit rng: Rng) {
+  var seen = Set<Text>()
+  for _ in 0..count {
+    trial = study.ask(edit rng)
+    seen.add(trial.config.summary())
+    match report {
+      :no_report => {}
+      :score => study.tell(trial, rng.float())
+      :failure => study.tell_failed(trial)
+    }
+  }
+
+  expect seen.size == count
+}
+
+fn grid() -> Space<Int> {
+  Space.new([
+    Setting.integer("rows", 1, 4),
+    Setting.integer("columns", 1, 4),
+    Setting.category("kind", [1, 2, 3, 4, 5, 6]),
+  ])
+}
+
+test "a grid's 96 configurations are all suggested before a 97th" {
+  set_time_limit(300s)
+  options = Options { candidates: each(1, 24) }
+  report = each(Report.all)
+  for seed in 0..400 {
+    var study = Tuner.new(grid(), :minimize, options), rng = random.new(seed)
+    expect_no_repeats(edit study, 96, report, edit rng)
+    var exhausted = copy study
+    expect grid().allows(exhausted.ask(edit rng).config)
+    if report == :no_report {
+      lost = study.trials[rng.below(96)]
+      study.abandon(lost)
+      expect study.ask(edit rng).config == lost.config
+    }
+  }
+}
+
+fn with_count(number: Int) -> Config<Int> {
+  Config { values: Map.of_pairs([("count", Value<Int>.integer(number))]) }
+}
+
+test "the rare end of a log scale is suggested before any repeat" {
+  set_time_limit(120s)
+  space = Space<Int>.new([Setting.integer("count", 1, 100, :log)])
+  report = each(Report.no_report, Report.score)
+  for seed in 0..200 {
+    var study = Tuner.new(space, :minimize), rng = random.new(seed)
+    expect_no_repeats(edit study, 100, report, edit rng)
+  }
+}
+
+test "configurations that were added count as tried" {
+  var study = Tuner.new(Space<Int>.new([Setting.integer("count", 1, 100, :log)]), :minimize)
+  var rng = random.new(each(0..200))
+  for number in 1..=100 {
+    if number != 97 { _ = study.add(with_count(number)) }
+  }
+
+  expect study.ask(edit rng).config == with_count(97)
+}
+
+test "a branch with no settings of its own is one configuration" {
+  set_time_limit(120s)
+  (a, b) = (1, 2)
+  space = Space<Int>.new([
+    Setting.category("method", [a, b]),
+    Setting.integer("rows", 1, 8, when: [Condition.one_of("method", [b])]),
+    Setting.integer("columns", 1, 8, when: [Condition.one_of("method", [b])]),
+  ])
+
+  report = each(Report.no_report, Report.score)
+  for seed in 0..200 {
+    var study = Tuner.new(space, :minimize), rng = random.new(seed)
+    expect_no_repeats(edit study, 65, report, edit rng)
+    expect study.trials.count(trial => trial.config.category("method") == a) == 1
+  }
+}
