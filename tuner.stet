@@ -14,7 +14,7 @@ import ./src/search
 import ./src/setting
 import ./src/space
 import ./src/trial
-import ./src/validity { is_valid }
+import ./src/validity { has_no_reals, is_tried, is_used_up, is_valid }
 
 // Describing the settings.
 pub type Setting<C: Owned> = setting.Setting<C>
@@ -93,6 +93,11 @@ pub fn Tuner.ask(edit self, edit rng: Rng) -> Trial<C> uses nothing {
   claim is_valid(@space.settings, result.config)
   claim result.status is :pending and identical(@trials, old @trials + [result])
   claim @is_pending(result)
+
+  // With no real setting, nothing is repeated while another configuration is untried.
+  claim if has_no_reals(@space.settings) and is_tried(old @trials, result.config) {
+    is_used_up(@space.settings, old @trials)
+  }
 
   positions = search.propose(@space, @goal, @options, @trials, edit rng)
   @start(point.config_at(@space, positions))

@@ -1,9 +1,10 @@
-// What "valid" means in the claims. It's written from the spec, and shares no code with the
-// functions that make or check a configuration.
+// What "valid" and "tried" mean in the claims. It's written from the spec, and shares no code with
+// the functions that make or check a configuration.
 
 import ./config { Config, Value }
 import ./domain { Domain }
 import ./setting { Setting }
+import ./trial { Trial }
 
 // Exactly the active settings are present, and each is within its range.
 pub spec fn is_valid<C: Owned + Equal>(settings: [Setting<C>], config: Config<C>) -> Bool {
@@ -37,5 +38,21 @@ pub spec fn is_within<C: Owned + Equal>(value: Value<C>, domain: Domain<C>) -> B
     :integer(number) => domain is :integers(range) and range.low <= number <= range.high
     :real(number) => domain is :reals(range) and range.low <= number <= range.high
     :category(category) => domain is :categories(categories) and categories.has(category)
+  }
+}
+
+pub spec fn has_no_reals<C: Owned>(settings: [Setting<C>]) -> Bool {
+  every setting in settings { setting.domain is not :reals(_) }
+}
+
+pub spec fn is_tried<C: Owned + Equal>(trials: [Trial<C>], config: Config<C>) -> Bool {
+  any each in trials {
+    each.status is :pending | :scored(_) | :failed and each.config == config
+  }
+}
+
+pub spec fn is_used_up<C: Owned + Equal>(settings: [Setting<C>], trials: [Trial<C>]) -> Bool {
+  every config: Config<C> {
+    if is_valid(settings, config) { is_tried(trials, config) }
   }
 }

@@ -1,9 +1,19 @@
 // Spaces with no real setting, which are used up before anything is repeated.
 
 import random { Rng }
-import tuner { Condition, Config, Options, Setting, Space, Tuner, Value }
+import tuner { Condition, Config, Options, Setting, Space, Trial, Tuner, Value }
+import ./small { any_settings, configs_of }
 
-type Report = no_report | score | failure
+type Report = no_report | score | failure | abandonment
+
+fn Report.send(self, edit study: Tuner<Int>, trial: Trial<Int>, edit rng: Rng) {
+  match self {
+    :no_report => {}
+    :score => study.tell(trial, rng.float())
+    :failure => study.tell_failed(trial)
+    :abandonment => study.abandon(trial)
+  }
+}
 
 // Asks for this many trials, and reports each in turn. Expects them all to differ.
 fn expect_no_repeats(edit study: Tuner<Int>, count: Int, report: Report, edit rng: Rng) {
@@ -11,11 +21,7 @@ fn expect_no_repeats(edit study: Tuner<Int>, count: Int, report: Report, edit rn
   for _ in 0..count {
     trial = study.ask(edit rng)
     seen.add(trial.config.summary())
-    match report {
-      :no_report => {}
-      :score => study.tell(trial, rng.float())
-      :failure => study.tell_failed(trial)
-    }
+    report.send(edit study, trial, edit rng)
   }
 
   expect seen.size == count
@@ -32,7 +38,7 @@ fn grid() -> Space<Int> {
 test "a grid's 96 configurations are all suggested before a 97th" {
   set_time_limit(300s)
   options = Options { candidates: each(1, 24) }
-  report = each(Report.all)
+  report = each(Report.no_report, Report.score, Report.failure)
   for seed in 0..400 {
     var study = Tuner.new(grid(), :minimize, options), rng = random.new(seed)
     expect_no_repeats(edit study, 96, report, edit rng)
@@ -85,4 +91,47 @@ test "a branch with no settings of its own is one configuration" {
     expect_no_repeats(edit study, 65, report, edit rng)
     expect study.trials.count(trial => trial.config.category("method") == a) == 1
   }
+}
+
+fn is_accepted(settings: List<Setting<Int>>) -> Bool {
+  _ = Space.new(settings) catch _ { return false }
+  true
+}
+
+test "whatever the space and its history, the untried configurations come first" (seed: u32) {
+  var rng = random.new(seed), settings = any_settings(9, edit rng)
+  while not is_accepted(settings) { settings = any_settings(9, edit rng) }
+
+  options = Options { opening_trials: rng.below(12), candidates: 1 + rng.below(24) }
+  var study = Tuner.new(Space.new(settings), :minimize, options), untried = configs_of(settings)
+  for config in List.filled_by(2 * untried.size, _ => untried[rng.below(untried.size)]) {
+    report = Report.all[rng.below(4)]
+    trial = study.add(config)
+    report.send(edit study, trial, edit rng)
+    if report != :abandonment { untried.retain(other => other != config) }
+  }
+
+  while not untried.is_empty() {
+    report = Report.all[rng.below(4)]
+    trial = study.ask(edit rng)
+    expect untried.has(trial.config)
+    report.send(edit study, trial, edit rng)
+    if report != :abandonment { untried.retain(other => other != trial.config) }
+  }
+
+  expect study.space.allows(study.ask(edit rng).config)
+}
+
+// Random draws would reach the last of these settings once in 2^39 tries.
+test "a deep chain of conditions is used up, even at the ends of the integers" {
+  low = each(Int.min_value(), 0, Int.max_value() - 1)
+  var chain = List<Setting<Int>>(), when = List<Condition<Int>>()
+  for at in 0..40 {
+    chain.push(Setting.integer("s{at}", low, low + 1, when: when))
+    when = [Condition.between("s{at}", low + at % 2, low + at % 2)]
+  }
+
+  var study = Tuner.new(Space.new(chain), :minimize), rng = random.new(1)
+  expect_no_repeats(edit study, 41, :score, edit rng)
+  expect study.space.allows(study.ask(edit rng).config)
 }
