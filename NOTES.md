@@ -2,9 +2,6 @@
 
 ## Open questions about the spec
 None of these blocks anything. Each has the answer that the package gives today.
-- Must every configuration of a finite space be tried before one repeats? No. A repeat is allowed once
-  the candidates and 100 more draws find nothing new. Asking for all 96 of a grid at once repeats one in
-  about a third of studies. Listing the untried ones would prevent that.
 - Should failures steer the opening? They don't, and they don't count toward it. So where 9 in 10 trials
   fail, about the first 100 are random. The opening could avoid failures as a plateau's search does.
 
@@ -22,6 +19,8 @@ None of these blocks anything. Each has the answer that the package gives today.
 8. The tuner never ends my study by a panic or a hang.
 9. A description is refused only for one of the reasons below.
 10. Every setting of an accepted space can be active.
+11. With no real setting, I'm never told to repeat an experiment while another is untried. A configuration
+    is tried if a pending, scored or failed trial has it, added ones included.
 
 ## Other rules that a user would notice
 - A description is refused for a repeated name or category, a category that doesn't equal itself (such
@@ -40,5 +39,6 @@ None of these blocks anything. Each has the answer that the package gives today.
 - Only the ranks of scores matter. Of two equal scores that both count as better, the earlier trial
   ranks higher. Only exactly equal scores make a plateau, so noise on one is taken for a signal.
 - `ask` never refuses. When it finds nothing new it repeats, and prefers configurations with the fewest
-  pending trials.
+  pending trials. With any real setting, even one that's seldom active, only random draws look for
+  something new.
 - `add` accepts a configuration that has been tried before, as for measuring noise.

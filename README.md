@@ -87,8 +87,11 @@ configuration, wherever your copy came from. The status in your copy is ignored.
   is their standard deviation times n^-0.2. It's at least 0.5 / (n + 1), 0.01, and half an integer
   step. A kernel over k categories is uniform with probability k / (k + n).
 - **Pending trials.** A candidate is also penalized for being near one, within a radius of
-  0.1 / sqrt(scores + 1). Exact repeats are a last resort, for when no draw turns up anything new.
-  With `candidates: 1` there's nothing to compare, so only exact repeats are avoided.
+  0.1 / sqrt(scores + 1). With `candidates: 1` there's nothing to compare, so only exact repeats are
+  avoided.
+- **Repeats.** If every candidate has been tried, 100 more are drawn from anywhere. If those have too, and
+  the space has no real setting, it suggests the first untried configuration, counting as an odometer
+  does with the last setting turning fastest. Otherwise it repeats one. Abandoned trials don't count as tried.
 
 A suggestion takes time in proportion to trials × settings × candidates. With 30 settings, that was
 about 1 ms at 100 trials, and 100 ms at 10,000. `Space.new` compares each pair of a setting's
@@ -103,6 +106,8 @@ categories, which took 0.1 s for 10,000 of them, and 11 s for 100,000.
 - Every suggestion, and every trial in the history, has exactly the active settings, each within its
   range. `add` accepts exactly the configurations that do. Reading a value gives the one that's held,
   and fails only if it's absent or of another kind.
+- In a space with no real setting, `ask` only repeats a configuration once every valid one has a pending,
+  scored or failed trial.
 - A tuner keeps the space, goal and options that it was given.
 - The same space, goal, options, history and random generator give the same suggestion. `ask` reads
   no clock and no other source of chance.

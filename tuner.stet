@@ -9,6 +9,7 @@ must not panic
 import random { Rng }
 import ./src/config
 import ./src/domain
+import ./src/grid
 import ./src/point
 import ./src/search
 import ./src/setting
@@ -100,7 +101,7 @@ pub fn Tuner.ask(edit self, edit rng: Rng) -> Trial<C> uses nothing {
   }
 
   positions = search.propose(@space, @goal, @options, @trials, edit rng)
-  @start(point.config_at(@space, positions))
+  @start(grid.avoid_repeat(@space, @trials, point.config_at(@space, positions)))
 }
 
 // Starts a trial with a configuration of the caller's own, such as a known recipe. Adding and

@@ -1,22 +1,38 @@
 // Converts between configurations and the unit cube, which has one axis for each setting.
 
 import ./axis { Axis, Point, Position }
-import ./config { Config }
+import ./config { Config, Value }
 import ./space { Space }
-import ./validity { is_valid }
+import ./validity { is_valid, is_within }
 
-// Turns a position for every setting into a configuration, leaving out the inactive settings. Every
-// suggestion is made here, so it's valid however its positions were chosen.
+// Turns a position for every setting into a configuration, which is valid however the positions
+// were chosen.
 pub fn config_at<C: Owned + Copy + Equal>(space: Space<C>, positions: [Position]) -> Config<C> {
   require positions.size == space.settings.size
 
   claim is_valid(space.settings, result)
 
+  config_with(
+    space,
+    List.filled_by(positions.size, at => axis.value_at(space.settings[at].domain, positions[at])),
+  )
+}
+
+// Takes a value for every setting, and leaves out the inactive ones. Every suggestion is made here.
+pub fn config_with<C: Owned + Copy + Equal>(space: Space<C>, values: [Value<C>]) -> Config<C> {
+  require values.size == space.settings.size
+
+  claim if (every at, setting in space.settings { is_within(values[at], setting.domain) }) {
+    is_valid(space.settings, result)
+  }
+
+  claim every at, setting in space.settings {
+    if result.values.get(setting.name) is some(value) { identical(value, values[at]) }
+  }
+
   var config = Config<C> { values: Map() }
   for at, setting in space.settings {
-    if setting.is_active(config) {
-      config.values[setting.name] = axis.value_at(setting.domain, positions[at])
-    }
+    if setting.is_active(config) { config.values[setting.name] = values[at] }
   }
 
   config

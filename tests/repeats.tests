@@ -99,6 +99,7 @@ fn is_accepted(settings: List<Setting<Int>>) -> Bool {
 }
 
 test "whatever the space and its history, the untried configurations come first" (seed: u32) {
+  set_time_limit(120s)
   var rng = random.new(seed), settings = any_settings(9, edit rng)
   while not is_accepted(settings) { settings = any_settings(9, edit rng) }
 

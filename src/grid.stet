@@ -1,0 +1,207 @@
+// Goes through a space with no real setting in order, as an odometer does, to find an untried
+// configuration when random draws have turned up none.
+
+part proofs/grid
+
+import ./config { Config, Value }
+import ./domain { Domain }
+import ./point
+import ./setting { Setting }
+import ./space { Space }
+import ./trial { Trial }
+import ./validity { has_no_reals, is_tried, is_used_up, is_valid }
+
+// Returns the proposal, unless it's a repeat and the space is a grid with something left to try.
+pub fn avoid_repeat<C: Owned + Copy + Equal>(
+  space: Space<C>,
+  trials: [Trial<C>],
+  take proposal: Config<C>,
+) -> Config<C> {
+  spec are_valid = is_valid(space.settings, old proposal)
+    and every each in trials { is_valid(space.settings, each.config) }
+
+  claim if are_valid { is_valid(space.settings, result) }
+  claim if are_valid and has_no_reals(space.settings) and is_tried(trials, result) {
+    is_used_up(space.settings, trials)
+  }
+
+  if space.settings.any(setting => setting.domain is :reals(_)) { return proposal }
+  if not trials.any(each => each.status is not :abandoned and each.config == proposal) {
+    return proposal
+  }
+
+  first_untried(space, trials) else proposal
+}
+
+// Each step passes a tried configuration, so the work doesn't depend on the size of the space.
+fn first_untried<C: Owned + Copy + Equal>(space: Space<C>, trials: [Trial<C>]) -> Config<C>? {
+  proved require has_no_reals(space.settings)
+
+  spec are_valid = every each in trials { is_valid(space.settings, each.config) }
+
+  claim if are_valid {
+    match result {
+      some(found) => is_valid(space.settings, found) and not is_tried(trials, found)
+      none => is_used_up(space.settings, trials)
+    }
+  }
+
+  var ahead = Set<List<Int?>>()
+  for id, each in trials {
+    invariant every key in ahead { has_trial(space, trials, key) }
+    invariant every other in trials[..id] {
+      other.status is :abandoned or ahead.has(digits_of(space, other.config))
+    }
+
+    if each.status is not :abandoned { ahead.add(digits_of(space, each.config)) }
+  }
+
+  var config = first_with(space, [])
+  prove every other: Config<C> {
+    if is_valid(space.settings, other) { is_at_most(space, config, other) }
+  } by {
+    lowest_comes_first(space, config, other, 0)
+  }
+
+  while ahead.has(digits_of(space, config)) {
+    decreases ahead.size
+    invariant is_valid(space.settings, config)
+    invariant every key in ahead { has_trial(space, trials, key) }
+    invariant every each in trials {
+      each.status is :abandoned
+        or ahead.has(digits_of(space, each.config))
+        or precedes(space, each.config, config)
+    }
+
+    invariant every other: Config<C> {
+      if is_valid(space.settings, other) {
+        has_trial(space, trials, digits_of(space, other)) or is_at_most(space, config, other)
+      }
+    }
+
+    prove every other: Config<C> {
+      if is_valid(space.settings, other) {
+        has_trial(space, trials, digits_of(space, other)) or precedes(space, config, other)
+      }
+    } by {
+      same_or_earlier(space, config, other)
+    }
+
+    ahead.swap_remove(digits_of(space, config))
+    next = next_after(space, config) else {
+      prove every other: Config<C> {
+        if are_valid and is_valid(space.settings, other) { is_tried(trials, other) }
+      } by {
+        digits_say_what_is_tried(space, trials, other)
+      }
+
+      return none
+    }
+
+    prove every each in trials {
+      if digits_of(space, each.config) == digits_of(space, config)
+          or precedes(space, each.config, config) {
+        precedes(space, each.config, next)
+      }
+    } by {
+      order_is_transitive(space, each.config, config, next)
+    }
+
+    config = next
+  }
+
+  prove not has_trial(space, trials, digits_of(space, config))
+  proof digits_say_what_is_tried(space, trials, config)
+  config
+}
+
+// Turns the last digit that can go higher, and starts the later ones again.
+fn next_after<C: Owned + Copy + Equal>(space: Space<C>, config: Config<C>) -> Config<C>? {
+  proved require has_no_reals(space.settings) and is_valid(space.settings, config)
+
+  claim if result is some(next) {
+    is_valid(space.settings, next) and precedes(space, config, next)
+  }
+
+  claim every other: Config<C> {
+    if is_valid(space.settings, other) and precedes(space, config, other) {
+      result is some(next) and is_at_most(space, next, other)
+    }
+  }
+
+  digits = digits_of(space, config)
+  for at, setting in reverse space.settings {
+    invariant every later in at..space.settings.size {
+      if digit_at(space, config, later) is some(held) {
+        held >= highest(space.settings[later].domain)
+      }
+    }
+
+    if digits[at] is some(digit) and digit < highest(setting.domain) {
+      var start = copy digits[..=at]
+      start[at] = digit + 1
+      next = first_with(space, start)
+      proof is_next(space, config, next, at)
+      return next
+    }
+  }
+
+  none
+}
+
+// The first configuration that starts with these digits.
+fn first_with<C: Owned + Copy + Equal>(space: Space<C>, start: [Int?]) -> Config<C> {
+  proved require has_no_reals(space.settings)
+  proved require every at, setting in space.settings {
+    if start.get(at) is some(some(digit)) {
+      lowest(setting.domain) <= digit <= highest(setting.domain)
+    }
+  }
+
+  claim is_valid(space.settings, result)
+  claim every at, setting in space.settings {
+    if digit_at(space, result, at) is some(digit) {
+      digit == if start.get(at) is some(some(given)) { given } else { lowest(setting.domain) }
+    }
+  }
+
+  point.config_with(space, List.filled_by(space.settings.size, at => {
+    domain = space.settings[at].domain
+    value_of(domain, if start.get(at) is some(some(given)) { given } else { lowest(domain) })
+  }))
+}
+
+// A digit is an integer's value or a category's place in its list, and none for an inactive
+// setting. Unlike a point's floats, digits tell all configurations apart.
+fn digit_of<C: Owned + Equal>(setting: Setting<C>, config: Config<C>) -> Int? {
+  match try config.values.get(setting.name) {
+    :integer(number) => number
+    :category(category) if setting.domain is :categories(listed) => listed.find(category)
+    else => none
+  }
+}
+
+fn digits_of<C: Owned + Equal>(space: Space<C>, config: Config<C>) -> List<Int?> {
+  claim result.size == space.settings.size
+  claim every at in 0..result.size { result[at] == digit_at(space, config, at) }
+
+  space.settings.map(setting => digit_of(setting, config))
+}
+
+fn value_of<C: Owned + Copy + Equal>(domain: Domain<C>, digit: Int) -> Value<C> {
+  proved require domain is not :reals(_) and lowest(domain) <= digit <= highest(domain)
+
+  if domain is :categories(listed) { :category(listed[digit]) } else { :integer(digit) }
+}
+
+fn lowest<C: Owned>(domain: Domain<C>) -> Int {
+  if domain is :integers(range) { range.low } else { 0 }
+}
+
+fn highest<C: Owned>(domain: Domain<C>) -> Int {
+  match domain {
+    :integers(range) => range.high
+    :categories(listed) => listed.size - 1
+    :reals(_) => -1  // A real has no digits.
+  }
+}
