@@ -105,6 +105,25 @@ test "it learns to avoid settings that fail" {
   expect failures < 10  // Of these 100 trials, 60 would fail at random.
 }
 
+test "where nine tenths of the space fails, it soon finds the rest" {
+  var failures = 0, losses = List<F64>()
+  for seed in 0..200 {
+    var study = Tuner.new(cube(3), :minimize), rng = random.new(seed)
+    for _ in 0..100 {
+      trial = study.ask(edit rng)
+      (x, y, z) = (trial.config.real("x0"), trial.config.real("x1"), trial.config.real("x2"))
+      loss = (x - 0.05).powi(2) + (y - 0.6).powi(2) + (z - 0.3).powi(2)
+      if x > 0.1 { study.tell_failed(trial) } else { study.tell(trial, loss) }
+    }
+
+    failures += study.trials.count(trial => trial.status == :failed)
+    losses.push(if study.best()?.status is some(:scored(least)) { least } else { F64.infinity() })
+  }
+
+  expect failures <= 60 * 200
+  expect losses.sorted()[100] < 0.002
+}
+
 // Whether 100 trials find a small basin, where everything else scores the same. A strip along one
 // side of the cube has its own result.
 fn finds_basin(seed: Int, in_strip: Status) -> Bool {
