@@ -124,6 +124,32 @@ test "where nine tenths of the space fails, it soon finds the rest" {
   expect losses.sorted()[100] < 0.002
 }
 
+// Twelve trials have failed in one half of a cube, and any scores are in the other half. The best
+// may be right at the border, so this counts over many histories.
+test "it keeps away from failures at every stage of a study" {
+  opening_trials = each(0, 10, 1000)
+  score_count = each(0, 1, 5, 9, 10, 30)
+  is_flat = each(false, true)
+  var rng = random.new(1), among_failures = 0
+  for _ in 0..100 {
+    name = "x{rng.below(3)}"
+    var source = Tuner.new(cube(3), :minimize, Options { candidates: 1 })
+    configs = List.filled_by(150, _ => source.ask(edit rng).config)
+    var study = Tuner.new(cube(3), :minimize, Options { opening_trials })
+    for config in configs.filter(config => config.real(name) > 0.5)[..12] {
+      study.tell_failed(study.add(config))
+    }
+
+    for config in configs.filter(config => config.real(name) <= 0.5)[..score_count] {
+      study.tell(study.add(config), if is_flat { 1.0 } else { bowl(config) })
+    }
+
+    if study.ask(edit rng).config.real(name) > 0.5 { among_failures += 1 }
+  }
+
+  expect among_failures <= 20  // Half of them would be, at random.
+}
+
 // Whether 100 trials find a small basin, where everything else scores the same. A strip along one
 // side of the cube has its own result.
 fn finds_basin(seed: Int, in_strip: Status) -> Bool {
