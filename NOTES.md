@@ -1,9 +1,7 @@
 # Notes
 
 ## Open questions about the spec
-None of these blocks anything. Each has the answer that the package gives today.
-- Should failures steer the opening? They don't, and they don't count toward it. So where 9 in 10 trials
-  fail, about the first 100 are random. The opening could avoid failures as a plateau's search does.
+None.
 
 ## Rules that must always hold
 1. I'm never told to run an experiment that I can't: a suggestion has exactly the active settings,

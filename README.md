@@ -53,7 +53,7 @@ demo/main.stet refines a ceramic recipe with four trials running at once, some o
 | `Tuner.new(space, goal, options)` | The goal is `:minimize` or `:maximize`. `Options` has `opening_trials` (10) and `candidates` (24). |
 | `ask(edit rng)` | Starts a pending trial, and returns its `id` and `config`. |
 | `tell(trial, score)` | Reports a score. NaN and infinity are refused, and the trial stays pending. |
-| `tell_failed(trial)` | Reports that the settings gave no score, so that ones like them are avoided after the opening. |
+| `tell_failed(trial)` | Reports that the settings gave no score, so that ones like them are avoided, even before any score. |
 | `abandon(trial)` | Drops a trial that was lost for some other reason. It no longer affects suggestions. |
 | `add(config)` | Starts a pending trial with a configuration of your own, if it's valid. |
 | `best()`, `trials` | The trial with the best score, and the whole history. |
@@ -69,7 +69,10 @@ configuration, wherever your copy came from. The status in your copy is ignored.
 
 ## How it chooses
 
-- **Opening.** Suggestions are random until `opening_trials` trials have a score.
+- **Opening.** `opening_trials` is how many scores it takes before their values steer the search. Failed
+  trials don't count toward it, but they're avoided from the start. Until then suggestions are random,
+  weighted by the fourth power of the share of nearby finished trials that have a score, with the prior
+  counting as one of those. With no failures, that share is 1 everywhere.
 - **Better and worse.** The best tenth of the scores (rounded up, and at most 25) make one density,
   weighted by rank. The rest make another, with the failed and the pending trials. Candidates are
   drawn from the first, and compared by the ratio of the two. Both include a uniform prior.
@@ -88,7 +91,7 @@ configuration, wherever your copy came from. The status in your copy is ignored.
   step. A kernel over k categories is uniform with probability k / (k + n).
 - **Pending trials.** A candidate is also penalized for being near one, within a radius of
   0.1 / sqrt(scores + 1). With `candidates: 1` there's nothing to compare, so only exact repeats are
-  avoided.
+  avoided, of pending and of failed trials.
 - **Repeats.** If every candidate has been tried, 100 more are drawn from anywhere. If those have too, and
   the space has no real setting, it suggests the first untried configuration, counting as an odometer
   does with the last setting turning fastest. Otherwise it repeats one. Abandoned trials don't count as tried.

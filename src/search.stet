@@ -11,7 +11,7 @@ import ./space { Space }
 import ./trial { Goal, Trial }
 
 pub data Options {
-  // Suggestions are random until this many trials have a score.
+  // Until this many trials have a score, suggestions are random, apart from avoiding failed trials.
   opening_trials: Size = 10,
   // How many configurations are drawn and compared for each suggestion. More is greedier and
   // slower.
@@ -26,22 +26,34 @@ const max_better = 25
 // How many more candidates are drawn at random when all of the first ones are repeats.
 const spare_draws = 100
 
-// On a plateau, a candidate's chance of doing as well as the best is raised to this power. At 2,
-// about twice as many trials land among failed ones.
-const plateau_caution = 4.0
+// In the opening and on a plateau, a candidate's chance of doing well is raised to this power. At
+// 2, about twice as many of a plateau's trials land among failed ones.
+const caution = 4.0
 
 // The trials as points, apart from the abandoned ones. `better` has the best first, and `worse` has
-// the other finished trials, including those that failed. On a plateau, most finished trials tie
+// the other trials with a score. On a plateau, most finished trials tie
 // for the best score, and `better` has all of those.
 data History {
   better: List<Point>,
   worse: List<Point>,
+  failed: List<Point>,
   pending: List<Point>,
   scored_count: Size,
   is_plateau: Bool,
 }
 
 fn have_axes(points: [Point], count: Size) -> Bool { points.all(at => at.size == count) }
+
+// With `+` in place of this, the points' sizes would be checked again at run time.
+fn joined(take first: List<Point>, second: [Point]) -> List<Point> {
+  claim every count: Size {
+    if have_axes(old first, count) and have_axes(second, count) { have_axes(result, count) }
+  }
+
+  var both = first
+  for at in second { both.push(at) }
+  both
+}
 
 // The counts say how many trials have this very configuration.
 data Candidate {
@@ -71,23 +83,24 @@ pub fn propose<C: Owned + Copy + Equal>(
   history = history_of(space, goal, trials)
   if history.scored_count < options.opening_trials {
     candidates = draw(space, history, anywhere, Branch.free(), options.candidates, edit rng)
-    return choose(axes, history, candidates, candidates.map(_ => gumbel(edit rng)))
+    scored = joined(history.better, history.worse)
+    merits = cautious_merits(axes, scored, history.failed, candidates, edit rng)
+    return choose(axes, history, candidates, merits)
   }
 
   // Candidates that all share a branch can't lose to one on a branch with better results.
   within = Branch.pick(space, edit rng)
+  poor = joined(history.failed, history.worse)
 
   // Staying near trials that all score the same would find less than random search does.
   if history.is_plateau {
     candidates = draw(space, history, anywhere, within, options.candidates, edit rng)
-    return choose(axes, history, candidates, plateau_merits(axes, history, candidates, edit rng))
+    merits = cautious_merits(axes, history.better, poor, candidates, edit rng)
+    return choose(axes, history, candidates, merits)
   }
 
-  // A pending trial counts as a poor result until it's known to be anything else. With `+` in
-  // place of this loop, the points' sizes would be checked again at run time.
-  var others = copy history.worse
-  for at in history.pending { others.push(at) }
-
+  // A pending trial counts as a poor result until it's known to be anything else.
+  others = joined(poor, history.pending)
   better = Parzen.new(axes, history.better, rank_weights(history.better.size))
   worse = Parzen.new(axes, others, List.filled(others.size, 1.0))
   candidates = draw(space, history, better, within, options.candidates, edit rng)
@@ -137,7 +150,8 @@ fn candidate_at<C: Owned + Copy + Equal>(
     point: at,
     pending_repeats: history.pending.count(other => other == at),
     finished_repeats: history.better.count(other => other == at)
-      + history.worse.count(other => other == at),
+      + history.worse.count(other => other == at)
+      + history.failed.count(other => other == at),
   }
 }
 
@@ -170,28 +184,31 @@ fn choose(
 // taking the clearest would drive the opening into the corners of the space.
 fn gumbel(edit rng: Rng) -> F64 { -(-rng.float().ln()).ln() }
 
-// These are as random as the opening's, less a penalty for being where worse trials are common.
-fn plateau_merits(
+// These are random, less a penalty for being where poor trials are common.
+fn cautious_merits(
   axes: [Axis],
-  history: History,
+  good: [Point],
+  poor: [Point],
   candidates: [Candidate],
   edit rng: Rng,
 ) -> List<F64> {
-  require have_axes(history.better, axes.size) and have_axes(history.worse, axes.size)
+  require have_axes(good, axes.size) and have_axes(poor, axes.size)
   require candidates.all(each => each.has_axes(axes.size))
 
   claim result.size == candidates.size
 
-  better = Parzen.new(axes, history.better, List.filled(history.better.size, 1.0))
-  worse = Parzen.new(axes, history.worse, List.filled(history.worse.size, 1.0))
+  if poor.is_empty() { return candidates.map(_ => gumbel(edit rng)) }
+
+  better = Parzen.new(axes, good, List.filled(good.size, 1.0))
+  worse = Parzen.new(axes, poor, List.filled(poor.size, 1.0))
   candidates.map(each => {
     // How many of each group's trials are near, where its prior counts as one everywhere.
-    log_better = better.log_density(each.point) + F64(history.better.size).log1p()
-    log_worse = worse.log_density(each.point) + F64(history.worse.size).log1p()
+    log_better = better.log_density(each.point) + F64(good.size).log1p()
+    log_worse = worse.log_density(each.point) + F64(poor.size).log1p()
 
     // Without the worse group's prior, there's no penalty for being far from every trial.
     odds_of_worse = (log_worse - log_better).exp() - (-log_better).exp()
-    gumbel(edit rng) - plateau_caution * odds_of_worse.log1p()
+    gumbel(edit rng) - caution * odds_of_worse.log1p()
   })
 }
 
@@ -202,21 +219,22 @@ fn history_of<C: Owned + Equal>(space: Space<C>, goal: Goal, trials: [Trial<C>])
   // them and at most 25, and it's only empty if there are none.
   claim result.scored_count == scores
   claim result.is_plateau or min(scores, 1) <= result.better.size <= min((scores + 9) / 10, 25)
-  claim result.worse.size
-    == scores - result.better.size + trials.count(trial => trial.status is :failed)
+  claim result.worse.size == scores - result.better.size
+  claim result.failed.size == trials.count(trial => trial.status is :failed)
   claim result.pending.size == trials.count(trial => trial.status is :pending)
   claim have_axes(result.better, space.settings.size)
   claim have_axes(result.worse, space.settings.size)
+  claim have_axes(result.failed, space.settings.size)
   claim have_axes(result.pending, space.settings.size)
 
-  var scored = List<(F64, Point)>(), worse = List<Point>(), pending = List<Point>()
+  var scored = List<(F64, Point)>(), failed = List<Point>(), pending = List<Point>()
   for id, trial in trials {
-    invariant worse.size == trials[..id].count(each => each.status is :failed)
+    invariant failed.size == trials[..id].count(each => each.status is :failed)
     invariant scored.all(entry => entry.1.size == space.settings.size)
 
     match trial.status {
       :scored(score) => scored.push((goal.loss(score), point.point_of(space, trial.config)))
-      :failed => worse.push(point.point_of(space, trial.config))
+      :failed => failed.push(point.point_of(space, trial.config))
       :pending => pending.push(point.point_of(space, trial.config))
       :abandoned => {}
     }
@@ -225,19 +243,18 @@ fn history_of<C: Owned + Equal>(space: Space<C>, goal: Goal, trials: [Trial<C>])
   // The sort is stable, so a tie goes to the earlier trial, whichever was reported first.
   scored.sort_by(entry => entry.0)
   scored_count = scored.size
-  Split { better_count, is_plateau } = split_of(scored.map(entry => entry.0), worse.size)
-  var better = List<Point>()
-  spec failed_count = worse.size
+  Split { better_count, is_plateau } = split_of(scored.map(entry => entry.0), failed.size)
+  var better = List<Point>(), worse = List<Point>()
   for rank, (_, at) in take scored {
     invariant better.size == min(rank, better_count)
-    invariant worse.size == failed_count + rank - better.size
+    invariant worse.size == rank - better.size
 
     // `stet check` forgets this in the sort, and would test whole lists for it later.
     if at.size != space.settings.size { never }
     if better.size < better_count { better.push(at) } else { worse.push(at) }
   }
 
-  History { better, worse, pending, scored_count, is_plateau }
+  History { better, worse, failed, pending, scored_count, is_plateau }
 }
 
 data Split { better_count: Size, is_plateau: Bool }

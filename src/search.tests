@@ -6,7 +6,7 @@ expect rank_weights(3) == [1.5, 1.0, 0.5]
 expect rank_weights(1) == [1.0]
 
 // The ids of the trials in each group.
-data Groups { better: List<Int>, worse: List<Int>, pending: List<Int> }
+data Groups { better: List<Int>, worse: List<Int>, failed: List<Int>, pending: List<Int> }
 
 // Each trial has its id as its only value, so its point says which trial it is.
 fn groups_of(goal: Goal, statuses: [Status]) -> Groups {
@@ -17,7 +17,12 @@ fn groups_of(goal: Goal, statuses: [Status]) -> Groups {
   })
 
   history = history_of(space, goal, trials)
-  Groups { better: ids(history.better), worse: ids(history.worse), pending: ids(history.pending) }
+  Groups {
+    better: ids(history.better),
+    worse: ids(history.worse),
+    failed: ids(history.failed),
+    pending: ids(history.pending),
+  }
 }
 
 fn ids(points: [Point]) -> List<Int> {
@@ -32,9 +37,9 @@ test "the better group is the best tenth, rounded up, and at most 25" {
   expect groups_of(:minimize, rising).worse == List.filled_by(count - size, rank => size + rank)
 }
 
-test "a failed trial is a worse one, and an abandoned trial is in no group" {
+test "trials are grouped by their status, and an abandoned trial is in no group" {
   groups = groups_of(:minimize, [:failed, :abandoned, :scored(2.0), :pending, :scored(1.0)])
-  expect groups == Groups { better: [4], worse: [0, 2], pending: [3] }
+  expect groups == Groups { better: [4], worse: [2], failed: [0], pending: [3] }
 }
 
 test "of equal scores the earlier ranks higher, even if they're zeros of opposite signs" {

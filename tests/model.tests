@@ -102,7 +102,11 @@ fn choices(study: Tuner<Choice>, edit rng: Rng) -> List<Point> {
   })
 
   is_plateau = standouts.is_empty() and not losses.is_empty()
-  best = if is_plateau {
+  is_opening = losses.size < study.options.opening_trials
+  is_random = is_opening or is_plateau
+  best = if is_opening {
+    losses
+  } else if is_plateau {
     losses.filter(entry => entry.0 == losses.min()?.0)
   } else {
     copy standouts.first_items(min(25, (losses.size + 9) / 10))
@@ -112,25 +116,20 @@ fn choices(study: Tuner<Choice>, edit rng: Rng) -> List<Point> {
   best_ids = best.map(entry => entry.1)
   var better = Group {}, worse = Group {}, pending = List<Point>(), finished = List<Point>()
   for rank, id in best_ids {
-    weight = if is_plateau { 1.0 } else { 2.0 * F64(size - rank) / F64(size + 1) }
+    weight = if is_random { 1.0 } else { 2.0 * F64(size - rank) / F64(size + 1) }
     better.add(point.point_of(study.space, study.trials[id].config), weight)
   }
 
   for trial in study.trials {
     if trial.status == :abandoned { continue }
     at = point.point_of(study.space, trial.config)
-    is_left_out = is_plateau and trial.status == :pending
+    is_left_out = is_random and trial.status == :pending
     if not (best_ids.has(trial.id) or is_left_out) { worse.add(at, 1.0) }
     if trial.status == :pending { pending.push(at) } else { finished.push(at) }
   }
 
-  is_opening = losses.size < study.options.opening_trials
   anywhere = Parzen.uniform(axes)
-  source = if is_opening or is_plateau {
-    anywhere
-  } else {
-    Parzen.new(axes, better.points, better.weights)
-  }
+  source = if is_random { anywhere } else { Parzen.new(axes, better.points, better.weights) }
 
   held = if is_opening {
     List<(Int, Position)>()
@@ -145,9 +144,7 @@ fn choices(study: Tuner<Choice>, edit rng: Rng) -> List<Point> {
 
   radius = 0.1 / F64(losses.size + 1).sqrt()
   ranks = candidates.map(at => {
-    var merit = if is_opening {
-      -1.0 / rng.float().ln()
-    } else if is_plateau {
+    var merit = if is_random {
       near_better = better.density(axes, at) * F64(size + 1)
       near_worse = worse.density(axes, at) * F64(worse.points.size + 1) - 1.0
       -(near_better / (near_better + near_worse)).powi(4) / rng.float().ln()
