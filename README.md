@@ -121,8 +121,8 @@ categories, which took 0.1 s for 10,000 of them, and 11 s for 100,000.
 - No trial is ever removed, no configuration changes, and a finished trial keeps its result.
 - `best` returns the trial with the best score, the earliest in a tie, and none only if there's no score.
 - Off a plateau, the better group has at least one trial if any has a score, and no more than a tenth of
-  the scores (rounded up) or 25. Given scores that are in order and all differ, it has that full number.
-  Sorting them, telling a plateau, which trials those are and what's done with them are only tested.
+  the scores (rounded up) or 25. If the scores all differ, there's no plateau and it has that full number.
+  Telling a plateau among equal scores, which trials are better and what's done with them are only tested.
 
 Each proof is checked for one or more of the category types that this project uses (Int, Text, the
 demo's variant and a variant that holds a float), and not for every type at once. The two rules that

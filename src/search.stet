@@ -227,10 +227,22 @@ fn history_of<C: Owned + Equal>(space: Space<C>, goal: Goal, trials: [Trial<C>])
   claim have_axes(result.failed, space.settings.size)
   claim have_axes(result.pending, space.settings.size)
 
+  // Only equal scores make the group anything but a full tenth.
+  claim if scores_differ(trials) {
+    not result.is_plateau and result.better.size == min((scores + 9) / 10, 25)
+  }
+
   var scored = List<(F64, Point)>(), failed = List<Point>(), pending = List<Point>()
   for id, trial in trials {
     invariant failed.size == trials[..id].count(each => each.status is :failed)
     invariant scored.all(entry => entry.1.size == space.settings.size)
+    invariant every entry in scored {
+      any each in trials[..id] {
+        each.status is :scored(score) and identical(entry.0, goal.loss(score))
+      }
+    }
+
+    invariant if scores_differ(trials) { losses_differ(scored) }
 
     match trial.status {
       :scored(score) => scored.push((goal.loss(score), point.point_of(space, trial.config)))
@@ -242,6 +254,13 @@ fn history_of<C: Owned + Equal>(space: Space<C>, goal: Goal, trials: [Trial<C>])
 
   // The sort is stable, so a tie goes to the earlier trial, whichever was reported first.
   scored.sort_by(entry => entry.0)
+  prove if scores_differ(trials) { losses_differ(scored) }
+  prove if scores_differ(trials) {
+    every at in 0..scored.size {
+      every before in 0..at { scored[before].0 < scored[at].0 }
+    }
+  }
+
   scored_count = scored.size
   Split { better_count, is_plateau } = split_of(scored.map(entry => entry.0), failed.size)
   var better = List<Point>(), worse = List<Point>()
@@ -255,6 +274,23 @@ fn history_of<C: Owned + Equal>(space: Space<C>, goal: Goal, trials: [Trial<C>])
   }
 
   History { better, worse, failed, pending, scored_count, is_plateau }
+}
+
+// The scores are finite, as all of a tuner's are, and no two are equal.
+spec fn scores_differ<C: Owned>(trials: [Trial<C>]) -> Bool {
+  every at, each in trials {
+    if each.status is :scored(score) {
+      score.is_finite() and every before in 0..at {
+        if trials[before].status is :scored(other) { other != score }
+      }
+    }
+  }
+}
+
+spec fn losses_differ(scored: [(F64, Point)]) -> Bool {
+  (every entry in scored { entry.0.is_finite() }) and every at in 0..scored.size {
+    every other in 0..scored.size { at == other or scored[at].0 != scored[other].0 }
+  }
 }
 
 data Split { better_count: Size, is_plateau: Bool }

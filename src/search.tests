@@ -30,7 +30,8 @@ fn ids(points: [Point]) -> List<Int> {
 }
 
 test "the better group is the best tenth, rounded up, and at most 25" {
-  (count, size) = each((0, 0), (1, 1), (10, 1), (11, 2), (240, 24), (241, 25), (251, 25), (999, 25))
+  (count, size) =
+    each((0, 0), (1, 1), (10, 1), (11, 2), (30, 3), (240, 24), (241, 25), (251, 25), (999, 25))
   rising = List.filled_by(count, id => Status.scored(F64(id)))
   expect groups_of(:minimize, rising).better == List.filled_by(size, rank => rank)
   expect groups_of(:maximize, rising).better == List.filled_by(size, rank => count - 1 - rank)
