@@ -45,10 +45,10 @@ data History {
 fn have_axes(points: [Point], count: Size) -> Bool { points.all(at => at.size == count) }
 
 // With `+` in place of this, the points' sizes would be checked again at run time.
-fn joined(take first: List<Point>, second: [Point]) -> List<Point> {
-  claim every count: Size {
-    if have_axes(old first, count) and have_axes(second, count) { have_axes(result, count) }
-  }
+fn joined(axes: [Axis], take first: List<Point>, second: [Point]) -> List<Point> {
+  require have_axes(first, axes.size) and have_axes(second, axes.size)
+
+  claim have_axes(result, axes.size)
 
   var both = first
   for at in second { both.push(at) }
@@ -83,14 +83,14 @@ pub fn propose<C: Owned + Copy + Equal>(
   history = history_of(space, goal, trials)
   if history.scored_count < options.opening_trials {
     candidates = draw(space, history, anywhere, Branch.free(), options.candidates, edit rng)
-    scored = joined(history.better, history.worse)
+    scored = joined(axes, history.better, history.worse)
     merits = cautious_merits(axes, scored, history.failed, candidates, edit rng)
     return choose(axes, history, candidates, merits)
   }
 
   // Candidates that all share a branch can't lose to one on a branch with better results.
   within = Branch.pick(space, edit rng)
-  poor = joined(history.failed, history.worse)
+  poor = joined(axes, history.failed, history.worse)
 
   // Staying near trials that all score the same would find less than random search does.
   if history.is_plateau {
@@ -100,7 +100,7 @@ pub fn propose<C: Owned + Copy + Equal>(
   }
 
   // A pending trial counts as a poor result until it's known to be anything else.
-  others = joined(poor, history.pending)
+  others = joined(axes, poor, history.pending)
   better = Parzen.new(axes, history.better, rank_weights(history.better.size))
   worse = Parzen.new(axes, others, List.filled(others.size, 1.0))
   candidates = draw(space, history, better, within, options.candidates, edit rng)
