@@ -98,7 +98,8 @@ configuration, wherever your copy came from. The status in your copy is ignored.
 
 A suggestion takes time in proportion to trials × settings × candidates. With 30 settings, that was
 about 1 ms at 100 trials, and 100 ms at 10,000. `Space.new` compares each pair of a setting's
-categories, which took 0.1 s for 10,000 of them, and 11 s for 100,000.
+categories, which took 0.1 s for 10,000 of them, and 11 s for 100,000. It also follows each setting's
+conditions back, which took 0.7 s for settings nested 1,000 deep.
 
 ## What's proved
 

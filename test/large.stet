@@ -1,8 +1,9 @@
 // Runs a history far longer than costly experiments ever give: 10,000 trials of 30 settings, of
-// which 1,000 are pending. It prints how long a suggestion takes as the history grows.
+// which 1,000 are pending. It prints how long a suggestion takes as the history grows, and then
+// in the spaces where looking for an untried configuration or a clash of conditions costs most.
 
 import random
-import tuner { Condition, Options, Setting, Space, Tuner }
+import tuner { Condition, Config, Options, Setting, Space, Tuner, Value }
 
 fn wide_space() -> Space<Int> {
   var settings = List<Setting<Int>>()
@@ -15,6 +16,49 @@ fn wide_space() -> Space<Int> {
   }
 
   Space.new(settings)
+}
+
+fn integers(count: Size, high: Int) -> Space<Int> {
+  Space.new(List.filled_by(count, at => Setting<Int>.integer("n{at}", 1, high)))
+}
+
+fn run_huge_grid() {
+  var study = Tuner.new(integers(30, 1_000_000), :minimize), rng = random.new(1)
+  start = Clock.monotonic()
+  for _ in 0..200 { study.tell(study.ask(edit rng), rng.float()) }
+  Console.print(
+    "30 integers of a million values: {(Clock.monotonic() - start) / 200} for a suggestion"
+  )
+}
+
+fn pair(first: Int, second: Int) -> Config<Int> {
+  Config {
+    values: Map.of_pairs([("n0", Value<Int>.integer(first)), ("n1", Value<Int>.integer(second))]),
+  }
+}
+
+fn run_full_grid() {
+  var study = Tuner.new(integers(2, 100), :minimize), rng = random.new(1)
+  for id in 0..9999 {
+    study.tell(study.add(pair(1 + id / 100, 1 + id % 100)), rng.float())
+  }
+
+  start = Clock.monotonic()
+  if study.ask(edit rng).config != pair(100, 100) { panic("the last configuration is suggested") }
+  Console.print("the last of 10,000 configurations: {Clock.monotonic() - start}")
+}
+
+// Each setting has a condition on the one before it, and on the first.
+fn run_long_chain() {
+  var chain = List<Setting<Int>>(), when = List<Condition<Int>>()
+  for at in 0..1000 {
+    chain.push(Setting.integer("n{at}", 1, 2, when: when))
+    when = [Condition.between("n{at}", 2, 2), Condition.between("n0", 2, 2)]
+  }
+
+  start = Clock.monotonic()
+  _ = Space.new(chain)
+  Console.print("a chain of 1,000 settings: {Clock.monotonic() - start} to check")
 }
 
 fn main() {
@@ -44,4 +88,8 @@ fn main() {
   if not (study.best()?.status is some(:scored(least)) and least == scores.min()) {
     panic("the best trial has the lowest score")
   }
+
+  run_huge_grid()
+  run_full_grid()
+  run_long_chain()
 }
