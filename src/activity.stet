@@ -79,7 +79,6 @@ fn has_value_for<C: Owned + Equal>(parent: Setting<C>, conditions: [read Conditi
         high = min(high, wanted.high)
       }
 
-      prove if low <= high { serves(:integer(low), parent, conditions) }
       low <= high
     }
     :reals(_) => false
@@ -148,12 +147,6 @@ proof fn needs_a_value<C: Owned + Equal>(settings: [Setting<C>], at: Int, needed
 
   claim if can_all_hold(needed, settings[..at + 1]) {
     any value: Value<C> { serves(value, settings[at], needed) }
-  }
-
-  prove every values: SpecMap<Text, Value<C>> {
-    if meets(values, needed) and is_possible(values, settings[..at + 1]) {
-      values.get(settings[at].name) is some(value) and serves(value, settings[at], needed)
-    }
   }
 }
 

@@ -234,7 +234,6 @@ fn history_of<C: Owned + Equal>(space: Space<C>, goal: Goal, trials: [Trial<C>])
 
   var scored = List<(F64, Point)>(), failed = List<Point>(), pending = List<Point>()
   for id, trial in trials {
-    invariant failed.size == trials[..id].count(each => each.status is :failed)
     invariant scored.all(entry => entry.1.size == space.settings.size)
     invariant every entry in scored {
       any each in trials[..id] {

@@ -48,30 +48,10 @@ proof fn digits_are_in_range<C: Owned + Equal>(space: Space<C>, config: Config<C
   }
 }
 
-proof fn same_digit_same_value<C: Owned + Equal>(
-  space: Space<C>,
-  a: Config<C>,
-  b: Config<C>,
-  at: Int,
-) {
-  require has_no_reals(space.settings), is_valid(space.settings, a), is_valid(space.settings, b)
-  require 0 <= at < space.settings.size
-
-  claim (digit_at(space, a, at) == digit_at(space, b, at))
-    == (a.values.get(space.settings[at].name) == b.values.get(space.settings[at].name))
-}
-
 proof fn same_digits_same_config<C: Owned + Equal>(space: Space<C>, a: Config<C>, b: Config<C>) {
   require has_no_reals(space.settings), is_valid(space.settings, a), is_valid(space.settings, b)
 
   claim agree(space, a, b, space.settings.size) == (a == b)
-
-  prove every at, setting in space.settings {
-    (digit_at(space, a, at) == digit_at(space, b, at))
-      == (a.values.get(setting.name) == b.values.get(setting.name))
-  } by {
-    same_digit_same_value(space, a, b, at)
-  }
 }
 
 proof fn digits_say_what_is_tried<C: Owned + Equal>(
@@ -122,12 +102,6 @@ proof fn same_start_same_activity<C: Owned + Equal>(
   require 0 <= at < space.settings.size, agree(space, a, b, at)
 
   claim (digit_at(space, a, at) is none) == (digit_at(space, b, at) is none)
-
-  prove every before in 0..at {
-    a.values.get(space.settings[before].name) == b.values.get(space.settings[before].name)
-  } by {
-    same_digit_same_value(space, a, b, before)
-  }
 }
 
 proof fn lowest_comes_first<C: Owned + Equal>(
@@ -144,7 +118,6 @@ proof fn lowest_comes_first<C: Owned + Equal>(
 
   if at < space.settings.size {
     same_start_same_activity(space, a, b, at)
-    digits_are_in_range(space, b)
     if digit_at(space, a, at) == digit_at(space, b, at) { lowest_comes_first(space, a, b, at + 1) }
   }
 }
@@ -160,10 +133,7 @@ proof fn start_is_kept<C: Owned + Equal>(space: Space<C>, a: Config<C>, b: Confi
 
   claim agree(space, a, b, count)
 
-  if count > 0 {
-    start_is_kept(space, a, b, count - 1)
-    same_start_same_activity(space, a, b, count - 1)
-  }
+  if count > 0 { start_is_kept(space, a, b, count - 1) }
 }
 
 proof fn is_next<C: Owned + Equal>(space: Space<C>, a: Config<C>, next: Config<C>, turned: Int) {
