@@ -1,6 +1,6 @@
 // The search space: a list of settings that has been checked to make sense.
 
-part activity
+part activity, proofs/activity
 
 import ./config { Config, Value }
 import ./description {
