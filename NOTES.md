@@ -33,7 +33,7 @@ None.
 - An integer condition only has to overlap its parent's range.
 - A setting may have a single value, and a space may have no settings.
 - Values are drawn with a float's precision. So in a range of over 2^53 integers some are never
-  suggested, and a log range whose ends agree to about 15 digits gives only a few values.
+  drawn, and a log range whose ends agree to about 15 digits gives only a few values.
 - Only the ranks of scores matter. Of two equal scores that both count as better, the earlier trial
   ranks higher. Only exactly equal scores make a plateau, so noise on one is taken for a signal.
 - `ask` never refuses. When it finds nothing new it repeats, and prefers configurations with the fewest

@@ -70,7 +70,7 @@ configuration, wherever your copy came from. The status in your copy is ignored.
 ## How it chooses
 
 - **Opening.** `opening_trials` is how many scores it takes before their values steer the search. Failed
-  trials don't count toward it, but they're avoided from the start. Until then suggestions are random,
+  trials don't count toward it, but they're avoided from the start. The opening's suggestions are random,
   weighted by the fourth power of the share of nearby finished trials that have a score, with the prior
   counting as one of those. With no failures, that share is 1 everywhere.
 - **Better and worse.** The best tenth of the scores (rounded up, and at most 25) make one density,
@@ -90,11 +90,11 @@ configuration, wherever your copy came from. The status in your copy is ignored.
   is their standard deviation times n^-0.2. It's at least 0.5 / (n + 1), 0.01, and half an integer
   step. A kernel over k categories is uniform with probability k / (k + n).
 - **Pending trials.** A candidate is also penalized for being near one, within a radius of
-  0.1 / sqrt(scores + 1). With `candidates: 1` there's nothing to compare, so only exact repeats are
-  avoided, of pending and of failed trials.
+  0.1 / sqrt(scores + 1). With `candidates: 1` there's nothing to compare, so it only avoids exact
+  repeats, and not settings near a pending or a failed trial.
 - **Repeats.** If every candidate has been tried, 100 more are drawn from anywhere. If those have too, and
-  the space has no real setting, it suggests the first untried configuration, counting as an odometer
-  does with the last setting turning fastest. Otherwise it repeats one. Abandoned trials don't count as tried.
+  the space has no real setting, it goes through the configurations in order for an untried one.
+  Failing that, it repeats one. Abandoned trials don't count as tried.
 
 A suggestion takes time in proportion to trials × settings × candidates. With 30 settings, that was
 about 1 ms at 100 trials, and 100 ms at 10,000. `Space.new` compares each pair of a setting's
@@ -106,7 +106,7 @@ conditions back, which took 0.7 s for settings nested 1,000 deep.
 - No call panics or loops forever, short of running out of memory. A huge `candidates` can do that.
 - `Space.new` accepts exactly the descriptions that NOTES.md allows, keeps them as you wrote them, and
   otherwise names the first setting at fault. So a space's ranges are non-empty, finite, and positive on
-  a log scale. And for each setting, the ones that it depends on have values that make it active.
+  a log scale. Here a setting "can be active" if those that it depends on have values that make it so.
 - Every suggestion, and every trial in the history, has exactly the active settings, each within its
   range. `add` accepts exactly the configurations that do. Reading a value gives the one that's held,
   and fails only if it's absent or of another kind.
@@ -144,8 +144,9 @@ That `candidates` is at least 1 is checked where you make the `Options`, and 0 i
 - **That the arithmetic makes sense.** The prover can't follow `ln` or `exp`. A NaN would give the low end
   of a range, and unusable weights a random draw, so the suggestion would be valid but poor. Tests on
   generated and extreme inputs find neither.
-- **That each setting is in some whole configuration.** The proof only gives values to the settings that
-  it depends on. Tests compare `Space.new` with a list of every configuration, for random small spaces.
+- **That a setting can be active just if some whole configuration has it.** The proof only gives values
+  to the settings that it depends on. Tests compare `Space.new` with a list of every configuration, for
+  random small spaces.
 - Which reason a refusal gives, which setting `add` names, the default options, `summary`, and resuming
   from a saved history.
 
