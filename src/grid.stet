@@ -63,7 +63,7 @@ fn first_untried<C: Owned + Copy + Equal>(space: Space<C>, trials: [Trial<C>]) -
     lowest_comes_first(space, config, other, 0)
   }
 
-  while ahead.has(digits_of(space, config)) {
+  loop {
     decreases ahead.size
     invariant is_valid(space.settings, config)
     invariant every key in ahead { has_trial(space, trials, key) }
@@ -79,6 +79,7 @@ fn first_untried<C: Owned + Copy + Equal>(space: Space<C>, trials: [Trial<C>]) -
       }
     }
 
+    if not ahead.swap_remove(digits_of(space, config)) { break }
     prove every other: Config<C> {
       if is_valid(space.settings, other) {
         has_trial(space, trials, digits_of(space, other)) or precedes(space, config, other)
@@ -87,7 +88,6 @@ fn first_untried<C: Owned + Copy + Equal>(space: Space<C>, trials: [Trial<C>]) -
       same_or_earlier(space, config, other)
     }
 
-    ahead.swap_remove(digits_of(space, config))
     next = next_after(space, config) else {
       prove every other: Config<C> {
         if are_valid and is_valid(space.settings, other) { is_tried(trials, other) }
