@@ -56,7 +56,7 @@ fn first_untried<C: Owned + Copy + Equal>(space: Space<C>, trials: [Trial<C>]) -
     if each.status is not :abandoned { ahead.add(digits_of(space, each.config)) }
   }
 
-  var config = first_with(space, [])
+  var config = point.config_with(space, space.settings.map(setting => first_value(setting.domain)))
   prove every other: Config<C> {
     if is_valid(space.settings, other) { is_at_most(space, config, other) }
   } by {
@@ -129,7 +129,6 @@ fn next_after<C: Owned + Copy + Equal>(space: Space<C>, config: Config<C>) -> Co
     }
   }
 
-  digits = digits_of(space, config)
   for at, setting in reverse space.settings {
     invariant every later in at..space.settings.size {
       if digit_at(space, config, later) is some(held) {
@@ -137,38 +136,25 @@ fn next_after<C: Owned + Copy + Equal>(space: Space<C>, config: Config<C>) -> Co
       }
     }
 
-    if digits[at] is some(digit) and digit < highest(setting.domain) {
-      var start = copy digits[..=at]
-      start[at] = digit + 1
-      next = first_with(space, start)
+    if digit_of(setting, config) is some(digit)
+        and value_after(setting.domain, digit) is some(turned) {
+      next = point.config_with(space, List.filled_by(space.settings.size, index => {
+        other = space.settings[index]
+        if index < at and config.values.get(other.name) is some(kept) {
+          kept
+        } else if index == at {
+          turned
+        } else {
+          first_value(other.domain)
+        }
+      }))
+
       proof is_next(space, config, next, at)
       return next
     }
   }
 
   none
-}
-
-// The first configuration that starts with these digits.
-fn first_with<C: Owned + Copy + Equal>(space: Space<C>, start: [Int?]) -> Config<C> {
-  proved require has_no_reals(space.settings)
-  proved require every at, setting in space.settings {
-    if start.get(at) is some(some(digit)) {
-      lowest(setting.domain) <= digit <= highest(setting.domain)
-    }
-  }
-
-  claim is_valid(space.settings, result)
-  claim every at, setting in space.settings {
-    if digit_at(space, result, at) is some(digit) {
-      digit == if start.get(at) is some(some(given)) { given } else { lowest(setting.domain) }
-    }
-  }
-
-  point.config_with(space, List.filled_by(space.settings.size, at => {
-    domain = space.settings[at].domain
-    value_of(domain, if start.get(at) is some(some(given)) { given } else { lowest(domain) })
-  }))
 }
 
 // A digit is an integer's value or a category's place in its list, and none for an inactive
@@ -188,20 +174,21 @@ fn digits_of<C: Owned + Equal>(space: Space<C>, config: Config<C>) -> List<Int?>
   space.settings.map(setting => digit_of(setting, config))
 }
 
-fn value_of<C: Owned + Copy + Equal>(domain: Domain<C>, digit: Int) -> Value<C> {
-  proved require domain is not :reals(_) and lowest(domain) <= digit <= highest(domain)
+fn first_value<C: Owned + Copy + Equal>(domain: Domain<C>) -> Value<C> {
+  require not domain.is_empty()
 
-  if domain is :categories(listed) { :category(listed[digit]) } else { :integer(digit) }
-}
-
-fn lowest<C: Owned>(domain: Domain<C>) -> Int {
-  if domain is :integers(range) { range.low } else { 0 }
-}
-
-fn highest<C: Owned>(domain: Domain<C>) -> Int {
   match domain {
-    :integers(range) => range.high
-    :categories(listed) => listed.size - 1
-    :reals(_) => -1  // A real has no digits.
+    :integers(range) => :integer(range.low)
+    :reals(range) => :real(range.low)
+    :categories(listed) => :category(listed[0])
+  }
+}
+
+// Returns none if this digit is the last.
+fn value_after<C: Owned + Copy + Equal>(domain: Domain<C>, digit: Int) -> Value<C>? {
+  match domain {
+    :integers(range) if digit < range.high => :integer(digit + 1)
+    :categories(listed) if digit < listed.size => :category(try listed.get(digit + 1))
+    else => none
   }
 }

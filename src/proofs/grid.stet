@@ -7,6 +7,18 @@ spec fn digit_at<C: Owned + Equal>(space: Space<C>, config: Config<C>, at: Int) 
   if 0 <= at < space.settings.size { digit_of(space.settings[at], config) } else { none }
 }
 
+spec fn lowest<C: Owned>(domain: Domain<C>) -> Int {
+  if domain is :integers(range) { range.low } else { 0 }
+}
+
+spec fn highest<C: Owned>(domain: Domain<C>) -> Int {
+  match domain {
+    :integers(range) => range.high
+    :categories(listed) => listed.size - 1
+    :reals(_) => -1  // A real has no digits.
+  }
+}
+
 spec fn agree<C: Owned + Equal>(space: Space<C>, a: Config<C>, b: Config<C>, count: Int) -> Bool {
   every at in 0..count { digit_at(space, a, at) == digit_at(space, b, at) }
 }
