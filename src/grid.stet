@@ -56,7 +56,7 @@ fn first_untried<C: Owned + Copy + Equal>(space: Space<C>, trials: [Trial<C>]) -
     if each.status is not :abandoned { ahead.add(digits_of(space, each.config)) }
   }
 
-  var config = point.config_with(space, space.settings.map(setting => first_value(setting.domain)))
+  var config = first_config(space)
   prove every other: Config<C> {
     if is_valid(space.settings, other) { is_at_most(space, config, other) }
   } by {
@@ -113,6 +113,12 @@ fn first_untried<C: Owned + Copy + Equal>(space: Space<C>, trials: [Trial<C>]) -
   prove not has_trial(space, trials, digits_of(space, config))
   proof digits_say_what_is_tried(space, trials, config)
   config
+}
+
+fn first_config<C: Owned + Copy + Equal>(space: Space<C>) -> Config<C> {
+  claim is_valid(space.settings, result) and is_lowest_from(space, result, 0)
+
+  point.config_with(space, space.settings.map(setting => first_value(setting.domain)))
 }
 
 // Turns the last digit that can go higher, and starts the later ones again.
