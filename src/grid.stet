@@ -118,7 +118,7 @@ fn first_untried<C: Owned + Copy + Equal>(space: Space<C>, trials: [Trial<C>]) -
 fn first_config<C: Owned + Copy + Equal>(space: Space<C>) -> Config<C> {
   claim is_valid(space.settings, result) and is_lowest_from(space, result, 0)
 
-  point.config_with(space, space.settings.map(setting => first_value(setting.domain)))
+  point.config_with(space, first_values(space))
 }
 
 // Turns the last digit that can go higher, and starts the later ones again.
@@ -144,14 +144,14 @@ fn next_after<C: Owned + Copy + Equal>(space: Space<C>, config: Config<C>) -> Co
 
     if digit_of(setting, config) is some(digit)
         and value_after(setting.domain, digit) is some(turned) {
+      firsts = first_values(space)
       next = point.config_with(space, List.filled_by(space.settings.size, index => {
-        other = space.settings[index]
-        if index < at and config.values.get(other.name) is some(kept) {
+        if index < at and config.values.get(space.settings[index].name) is some(kept) {
           kept
         } else if index == at {
           turned
         } else {
-          first_value(other.domain)
+          firsts[index]
         }
       }))
 
@@ -180,14 +180,14 @@ fn digits_of<C: Owned + Equal>(space: Space<C>, config: Config<C>) -> List<Int?>
   space.settings.map(setting => digit_of(setting, config))
 }
 
-fn first_value<C: Owned + Copy + Equal>(domain: Domain<C>) -> Value<C> {
-  require not domain.is_empty()
+fn first_values<C: Owned + Copy + Equal>(space: Space<C>) -> List<Value<C>> {
+  claim result.size == space.settings.size
 
-  match domain {
-    :integers(range) => :integer(range.low)
-    :reals(range) => :real(range.low)
-    :categories(listed) => :category(listed[0])
-  }
+  space.settings.map(setting => match setting.domain {
+    :integers(range) => Value<C>.integer(range.low)
+    :reals(range) => Value<C>.real(range.low)
+    :categories(listed) => Value<C>.category(listed[0])
+  })
 }
 
 // Returns none if this digit is the last.

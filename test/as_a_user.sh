@@ -16,3 +16,8 @@ rm -f src/main.tests
 sed -n '/^```stet$/,/^```$/p' "$package/README.md" | grep -v '^```' > src/main.stet
 stet release
 out/main | grep '^optimizer=sgd rate='
+
+# The package's guards are proved again for each type of category, and one with a float is hardest.
+sed 's/^type Optimizer = sgd | adam/& | mix(F64)/; s/:adam => /else => /' src/main.stet > mixed.txt
+mv mixed.txt src/main.stet
+stet release
