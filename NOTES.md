@@ -5,7 +5,7 @@ None.
 
 ## Rules that must always hold
 1. I'm never told to run an experiment that I can't: a suggestion has exactly the active settings,
-   and each is within its range.
+   each is within its range, and it breaks no limit. The same goes for every trial in my history.
 2. The same history and the same random numbers give me the same suggestion.
 3. It doesn't matter in what order I report my results.
 4. Reporting an unknown or finished trial is refused, and changes nothing.
@@ -14,11 +14,12 @@ None.
 6. Suggestions come to resemble my better results, and beat picking at random. A few poor early results
    don't write off a branch.
 7. Trials that I run at the same time are steered away from each other.
-8. The tuner never ends my study by a panic or a hang.
+8. The tuner never ends my study by a panic or a hang. Once my description is accepted, I always get a
+   suggestion, however little room its limits leave.
 9. A description is refused only for one of the reasons below.
 10. Every setting of an accepted space can be active.
-11. With no real setting, I'm never told to repeat an experiment while another is untried. A configuration
-    is tried if a pending, scored or failed trial has it, added ones included.
+11. With no real setting, I'm never told to repeat an experiment while another that keeps the limits is
+    untried. A configuration is tried if a pending, scored or failed trial has it, added ones included.
 
 ## Other rules that a user would notice
 - A description is refused for a repeated name or category, a category that doesn't equal itself (such
@@ -26,6 +27,21 @@ None.
   refused for a condition that names no earlier setting, has no values, or has values that its parent
   can't take. Failing those, a setting is refused if no valid configuration has it active. The refusal
   names the first setting that has any of these faults.
+- A limit applies while its conditions all hold. Its total is the sum of weight times value, in floating
+  point and in the order listed, and an inactive setting counts as 0. It's broken if it applies and its
+  total overflows, or passes the maximum by over a trillionth of the maximum.
+- Limits are checked after the settings. The first limit at fault is named, with the first of these
+  reasons that fits:
+  1. An earlier limit has its name. A setting may have it.
+  2. It lists no setting, one twice, or one that's unknown or categorical.
+  3. A weight isn't finite and above 0, or the maximum isn't finite.
+  4. It lists a setting whose range reaches below 0.
+  5. It lists a setting that any setting's or limit's condition names, even a later limit's.
+  6. Its conditions would be refused on a setting listed last.
+  7. Its total is too high even with every listed setting at its low end, counting them all as active.
+     Rounding is forgiven here too.
+- `add` names a setting that's at fault ahead of a broken limit, and otherwise the first broken limit.
+- A description with no limits gives the suggestions that it gave before there were limits.
 - A condition is never on a real setting.
 - The history is each trial's configuration and status, in the order that the trials were started. The
   order in which results arrived is no part of it.
