@@ -15,7 +15,7 @@ import ./src/search
 import ./src/setting
 import ./src/space
 import ./src/trial
-import ./src/validity { has_no_reals, is_tried, is_used_up, is_valid }
+import ./src/validity { has_no_reals, is_tried, is_used_up, is_well_formed }
 
 // Describing the settings.
 pub type Setting<C: Owned> = setting.Setting<C>
@@ -44,7 +44,9 @@ pub type Tuner<C: Owned + Copy + Equal> {
   pub readonly options: Options,
   pub readonly trials: List<Trial<C>>,
 }
-  claim every id, each in @trials { each.id == id and is_valid(@space.settings, each.config) }
+  claim every id, each in @trials {
+    each.id == id and is_well_formed(@space.settings, each.config)
+  }
   claim every each in @trials {
     if each.status is :scored(score) { score.is_finite() }
   }
@@ -91,7 +93,7 @@ pub fn Tuner.new(take space: Space<C>, goal: Goal, options: Options = Options {}
 pub fn Tuner.ask(edit self, edit rng: Rng) -> Trial<C> uses nothing {
   claim never panics
   claim terminates
-  claim is_valid(@space.settings, result.config)
+  claim is_well_formed(@space.settings, result.config)
   claim result.status is :pending and identical(@trials, old @trials + [result])
   claim @is_pending(result)
 
@@ -107,7 +109,7 @@ pub fn Tuner.ask(edit self, edit rng: Rng) -> Trial<C> uses nothing {
 // Starts a trial with a configuration of the caller's own, such as a known recipe. Adding and
 // reporting the trials of a saved history, in order, carries on from where it stopped.
 pub fn Tuner.add(edit self, take config: Config<C>) -> Trial<C> fails BadConfig {
-  claim succeeds == is_valid(@space.settings, old config)
+  claim succeeds == is_well_formed(@space.settings, old config)
   claim if succeeds {
     identical(result.config, old config)
       and result.status is :pending
@@ -122,7 +124,7 @@ pub fn Tuner.add(edit self, take config: Config<C>) -> Trial<C> fails BadConfig 
 }
 
 fn Tuner.start(edit self, take config: Config<C>) -> Trial<C> {
-  proved require is_valid(@space.settings, config)
+  proved require is_well_formed(@space.settings, config)
 
   started = Trial { id: @trials.size, config, status: :pending }
   @trials.push(started)

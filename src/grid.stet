@@ -9,7 +9,7 @@ import ./point
 import ./setting { Setting }
 import ./space { Space }
 import ./trial { Trial }
-import ./validity { has_no_reals, is_tried, is_used_up, is_valid }
+import ./validity { has_no_reals, is_tried, is_used_up, is_well_formed }
 
 // Returns the proposal, unless it's a repeat and the space is a grid with something left to try.
 pub fn avoid_repeat<C: Owned + Copy + Equal>(
@@ -17,10 +17,10 @@ pub fn avoid_repeat<C: Owned + Copy + Equal>(
   trials: [Trial<C>],
   take proposal: Config<C>,
 ) -> Config<C> {
-  spec are_valid = is_valid(space.settings, old proposal)
-    and every each in trials { is_valid(space.settings, each.config) }
+  spec are_valid = is_well_formed(space.settings, old proposal)
+    and every each in trials { is_well_formed(space.settings, each.config) }
 
-  claim if are_valid { is_valid(space.settings, result) }
+  claim if are_valid { is_well_formed(space.settings, result) }
   claim if are_valid and has_no_reals(space.settings) and is_tried(trials, result) {
     is_used_up(space.settings, trials)
   }
@@ -37,11 +37,11 @@ pub fn avoid_repeat<C: Owned + Copy + Equal>(
 fn first_untried<C: Owned + Copy + Equal>(space: Space<C>, trials: [Trial<C>]) -> Config<C>? {
   proved require has_no_reals(space.settings)
 
-  spec are_valid = every each in trials { is_valid(space.settings, each.config) }
+  spec are_valid = every each in trials { is_well_formed(space.settings, each.config) }
 
   claim if are_valid {
     match result {
-      some(found) => is_valid(space.settings, found) and not is_tried(trials, found)
+      some(found) => is_well_formed(space.settings, found) and not is_tried(trials, found)
       none => is_used_up(space.settings, trials)
     }
   }
@@ -58,14 +58,14 @@ fn first_untried<C: Owned + Copy + Equal>(space: Space<C>, trials: [Trial<C>]) -
 
   var config = first_config(space)
   prove every other: Config<C> {
-    if is_valid(space.settings, other) { is_at_most(space, config, other) }
+    if is_well_formed(space.settings, other) { is_at_most(space, config, other) }
   } by {
     lowest_comes_first(space, config, other, 0)
   }
 
   loop {
     decreases ahead.size
-    invariant is_valid(space.settings, config)
+    invariant is_well_formed(space.settings, config)
     invariant every key in ahead { has_trial(space, trials, key) }
     invariant every each in trials {
       each.status is :abandoned
@@ -74,14 +74,14 @@ fn first_untried<C: Owned + Copy + Equal>(space: Space<C>, trials: [Trial<C>]) -
     }
 
     invariant every other: Config<C> {
-      if is_valid(space.settings, other) {
+      if is_well_formed(space.settings, other) {
         has_trial(space, trials, digits_of(space, other)) or is_at_most(space, config, other)
       }
     }
 
     if not ahead.swap_remove(digits_of(space, config)) { break }
     prove every other: Config<C> {
-      if is_valid(space.settings, other) {
+      if is_well_formed(space.settings, other) {
         has_trial(space, trials, digits_of(space, other)) or precedes(space, config, other)
       }
     } by {
@@ -90,7 +90,7 @@ fn first_untried<C: Owned + Copy + Equal>(space: Space<C>, trials: [Trial<C>]) -
 
     next = next_after(space, config) else {
       prove every other: Config<C> {
-        if are_valid and is_valid(space.settings, other) { is_tried(trials, other) }
+        if are_valid and is_well_formed(space.settings, other) { is_tried(trials, other) }
       } by {
         digits_say_what_is_tried(space, trials, other)
       }
@@ -116,21 +116,21 @@ fn first_untried<C: Owned + Copy + Equal>(space: Space<C>, trials: [Trial<C>]) -
 }
 
 fn first_config<C: Owned + Copy + Equal>(space: Space<C>) -> Config<C> {
-  claim is_valid(space.settings, result) and is_lowest_from(space, result, 0)
+  claim is_well_formed(space.settings, result) and is_lowest_from(space, result, 0)
 
   point.config_with(space, first_values(space))
 }
 
 // Turns the last digit that can go higher, and starts the later ones again.
 fn next_after<C: Owned + Copy + Equal>(space: Space<C>, config: Config<C>) -> Config<C>? {
-  proved require has_no_reals(space.settings) and is_valid(space.settings, config)
+  proved require has_no_reals(space.settings) and is_well_formed(space.settings, config)
 
   claim if result is some(next) {
-    is_valid(space.settings, next) and precedes(space, config, next)
+    is_well_formed(space.settings, next) and precedes(space, config, next)
   }
 
   claim every other: Config<C> {
-    if is_valid(space.settings, other) and precedes(space, config, other) {
+    if is_well_formed(space.settings, other) and precedes(space, config, other) {
       result is some(next) and is_at_most(space, next, other)
     }
   }

@@ -3,14 +3,14 @@
 import ./axis { Axis, Point, Position }
 import ./config { Config, Value }
 import ./space { Space }
-import ./validity { is_valid, is_within }
+import ./validity { is_well_formed, is_within }
 
 // Turns a position for every setting into a configuration, which is valid however the positions
 // were chosen.
 pub fn config_at<C: Owned + Copy + Equal>(space: Space<C>, positions: [Position]) -> Config<C> {
   require positions.size == space.settings.size
 
-  claim is_valid(space.settings, result)
+  claim is_well_formed(space.settings, result)
 
   config_with(
     space,
@@ -23,7 +23,7 @@ pub fn config_with<C: Owned + Copy + Equal>(space: Space<C>, values: [Value<C>])
   require values.size == space.settings.size
 
   claim if (every at, setting in space.settings { is_within(values[at], setting.domain) }) {
-    is_valid(space.settings, result)
+    is_well_formed(space.settings, result)
   }
 
   claim every at, setting in space.settings {
@@ -42,7 +42,7 @@ pub fn point_of<C: Owned + Equal>(space: Space<C>, config: Config<C>) -> Point {
   claim result.size == space.settings.size
 
   // A valid configuration loses none of its values.
-  claim if is_valid(space.settings, config) {
+  claim if is_well_formed(space.settings, config) {
     every at, setting in space.settings { (result[at] is not none) == config.has(setting.name) }
   }
 

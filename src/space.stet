@@ -8,7 +8,7 @@ import ./description {
 }
 import ./domain { Domain }
 import ./setting { Condition, Setting }
-import ./validity { is_valid, is_within }
+import ./validity { is_well_formed, is_within }
 
 pub type Space<C: Owned + Equal> { pub readonly settings: List<Setting<C>> }
   claim every setting in @settings { is_searchable(setting.domain) }
@@ -118,7 +118,7 @@ fn suits<C: Owned + Equal>(condition: Condition<C>, parent: Domain<C>) -> Bool {
 
 // Whether the configuration has exactly the active settings, each within its range.
 pub fn Space.allows(self, config: Config<C>) -> Bool {
-  claim result == is_valid(@settings, config)
+  claim result == is_well_formed(@settings, config)
 
   @misfit(config) is none
 }
@@ -126,7 +126,7 @@ pub fn Space.allows(self, config: Config<C>) -> Bool {
 // Names a setting that's unknown, out of range, missing though it's active, or present though it
 // isn't.
 pub fn Space.misfit(self, config: Config<C>) -> Text? {
-  claim (result is none) == is_valid(@settings, config)
+  claim (result is none) == is_well_formed(@settings, config)
 
   for name, _ in config.values {
     if not @settings.any(setting => setting.name == name) { return name }

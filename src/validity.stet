@@ -7,7 +7,7 @@ import ./setting { Setting }
 import ./trial { Trial }
 
 // Exactly the active settings are present, and each is within its range.
-pub spec fn is_valid<C: Owned + Equal>(settings: [Setting<C>], config: Config<C>) -> Bool {
+pub spec fn is_well_formed<C: Owned + Equal>(settings: [Setting<C>], config: Config<C>) -> Bool {
   has_only(settings, config) and every setting in settings { is_right(setting, config) }
 }
 
@@ -53,6 +53,6 @@ pub spec fn is_tried<C: Owned + Equal>(trials: [Trial<C>], config: Config<C>) ->
 
 pub spec fn is_used_up<C: Owned + Equal>(settings: [Setting<C>], trials: [Trial<C>]) -> Bool {
   every config: Config<C> {
-    if is_valid(settings, config) { is_tried(trials, config) }
+    if is_well_formed(settings, config) { is_tried(trials, config) }
   }
 }

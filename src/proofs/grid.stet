@@ -51,7 +51,7 @@ spec fn has_trial<C: Owned + Equal>(space: Space<C>, trials: [Trial<C>], digits:
 }
 
 proof fn digits_are_in_range<C: Owned + Equal>(space: Space<C>, config: Config<C>) {
-  require has_no_reals(space.settings), is_valid(space.settings, config)
+  require has_no_reals(space.settings), is_well_formed(space.settings, config)
 
   claim every at, setting in space.settings {
     if digit_at(space, config, at) is some(digit) {
@@ -61,7 +61,9 @@ proof fn digits_are_in_range<C: Owned + Equal>(space: Space<C>, config: Config<C
 }
 
 proof fn same_digits_same_config<C: Owned + Equal>(space: Space<C>, a: Config<C>, b: Config<C>) {
-  require has_no_reals(space.settings), is_valid(space.settings, a), is_valid(space.settings, b)
+  require has_no_reals(space.settings),
+    is_well_formed(space.settings, a),
+    is_well_formed(space.settings, b)
 
   claim agree(space, a, b, space.settings.size) == (a == b)
 }
@@ -71,14 +73,14 @@ proof fn digits_say_what_is_tried<C: Owned + Equal>(
   trials: [Trial<C>],
   config: Config<C>,
 ) {
-  require has_no_reals(space.settings), is_valid(space.settings, config)
+  require has_no_reals(space.settings), is_well_formed(space.settings, config)
 
-  claim if (every each in trials { is_valid(space.settings, each.config) }) {
+  claim if (every each in trials { is_well_formed(space.settings, each.config) }) {
     has_trial(space, trials, digits_of(space, config)) == is_tried(trials, config)
   }
 
   prove every each in trials {
-    if is_valid(space.settings, each.config) {
+    if is_well_formed(space.settings, each.config) {
       (digits_of(space, each.config) == digits_of(space, config)) == (each.config == config)
     }
   } by {
@@ -110,7 +112,9 @@ proof fn same_start_same_activity<C: Owned + Equal>(
   b: Config<C>,
   at: Int,
 ) {
-  require has_no_reals(space.settings), is_valid(space.settings, a), is_valid(space.settings, b)
+  require has_no_reals(space.settings),
+    is_well_formed(space.settings, a),
+    is_well_formed(space.settings, b)
   require 0 <= at < space.settings.size, agree(space, a, b, at)
 
   claim (digit_at(space, a, at) is none) == (digit_at(space, b, at) is none)
@@ -122,7 +126,9 @@ proof fn lowest_comes_first<C: Owned + Equal>(
   b: Config<C>,
   at: Int,
 ) {
-  require has_no_reals(space.settings), is_valid(space.settings, a), is_valid(space.settings, b)
+  require has_no_reals(space.settings),
+    is_well_formed(space.settings, a),
+    is_well_formed(space.settings, b)
   require 0 <= at <= space.settings.size, agree(space, a, b, at), is_lowest_from(space, a, at)
   decreases space.settings.size - at
 
@@ -135,7 +141,9 @@ proof fn lowest_comes_first<C: Owned + Equal>(
 }
 
 proof fn start_is_kept<C: Owned + Equal>(space: Space<C>, a: Config<C>, b: Config<C>, count: Int) {
-  require has_no_reals(space.settings), is_valid(space.settings, a), is_valid(space.settings, b)
+  require has_no_reals(space.settings),
+    is_well_formed(space.settings, a),
+    is_well_formed(space.settings, b)
   require 0 <= count <= space.settings.size
   require every at in 0..count {
     if digit_at(space, a, at) is some(x) and digit_at(space, b, at) is some(y) { x == y }
@@ -149,7 +157,9 @@ proof fn start_is_kept<C: Owned + Equal>(space: Space<C>, a: Config<C>, b: Confi
 }
 
 proof fn is_next<C: Owned + Equal>(space: Space<C>, a: Config<C>, next: Config<C>, turned: Int) {
-  require has_no_reals(space.settings), is_valid(space.settings, a), is_valid(space.settings, next)
+  require has_no_reals(space.settings),
+    is_well_formed(space.settings, a),
+    is_well_formed(space.settings, next)
   require 0 <= turned < space.settings.size, digit_at(space, a, turned) is not none
   require every at in 0..turned + 1 {
     if digit_at(space, a, at) is some(x) and digit_at(space, next, at) is some(y) {
@@ -165,7 +175,7 @@ proof fn is_next<C: Owned + Equal>(space: Space<C>, a: Config<C>, next: Config<C
 
   claim precedes(space, a, next)
   claim every other: Config<C> {
-    if is_valid(space.settings, other) and precedes(space, a, other) {
+    if is_well_formed(space.settings, other) and precedes(space, a, other) {
       is_at_most(space, next, other)
     }
   }
@@ -173,7 +183,7 @@ proof fn is_next<C: Owned + Equal>(space: Space<C>, a: Config<C>, next: Config<C
   start_is_kept(space, a, next, turned)
   same_start_same_activity(space, a, next, turned)
   prove every other: Config<C> {
-    if is_valid(space.settings, other) and precedes(space, a, other) {
+    if is_well_formed(space.settings, other) and precedes(space, a, other) {
       is_at_most(space, next, other)
     }
   } by {
