@@ -3,6 +3,15 @@
 // C is the user's own type of category.
 pub type Value<C: Owned> = integer(Int) | real(F64) | category(C)
 
+// Returns none for a category.
+internal fn Value.number(self) -> F64? {
+  match self {
+    :integer(number) => F64(number)
+    :real(number) => number
+    :category(_) => none
+  }
+}
+
 // Maps each active setting's name to its value. An inactive setting has no entry.
 pub data Config<C: Owned> { values: Map<Text, Value<C>> }
 

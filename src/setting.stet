@@ -70,7 +70,9 @@ pub fn Condition.between(parent: Str, low: Int, high: Int) -> Condition<C> {
 }
 
 pub fn Setting.is_active<C: Owned + Equal>(self, config: Config<C>) -> Bool {
-  @conditions.all(condition => {
-    config.values.get(condition.parent) is some(value) and condition.values.has(value)
-  })
+  @conditions.all(condition => condition.holds_for(config))
+}
+
+internal fn Condition.holds_for<C: Owned + Equal>(self, config: Config<C>) -> Bool {
+  config.values.get(@parent) is some(value) and @values.has(value)
 }

@@ -3,6 +3,7 @@
 
 import ./config { Config, Value }
 import ./domain { Domain }
+import ./limit { Limit, Term }
 import ./setting { Setting }
 import ./trial { Trial }
 
@@ -38,6 +39,32 @@ pub spec fn is_within<C: Owned + Equal>(value: Value<C>, domain: Domain<C>) -> B
     :integer(number) => domain is :integers(range) and range.low <= number <= range.high
     :real(number) => domain is :reals(range) and range.low <= number <= range.high
     :category(category) => domain is :categories(categories) and categories.has(category)
+  }
+}
+
+pub spec fn breaks<C: Owned + Equal>(config: Config<C>, limit: Limit<C>) -> Bool {
+  applies(limit, config) and is_too_high(total_of(limit.terms, config), limit.maximum)
+}
+
+pub spec fn applies<C: Owned + Equal>(limit: Limit<C>, config: Config<C>) -> Bool {
+  every condition in limit.conditions { takes(config, condition.parent, condition.values) }
+}
+
+// It has overflowed, or it passes the maximum by over a trillionth of the maximum.
+pub spec fn is_too_high(total: F64, maximum: F64) -> Bool {
+  not total.is_finite() or total - maximum > maximum / 1e12
+}
+
+pub spec fn total_of<C: Owned>(terms: [Term], config: Config<C>) -> F64 {
+  last = terms.last() else return 0.0
+  total_of(terms[..terms.size - 1], config) + last.weight * amount_of(last.setting, config)
+}
+
+pub spec fn amount_of<C: Owned>(name: Str, config: Config<C>) -> F64 {
+  match config.values.get(name) {
+    some(:integer(number)) => F64(number)
+    some(:real(number)) => number
+    else => 0.0
   }
 }
 
