@@ -10,6 +10,7 @@ import random { Rng }
 import ./src/config
 import ./src/domain
 import ./src/grid
+import ./src/limit
 import ./src/point
 import ./src/search
 import ./src/setting
@@ -24,9 +25,13 @@ pub type Scale = domain.Scale
 pub type Domain<C: Owned> = domain.Domain<C>
 pub type Integers = domain.Integers
 pub type Reals = domain.Reals
+pub type Limit<C: Owned> = limit.Limit<C>
+pub type Term = limit.Term
 pub type Space<C: Owned + Equal> = space.Space<C>
 pub type BadSetting = space.BadSetting
 pub type Flaw = space.Flaw
+pub type BadLimit = space.BadLimit
+pub type LimitFlaw = space.LimitFlaw
 
 // Running trials.
 pub type Goal = trial.Goal

@@ -1,17 +1,17 @@
-// Works out whether any configuration has a setting active.
+// Works out whether any configuration meets a setting's or a limit's conditions.
 
 part of space
 
-// A setting needs its own conditions to hold, and those of each setting that they name, and so on.
+// The conditions have to hold, and so do those of each setting that they name, and so on.
 // Each condition is on one setting, so they only clash if they leave some setting with no value.
-fn can_be_active<C: Owned + Equal>(setting: Setting<C>, earlier: [Setting<C>]) -> Bool {
-  proved require is_in_order(earlier) and are_on(setting.conditions, earlier)
+fn can_be_met<C: Owned + Equal>(conditions: [Condition<C>], earlier: [Setting<C>]) -> Bool {
+  proved require is_in_order(earlier) and are_on(conditions, earlier)
 
-  claim result == can_all_hold(setting.conditions, earlier)
+  claim result == can_all_hold(conditions, earlier)
 
   var needed = List<read Condition<C>>()
-  for at, condition in setting.conditions {
-    invariant identical(needed, setting.conditions[..at])
+  for at, condition in conditions {
+    invariant identical(needed, conditions[..at])
 
     needed.push(condition)
   }
@@ -19,7 +19,7 @@ fn can_be_active<C: Owned + Equal>(setting: Setting<C>, earlier: [Setting<C>]) -
   // Going backward, all the conditions on a setting have been found by the time that it's reached.
   for at, parent in reverse earlier {
     invariant are_on(needed, earlier[..at])
-    invariant can_all_hold(needed, earlier[..at]) == can_all_hold(setting.conditions, earlier)
+    invariant can_all_hold(needed, earlier[..at]) == can_all_hold(conditions, earlier)
 
     if not needed.any(condition => condition.parent == parent.name) {
       proof skip_unneeded(earlier, at, needed)

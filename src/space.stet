@@ -1,16 +1,21 @@
-// The search space: a list of settings that has been checked to make sense.
+// The search space: settings, and limits on them, that have been checked to make sense.
 
-part activity, proofs/activity
+part activity, limit_flaws, proofs/activity
 
 import ./config { Config, Value }
 import ./description {
-  can_all_hold, can_take, is_good, is_good_at, is_possible, is_searchable, may_follow, meets,
+  all_make_sense, can_all_hold, can_take, is_good, is_good_at, is_good_limit_at, is_good_list,
+  is_in_no_condition, is_possible, is_searchable, low_end_of, may_follow, meets, total_at_low_ends,
 }
 import ./domain { Domain }
+import ./limit { Limit, Term }
 import ./setting { Condition, Setting }
 import ./validity { is_well_formed, is_within }
 
-pub type Space<C: Owned + Equal> { pub readonly settings: List<Setting<C>> }
+pub type Space<C: Owned + Equal> {
+  pub readonly settings: List<Setting<C>>,
+  pub readonly limits: List<Limit<C>>,
+}
   claim every setting in @settings { is_searchable(setting.domain) }
   claim every at in 0..@settings.size {
     every earlier in 0..at { @settings[earlier].name != @settings[at].name }
@@ -20,6 +25,7 @@ pub type Space<C: Owned + Equal> { pub readonly settings: List<Setting<C>> }
       any earlier in 0..at { @settings[earlier].name == condition.parent }
     }
   }
+  claim every at in 0..@limits.size { is_good_limit_at(@settings, @limits, at) }
 
 // Says which setting was described wrongly, and how.
 pub data BadSetting { name: Text, flaw: Flaw }
@@ -42,7 +48,9 @@ pub BadSetting is Shown {
 // A setting has to come after those that its conditions name, which rules out cycles.
 pub fn Space.new(take settings: List<Setting<C>>) -> Space<C> fails BadSetting {
   claim succeeds == is_good(old settings)
-  claim if succeeds { identical(result.settings, old settings) }
+  claim if succeeds {
+    identical(result.settings, old settings) and result.limits.is_empty()
+  }
 
   // A refusal names the first setting that's at fault.
   claim if fails BadSetting(bad) {
@@ -58,12 +66,44 @@ pub fn Space.new(take settings: List<Setting<C>>) -> Space<C> fails BadSetting {
       fail BadSetting { name: setting.name, flaw }
     }
 
-    if not can_be_active(setting, settings[..at]) {
+    if not can_be_met(setting.conditions, settings[..at]) {
       fail BadSetting { name: setting.name, flaw: :never_active }
     }
   }
 
-  Space { settings }
+  Space { settings, limits: [] }
+}
+
+// The settings are checked first. This is apart from `new` so that a caller with no limits has only
+// one kind of failure to handle.
+pub fn Space.with_limits(take settings: List<Setting<C>>, take limits: List<Limit<C>>) -> Space<C>
+    fails BadSetting | BadLimit {
+  claim succeeds
+    == (is_good(old settings)
+      and every at in 0..(old limits).size { is_good_limit_at(old settings, old limits, at) })
+  claim if succeeds {
+    identical(result.settings, old settings) and identical(result.limits, old limits)
+  }
+
+  claim (fails BadSetting(_)) == not is_good(old settings)
+
+  // A refusal names the first limit that's at fault.
+  claim if fails BadLimit(bad) {
+    any at, limit in old limits {
+      limit.name == bad.name
+        and not is_good_limit_at(old settings, old limits, at)
+        and every before in 0..at { is_good_limit_at(old settings, old limits, before) }
+    }
+  }
+
+  unlimited = Space.new(settings)
+  for at, limit in limits {
+    if limit_flaw(unlimited.settings, limits, at) is some(flaw) {
+      fail BadLimit { name: limit.name, flaw }
+    }
+  }
+
+  Space { settings: take unlimited.settings, limits }
 }
 
 fn setting_flaw<C: Owned + Equal>(setting: Setting<C>, earlier: [Setting<C>]) -> Flaw? {
@@ -75,7 +115,17 @@ fn setting_flaw<C: Owned + Equal>(setting: Setting<C>, earlier: [Setting<C>]) ->
 
   if earlier.any(other => other.name == setting.name) { return :repeated_name }
   if domain_flaw(setting.domain) is some(flaw) { return flaw }
-  for condition in setting.conditions {
+  conditions_flaw(setting.conditions, earlier)
+}
+
+fn conditions_flaw<C: Owned + Equal>(conditions: [Condition<C>], earlier: [Setting<C>]) -> Flaw? {
+  proved require every at in 0..earlier.size {
+    every before in 0..at { earlier[before].name != earlier[at].name }
+  }
+
+  claim (result is none) == all_make_sense(conditions, earlier)
+
+  for condition in conditions {
     parent =
       earlier.first_where(other => other.name == condition.parent) else return :unknown_parent
     if not suits(condition, parent.domain) { return :bad_condition }

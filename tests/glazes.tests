@@ -1,0 +1,32 @@
+// Spaces with limits, that several files of tests use.
+
+import tuner { Condition, Limit, Setting, Space }
+
+pub type Choice = air | argon | plain | wax | pure | blend
+
+// A limit whose weights are all 1.
+pub fn sum_of(
+  name: Str,
+  settings: [Text],
+  maximum: F64,
+  when: List<Condition<Choice>> = [],
+) -> Limit<Choice> {
+  Limit.at_most(name, settings.map(setting => (setting, 1.0)), maximum, when)
+}
+
+pub fn kiln_settings() -> List<Setting<Choice>> {
+  [
+    Setting.category("atmosphere", [:air, :argon]),
+    Setting.real("celsius", 900.0, 1500.0),
+    Setting.category("binder", [:plain, :wax]),
+    Setting.real("dose", 2.0, 10.0, when: [Condition.one_of("binder", [:wax])]),
+    Setting.integer("filler", 0, 100),
+  ]
+}
+
+pub fn kiln() -> Space<Choice> {
+  Space.with_limits(kiln_settings(), [
+    sum_of("oxidation", ["celsius"], 1200.0, when: [Condition.one_of("atmosphere", [:air])]),
+    sum_of("solids", ["filler", "dose"], 50.0),
+  ])
+}
