@@ -16,7 +16,9 @@ import ./src/search
 import ./src/setting
 import ./src/space
 import ./src/trial
-import ./src/validity { has_no_reals, is_tried, is_used_up, is_well_formed }
+import ./src/validity {
+  breaks, has_no_reals, is_tried, is_used_up, is_valid, is_well_formed, keeps_limits,
+}
 
 // Describing the settings.
 pub type Setting<C: Owned> = setting.Setting<C>
@@ -78,12 +80,16 @@ pub Refusal is Shown {
   }
 }
 
-// Names a setting that keeps a configuration from being valid.
-pub data BadConfig { name: Text }
+// Names a setting or a limit that keeps a configuration from being valid.
+pub data BadConfig { name: Text, fault: Fault = :setting }
+pub type Fault = setting | limit
 
 pub BadConfig is Shown {
   fn text(self) -> Text {
-    "the setting {@name} is unknown, inactive, missing or out of range"
+    match @fault {
+      :setting => "the setting {@name} is unknown, inactive, missing or out of range"
+      :limit => "the limit {@name} is broken"
+    }
   }
 }
 
@@ -114,7 +120,7 @@ pub fn Tuner.ask(edit self, edit rng: Rng) -> Trial<C> uses nothing {
 // Starts a trial with a configuration of the caller's own, such as a known recipe. Adding and
 // reporting the trials of a saved history, in order, carries on from where it stopped.
 pub fn Tuner.add(edit self, take config: Config<C>) -> Trial<C> fails BadConfig {
-  claim succeeds == is_well_formed(@space.settings, old config)
+  claim succeeds == is_valid(@space, old config)
   claim if succeeds {
     identical(result.config, old config)
       and result.status is :pending
@@ -124,7 +130,21 @@ pub fn Tuner.add(edit self, take config: Config<C>) -> Trial<C> fails BadConfig 
     identical(self, old self)
   }
 
-  if @space.misfit(config) is some(name) { fail BadConfig { name } }
+  // A fault in a setting comes first. Failing that, the first broken limit is named.
+  claim if fails BadConfig(bad) {
+    (bad.fault == :limit) == is_well_formed(@space.settings, old config)
+  }
+
+  claim if fails BadConfig(bad) and bad.fault == :limit {
+    any at, each in @space.limits {
+      each.name == bad.name
+        and breaks(old config, each)
+        and keeps_limits(@space.limits[..at], old config)
+    }
+  }
+
+  if @space.misfit(config) is some(name) { fail BadConfig { name, fault: :setting } }
+  if @space.broken_limit(config) is some(name) { fail BadConfig { name, fault: :limit } }
   @start(config)
 }
 

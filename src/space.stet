@@ -10,7 +10,7 @@ import ./description {
 import ./domain { Domain }
 import ./limit { Limit, Term }
 import ./setting { Condition, Setting }
-import ./validity { is_well_formed, is_within }
+import ./validity { breaks, is_valid, is_well_formed, is_within, keeps_limits }
 
 pub type Space<C: Owned + Equal> {
   pub readonly settings: List<Setting<C>>,
@@ -166,11 +166,24 @@ fn suits<C: Owned + Equal>(condition: Condition<C>, parent: Domain<C>) -> Bool {
   }
 }
 
-// Whether the configuration has exactly the active settings, each within its range.
+// Whether the configuration has exactly the active settings, each within its range, and breaks no
+// limit.
 pub fn Space.allows(self, config: Config<C>) -> Bool {
-  claim result == is_well_formed(@settings, config)
+  claim result == is_valid(self, config)
 
-  @misfit(config) is none
+  @misfit(config) is none and @broken_limit(config) is none
+}
+
+// Names the first limit that the configuration breaks.
+pub fn Space.broken_limit(self, config: Config<C>) -> Text? {
+  claim (result is none) == keeps_limits(@limits, config)
+  claim if result is some(name) {
+    any at, limit in @limits {
+      limit.name == name and breaks(config, limit) and keeps_limits(@limits[..at], config)
+    }
+  }
+
+  @limits[try @limits.find_where(limit => limit.is_broken_by(config))].name
 }
 
 // Names a setting that's unknown, out of range, missing though it's active, or present though it

@@ -5,7 +5,12 @@ import ./config { Config, Value }
 import ./domain { Domain }
 import ./limit { Limit, Term }
 import ./setting { Setting }
+import ./space { Space }
 import ./trial { Trial }
+
+pub spec fn is_valid<C: Owned + Equal>(space: Space<C>, config: Config<C>) -> Bool {
+  is_well_formed(space.settings, config) and keeps_limits(space.limits, config)
+}
 
 // Exactly the active settings are present, and each is within its range.
 pub spec fn is_well_formed<C: Owned + Equal>(settings: [Setting<C>], config: Config<C>) -> Bool {
@@ -40,6 +45,10 @@ pub spec fn is_within<C: Owned + Equal>(value: Value<C>, domain: Domain<C>) -> B
     :real(number) => domain is :reals(range) and range.low <= number <= range.high
     :category(category) => domain is :categories(categories) and categories.has(category)
   }
+}
+
+pub spec fn keeps_limits<C: Owned + Equal>(limits: [Limit<C>], config: Config<C>) -> Bool {
+  every limit in limits { not breaks(config, limit) }
 }
 
 pub spec fn breaks<C: Owned + Equal>(config: Config<C>, limit: Limit<C>) -> Bool {
