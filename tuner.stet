@@ -51,9 +51,7 @@ pub type Tuner<C: Owned + Copy + Equal> {
   pub readonly options: Options,
   pub readonly trials: List<Trial<C>>,
 }
-  claim every id, each in @trials {
-    each.id == id and is_well_formed(@space.settings, each.config)
-  }
+  claim every id, each in @trials { each.id == id and is_valid(@space, each.config) }
   claim every each in @trials {
     if each.status is :scored(score) { score.is_finite() }
   }
@@ -104,7 +102,7 @@ pub fn Tuner.new(take space: Space<C>, goal: Goal, options: Options = Options {}
 pub fn Tuner.ask(edit self, edit rng: Rng) -> Trial<C> uses nothing {
   claim never panics
   claim terminates
-  claim is_well_formed(@space.settings, result.config)
+  claim is_valid(@space, result.config)
   claim result.status is :pending and identical(@trials, old @trials + [result])
   claim @is_pending(result)
 
@@ -149,7 +147,7 @@ pub fn Tuner.add(edit self, take config: Config<C>) -> Trial<C> fails BadConfig 
 }
 
 fn Tuner.start(edit self, take config: Config<C>) -> Trial<C> {
-  proved require is_well_formed(@space.settings, config)
+  proved require is_valid(@space, config)
 
   started = Trial { id: @trials.size, config, status: :pending }
   @trials.push(started)

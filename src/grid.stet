@@ -118,7 +118,7 @@ fn first_untried<C: Owned + Copy + Equal>(space: Space<C>, trials: [Trial<C>]) -
 fn first_config<C: Owned + Copy + Equal>(space: Space<C>) -> Config<C> {
   claim is_well_formed(space.settings, result) and is_lowest_from(space, result, 0)
 
-  point.config_with(space, first_values(space))
+  point.config_with(space, point.first_values(space))
 }
 
 // Turns the last digit that can go higher, and starts the later ones again.
@@ -144,7 +144,7 @@ fn next_after<C: Owned + Copy + Equal>(space: Space<C>, config: Config<C>) -> Co
 
     if digit_of(setting, config) is some(digit)
         and value_after(setting.domain, digit) is some(turned) {
-      firsts = first_values(space)
+      firsts = point.first_values(space)
       next = point.config_with(space, List.filled_by(space.settings.size, index => {
         if index < at and config.values.get(space.settings[index].name) is some(kept) {
           kept
@@ -178,16 +178,6 @@ fn digits_of<C: Owned + Equal>(space: Space<C>, config: Config<C>) -> List<Int?>
   claim every at in 0..result.size { result[at] == digit_at(space, config, at) }
 
   space.settings.map(setting => digit_of(setting, config))
-}
-
-fn first_values<C: Owned + Copy + Equal>(space: Space<C>) -> List<Value<C>> {
-  claim result.size == space.settings.size
-
-  space.settings.map(setting => match setting.domain {
-    :integers(range) => Value<C>.integer(range.low)
-    :reals(range) => Value<C>.real(range.low)
-    :categories(listed) => Value<C>.category(listed[0])
-  })
 }
 
 // Returns none if this digit is the last.

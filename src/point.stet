@@ -3,19 +3,44 @@
 import ./axis { Axis, Point, Position }
 import ./config { Config, Value }
 import ./space { Space }
-import ./validity { is_well_formed, is_within }
+import ./validity { is_valid, is_well_formed, is_within }
 
 // Turns a position for every setting into a configuration, which is valid however the positions
 // were chosen.
 pub fn config_at<C: Owned + Copy + Equal>(space: Space<C>, positions: [Position]) -> Config<C> {
   require positions.size == space.settings.size
 
-  claim is_well_formed(space.settings, result)
+  claim is_valid(space, result)
 
-  config_with(
-    space,
-    List.filled_by(positions.size, at => axis.value_at(space.settings[at].domain, positions[at])),
-  )
+  values =
+    List.filled_by(positions.size, at => axis.value_at(space.settings[at].domain, positions[at]))
+  config = config_with(space, values)
+  if space.broken_limit(config) is none { config } else { at_low_ends(space, values) }
+}
+
+// Puts each limited setting at its low end, which keeps every limit of a space.
+fn at_low_ends<C: Owned + Copy + Equal>(space: Space<C>, values: [Value<C>]) -> Config<C> {
+  require values.size == space.settings.size
+
+  claim if (every at, setting in space.settings { is_within(values[at], setting.domain) }) {
+    is_valid(space, result)
+  }
+
+  firsts = first_values(space)
+  config_with(space, List.filled_by(values.size, at => {
+    if space.is_limited(space.settings[at].name) { firsts[at] } else { values[at] }
+  }))
+}
+
+// Each setting's low end, or its first category.
+pub fn first_values<C: Owned + Copy + Equal>(space: Space<C>) -> List<Value<C>> {
+  claim result.size == space.settings.size
+
+  space.settings.map(setting => match setting.domain {
+    :integers(range) => Value<C>.integer(range.low)
+    :reals(range) => Value<C>.real(range.low)
+    :categories(listed) => Value<C>.category(listed[0])
+  })
 }
 
 // Takes a value for every setting, and leaves out the inactive ones. Every suggestion is made here.

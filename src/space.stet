@@ -174,6 +174,11 @@ pub fn Space.allows(self, config: Config<C>) -> Bool {
   @misfit(config) is none and @broken_limit(config) is none
 }
 
+// Whether any limit lists this setting.
+internal fn Space.is_limited(self, name: Str) -> Bool {
+  @limits.any(limit => limit.terms.any(term => term.setting == name))
+}
+
 // Names the first limit that the configuration breaks.
 pub fn Space.broken_limit(self, config: Config<C>) -> Text? {
   claim (result is none) == keeps_limits(@limits, config)

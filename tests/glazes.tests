@@ -14,7 +14,7 @@ pub fn sum_of(
   Limit.at_most(name, settings.map(setting => (setting, 1.0)), maximum, when)
 }
 
-pub fn kiln_settings() -> List<Setting<Choice>> {
+fn kiln_settings() -> List<Setting<Choice>> {
   [
     Setting.category("atmosphere", [:air, :argon]),
     Setting.real("celsius", 900.0, 1500.0),
@@ -29,4 +29,13 @@ pub fn kiln() -> Space<Choice> {
     sum_of("oxidation", ["celsius"], 1200.0, when: [Condition.one_of("atmosphere", [:air])]),
     sum_of("solids", ["filler", "dose"], 50.0),
   ])
+}
+
+// The kiln's settings, with one that reaches below 0 and an integer that a condition names.
+pub fn coating_settings() -> List<Setting<Choice>> {
+  var settings = kiln_settings()
+  settings.push(Setting.integer("offset", -5, 5))
+  settings.push(Setting.integer("coats", 1, 4))
+  settings.push(Setting.real("rest", 0.0, 60.0, when: [Condition.between("coats", 2, 4)]))
+  settings
 }

@@ -1,14 +1,10 @@
 // Which limits a description is refused for.
 
 import tuner { BadLimit, BadSetting, Condition, Limit, LimitFlaw, Setting, Space }
-import ./glazes { Choice, kiln, kiln_settings, sum_of }
+import ./glazes { Choice, coating_settings, kiln, sum_of }
 
 fn refusal(take limits: List<Limit<Choice>>) -> (Text, LimitFlaw)? {
-  var settings = kiln_settings()
-  settings.push(Setting.integer("offset", -5, 5))
-  settings.push(Setting.integer("coats", 1, 4))
-  settings.push(Setting.real("rest", 0.0, 60.0, when: [Condition.between("coats", 2, 4)]))
-  _ = Space.with_limits(settings, limits) catch BadLimit(e) { return (e.name, e.flaw) }
+  _ = Space.with_limits(coating_settings(), limits) catch BadLimit(e) { return (e.name, e.flaw) }
   none
 }
 

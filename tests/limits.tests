@@ -1,7 +1,9 @@
 // No trial breaks a limit, whether it's added or suggested.
 
-import tuner { BadConfig, Config, Fault, Limit, Setting, Space, Tuner, Value }
-import ./glazes { Choice, kiln, sum_of }
+import json { Json }
+import random { Rng }
+import tuner { BadConfig, Config, Fault, Limit, Options, Setting, Space, Trial, Tuner, Value }
+import ./glazes { Choice, coating_settings, kiln, sum_of }
 
 type Recipe = List<(Text, Value<Choice>)>
 
@@ -75,4 +77,76 @@ test "a limit only counts what's active, and only where it applies" {
 test "the refusal's words name the limit" {
   bad = BadConfig { name: "cost", fault: :limit }
   expect "{bad}" == "the limit cost is broken"
+}
+
+type Report = no_report | failure | same_score | hot_and_full
+
+fn Report.send(self, edit study: Tuner<Choice>, trial: Trial<Choice>) {
+  match self {
+    :no_report => {}
+    :failure => study.tell_failed(trial)
+    :same_score => study.tell(trial, 1.0)
+    :hot_and_full =>
+      study.tell(trial, -trial.config.real("celsius") - 10.0 * F64(trial.config.integer("filler")))
+  }
+}
+
+// Says in its own words what the kiln's two limits are.
+fn expect_safe_firing(config: Config<Choice>) {
+  dose = if config.has("dose") { config.real("dose") } else { 0.0 }
+  expect config.category("atmosphere") == :argon or config.real("celsius") <= 1200.0 + 1200e-12
+  expect F64(config.integer("filler")) + dose <= 50.0 + 50e-12
+  expect kiln().allows(config)
+}
+
+test "suggestions keep the limits at every stage, whatever is reported" {
+  set_time_limit(120s)
+  (report, candidates) = (each(Report.all), each(1, 24))
+  for seed in 0..50 {
+    var study = Tuner.new(kiln(), :minimize, Options { candidates }), rng = random.new(seed)
+    for id in 0..100 {
+      trial = study.ask(edit rng)
+      expect_safe_firing(trial.config)
+      expect study.trials.size == id + 1
+      report.send(edit study, trial)
+    }
+  }
+}
+
+data Saved { trials: List<Trial<Choice>>, rng: Rng }
+
+Saved is Json
+
+test "a study that presses against its limits resumes from its saved history" {
+  set_time_limit(120s)
+  options = Options { candidates: each(1, 24) }
+  for seed in 0..50 {
+    var study = Tuner.new(kiln(), :minimize, options), resumed = copy study, rng = random.new(seed)
+    for _ in 0..100 {
+      trial = study.ask(edit rng)
+      Report.hot_and_full.send(edit study, trial)
+    }
+
+    var saved = json.decode<Saved>(json.encode(Saved { trials: study.trials, rng }))
+    for trial in saved.trials {
+      _ = resumed.add(trial.config)
+      Report.hot_and_full.send(edit resumed, trial)
+    }
+
+    expect resumed.ask(edit saved.rng) == study.ask(edit rng)
+  }
+}
+
+test "a limit with no room to spare leaves the other settings free" {
+  space = Space.with_limits(coating_settings(), [sum_of("tight", ["celsius", "filler"], 900.0)])
+  var study = Tuner.new(space, :minimize), rng = random.new(1)
+  report = each(Report.all)
+  for _ in 0..100 {
+    trial = study.ask(edit rng)
+    expect trial.config.integer("filler") == 0
+      and (trial.config.real("celsius") - 900.0).abs() <= 1e-6
+    report.send(edit study, trial)
+  }
+
+  expect 20 <= study.trials.count(trial => trial.config.category("atmosphere") == :air) <= 80
 }
