@@ -106,9 +106,9 @@ pub fn Tuner.ask(edit self, edit rng: Rng) -> Trial<C> uses nothing {
   claim result.status is :pending and identical(@trials, old @trials + [result])
   claim @is_pending(result)
 
-  // With no real setting, nothing is repeated while another configuration is untried.
+  // With no real setting, nothing is repeated while another valid configuration is untried.
   claim if has_no_reals(@space.settings) and is_tried(old @trials, result.config) {
-    is_used_up(@space.settings, old @trials)
+    is_used_up(@space, old @trials)
   }
 
   positions = search.propose(@space, @goal, @options, @trials, edit rng)

@@ -9,7 +9,7 @@ import ./point
 import ./setting { Setting }
 import ./space { Space }
 import ./trial { Trial }
-import ./validity { has_no_reals, is_tried, is_used_up, is_well_formed }
+import ./validity { has_no_reals, is_tried, is_used_up, is_valid, is_well_formed }
 
 // Returns the proposal, unless it's a repeat and the space is a grid with something left to try.
 pub fn avoid_repeat<C: Owned + Copy + Equal>(
@@ -17,12 +17,12 @@ pub fn avoid_repeat<C: Owned + Copy + Equal>(
   trials: [Trial<C>],
   take proposal: Config<C>,
 ) -> Config<C> {
-  spec are_valid = is_well_formed(space.settings, old proposal)
-    and every each in trials { is_well_formed(space.settings, each.config) }
+  spec are_valid = is_valid(space, old proposal)
+    and every each in trials { is_valid(space, each.config) }
 
-  claim if are_valid { is_well_formed(space.settings, result) }
+  claim if are_valid { is_valid(space, result) }
   claim if are_valid and has_no_reals(space.settings) and is_tried(trials, result) {
-    is_used_up(space.settings, trials)
+    is_used_up(space, trials)
   }
 
   if space.settings.any(setting => setting.domain is :reals(_)) { return proposal }
@@ -37,12 +37,12 @@ pub fn avoid_repeat<C: Owned + Copy + Equal>(
 fn first_untried<C: Owned + Copy + Equal>(space: Space<C>, trials: [Trial<C>]) -> Config<C>? {
   proved require has_no_reals(space.settings)
 
-  spec are_valid = every each in trials { is_well_formed(space.settings, each.config) }
+  spec are_valid = every each in trials { is_valid(space, each.config) }
 
   claim if are_valid {
     match result {
-      some(found) => is_well_formed(space.settings, found) and not is_tried(trials, found)
-      none => is_used_up(space.settings, trials)
+      some(found) => is_valid(space, found) and not is_tried(trials, found)
+      none => is_used_up(space, trials)
     }
   }
 
@@ -58,14 +58,14 @@ fn first_untried<C: Owned + Copy + Equal>(space: Space<C>, trials: [Trial<C>]) -
 
   var config = first_config(space)
   prove every other: Config<C> {
-    if is_well_formed(space.settings, other) { is_at_most(space, config, other) }
+    if is_valid(space, other) { is_at_most(space, config, other) }
   } by {
     lowest_comes_first(space, config, other, 0)
   }
 
   loop {
     decreases ahead.size
-    invariant is_well_formed(space.settings, config)
+    invariant is_valid(space, config)
     invariant every key in ahead { has_trial(space, trials, key) }
     invariant every each in trials {
       each.status is :abandoned
@@ -74,14 +74,14 @@ fn first_untried<C: Owned + Copy + Equal>(space: Space<C>, trials: [Trial<C>]) -
     }
 
     invariant every other: Config<C> {
-      if is_well_formed(space.settings, other) {
+      if is_valid(space, other) {
         has_trial(space, trials, digits_of(space, other)) or is_at_most(space, config, other)
       }
     }
 
     if not ahead.swap_remove(digits_of(space, config)) { break }
     prove every other: Config<C> {
-      if is_well_formed(space.settings, other) {
+      if is_valid(space, other) {
         has_trial(space, trials, digits_of(space, other)) or precedes(space, config, other)
       }
     } by {
@@ -90,7 +90,7 @@ fn first_untried<C: Owned + Copy + Equal>(space: Space<C>, trials: [Trial<C>]) -
 
     next = next_after(space, config) else {
       prove every other: Config<C> {
-        if are_valid and is_well_formed(space.settings, other) { is_tried(trials, other) }
+        if are_valid and is_valid(space, other) { is_tried(trials, other) }
       } by {
         digits_say_what_is_tried(space, trials, other)
       }
@@ -116,51 +116,65 @@ fn first_untried<C: Owned + Copy + Equal>(space: Space<C>, trials: [Trial<C>]) -
 }
 
 fn first_config<C: Owned + Copy + Equal>(space: Space<C>) -> Config<C> {
-  claim is_well_formed(space.settings, result) and is_lowest_from(space, result, 0)
+  claim is_valid(space, result) and is_lowest_from(space, result, 0)
 
   point.config_with(space, point.first_values(space))
 }
 
-// Turns the last digit that can go higher, and starts the later ones again.
+// Turns the last digit that can go higher within the limits, and starts the later ones again.
 fn next_after<C: Owned + Copy + Equal>(space: Space<C>, config: Config<C>) -> Config<C>? {
-  proved require has_no_reals(space.settings) and is_well_formed(space.settings, config)
+  proved require has_no_reals(space.settings) and is_valid(space, config)
 
-  claim if result is some(next) {
-    is_well_formed(space.settings, next) and precedes(space, config, next)
-  }
+  claim if result is some(next) { is_valid(space, next) and precedes(space, config, next) }
 
   claim every other: Config<C> {
-    if is_well_formed(space.settings, other) and precedes(space, config, other) {
+    if is_valid(space, other) and precedes(space, config, other) {
       result is some(next) and is_at_most(space, next, other)
     }
   }
 
-  for at, setting in reverse space.settings {
-    invariant every later in at..space.settings.size {
-      if digit_at(space, config, later) is some(held) {
-        held >= highest(space.settings[later].domain)
+  count = space.settings.size
+  wheels = wheels_of(space)
+  for wheel in reverse 0..2 * count {
+    invariant every other: Config<C> {
+      if is_valid(space, other) and precedes(space, config, other) {
+        not agree(space, config, other, wheel)
       }
     }
 
-    if digit_of(setting, config) is some(digit)
-        and value_after(setting.domain, digit) is some(turned) {
-      firsts = point.first_values(space)
-      next = point.config_with(space, List.filled_by(space.settings.size, index => {
-        if index < at and config.values.get(space.settings[index].name) is some(kept) {
-          kept
-        } else if index == at {
-          turned
-        } else {
-          firsts[index]
-        }
-      }))
+    at = if wheel < count { wheel } else { wheel - count }
+    if wheels[at] != wheel { continue }
+    digit = digit_of(space.settings[at], config) else continue
+    turned = value_after(space.settings[at].domain, digit) else continue
+    firsts = point.first_values(space)
+    next = point.config_with(space, List.filled_by(count, index => {
+      if wheels[index] < wheel and config.values.get(space.settings[index].name) is some(kept) {
+        kept
+      } else if index == at {
+        turned
+      } else {
+        firsts[index]
+      }
+    }))
 
-      proof is_next(space, config, next, at)
-      return next
-    }
+    if space.broken_limit(next) is none { return next }
   }
 
   none
+}
+
+// Says which wheel has each setting. The limited settings come after all the others, so that
+// turning one can only raise totals. If that breaks a limit, the rest of its wheel can be skipped.
+fn wheels_of<C: Owned + Equal>(space: Space<C>) -> List<Int> {
+  claim result.size == space.settings.size
+  claim every at in 0..result.size { result[at] == wheel_of(space, at) }
+
+  count = space.settings.size
+  List.filled_by(count, at => if space.is_limited(space.settings[at].name) {
+    count + at
+  } else {
+    at
+  })
 }
 
 // A digit is an integer's value or a category's place in its list, and none for an inactive

@@ -87,8 +87,8 @@ pub spec fn is_tried<C: Owned + Equal>(trials: [Trial<C>], config: Config<C>) ->
   }
 }
 
-pub spec fn is_used_up<C: Owned + Equal>(settings: [Setting<C>], trials: [Trial<C>]) -> Bool {
+pub spec fn is_used_up<C: Owned + Equal>(space: Space<C>, trials: [Trial<C>]) -> Bool {
   every config: Config<C> {
-    if is_well_formed(settings, config) { is_tried(trials, config) }
+    if is_valid(space, config) { is_tried(trials, config) }
   }
 }

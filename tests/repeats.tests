@@ -1,8 +1,8 @@
 // Spaces with no real setting, which are used up before anything is repeated.
 
 import random { Rng }
-import tuner { Condition, Config, Options, Setting, Space, Trial, Tuner, Value }
-import ./small { any_settings, configs_of }
+import tuner { Condition, Config, Limit, Options, Setting, Space, Trial, Tuner, Value }
+import ./small { any_limit, any_settings, configs_of, keeps }
 
 type Report = no_report | score | failure | abandonment
 
@@ -103,8 +103,32 @@ test "whatever the space and its history, the untried configurations come first"
   var rng = random.new(seed), settings = any_settings(9, edit rng)
   while not is_accepted(settings) { settings = any_settings(9, edit rng) }
 
+  expect_untried_first(Space.new(settings), configs_of(settings), edit rng)
+}
+
+test "whatever the limits, the untried configurations that keep them come first" (seed: u32) {
+  set_time_limit(120s)
+  var rng = random.new(seed), settings = any_settings(4, edit rng)
+  while not is_accepted(settings) { settings = any_settings(4, edit rng) }
+
+  // A limit's condition can name a later setting than those that it lists.
+  settings.insert(0, Setting.integer("first", 0, 3))
+  settings.insert(1 + rng.below(5), Setting.integer("other", 1, 3, :log))
+  var space = Space.new(settings)
+  for at in 0..10 {
+    limit = any_limit("limit{at}", settings, edit rng)
+    space = Space.with_limits(settings, space.limits + [limit]) catch _ { continue }
+  }
+
+  valid = configs_of(settings).filter(config => space.limits.all(limit => keeps(config, limit)))
+  expect configs_of(settings).filter(config => space.allows(config)) == valid
+  expect_untried_first(space, valid, edit rng)
+}
+
+// Adds some of the valid configurations, and expects the rest to be suggested before any repeat.
+fn expect_untried_first(space: Space<Int>, take valid: List<Config<Int>>, edit rng: Rng) {
   options = Options { opening_trials: rng.below(12), candidates: 1 + rng.below(24) }
-  var study = Tuner.new(Space.new(settings), :minimize, options), untried = configs_of(settings)
+  var study = Tuner.new(space, :minimize, options), untried = valid
   for config in List.filled_by(2 * untried.size, _ => untried[rng.below(untried.size)]) {
     report = Report.all[rng.below(4)]
     trial = study.add(config)
@@ -135,4 +159,23 @@ test "a deep chain of conditions is used up, even at the ends of the integers" {
   var study = Tuner.new(Space.new(chain), :minimize), rng = random.new(1)
   expect_no_repeats(edit study, 41, :score, edit rng)
   expect study.space.allows(study.ask(edit rng).config)
+}
+
+test "huge ranges are used up when their limits leave few configurations" {
+  set_time_limit(120s)
+  settings = ["a", "b", "c"].map(name => Setting<Int>.integer(name, 0, 1_000_000))
+  limits: List<Limit<Int>> = [
+    Limit.at_most("total", [("a", 1.0), ("b", 1.0), ("c", 1.0)], 5.0),
+    Limit.at_most("cost", [("a", 2.0), ("b", 1.0)], 4.0),
+  ]
+
+  (limit_count, valid_count) = each((1, 56), (2, 36))
+  space = Space.with_limits(settings, copy limits[..limit_count])
+  report = each(Report.no_report, Report.score)
+  for seed in 0..50 {
+    var study = Tuner.new(space, :minimize), rng = random.new(seed)
+    expect_no_repeats(edit study, valid_count, report, edit rng)
+    _ = study.ask(edit rng)
+    expect study.trials.all(trial => space.allows(trial.config))
+  }
 }

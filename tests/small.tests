@@ -1,7 +1,7 @@
 // Random spaces with no real setting, that are small enough to list in full.
 
 import random { Rng }
-import tuner { Condition, Config, Scale, Setting, Value }
+import tuner { Condition, Config, Limit, Scale, Setting, Value }
 
 // Each condition makes sense by itself, but they often clash. Categories are numbers too.
 pub fn any_settings(count: Size, edit rng: Rng) -> List<Setting<Int>> {
@@ -25,6 +25,29 @@ pub fn any_settings(count: Size, edit rng: Rng) -> List<Setting<Int>> {
   settings
 }
 
+// It lists some of the integers, and may have a condition on any setting. Many are refused.
+pub fn any_limit(name: Str, settings: [Setting<Int>], edit rng: Rng) -> Limit<Int> {
+  integers = settings.filter(setting => setting.domain is :integers(_))
+  listed = rng.sample(integers, min(integers.size, 1 + rng.below(3)))
+  weights = listed.map(setting => (setting.name, F64(1 + rng.below(3)) / 10.0))
+  when =
+    List.filled_by(rng.below(2), _ => any_condition(settings[rng.below(settings.size)], edit rng))
+  Limit.at_most(name, weights, F64(rng.below(14)) / 10.0, when)
+}
+
+// Works in whole tenths, and so without any rounding.
+pub fn keeps(config: Config<Int>, limit: Limit<Int>) -> Bool {
+  tenths = limit.terms.sum(term => match config.values.get(term.setting) {
+    some(:integer(number)) => number * in_tenths(term.weight)
+    else => 0
+  })
+
+  tenths <= in_tenths(limit.maximum)
+    or not Setting.integer("last", 0, 0, when: limit.conditions).is_active(config)
+}
+
+fn in_tenths(number: F64) -> Int { (number * 10.0).round().to_int() else panic("it's small") }
+
 fn any_condition(parent: Setting<Int>, edit rng: Rng) -> Condition<Int> {
   match parent.domain {
     :categories(listed) =>
@@ -46,7 +69,7 @@ fn values_of(setting: Setting<Int>) -> List<Value<Int>> {
   }
 }
 
-// Every valid configuration, once.
+// Every configuration with exactly the active settings, once.
 pub fn configs_of(settings: [Setting<Int>]) -> List<Config<Int>> {
   var configs: List<Config<Int>> = [Config { values: Map() }]
   for setting in settings {

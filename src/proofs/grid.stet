@@ -19,13 +19,24 @@ spec fn highest<C: Owned>(domain: Domain<C>) -> Int {
   }
 }
 
+spec fn wheel_of<C: Owned + Equal>(space: Space<C>, at: Int) -> Int {
+  if 0 <= at < space.settings.size and space.is_limited(space.settings[at].name) {
+    space.settings.size + at
+  } else {
+    at
+  }
+}
+
+// They have the same digits on this many of the first wheels.
 spec fn agree<C: Owned + Equal>(space: Space<C>, a: Config<C>, b: Config<C>, count: Int) -> Bool {
-  every at in 0..count { digit_at(space, a, at) == digit_at(space, b, at) }
+  every at in 0..space.settings.size {
+    wheel_of(space, at) >= count or digit_at(space, a, at) == digit_at(space, b, at)
+  }
 }
 
 spec fn precedes<C: Owned + Equal>(space: Space<C>, a: Config<C>, b: Config<C>) -> Bool {
   any at in 0..space.settings.size {
-    agree(space, a, b, at)
+    agree(space, a, b, wheel_of(space, at))
       and digit_at(space, a, at) is some(x)
       and digit_at(space, b, at) is some(y)
       and x < y
@@ -33,7 +44,7 @@ spec fn precedes<C: Owned + Equal>(space: Space<C>, a: Config<C>, b: Config<C>) 
 }
 
 spec fn is_at_most<C: Owned + Equal>(space: Space<C>, a: Config<C>, b: Config<C>) -> Bool {
-  agree(space, a, b, space.settings.size) or precedes(space, a, b)
+  agree(space, a, b, 2 * space.settings.size) or precedes(space, a, b)
 }
 
 spec fn is_lowest_from<C: Owned + Equal>(space: Space<C>, config: Config<C>, start: Int) -> Bool {
@@ -65,7 +76,7 @@ proof fn same_digits_same_config<C: Owned + Equal>(space: Space<C>, a: Config<C>
     is_well_formed(space.settings, a),
     is_well_formed(space.settings, b)
 
-  claim agree(space, a, b, space.settings.size) == (a == b)
+  claim agree(space, a, b, 2 * space.settings.size) == (a == b)
 }
 
 proof fn digits_say_what_is_tried<C: Owned + Equal>(
