@@ -1,6 +1,8 @@
 // Lays each setting's values along an axis from 0 to 1, so that the estimators needn't know about
 // ranges, scales or the user's categories.
 
+part span
+
 import ./config { Value }
 import ./description { is_searchable }
 import ./domain { Domain, Integers, Reals }

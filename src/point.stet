@@ -1,7 +1,9 @@
-// Converts between configurations and the unit cube, which has one axis for each setting.
+// Converts between configurations and the unit cube, which has one axis for each setting. A limited
+// setting's axis only covers what it can reach on the configuration's branch.
 
 import ./axis { Axis, Point, Position }
 import ./config { Config, Value }
+import ./room { Room }
 import ./space { Space }
 import ./validity { is_valid, is_well_formed, is_within }
 
@@ -14,7 +16,18 @@ pub fn config_at<C: Owned + Copy + Equal>(space: Space<C>, positions: [Position]
 
   values =
     List.filled_by(positions.size, at => axis.value_at(space.settings[at].domain, positions[at]))
-  config = config_with(space, values)
+  unlimited = config_with(space, values)
+  if space.limits.is_empty() { return unlimited }
+
+  room = Room.of(space, unlimited)
+  config = config_with(
+    space,
+    List.filled_by(positions.size, at => match room.span_of(space.settings[at]) {
+      some(span) => axis.value_at(span.domain<C>(), positions[at])
+      none => values[at]
+    }),
+  )
+
   if space.broken_limit(config) is none { config } else { at_low_ends(space, values) }
 }
 
@@ -71,7 +84,14 @@ pub fn point_of<C: Owned + Equal>(space: Space<C>, config: Config<C>) -> Point {
     every at, setting in space.settings { (result[at] is not none) == config.has(setting.name) }
   }
 
-  space.settings.map(setting => axis.cell_of(setting.domain, try config.values.get(setting.name)))
+  room = Room.of(space, config)
+  space.settings.map(setting => {
+    value = try config.values.get(setting.name)
+    match room.span_of(setting) {
+      some(span) => axis.cell_of(span.domain<C>(), value)
+      none => axis.cell_of(setting.domain, value)
+    }
+  })
 }
 
 pub fn axes_of<C: Owned + Equal>(space: Space<C>) -> List<Axis> {

@@ -1,0 +1,57 @@
+// Works out how much room the limits leave each setting, on one branch.
+
+import ./axis { Span }
+import ./config { Config }
+import ./setting { Setting }
+import ./space { Space }
+
+// A setting would use up the limit with this index, all by itself, at `reach` above its low end.
+pub data Bound { limit: Int, reach: F64 }
+
+// Has each active setting that's in a limit that applies.
+pub data Room { bounds: Map<Text, List<Bound>> }
+
+// Only the configuration's branch matters, and not the values of its limited settings.
+pub fn Room.of<C: Owned + Equal>(space: Space<C>, config: Config<C>) -> Room {
+  var room = Room { bounds: Map() }
+  if space.limits.is_empty() { return room }
+
+  lowest = low_ends(space, config)
+  for at, limit in space.limits {
+    if not limit.applies_to(config) { continue }
+
+    // The low ends may pass the maximum by as much as is forgiven.
+    spare = max(limit.maximum - limit.total(lowest), 0.0)
+    for term in limit.terms {
+      low = lowest.values.get(term.setting) else continue
+
+      // Rounding mustn't cost an integer its last step, as it would with 0.3 / 0.1.
+      leeway = if low is :integer(_) { limit.leeway() / 2.0 } else { 0.0 }
+      reach = spare / term.weight + leeway / term.weight
+      room.bounds.get_or_insert(term.setting, []).push(Bound { limit: at, reach })
+    }
+  }
+
+  room
+}
+
+// The configuration's numbers, each at its low end.
+fn low_ends<C: Owned + Equal>(space: Space<C>, config: Config<C>) -> Config<C> {
+  var lowest = Config<C> { values: Map() }
+  for setting in space.settings {
+    if not config.has(setting.name) { continue }
+    match setting.domain {
+      :integers(range) => lowest.values[setting.name] = :integer(range.low)
+      :reals(range) => lowest.values[setting.name] = :real(range.low)
+      :categories(_) => {}
+    }
+  }
+
+  lowest
+}
+
+// What the setting can reach while the others are at their low ends, or none if nothing limits it.
+pub fn Room.span_of<C: Owned + Equal>(self, setting: Setting<C>) -> Span? {
+  tightest = try (try @bounds.get(setting.name)).min_by(bound => bound.reach)
+  Span.of(setting.domain, tightest.reach)
+}

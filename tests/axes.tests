@@ -1,0 +1,36 @@
+// A limited setting's axis covers just what it can reach.
+
+import tuner { Limit, Scale, Setting, Space }
+import /src/axis { Position }
+import /src/point
+import ./glazes { Choice, kiln, sum_of }
+
+test "an axis ends where its branch's limits do" {
+  expect point.config_at(kiln(), [0.0, 1.0, 1.0, 0.0, 1.0]).summary()
+    == "atmosphere=air celsius=1200 binder=wax dose=2 filler=48"
+  expect point.config_at(kiln(), [1.0, 1.0, 0.0, 1.0, 1.0]).summary()
+    == "atmosphere=argon celsius=1500 binder=plain filler=50"
+}
+
+test "positions that break a limit together give the low ends" {
+  expect point.config_at(kiln(), [1.0, 1.0, 1.0, 1.0, 1.0]).summary()
+    == "atmosphere=argon celsius=900 binder=wax dose=2 filler=0"
+}
+
+test "a configuration's point is where it was drawn" (atmosphere: Position, celsius: Position) {
+  at = point.point_of(kiln(), point.config_at(kiln(), [atmosphere, celsius, 0.0, 0.0, 0.0]))
+  expect at[1] is some(cell) and (cell.center - celsius).abs() < 1e-12
+}
+
+test "the tightest limit ends an axis, and rounding doesn't cost it an integer" {
+  space = Space<Choice>.with_limits(
+    [Setting.integer("n", 1, Int.max_value(), each(Scale.all))],
+    [
+      sum_of("loose", ["n"], 9.0),
+      Limit.at_most("tight", [("n", 0.1)], 0.3),
+      Limit.at_most("slight", [("n", 5e-324)], F64.max_value()),
+    ],
+  )
+
+  expect point.config_at(space, [1.0]).integer("n") == 3
+}
