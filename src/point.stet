@@ -14,12 +14,10 @@ pub fn config_at<C: Owned + Copy + Equal>(space: Space<C>, positions: [Position]
 
   claim is_valid(space, result)
 
-  values =
-    List.filled_by(positions.size, at => axis.value_at(space.settings[at].domain, positions[at]))
-  unlimited = config_with(space, values)
-  if space.limits.is_empty() { return unlimited }
+  values = whole_range_values(space, positions)
+  if space.limits.is_empty() { return config_with(space, values) }
 
-  room = Room.of(space, unlimited)
+  room = Room.of(space, config_with(space, values))
   config = config_with(
     space,
     List.filled_by(positions.size, at => match room.span_of(space.settings[at]) {
@@ -29,6 +27,26 @@ pub fn config_at<C: Owned + Copy + Equal>(space: Space<C>, positions: [Position]
   )
 
   if space.broken_limit(config) is none { config } else { at_low_ends(space, values) }
+}
+
+// The room that the limits leave on the branch that these positions are on.
+pub fn room_at<C: Owned + Copy + Equal>(space: Space<C>, positions: [Position]) -> Room {
+  require positions.size == space.settings.size
+
+  Room.of(space, config_with(space, whole_range_values(space, positions)))
+}
+
+// A value for every setting, as if there were no limits.
+fn whole_range_values<C: Owned + Copy + Equal>(
+  space: Space<C>,
+  positions: [Position],
+) -> List<Value<C>> {
+  require positions.size == space.settings.size
+
+  claim result.size == space.settings.size
+  claim every at, setting in space.settings { is_within(result[at], setting.domain) }
+
+  List.filled_by(positions.size, at => axis.value_at(space.settings[at].domain, positions[at]))
 }
 
 // Puts each limited setting at its low end, which keeps every limit of a space.

@@ -55,3 +55,36 @@ pub fn Room.span_of<C: Owned + Equal>(self, setting: Setting<C>) -> Span? {
   tightest = try (try @bounds.get(setting.name)).min_by(bound => bound.reach)
   Span.of(setting.domain, tightest.reach)
 }
+
+// The share of each limit's room that's in use, by the limit's index. Unlike totals, shares can't
+// overflow.
+pub data Usage { shares: Map<Int, F64> = Map() }
+
+// Counts a setting that has these bounds, and is this far above its low end.
+pub fn Usage.add(edit self, bounds: [Bound], rise: F64) {
+  if rise == 0.0 { return }  // Its reach may be 0 too.
+  for bound in bounds {
+    @shares.get_or_insert(bound.limit, 0.0) += rise / bound.reach
+  }
+}
+
+fn Usage.share(self, bound: Bound) -> F64 { @shares.get(bound.limit) else 0.0 }
+
+// The largest share that's in use, among a setting's limits.
+pub fn Usage.fullest(self, bounds: [Bound]) -> F64 {
+  var most = 0.0
+  for bound in bounds { most = max(most, @share(bound)) }
+  most
+}
+
+// How far above its low end a setting can go, if it isn't counted yet.
+pub fn Usage.room_for(self, bounds: [Bound]) -> F64 {
+  var least = F64.infinity()
+  for bound in bounds {
+    free = 1.0 - @share(bound)
+    if free <= 0.0 { return 0.0 }
+    least = min(least, free * bound.reach)
+  }
+
+  least
+}

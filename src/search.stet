@@ -5,6 +5,7 @@ import random { Rng }
 import ./axis { Axis, Point, Position }
 import ./branch { Branch }
 import ./crowding
+import ./fit
 import ./parzen { Parzen }
 import ./point
 import ./space { Space }
@@ -122,17 +123,34 @@ fn draw<C: Owned + Copy + Equal>(
   claim result.all(each => each.has_axes(space.settings.size))
 
   var candidates = List.filled_by(count, _ => {
-    candidate_at(space, history, within.hold(source.sample(edit rng)))
+    candidate_at(space, history, draw_one(space, source, within, edit rng))
   })
 
   if candidates.all(each => each.pending_repeats + each.finished_repeats > 0) {
     anywhere = Parzen.uniform(point.axes_of(space))
     for _ in 0..spare_draws {
-      candidates.push(candidate_at(space, history, anywhere.sample(edit rng)))
+      candidates.push(
+        candidate_at(space, history, draw_one(space, anywhere, Branch.free(), edit rng))
+      )
     }
   }
 
   candidates
+}
+
+// The branch is settled first, since it decides which limits apply.
+fn draw_one<C: Owned + Copy + Equal>(
+  space: Space<C>,
+  source: Parzen,
+  within: Branch,
+  edit rng: Rng,
+) -> List<Position> {
+  require source.axis_count == space.settings.size
+
+  claim result.size == space.settings.size
+
+  positions = within.hold(source.sample(edit rng))
+  fit.within_limits(space, positions, edit rng)
 }
 
 fn candidate_at<C: Owned + Copy + Equal>(

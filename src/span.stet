@@ -21,6 +21,27 @@ pub fn Span.domain<C: Owned>(self) -> Domain<C> {
   }
 }
 
+pub fn Span.rise_at(self, position: Position) -> F64 {
+  match self {
+    :integers(range) => distance(range.low, integer_at(range, position))
+    :reals(range) => real_at(range, position) - range.low
+  }
+}
+
+// The cell of the highest value whose rise is at most this.
+pub fn Span.cell_at(self, rise: F64) -> Cell {
+  match self {
+    :integers(range) => integer_cell(range, highest_integer(range, rise))
+    :reals(range) => real_cell(range, highest_real(range, rise))
+  }
+}
+
+// The position that's this share of the way along the values whose rise is at most this.
+pub fn Span.position_under(self, rise: F64, share: Position) -> Position {
+  last = @cell_at(rise)
+  kept_within(share * (last.center + last.width / 2.0), 0.0, 1.0)
+}
+
 fn highest_integer(range: Integers, rise: F64) -> Int {
   Int(min(i128(range.low) + i128(rise.to_int_clamped(0)), i128(range.high)))
 }

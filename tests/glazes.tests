@@ -1,6 +1,6 @@
 // Spaces with limits, that several files of tests use.
 
-import tuner { Condition, Limit, Setting, Space }
+import tuner { Condition, Config, Limit, Setting, Space }
 
 pub type Choice = air | argon | plain | wax | pure | blend
 
@@ -38,4 +38,23 @@ pub fn coating_settings() -> List<Setting<Choice>> {
   settings.push(Setting.integer("coats", 1, 4))
   settings.push(Setting.real("rest", 0.0, 60.0, when: [Condition.between("coats", 2, 4)]))
   settings
+}
+
+// The reals x0, x1 and so on, each from 0 to 100.
+pub fn additives(count: Size, when: List<Condition<Choice>> = []) -> List<Setting<Choice>> {
+  List.filled_by(count, at => Setting.real("x{at}", 0.0, 100.0, when: when))
+}
+
+// These settings, with one limit on the sum of them all.
+pub fn mixture(settings: List<Setting<Choice>>, maximum: F64 = 100.0) -> Space<Choice> {
+  Space.with_limits(settings, [sum_of("batch", settings.map(setting => setting.name), maximum)])
+}
+
+// The integers and reals, in the order of their settings.
+pub fn amounts(config: Config<Choice>) -> List<F64> {
+  config.values.filter_map((_, value) => match value {
+    :integer(number) => some(F64(number))
+    :real(number) => some(number)
+    :category(_) => none
+  })
 }

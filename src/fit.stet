@@ -1,0 +1,72 @@
+// Moves a draw that breaks a limit to somewhere within the limits, on the same branch. Drawing
+// again until one fits could take forever, and would starve the branches whose limits are tight.
+// Nothing here has to be exact, since point.config_at has the last word.
+
+import random { Rng }
+import ./axis { Position, Span }
+import ./point
+import ./room { Bound, Usage }
+import ./space { Space }
+
+// How many times `spread` draws each setting.
+const sweeps = 10
+
+// A limited setting, on the axis `at`. Its rise is how far its value is above the low end.
+data Part { at: Int, span: Span, bounds: List<Bound>, position: Position, rise: F64 }
+
+// A draw that already keeps the limits stays as it is, and uses no random numbers.
+pub fn within_limits<C: Owned + Copy + Equal>(
+  space: Space<C>,
+  take positions: List<Position>,
+  edit rng: Rng,
+) -> List<Position> {
+  require positions.size == space.settings.size
+
+  claim result.size == space.settings.size
+
+  if space.limits.is_empty() { return positions }
+
+  var parts = parts_of(space, positions), drawn = Usage {}
+  for part in parts { drawn.add(part.bounds, part.rise) }
+  if parts.all(part => drawn.fullest(part.bounds) <= 1.0) { return positions }
+
+  var usage = Usage {}
+  for edit part in parts { part.place(0.0, edit usage) }
+  spread(edit parts, edit usage, edit rng)
+  moved = Map.of(parts, part => (part.at, part.position))
+  List.filled_by(positions.size, at => moved.get(at) else positions[at])
+}
+
+fn parts_of<C: Owned + Copy + Equal>(space: Space<C>, positions: [Position]) -> List<Part> {
+  require positions.size == space.settings.size
+
+  room = point.room_at(space, positions)
+  var parts = List<Part>()
+  for at, setting in space.settings {
+    span = room.span_of(setting) else continue
+    bounds = room.bounds.get(setting.name) else continue
+    position = positions[at]
+    parts.push(Part { at, span, bounds, position, rise: span.rise_at(position) })
+  }
+
+  parts
+}
+
+// Draws each setting again, within the room that the others leave. That's Gibbs sampling, so it
+// tends to an even spread over all that's allowed, from wherever it starts.
+fn spread(edit parts: List<Part>, edit usage: Usage, edit rng: Rng) {
+  for _ in 0..sweeps {
+    rng.shuffle(edit parts)
+    for edit part in parts {
+      usage.add(part.bounds, -part.rise)
+      part.place(part.span.position_under(usage.room_for(part.bounds), rng.float()), edit usage)
+    }
+  }
+}
+
+// Moves a part that the usage doesn't count yet, and counts it.
+fn Part.place(edit self, position: Position, edit usage: Usage) {
+  @position = position
+  @rise = @span.rise_at(position)
+  usage.add(@bounds, @rise)
+}
