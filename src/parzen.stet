@@ -92,14 +92,20 @@ fn kernel_at(kind: Axis, cell: Cell?, reach: F64) -> Kernel {
   }
 }
 
-// Draws a position on every axis.
-pub fn Parzen.sample(self, edit rng: Rng) -> List<Position> {
-  claim result.size == @axis_count
+// A position on every axis, and whether it was drawn from anywhere and not near one of the points.
+pub data Sample { positions: List<Position>, is_uniform: List<Bool> }
+
+pub fn Parzen.sample(self, edit rng: Rng) -> Sample {
+  claim result.positions.size == @axis_count and result.is_uniform.size == @axis_count
 
   // There's always an answer, since the weights add up to 1, but that's only tested. Without one, a
   // draw from the prior would cost less than a panic in the middle of a study.
   index = rng.weighted(@weights) else (@components.size - 1)
-  @components[index].kernels.map(kernel => kernel.sample(edit rng))
+  kernels = @components[index].kernels
+  Sample {
+    positions: kernels.map(kernel => kernel.sample(edit rng)),
+    is_uniform: kernels.map(kernel => kernel is :uniform),
+  }
 }
 
 fn Kernel.sample(self, edit rng: Rng) -> Position {

@@ -36,7 +36,7 @@ test "samples follow the density" {
   parzen = tree()
   var rng = random.new(1), counts = Map<(Int, Int), Int>()
   for _ in 0..40_000 {
-    positions = parzen.sample(edit rng)
+    positions = parzen.sample(edit rng).positions
     counts.increment((axis.slot_at(3, positions[0]), axis.slot_at(4, positions[1])))
   }
 

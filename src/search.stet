@@ -149,8 +149,8 @@ fn draw_one<C: Owned + Copy + Equal>(
 
   claim result.size == space.settings.size
 
-  positions = within.hold(source.sample(edit rng))
-  fit.within_limits(space, positions, edit rng)
+  sample = source.sample(edit rng)
+  fit.within_limits(space, within.hold(sample.positions), sample.is_uniform, edit rng)
 }
 
 fn candidate_at<C: Owned + Copy + Equal>(

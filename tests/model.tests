@@ -1,11 +1,12 @@
 // A slow, plain version of README.md's "How it chooses", with its own copy of every number there.
 // It shares two things with the package, which have their own tests: laying values along axes, and
-// drawing from a density. Change it only when the README changes.
+// drawing from a density within the limits. Change it only when the README changes.
 
 import math
 import random { Rng }
-import tuner { Goal, Options, Setting, Space, Status, Tuner }
+import tuner { Condition, Goal, Limit, Options, Setting, Space, Status, Tuner }
 import /src/axis { Axis, Cell, Point, Position }
+import /src/fit
 import /src/parzen { Parzen }
 import /src/point
 import ./spaces { Choice, cube, set_status, training }
@@ -68,9 +69,11 @@ fn draw(
   edit rng: Rng,
 ) -> List<Point> {
   List.filled_by(count, _ => {
-    var positions = source.sample(edit rng)
+    sample = source.sample(edit rng)
+    var positions = copy sample.positions
     for (index, position) in held { positions[index] = position }
-    point.point_of(space, point.config_at(space, positions))
+    fitted = fit.within_limits(space, positions, sample.is_uniform, edit rng)
+    point.point_of(space, point.config_at(space, fitted))
   })
 }
 
@@ -197,6 +200,26 @@ test "each suggestion is the one that the README's rules choose" (
       id = ask_both(edit study, edit rng)
       set_status(edit study, id, outcome(study, id, edit rng))
     }
+  }
+}
+
+test "the README's rules still choose within limits" (
+  seed: u8,
+  goal: Goal,
+  opening_trials: Opening,
+) {
+  space = Space.with_limits(training().settings + cube(6).settings, [
+    Limit.at_most("shares", List.filled_by(6, at => ("x{at}", 1.0)), 1.0),
+    Limit.at_most("cost", [("period", 0.01), ("rate", 2.0), ("x0", 1.0)], 0.5, when: [
+      Condition.between("layers", 2, 4),
+    ]),
+  ])
+
+  var study = Tuner.new(space, goal, Options { opening_trials, candidates: 6 })
+  var rng = random.new(seed)
+  for _ in 0..24 {
+    id = ask_both(edit study, edit rng)
+    set_status(edit study, id, outcome(study, id, edit rng))
   }
 }
 
