@@ -5,13 +5,14 @@ part span
 
 import ./config { Value }
 import ./description { is_searchable }
-import ./domain { Domain, Integers, Reals }
+import ./domain { Domain, Integers, Reals, Scale }
 import ./validity { is_within }
 
 pub type Position = F64 where 0.0 <= it <= 1.0
 
-// The stretch of an axis that one value covers. A real covers a point, so its width is 0.
-pub data Cell { center: Position, width: F64 }
+// The stretch of an axis that one value covers. A real covers a point, so its width is 0. The
+// squeeze is under 1 where so many settings share a limit that each seldom gets much of its axis.
+pub data Cell { center: Position, width: F64, squeeze: F64 = 1.0 }
 
 // Neighbors on an ordered axis are alike. An unordered one has this many unrelated categories.
 pub type Axis = ordered | unordered(Size)

@@ -70,13 +70,14 @@ fn spread(kind: Axis, cells: [Cell]) -> F64 {
       if cells.is_empty() { return 0.5 }
       mean = math.sum_of(cells, cell => cell.center) / count
       variance = math.sum_of(cells, cell => (cell.center - mean).powi(2)) / count
-      max(variance.sqrt() * count.pow(-0.2), max(0.5 / (count + 1.0), 0.01))
+      squeeze = math.sum_of(cells, cell => cell.squeeze) / count
+      max(variance.sqrt() * count.pow(-0.2), squeeze * max(0.5 / (count + 1.0), 0.01))
     }
   }
 }
 
 fn kernel_at(kind: Axis, cell: Cell?, reach: F64) -> Kernel {
-  some(Cell { center, width }) = cell else return :uniform
+  some(Cell { center, width, squeeze: _ }) = cell else return :uniform
   match kind {
     :unordered(categories) => {
       same = (1.0 - reach) * F64(categories) + reach

@@ -1,7 +1,7 @@
 // Converts between configurations and the unit cube, which has one axis for each setting. A limited
 // setting's axis only covers what it can reach on the configuration's branch.
 
-import ./axis { Axis, Point, Position }
+import ./axis { Axis, Cell, Point, Position }
 import ./config { Config, Value }
 import ./room { Room }
 import ./space { Space }
@@ -103,10 +103,14 @@ pub fn point_of<C: Owned + Equal>(space: Space<C>, config: Config<C>) -> Point {
   }
 
   room = Room.of(space, config)
+  halfway = room.usage_halfway(space.settings)
   space.settings.map(setting => {
     value = try config.values.get(setting.name)
     match room.span_of(setting) {
-      some(span) => axis.cell_of(span.domain<C>(), value)
+      some(span) => {
+        cell = try axis.cell_of(span.domain<C>(), value)
+        Cell { ..cell, squeeze: room.squeeze_of(setting.name, span, halfway) }
+      }
       none => axis.cell_of(setting.domain, value)
     }
   })

@@ -56,6 +56,25 @@ pub fn Room.span_of<C: Owned + Equal>(self, setting: Setting<C>) -> Span? {
   Span.of(setting.domain, tightest.reach)
 }
 
+// What would be in use with every limited setting halfway along its axis.
+pub fn Room.usage_halfway<C: Owned + Equal>(self, settings: [Setting<C>]) -> Usage {
+  var usage = Usage {}
+  for setting in settings {
+    bounds = @bounds.get(setting.name) else continue
+    if @span_of(setting) is some(span) { usage.add(bounds, span.rise_at(0.5)) }
+  }
+
+  usage
+}
+
+// How much narrower a setting's kernels may be. Without this, kernels on thirty shares of one batch
+// are so wide that the search does worse than picking at random. With 1 in place of 2, it's slow to
+// reach a corner. A log scale already gives small values most of its axis.
+pub fn Room.squeeze_of(self, name: Str, span: Span, halfway: Usage) -> F64 {
+  bounds = @bounds.get(name) else return 1.0
+  if span.scale() == :log { 1.0 } else { 2.0 / max(halfway.fullest(bounds), 2.0) }
+}
+
 // The share of each limit's room that's in use, by the limit's index. Unlike totals, shares can't
 // overflow.
 pub data Usage { shares: Map<Int, F64> = Map() }

@@ -21,6 +21,13 @@ pub fn Span.domain<C: Owned>(self) -> Domain<C> {
   }
 }
 
+pub fn Span.scale(self) -> Scale {
+  match self {
+    :integers(range) => range.scale
+    :reals(range) => range.scale
+  }
+}
+
 pub fn Span.rise_at(self, position: Position) -> F64 {
   match self {
     :integers(range) => distance(range.low, integer_at(range, position))

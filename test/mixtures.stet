@@ -7,13 +7,15 @@ import tuner { Config, Limit, Setting, Space, Tuner }
 
 type Kind = reals | log_reals | integers
 
-// Each limit is well under what picking evenly among the valid recipes gives.
+// Each limit is under what picking evenly among the valid recipes gives.
 table Problem   | kind: Kind | seeds: Size | limit: F64 | at_random: F64 {
   on_the_limit  | :reals     | 100         | 80.0       | 264.0
   past_it       | :reals     | 100         | 130.0      | 280.0
   whole_numbers | :integers  | 100         | 130.0      | 274.0
   inside        | :reals     | 100         | 50.0       | 252.0
   in_a_corner   | :reals     | 100         | 250.0      | 1580.0
+  thirty        | :reals     | 20          | 90.0       | 127.0
+  thirty_inside | :reals     | 20          | 190.0      | 254.0
   thirty_logs   | :log_reals | 20          | 185.0      | 209.0
 }
 
@@ -24,7 +26,8 @@ fn Problem.target(self) -> List<F64> {
     :past_it | :whole_numbers => [44.0, 29.0, 19.0, 14.0, 14.0]  // The best valid score is 80.
     :inside => List.filled(8, 4.0)
     :in_a_corner => [80.0, 20.0, 0.0, 0.0, 0.0, 0.0, 0.0, 0.0]
-    :thirty_logs => List.filled(30, 3.0)
+    :thirty_inside => List.filled(30, 1.0)
+    :thirty | :thirty_logs => List.filled(30, 3.0)
   }
 }
 

@@ -3,7 +3,7 @@
 import tuner { Limit, Scale, Setting, Space }
 import /src/axis { Position }
 import /src/point
-import ./glazes { Choice, kiln, sum_of }
+import ./glazes { Choice, additives, kiln, mixture, sum_of }
 
 test "an axis ends where its branch's limits do" {
   expect point.config_at(kiln(), [0.0, 1.0, 1.0, 0.0, 1.0]).summary()
@@ -33,4 +33,19 @@ test "the tightest limit ends an axis, and rounding doesn't cost it an integer" 
   )
 
   expect point.config_at(space, [1.0]).integer("n") == 3
+}
+
+fn squeezes(space: Space<Choice>) -> List<F64> {
+  config = point.config_at(space, space.settings.map(_ => Position(0.0)))
+  point.point_of(space, config).filter_map(cell => cell?.squeeze)
+}
+
+test "linear axes are squeezed once their halfway points would fill a limit twice over" {
+  (count, squeeze) = each((2, 1.0), (4, 1.0), (8, 0.5), (32, 0.125))
+  expect squeezes(mixture(additives(count))) == List.filled(count, squeeze)
+  expect squeezes(mixture(additives(count), 800.0)) == List.filled(count, 1.0)
+
+  var settings = additives(count)
+  settings.push(Setting.real("trace", 0.01, 100.0, :log))
+  expect squeezes(mixture(settings)).last() == 1.0
 }

@@ -29,7 +29,9 @@ fn kernel(kind: Axis, cells: [Cell], cell: Cell, x: F64) -> F64 {
 
   mean = math.sum_of(cells, other => other.center) / n
   deviation = (math.sum_of(cells, other => (other.center - mean).powi(2)) / n).sqrt()
-  width = max(max(deviation * n.pow(-0.2), 0.5 / (n + 1.0)), max(0.01, cell.width / 2.0))
+  squeeze = math.sum_of(cells, other => other.squeeze) / n
+  least = max(max(squeeze * 0.5 / (n + 1.0), squeeze * 0.01), cell.width / 2.0)
+  width = max(deviation * n.pow(-0.2), least)
   inside = normal_below((1.0 - cell.center) / width) - normal_below(-cell.center / width)
   (-((x - cell.center) / width).powi(2) / 2.0).exp() / (width * math.tau.sqrt() * inside)
 }
