@@ -1,9 +1,10 @@
 // Runs a history far longer than costly experiments ever give: 10,000 trials of 30 settings, of
 // which 1,000 are pending. It prints how long a suggestion takes as the history grows, and then
-// in the spaces where looking for an untried configuration or a clash of conditions costs most.
+// in the spaces where limits, or looking for an untried configuration or a clash of conditions,
+// cost most.
 
 import random
-import tuner { Condition, Config, Options, Setting, Space, Tuner, Value }
+import tuner { Condition, Config, Limit, Options, Setting, Space, Tuner, Value }
 
 fn wide_space() -> Space<Int> {
   var settings = List<Setting<Int>>()
@@ -61,6 +62,50 @@ fn run_long_chain() {
   Console.print("a chain of 1,000 settings: {Clock.monotonic() - start} to check")
 }
 
+fn sum_of(name: Str, settings: [Setting<Int>], maximum: F64) -> Limit<Int> {
+  Limit.at_most(name, settings.map(setting => (setting.name, 1.0)), maximum)
+}
+
+fn run_few_left() {
+  settings = List.filled_by(3, at => Setting<Int>.integer("n{at}", 0, 1_000_000))
+  var study = Tuner.new(Space.with_limits(settings, [sum_of("all", settings, 5.0)]), :minimize)
+  var rng = random.new(1)
+  start = Clock.monotonic()
+  for _ in 0..57 { study.tell(study.ask(edit rng), rng.float()) }
+  took = Clock.monotonic() - start
+  if took >= 1s { panic("a study of 56 configurations takes under a second") }
+  Console.print("the 56 valid configurations among 10^18: {took} for a study")
+}
+
+fn run_full_limited_grid() {
+  settings = integers(2, Int.max_value()).settings
+  var study = Tuner.new(Space.with_limits(settings, [sum_of("both", settings, 142.0)]), :minimize)
+  var rng = random.new(1)
+  for first in 1..=140 {
+    for second in 1..=142 - first { study.tell(study.add(pair(first, second)), rng.float()) }
+  }
+
+  start = Clock.monotonic()
+  if study.ask(edit rng).config != pair(141, 1) { panic("the last configuration is suggested") }
+  Console.print("the last of 10,011 within a limit: {Clock.monotonic() - start}")
+}
+
+// One limit has all of the settings, and each of the others has a hundred.
+fn run_many_limits() {
+  settings = List.filled_by(1000, at => Setting<Int>.real("x{at}", 0.0, 100.0))
+  var limits = List.filled_by(99, at => sum_of("some{at}", settings[9 * at..9 * at + 100], 10.0))
+  limits.push(sum_of("all", settings, 100.0))
+  start = Clock.monotonic()
+  var study = Tuner.new(Space.with_limits(settings, limits), :minimize), rng = random.new(1)
+  checked = Clock.monotonic()
+  for _ in 0..20 { study.tell(study.ask(edit rng), rng.float()) }
+  if study.trials.any(trial => trial.config.real("x0") == 0.0) { panic("none is at the low ends") }
+  Console.print(
+    "1,000 settings in 100 limits: {checked - start} to check,"
+      + " and {(Clock.monotonic() - checked) / 20} for a suggestion"
+  )
+}
+
 fn main() {
   space = wide_space()
   var study = Tuner.new(space, :minimize), rng = random.new(1)
@@ -92,4 +137,7 @@ fn main() {
   run_huge_grid()
   run_full_grid()
   run_long_chain()
+  run_few_left()
+  run_full_limited_grid()
+  run_many_limits()
 }

@@ -2,8 +2,10 @@
 
 import json { Json }
 import random { Rng }
-import tuner { BadConfig, Config, Fault, Limit, Options, Setting, Space, Trial, Tuner, Value }
-import ./glazes { Choice, coating_settings, kiln, sum_of }
+import tuner {
+  BadConfig, Config, Fault, Limit, Options, Scale, Setting, Space, Trial, Tuner, Value,
+}
+import ./glazes { Choice, amounts, coating_settings, kiln, sum_of }
 
 type Recipe = List<(Text, Value<Choice>)>
 
@@ -149,4 +151,55 @@ test "a limit with no room to spare leaves the other settings free" {
   }
 
   expect 20 <= study.trials.count(trial => trial.config.category("atmosphere") == :air) <= 80
+}
+
+fn any_size(edit rng: Rng) -> F64 {
+  sizes = [5e-324, 1e-300, 1e-9, 0.1, 1.0, 7.0, 1e16, 1e300, F64.max_value()]
+  sizes[rng.below(sizes.size)]
+}
+
+fn extreme_setting(name: Str, edit rng: Rng) -> Setting<Choice> {
+  (a, b, scale) = (any_size(edit rng), any_size(edit rng), Scale.all[rng.below(2)])
+  match rng.below(4) {
+    0 => Setting.real(name, 0.0, a)
+    1 => Setting.real(name, min(a, b), max(a, b), scale)
+    2 => Setting.integer(name, 0, a.to_int_clamped())
+    else => Setting.integer(name, a.to_int_clamped(1, Int.max_value() - 1), Int.max_value(), scale)
+  }
+}
+
+test "limits hold with the largest and smallest ranges, weights and maximums" (seed: u32) {
+  var rng = random.new(seed)
+  settings = List.filled_by(3, at => extreme_setting("x{at}", edit rng))
+  var space = Space.new(settings)
+  for at in 0..8 {
+    weights = rng.sample(settings, 1 + rng.below(3)).map(each => (each.name, any_size(edit rng)))
+    limit = Limit<Choice>.at_most("limit{at}", weights, any_size(edit rng))
+    space = Space.with_limits(settings, space.limits + [limit]) catch _ { continue }
+  }
+
+  options = Options { opening_trials: rng.below(6), candidates: 1 + rng.below(4) }
+  var study = Tuner.new(space, :maximize, options)
+  for _ in 0..15 {
+    trial = study.ask(edit rng)
+    expect space.allows(trial.config)
+    study.tell(trial, amounts(trial.config)[0])
+  }
+}
+
+// The low ends are always valid, so they would hide arithmetic that had gone wrong.
+test "the search doesn't fall back on the low ends, at any magnitude" {
+  (weight, maximum) = (each(1e-100, 0.1, 1e100), each(1e-200, 0.3, 1e200))
+  (low, scale) = (maximum / weight / 100.0, each(Scale.all))
+  settings = List.filled_by(5, at => Setting<Choice>.real("x{at}", low, F64.max_value(), scale))
+  limit = Limit<Choice>.at_most("all", settings.map(each => (each.name, weight)), maximum)
+  var study = Tuner.new(Space.with_limits(settings, [limit]), :maximize, Options { candidates: 1 })
+  var rng = random.new(1)
+  for _ in 0..200 {
+    trial = study.ask(edit rng)
+    expect amounts(trial.config).all(amount => amount > low)
+    study.tell(trial, limit.total(trial.config))
+  }
+
+  expect study.best()?.status is some(:scored(total)) and (total / maximum).is_near(1.0, 1e-12)
 }

@@ -344,3 +344,23 @@ test "a small space is used up before anything is repeated" {
     expect times_tried(study.trials[6..]) == List.filled(6 * rounds, rounds)
   }
 }
+
+// These come from the package as it was before it had limits.
+test "with no limits, a seed gives the suggestions that it always has" {
+  var study = Tuner.new(training(), :minimize)
+  run(edit study, 1, 30, training_loss)
+  periods = study.trials
+    .filter(trial => trial.config.has("period"))
+    .map(trial => (trial.id, trial.config.integer("period")))
+  expect periods == [
+    (13, 1),
+    (15, 141),
+    (16, 543),
+    (17, 219),
+    (19, 279),
+    (23, 249),
+    (24, 187),
+    (27, 75),
+    (28, 142),
+  ]
+}
