@@ -5,7 +5,8 @@
 must terminate
 
 import random { Rng }
-import ./tuner { Scale, Setting, Space, Trial, Tuner }
+import ./src/validity { breaks, is_too_high, total_of }
+import ./tuner { Limit, Scale, Setting, Space, Trial, Tuner }
 
 pub type Report = score(F64) | failure | abandonment
 
@@ -82,4 +83,26 @@ pub fn reads_within_range(
   space = Space.new(settings) catch _ { return true }
   var study = Tuner.new(space, :minimize)
   low <= study.ask(edit own_rng).config.real("x") <= high
+}
+
+// Whatever else is in the description, the kiln is never set hotter than the user allowed, give or
+// take a billionth of a degree or two.
+pub fn never_overheats(
+  settings: List<Setting<Additive>>,
+  take others: List<Limit<Additive>>,
+  rng: Rng,
+) -> Bool {
+  claim result
+
+  var limits = others, own_rng = copy rng
+  limits.insert(0, Limit.at_most("kiln", [("celsius", 1.0)], 1200.0))
+  space = Space.with_limits(settings, limits) catch _ { return true }
+  var study = Tuner.new(space, :minimize)
+  config = study.ask(edit own_rng).config
+  celsius = config.real("celsius") catch _ { return true }
+  prove not breaks(config, study.space.limits[0])
+  prove identical(total_of(study.space.limits[0].terms[..0], config), 0.0)
+  prove identical(total_of(study.space.limits[0].terms, config), 0.0 + 1.0 * celsius)
+  prove not is_too_high(0.0 + 1.0 * celsius, 1200.0)
+  celsius <= 1200.000000002
 }

@@ -3,6 +3,7 @@
 
 part span
 
+import random { Rng }
 import ./config { Value }
 import ./description { is_searchable }
 import ./domain { Domain, Integers, Reals, Scale }

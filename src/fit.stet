@@ -95,7 +95,7 @@ fn spread(edit parts: List<Part>, edit usage: Usage, edit rng: Rng) {
     for edit part in parts {
       if not part.is_uniform { continue }
       usage.add(part.bounds, -part.rise)
-      part.place(part.span.position_under(usage.room_for(part.bounds), rng.float()), edit usage)
+      part.place(part.span.draw_under(usage.room_for(part.bounds), edit rng), edit usage)
     }
   }
 }

@@ -6,10 +6,15 @@ part proofs/grid
 import ./config { Config, Value }
 import ./domain { Domain }
 import ./point
+import ./proofs/limits {
+  conversion_keeps_order, low_ends_keep_limits, lower_keeps_limits, no_parent_is_limited,
+}
 import ./setting { Setting }
 import ./space { Space }
 import ./trial { Trial }
-import ./validity { has_no_reals, is_tried, is_used_up, is_valid, is_well_formed }
+import ./validity {
+  amount_of, has_no_reals, is_right, is_tried, is_used_up, is_valid, is_well_formed, keeps_limits,
+}
 
 // Returns the proposal, unless it's a repeat and the space is a grid with something left to try.
 pub fn avoid_repeat<C: Owned + Copy + Equal>(
@@ -118,7 +123,9 @@ fn first_untried<C: Owned + Copy + Equal>(space: Space<C>, trials: [Trial<C>]) -
 fn first_config<C: Owned + Copy + Equal>(space: Space<C>) -> Config<C> {
   claim is_valid(space, result) and is_lowest_from(space, result, 0)
 
-  point.config_with(space, point.first_values(space))
+  first = point.config_with(space, point.first_values(space))
+  proof low_ends_keep_limits(space, first)
+  first
 }
 
 // Turns the last digit that can go higher within the limits, and starts the later ones again.
@@ -144,23 +151,64 @@ fn next_after<C: Owned + Copy + Equal>(space: Space<C>, config: Config<C>) -> Co
 
     at = if wheel < count { wheel } else { wheel - count }
     if wheels[at] != wheel { continue }
-    digit = digit_of(space.settings[at], config) else continue
-    turned = value_after(space.settings[at].domain, digit) else continue
-    firsts = point.first_values(space)
-    next = point.config_with(space, List.filled_by(count, index => {
-      if wheels[index] < wheel and config.values.get(space.settings[index].name) is some(kept) {
-        kept
-      } else if index == at {
-        turned
-      } else {
-        firsts[index]
+    next = turn(space, wheels, config, at) else continue
+    if space.broken_limit(next) is none {
+      prove rises_at(space, config, next, at)
+      prove every other: Config<C> {
+        if is_valid(space, other) and precedes(space, config, other) {
+          is_at_most(space, next, other)
+        }
+      } by {
+        is_next(space, config, next, other, at)
       }
-    }))
 
-    if space.broken_limit(next) is none { return next }
+      return next
+    }
+
+    prove every other: Config<C> {
+      if is_valid(space, other) { not rises_at(space, config, other, at) }
+    } by {
+      if rises_at(space, config, other, at) { next_keeps_limits(space, config, next, other, at) }
+    }
   }
 
   none
+}
+
+// Raises one setting's digit, and starts the later wheels again. Returns none if it can't go
+// higher.
+fn turn<C: Owned + Copy + Equal>(
+  space: Space<C>,
+  wheels: [Int],
+  config: Config<C>,
+  at: Int,
+) -> Config<C>? {
+  proved require has_no_reals(space.settings) and is_well_formed(space.settings, config)
+  proved require 0 <= at < space.settings.size and wheels.size == space.settings.size
+  proved require every index in 0..wheels.size { wheels[index] == wheel_of(space, index) }
+
+  claim match result {
+    some(next) => is_well_formed(space.settings, next) and is_turned(space, config, next, at)
+    none => if digit_at(space, config, at) is some(held) {
+      held >= highest(space.settings[at].domain)
+    }
+  }
+
+  turned = try value_after(space.settings[at].domain, try digit_of(space.settings[at], config))
+  firsts = point.first_values(space)
+  next = point.config_with(space, List.filled_by(space.settings.size, index => {
+    if wheels[index] < wheels[at] and config.values.get(space.settings[index].name) is some(kept) {
+      kept
+    } else if index == at {
+      turned
+    } else {
+      firsts[index]
+    }
+  }))
+
+  proof start_is_kept(space, config, next, wheels[at])
+  proof same_start_same_activity(space, config, next, at)
+  next
 }
 
 // Says which wheel has each setting. The limited settings come after all the others, so that

@@ -22,7 +22,8 @@ pub BadLimit is Shown {
 }
 
 fn limit_flaw<C: Owned + Equal>(settings: [Setting<C>], limits: [Limit<C>], at: Int) -> LimitFlaw? {
-  proved require 0 <= at < limits.size and is_in_order(settings)
+  require 0 <= at < limits.size
+  proved require is_in_order(settings)
 
   claim (result is none) == is_good_limit_at(settings, limits, at)
 

@@ -3,6 +3,7 @@
 
 import ./axis { Axis, Cell, Point, Position }
 import ./config { Config, Value }
+import ./proofs/limits { low_ends_keep_limits }
 import ./room { Room }
 import ./space { Space }
 import ./validity { is_valid, is_well_formed, is_within }
@@ -58,9 +59,12 @@ fn at_low_ends<C: Owned + Copy + Equal>(space: Space<C>, values: [Value<C>]) -> 
   }
 
   firsts = first_values(space)
-  config_with(space, List.filled_by(values.size, at => {
+  lowest = config_with(space, List.filled_by(values.size, at => {
     if space.is_limited(space.settings[at].name) { firsts[at] } else { values[at] }
   }))
+
+  proof low_ends_keep_limits(space, lowest)
+  lowest
 }
 
 // Each setting's low end, or its first category.
@@ -103,7 +107,7 @@ pub fn point_of<C: Owned + Equal>(space: Space<C>, config: Config<C>) -> Point {
   }
 
   room = Room.of(space, config)
-  halfway = room.usage_halfway(space.settings)
+  halfway = room.usage_halfway(space)
   space.settings.map(setting => {
     value = try config.values.get(setting.name)
     match room.span_of(setting) {

@@ -52,14 +52,16 @@ fn low_ends<C: Owned + Equal>(space: Space<C>, config: Config<C>) -> Config<C> {
 
 // What the setting can reach while the others are at their low ends, or none if nothing limits it.
 pub fn Room.span_of<C: Owned + Equal>(self, setting: Setting<C>) -> Span? {
+  require not setting.domain.is_empty()
+
   tightest = try (try @bounds.get(setting.name)).min_by(bound => bound.reach)
   Span.of(setting.domain, tightest.reach)
 }
 
 // What would be in use with every limited setting halfway along its axis.
-pub fn Room.usage_halfway<C: Owned + Equal>(self, settings: [Setting<C>]) -> Usage {
+pub fn Room.usage_halfway<C: Owned + Equal>(self, space: Space<C>) -> Usage {
   var usage = Usage {}
-  for setting in settings {
+  for setting in space.settings {
     bounds = @bounds.get(setting.name) else continue
     if @span_of(setting) is some(span) { usage.add(bounds, span.rise_at(0.5)) }
   }

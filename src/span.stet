@@ -3,10 +3,13 @@
 
 part of axis
 
-pub type Span = integers(Integers) | reals(Reals)
+pub type Span = integers(SomeIntegers) | reals(Reals)
+pub type SomeIntegers = Integers where it.low <= it.high
 
 // The values whose rise is at most `reach`, or none for categories.
 pub fn Span.of<C: Owned + Equal>(domain: Domain<C>, reach: F64) -> Span? {
+  require not domain.is_empty()
+
   match domain {
     :integers(range) => :integers(Integers { ..range, high: highest_integer(range, reach) })
     :reals(range) => :reals(Reals { ..range, high: highest_real(range, reach) })
@@ -43,10 +46,10 @@ pub fn Span.cell_at(self, rise: F64) -> Cell {
   }
 }
 
-// The position that's this share of the way along the values whose rise is at most this.
-pub fn Span.position_under(self, rise: F64, share: Position) -> Position {
+// Draws a position evenly from among the values whose rise is at most this.
+pub fn Span.draw_under(self, rise: F64, edit rng: Rng) -> Position {
   last = @cell_at(rise)
-  kept_within(share * (last.center + last.width / 2.0), 0.0, 1.0)
+  kept_within(rng.float() * (last.center + last.width / 2.0), 0.0, 1.0)
 }
 
 fn highest_integer(range: Integers, rise: F64) -> Int {

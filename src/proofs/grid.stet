@@ -1,5 +1,5 @@
-// Why the odometer misses nothing: configurations are ordered by their digits, as words are in a
-// dictionary, and no valid one lies between a configuration and the next.
+// Why the odometer misses nothing: configurations are ordered by the digits on their wheels, as
+// words are in a dictionary, and no valid one lies between a configuration and the next.
 
 part of grid
 
@@ -34,13 +34,16 @@ spec fn agree<C: Owned + Equal>(space: Space<C>, a: Config<C>, b: Config<C>, cou
   }
 }
 
+// This setting's digit is the first that differs, and it's higher in b.
+spec fn rises_at<C: Owned + Equal>(space: Space<C>, a: Config<C>, b: Config<C>, at: Int) -> Bool {
+  agree(space, a, b, wheel_of(space, at))
+    and digit_at(space, a, at) is some(x)
+    and digit_at(space, b, at) is some(y)
+    and x < y
+}
+
 spec fn precedes<C: Owned + Equal>(space: Space<C>, a: Config<C>, b: Config<C>) -> Bool {
-  any at in 0..space.settings.size {
-    agree(space, a, b, wheel_of(space, at))
-      and digit_at(space, a, at) is some(x)
-      and digit_at(space, b, at) is some(y)
-      and x < y
-  }
+  any at in 0..space.settings.size { rises_at(space, a, b, at) }
 }
 
 spec fn is_at_most<C: Owned + Equal>(space: Space<C>, a: Config<C>, b: Config<C>) -> Bool {
@@ -49,7 +52,7 @@ spec fn is_at_most<C: Owned + Equal>(space: Space<C>, a: Config<C>, b: Config<C>
 
 spec fn is_lowest_from<C: Owned + Equal>(space: Space<C>, config: Config<C>, start: Int) -> Bool {
   every at, setting in space.settings {
-    if at >= start and digit_at(space, config, at) is some(digit) {
+    if wheel_of(space, at) >= start and digit_at(space, config, at) is some(digit) {
       digit == lowest(setting.domain)
     }
   }
@@ -116,7 +119,7 @@ proof fn same_or_earlier<C: Owned + Equal>(space: Space<C>, a: Config<C>, b: Con
     == (digits_of(space, a) == digits_of(space, b) or precedes(space, a, b))
 }
 
-// The earlier digits decide whether a setting is active.
+// The earlier digits of settings that aren't limited decide whether a setting is active.
 proof fn same_start_same_activity<C: Owned + Equal>(
   space: Space<C>,
   a: Config<C>,
@@ -129,25 +132,37 @@ proof fn same_start_same_activity<C: Owned + Equal>(
   require 0 <= at < space.settings.size, agree(space, a, b, at)
 
   claim (digit_at(space, a, at) is none) == (digit_at(space, b, at) is none)
+
+  no_parent_is_limited(space)
+}
+
+// The setting that's on this wheel, if any is.
+spec fn place_of<C: Owned + Equal>(space: Space<C>, wheel: Int) -> Int {
+  if wheel < space.settings.size { wheel } else { wheel - space.settings.size }
 }
 
 proof fn lowest_comes_first<C: Owned + Equal>(
   space: Space<C>,
   a: Config<C>,
   b: Config<C>,
-  at: Int,
+  wheel: Int,
 ) {
   require has_no_reals(space.settings),
     is_well_formed(space.settings, a),
     is_well_formed(space.settings, b)
-  require 0 <= at <= space.settings.size, agree(space, a, b, at), is_lowest_from(space, a, at)
-  decreases space.settings.size - at
+  require 0 <= wheel <= 2 * space.settings.size,
+    agree(space, a, b, wheel),
+    is_lowest_from(space, a, wheel)
+  decreases 2 * space.settings.size - wheel
 
   claim is_at_most(space, a, b)
 
-  if at < space.settings.size {
-    same_start_same_activity(space, a, b, at)
-    if digit_at(space, a, at) == digit_at(space, b, at) { lowest_comes_first(space, a, b, at + 1) }
+  if wheel < 2 * space.settings.size {
+    at = place_of(space, wheel)
+    if wheel_of(space, at) == wheel { same_start_same_activity(space, a, b, at) }
+    if wheel_of(space, at) != wheel or digit_at(space, a, at) == digit_at(space, b, at) {
+      lowest_comes_first(space, a, b, wheel + 1)
+    }
   }
 }
 
@@ -155,50 +170,114 @@ proof fn start_is_kept<C: Owned + Equal>(space: Space<C>, a: Config<C>, b: Confi
   require has_no_reals(space.settings),
     is_well_formed(space.settings, a),
     is_well_formed(space.settings, b)
-  require 0 <= count <= space.settings.size
-  require every at in 0..count {
-    if digit_at(space, a, at) is some(x) and digit_at(space, b, at) is some(y) { x == y }
+  require 0 <= count <= 2 * space.settings.size
+  require every at in 0..space.settings.size {
+    if wheel_of(space, at) < count
+        and digit_at(space, a, at) is some(x)
+        and digit_at(space, b, at) is some(y) {
+      x == y
+    }
   }
 
   decreases count
 
   claim agree(space, a, b, count)
 
-  if count > 0 { start_is_kept(space, a, b, count - 1) }
+  if count > 0 {
+    start_is_kept(space, a, b, count - 1)
+    at = place_of(space, count - 1)
+    if wheel_of(space, at) == count - 1 { same_start_same_activity(space, a, b, at) }
+  }
 }
 
-proof fn is_next<C: Owned + Equal>(space: Space<C>, a: Config<C>, next: Config<C>, turned: Int) {
+// One setting's digit has gone up by one, and the later wheels have started again.
+spec fn is_turned<C: Owned + Equal>(
+  space: Space<C>,
+  a: Config<C>,
+  next: Config<C>,
+  at: Int,
+) -> Bool {
+  0 <= at < space.settings.size
+    and agree(space, a, next, wheel_of(space, at))
+    and (digit_at(space, a, at) is some(x) and digit_at(space, next, at) is some(y) and y == x + 1)
+    and is_lowest_from(space, next, wheel_of(space, at) + 1)
+}
+
+proof fn is_next<C: Owned + Equal>(
+  space: Space<C>,
+  a: Config<C>,
+  next: Config<C>,
+  other: Config<C>,
+  turned: Int,
+) {
   require has_no_reals(space.settings),
-    is_well_formed(space.settings, a),
-    is_well_formed(space.settings, next)
-  require 0 <= turned < space.settings.size, digit_at(space, a, turned) is not none
-  require every at in 0..turned + 1 {
-    if digit_at(space, a, at) is some(x) and digit_at(space, next, at) is some(y) {
-      y == if at == turned { x + 1 } else { x }
+    is_well_formed(space.settings, next),
+    is_well_formed(space.settings, other)
+  require is_turned(space, a, next, turned), precedes(space, a, other)
+  require not agree(space, a, other, wheel_of(space, turned) + 1)
+
+  claim is_at_most(space, next, other)
+
+  if agree(space, next, other, wheel_of(space, turned) + 1) {
+    lowest_comes_first(space, next, other, wheel_of(space, turned) + 1)
+  }
+}
+
+// If any valid configuration is further along this wheel, then so is the very next one.
+proof fn next_keeps_limits<C: Owned + Equal>(
+  space: Space<C>,
+  a: Config<C>,
+  next: Config<C>,
+  other: Config<C>,
+  turned: Int,
+) {
+  require has_no_reals(space.settings), is_well_formed(space.settings, next), is_valid(space, other)
+  require is_turned(space, a, next, turned), rises_at(space, a, other, turned)
+
+  claim keeps_limits(space.limits, next)
+
+  if wheel_of(space, turned) < space.settings.size {
+    low_ends_keep_limits(space, next)
+  } else {
+    digits_are_in_range(space, other)
+    prove every at in 0..space.settings.size {
+      if digit_at(space, next, at) is some(x) { digit_at(space, other, at) is some(y) and x <= y }
+    } by {
+      same_start_same_activity(space, next, other, at)
+    }
+
+    lower_digits_keep_limits(space, next, other)
+  }
+}
+
+proof fn lower_digits_keep_limits<C: Owned + Equal>(space: Space<C>, a: Config<C>, b: Config<C>) {
+  require has_no_reals(space.settings), is_well_formed(space.settings, a), is_valid(space, b)
+  require agree(space, a, b, space.settings.size)
+  require every at in 0..space.settings.size {
+    if digit_at(space, a, at) is some(x) { digit_at(space, b, at) is some(y) and x <= y }
+  }
+
+  claim keeps_limits(space.limits, a)
+
+  prove every at, setting in space.settings {
+    if space.is_limited(setting.name) { amount_of(setting.name, a) <= amount_of(setting.name, b) }
+  } by {
+    same_start_same_activity(space, a, b, at)
+    prove is_right(setting, a) and is_right(setting, b)
+    if a.values.get(setting.name) is some(:integer(x))
+        and b.values.get(setting.name) is some(:integer(y)) {
+      conversion_keeps_order(x, y)
     }
   }
 
-  require every at in turned + 1..space.settings.size {
-    if digit_at(space, a, at) is some(x) { x >= highest(space.settings[at].domain) }
-  }
-
-  require is_lowest_from(space, next, turned + 1)
-
-  claim precedes(space, a, next)
-  claim every other: Config<C> {
-    if is_well_formed(space.settings, other) and precedes(space, a, other) {
-      is_at_most(space, next, other)
-    }
-  }
-
-  start_is_kept(space, a, next, turned)
-  same_start_same_activity(space, a, next, turned)
-  prove every other: Config<C> {
-    if is_well_formed(space.settings, other) and precedes(space, a, other) {
-      is_at_most(space, next, other)
+  prove every at, setting in space.settings {
+    if not space.is_limited(setting.name) {
+      a.values.get(setting.name) == b.values.get(setting.name)
     }
   } by {
-    digits_are_in_range(space, other)
-    if agree(space, next, other, turned + 1) { lowest_comes_first(space, next, other, turned + 1) }
+    prove wheel_of(space, at) == at
+    prove digit_at(space, a, at) == digit_at(space, b, at)
   }
+
+  lower_keeps_limits(space, a, b)
 }
