@@ -42,6 +42,53 @@ fn main() {
 
 demo/main.stet refines a ceramic recipe with four trials running at once, some of which fail.
 
+## Limits on several settings together
+
+A limit keeps a weighted sum of integer or real settings to a maximum, always or under conditions. No
+suggestion breaks one, and `add` refuses a configuration that does.
+
+```stet
+import random
+import lab/tuner { Condition, Limit, Setting, Space, Tuner }
+
+type Atmosphere = air | argon
+
+fn main() {
+  settings: List<Setting<Atmosphere>> = [
+    Setting.real("clay", 0.0, 100.0),
+    Setting.real("silica", 0.0, 100.0),
+    Setting.category("atmosphere", [:air, :argon]),
+    Setting.real("celsius", 900.0, 1500.0),
+  ]
+
+  space = Space.with_limits(settings, [
+    Limit.at_most("batch", [("clay", 1.0), ("silica", 1.0)], 100.0),
+    Limit.at_most("cost", [("clay", 2.0), ("silica", 0.5)], 120.0),
+    Limit.at_most("kiln", [("celsius", 1.0)], 1200.0, when: [Condition.one_of("atmosphere", [:air])]),
+  ])
+
+  var study = Tuner.new(space, :minimize), rng = random.new(42)
+  for _ in 0..60 {
+    trial = study.ask(edit rng)
+    (clay, silica) = (trial.config.real("clay"), trial.config.real("silica"))
+    feldspar = max(100.0 - clay - silica, 0.0)  // The remainder.
+
+    // Stands in for your experiment.
+    flaws = (clay - 30.0).abs() + (feldspar - 25.0).abs()
+    study.tell(trial, flaws + (trial.config.real("celsius") - 1280.0).abs() / 10.0)
+  }
+
+  if study.best() is some(best) { Console.print(best.config.summary()) }
+}
+```
+
+**For shares that add up to exactly 100,** leave one out as the remainder, like the feldspar here, and
+limit the others to 100. A total may pass its maximum by a trillionth of it, which forgives rounding, so
+the remainder can come out a hair under 0.
+
+An inactive setting counts as 0. A limited setting can't reach below 0 or be named by a condition, and a
+limit has to have room for the low ends of all its settings. NOTES.md lists the seven reasons for a refusal.
+
 ## Calls
 
 | Call | What it does |
@@ -50,12 +97,14 @@ demo/main.stet refines a ceramic recipe with four trials running at once, some o
 | `Setting.category` | One of a list of your own values. With no such setting, use `Space<Text>`. |
 | `when: [Condition.one_of(…), Condition.between(…)]` | Makes a setting active only while all of these hold. Each names an earlier categorical or integer setting, which has to be active itself. For "or", list several categories in one `one_of`. |
 | `Space.new(settings)` | Checks the description, and fails with the first setting that's at fault. One whose conditions clash, with each other or with those of the settings that it depends on, is refused as `:never_active`. |
+| `Limit.at_most(name, weights, maximum)` | A limit on the sum of weight times value. It takes `when:` too, whose conditions may name any categorical or integer setting that no limit lists. |
+| `Space.with_limits(settings, limits)` | Checks the settings as `Space.new` does, failing with a `BadSetting`. It then fails with a `BadLimit` for the first limit that's at fault. Each has a `name` and a `flaw`. |
 | `Tuner.new(space, goal, options)` | The goal is `:minimize` or `:maximize`. `Options` has `opening_trials` (10) and `candidates` (24). |
 | `ask(edit rng)` | Starts a pending trial, and returns its `id` and `config`. |
 | `tell(trial, score)` | Reports a score. NaN and infinity are refused, and the trial stays pending. |
 | `tell_failed(trial)` | Reports that the settings gave no score, so that ones like them are avoided, even before any score. |
 | `abandon(trial)` | Drops a trial that was lost for some other reason. It no longer affects suggestions. |
-| `add(config)` | Starts a pending trial with a configuration of your own, if it's valid. |
+| `add(config)` | Starts a pending trial with a configuration of your own, if it's valid. Otherwise it fails with a `BadConfig`, which has a `name` and a `fault` of `:setting` or, if the settings are right, `:limit`. |
 | `best()`, `trials` | The trial with the best score, and the whole history. |
 | `config.integer(name)`, `real`, `category`, `has` | Read a value. The first three fail if it's absent or of another kind. |
 
@@ -87,19 +136,34 @@ configuration, wherever your copy came from. The status in your copy is ignored.
   That's also the rule's limit. A branch that random search seldom reaches, or that needs many trials
   before it looks good, can still be missed. One that always fails still gets its share.
 - **Bandwidths.** With a range scaled to 1, and n of a group's trials having the setting, the bandwidth
-  is their standard deviation times n^-0.2. It's at least 0.5 / (n + 1), 0.01, and half an integer
-  step. A kernel over k categories is uniform with probability k / (k + n).
+  is their standard deviation times n^-0.2. It's at least s × 0.5 / (n + 1), s × 0.01, and half an
+  integer step, where s is those trials' average squeeze, which is 1 without limits. A kernel over k
+  categories is uniform with probability k / (k + n).
+- **Limits.** A candidate's branch is drawn first and never changed, so tight limits don't starve one.
+  - On each branch, a limited setting's range is cut to what it can reach with the others at their low
+    ends. That's the range that's scaled to 1.
+  - A draw that still breaks a limit is shrunk toward the low ends until it fits, which puts it right
+    against the limit. That's how the search reaches a best result there.
+  - Those of its limited settings that were drawn from anywhere, as all are in the opening, are then drawn
+    again ten times each, in random order, within the room that the others leave. That comes close to an
+    even spread, on each setting's scale, over all that's allowed.
+  - If a limit's settings, each halfway along its range, would fill its room more than twice over, those
+    on a linear scale have a squeeze of 2 over that multiple. A setting's fullest limit counts.
+  - Last, the limits are checked exactly. Should rounding have broken one, the limited settings go to
+    their low ends, which always fit.
 - **Pending trials.** A candidate is also penalized for being near one, within a radius of
   0.1 / sqrt(scores + 1). With `candidates: 1` there's nothing to compare, so it only avoids exact
   repeats, and not settings near a pending or a failed trial.
 - **Repeats.** If every candidate has been tried, 100 more are drawn from anywhere. If those have too, and
-  the space has no real setting, it goes through the configurations in order for an untried one.
-  Failing that, it repeats one. Abandoned trials don't count as tried.
+  the space has no real setting, it goes through the configurations in order for an untried one,
+  skipping whole runs that break a limit. Failing that, it repeats one. Abandoned trials don't count as tried.
 
 A suggestion takes time in proportion to trials × settings × candidates. With 30 settings, that was
 about 1 ms at 100 trials, and 100 ms at 10,000. `Space.new` compares each pair of a setting's
 categories, which took 0.1 s for 10,000 of them, and 11 s for 100,000. It also follows each setting's
-conditions back, which took 0.7 s for settings nested 1,000 deep.
+conditions back, which took 0.7 s for settings nested 1,000 deep. Limits add time in proportion to
+their combined length × (trials + candidates). With 1,000 settings in 100 limits of 100 or more each, a
+suggestion took 0.1 s.
 
 ## What's proved
 
@@ -107,11 +171,14 @@ conditions back, which took 0.7 s for settings nested 1,000 deep.
 - `Space.new` accepts exactly the descriptions that NOTES.md allows, keeps them as you wrote them, and
   otherwise names the first setting at fault. So a space's ranges are non-empty, finite, and positive on
   a log scale. Here a setting "can be active" if those that it depends on have values that make it so.
+- `Space.with_limits` refuses a setting just when `Space.new` would. Otherwise it accepts exactly the
+  limits that NOTES.md allows, keeps them as you wrote them, or names the first one at fault.
 - Every suggestion, and every trial in the history, has exactly the active settings, each within its
-  range. `add` accepts exactly the configurations that do. Reading a value gives the one that's held,
-  and fails only if it's absent or of another kind.
-- In a space with no real setting, `ask` only repeats a configuration once every valid one has a pending,
-  scored or failed trial.
+  range, and breaks no limit, with totals in floating point. `add` accepts exactly the configurations
+  that do. It blames a limit just when the settings are right, and then names the first broken one.
+- Reading a value gives the one that's held, and fails only if it's absent or of another kind.
+- In a space with no real setting, `ask` only repeats a configuration once every one that keeps the limits
+  has a pending, scored or failed trial.
 - A tuner keeps the space, goal and options that it was given.
 - The same space, goal, options, history and random generator give the same suggestion. `ask` reads
   no clock and no other source of chance.
@@ -141,14 +208,18 @@ That `candidates` is at least 1 is checked where you make the `Options`, and 0 i
   each. The median run, and the unlucky runs that only 1 in 10 and 1 in 50 are worse than, each have to
   beat random search's and stay under a limit. Rarer runs and other problems may do worse. To see the
   table, build that file and run it.
+- **How well it searches within limits.** The proofs would allow every suggestion to sit at the low ends.
+  tests/spread.tests compares the opening with an even spread, and test/mixtures.stet checks the median
+  result on eight mixtures of up to 30 settings, with the best inside the limit, on it and past it.
+  test/large.stet times finding the last untried configuration.
 - **That the arithmetic makes sense.** The prover can't follow `ln` or `exp`. A NaN would give the low end
   of a range, and unusable weights a random draw, so the suggestion would be valid but poor. Tests on
   generated and extreme inputs find neither.
 - **That a setting can be active just if some whole configuration has it.** The proof only gives values
   to the settings that it depends on. Tests compare `Space.new` with a list of every configuration, for
-  random small spaces.
-- Which reason a refusal gives, which setting `add` names, the default options, `summary`, and resuming
-  from a saved history.
+  random small spaces, and check that accepted limits leave each setting one.
+- Which reason a refusal gives, which setting `add` or `Space.with_limits` names, the default options,
+  `summary`, resuming from a saved history, and that a space with no limits is searched as it was before.
 
 Seeds repeat exactly with one release of Stet, but another may round the last digits of its math
 differently, and so suggest something else.

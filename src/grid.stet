@@ -183,8 +183,8 @@ fn turn<C: Owned + Copy + Equal>(
   config: Config<C>,
   at: Int,
 ) -> Config<C>? {
+  require 0 <= at < space.settings.size and wheels.size == space.settings.size
   proved require has_no_reals(space.settings) and is_well_formed(space.settings, config)
-  proved require 0 <= at < space.settings.size and wheels.size == space.settings.size
   proved require every index in 0..wheels.size { wheels[index] == wheel_of(space, index) }
 
   claim match result {

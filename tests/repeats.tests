@@ -122,6 +122,7 @@ test "whatever the limits, the untried configurations that keep them come first"
 
   valid = configs_of(settings).filter(config => space.limits.all(limit => keeps(config, limit)))
   expect configs_of(settings).filter(config => space.allows(config)) == valid
+  expect settings.all(setting => valid.any(config => config.has(setting.name)))
   expect_untried_first(space, valid, edit rng)
 }
 
