@@ -6,14 +6,12 @@ part proofs/grid
 import ./config { Config, Value }
 import ./domain { Domain }
 import ./point
-import ./proofs/limits {
-  conversion_keeps_order, low_ends_keep_limits, lower_keeps_limits, no_parent_is_limited,
-}
+import ./proofs/limits { low_ends_keep_limits, lower_keeps_limits, no_parent_is_limited }
 import ./setting { Setting }
 import ./space { Space }
 import ./trial { Trial }
 import ./validity {
-  amount_of, has_no_reals, is_right, is_tried, is_used_up, is_valid, is_well_formed, keeps_limits,
+  amount_of, has_no_reals, is_tried, is_used_up, is_valid, is_well_formed, keeps_limits,
 }
 
 // Returns the proposal, unless it's a repeat and the space is a grid with something left to try.
@@ -153,7 +151,6 @@ fn next_after<C: Owned + Copy + Equal>(space: Space<C>, config: Config<C>) -> Co
     if wheels[at] != wheel { continue }
     next = turn(space, wheels, config, at) else continue
     if space.broken_limit(next) is none {
-      prove rises_at(space, config, next, at)
       prove every other: Config<C> {
         if is_valid(space, other) and precedes(space, config, other) {
           is_at_most(space, next, other)

@@ -49,9 +49,7 @@ pub fn Limit.total(self, config: Config<C>) -> F64 {
   claim identical(result, total_of(@terms, config))
 
   var total = 0.0
-  for at, term in @terms {
-    invariant identical(total, total_of(@terms[..at], config))
-
+  for term in @terms {
     total += term.weight * (config.values.get(term.setting)?.number() else 0.0)
   }
 

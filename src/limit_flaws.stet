@@ -81,9 +81,7 @@ fn least_total<C: Owned + Equal>(terms: [Term], settings: [Setting<C>]) -> F64 {
   claim identical(result, total_at_low_ends(terms, settings))
 
   var total = 0.0
-  for at, term in terms {
-    invariant identical(total, total_at_low_ends(terms[..at], settings))
-
+  for term in terms {
     total += term.weight * (low_end(settings, term.setting) else 0.0)
   }
 

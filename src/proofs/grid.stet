@@ -64,16 +64,6 @@ spec fn has_trial<C: Owned + Equal>(space: Space<C>, trials: [Trial<C>], digits:
   }
 }
 
-proof fn digits_are_in_range<C: Owned + Equal>(space: Space<C>, config: Config<C>) {
-  require has_no_reals(space.settings), is_well_formed(space.settings, config)
-
-  claim every at, setting in space.settings {
-    if digit_at(space, config, at) is some(digit) {
-      lowest(setting.domain) <= digit <= highest(setting.domain)
-    }
-  }
-}
-
 proof fn same_digits_same_config<C: Owned + Equal>(space: Space<C>, a: Config<C>, b: Config<C>) {
   require has_no_reals(space.settings),
     is_well_formed(space.settings, a),
@@ -239,7 +229,6 @@ proof fn next_keeps_limits<C: Owned + Equal>(
   if wheel_of(space, turned) < space.settings.size {
     low_ends_keep_limits(space, next)
   } else {
-    digits_are_in_range(space, other)
     prove every at in 0..space.settings.size {
       if digit_at(space, next, at) is some(x) { digit_at(space, other, at) is some(y) and x <= y }
     } by {
@@ -248,6 +237,12 @@ proof fn next_keeps_limits<C: Owned + Equal>(
 
     lower_digits_keep_limits(space, next, other)
   }
+}
+
+proof fn conversion_keeps_order(a: Int, b: Int) {
+  require Int.min_value() <= a <= b <= Int.max_value()
+
+  claim F64(a) <= F64(b)
 }
 
 proof fn lower_digits_keep_limits<C: Owned + Equal>(space: Space<C>, a: Config<C>, b: Config<C>) {
@@ -263,20 +258,10 @@ proof fn lower_digits_keep_limits<C: Owned + Equal>(space: Space<C>, a: Config<C
     if space.is_limited(setting.name) { amount_of(setting.name, a) <= amount_of(setting.name, b) }
   } by {
     same_start_same_activity(space, a, b, at)
-    prove is_right(setting, a) and is_right(setting, b)
     if a.values.get(setting.name) is some(:integer(x))
         and b.values.get(setting.name) is some(:integer(y)) {
       conversion_keeps_order(x, y)
     }
-  }
-
-  prove every at, setting in space.settings {
-    if not space.is_limited(setting.name) {
-      a.values.get(setting.name) == b.values.get(setting.name)
-    }
-  } by {
-    prove wheel_of(space, at) == at
-    prove digit_at(space, a, at) == digit_at(space, b, at)
   }
 
   lower_keeps_limits(space, a, b)

@@ -7,7 +7,7 @@ import ../limit { Term }
 import ../setting { Setting }
 import ../space { Space }
 import ../validity {
-  amount_of, applies, breaks, is_right, is_too_high, is_well_formed, keeps_limits, total_of,
+  amount_of, applies, breaks, is_too_high, is_well_formed, keeps_limits, total_of,
 }
 
 spec fn are_positive(terms: [Term]) -> Bool {
@@ -89,12 +89,6 @@ proof fn total_is_least<C: Owned>(terms: [Term], config: Config<C>, settings: [S
   }
 }
 
-pub proof fn conversion_keeps_order(a: Int, b: Int) {
-  require Int.min_value() <= a <= b <= Int.max_value()
-
-  claim F64(a) <= F64(b)
-}
-
 proof fn low_end_is_counted<C: Owned + Equal>(space: Space<C>, config: Config<C>, name: Str) {
   require is_at_low_ends(space, config), space.is_limited(name)
   require low_end_of(name, space.settings) is some(low) and not (low < 0.0)
@@ -107,14 +101,6 @@ proof fn amount_is_not_negative<C: Owned + Equal>(space: Space<C>, config: Confi
   require low_end_of(name, space.settings) is some(low) and not (low < 0.0)
 
   claim 0.0 <= amount_of(name, config)
-
-  if space.settings.find_where(setting => setting.name == name) is some(at) {
-    prove is_right(space.settings[at], config)
-    if space.settings[at].domain is :integers(range)
-        and config.values.get(name) is some(:integer(number)) {
-      conversion_keeps_order(range.low, number)
-    }
-  }
 }
 
 pub proof fn low_ends_keep_limits<C: Owned + Equal>(space: Space<C>, config: Config<C>) {
@@ -124,8 +110,6 @@ pub proof fn low_ends_keep_limits<C: Owned + Equal>(space: Space<C>, config: Con
 
   prove every at, limit in space.limits { not breaks(config, limit) } by {
     prove is_good_limit_at(space.settings, space.limits, at)
-    prove every term in limit.terms { space.is_limited(term.setting) }
-    prove are_positive(limit.terms)
     prove every term in limit.terms {
       0.0 <= amount_of(term.setting, config) <= (low_end_of(term.setting, space.settings) else 0.0)
     } by {
@@ -172,13 +156,8 @@ pub proof fn lower_keeps_limits<C: Owned + Equal>(
     prove is_good_limit_at(space.settings, space.limits, at)
     prove every term in limit.terms { space.is_limited(term.setting) }
     prove if applies(limit, lower) { applies(limit, higher) }
-    prove are_positive(limit.terms)
     prove every term in limit.terms { 0.0 <= amount_of(term.setting, lower) } by {
       amount_is_not_negative(space, lower, term.setting)
-    }
-
-    prove every term in limit.terms {
-      amount_of(term.setting, lower) <= amount_of(term.setting, higher)
     }
 
     total_rises(limit.terms, lower, higher)
