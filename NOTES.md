@@ -5,7 +5,8 @@ None.
 
 ## Rules that must always hold
 1. I'm never told to run an experiment that I can't: a suggestion has exactly the active settings,
-   each is within its range, and it breaks no limit. The same goes for every trial in my history.
+   each is within its range and on one of its steps, and it breaks no limit. The same goes for every
+   trial in my history.
 2. The same history and the same random numbers give me the same suggestion.
 3. It doesn't matter in what order I report my results.
 4. Reporting an unknown or finished trial is refused, and changes nothing.
@@ -23,10 +24,11 @@ None.
 
 ## Other rules that a user would notice
 - A description is refused for a repeated name or category, a category that doesn't equal itself (such
-  as NaN), an empty range or list, a bound that isn't finite, or a log scale that reaches 0. It's also
-  refused for a condition that names no earlier setting, has no values, or has values that its parent
-  can't take. Failing those, a setting is refused if no valid configuration has it active. The refusal
-  names the first setting that has any of these faults.
+  as NaN), an empty range or list, a bound that isn't finite, a log scale that reaches 0, or a step
+  under 1. It's also refused for a condition that names no earlier setting, has no values, or has values
+  that its parent can't take. Failing those, a setting is refused if no valid configuration has it
+  active. The refusal names the first setting that has any of these faults. Within one setting, a fault
+  in the step comes after one in the name or the range, and ahead of one in the conditions.
 - A limit applies while its conditions all hold. Its total is the sum of weight times value, in floating
   point and in the order listed, and an inactive setting counts as 0. It's broken if it applies and its
   total overflows, or passes the maximum by over a trillionth of the maximum.
@@ -41,12 +43,15 @@ None.
   7. Its total is too high even with every listed setting at its low end, counting them all as active.
      Rounding is forgiven here too.
 - `add` names a setting that's at fault ahead of a broken limit, and otherwise the first broken limit.
+  A value between two steps gets the same refusal as one that's out of range, in the same words.
 - A description with no limits gives the suggestions that it gave before there were limits.
+- A description with no steps, or only steps of 1, gives the answers that it gave before there were steps.
 - A condition is never on a real setting.
 - The history is each trial's configuration and status, in the order that the trials were started. The
   order in which results arrived is no part of it.
 - A report is refused as unknown ahead of "already finished", and as that ahead of "not finite".
-- An integer condition only has to overlap its parent's range.
+- An integer condition only has to include one of its parent's values, and its ends needn't be on steps.
+  One that lies wholly between two steps is refused, and so are several that only overlap there.
 - A setting may have a single value, and a space may have no settings.
 - Values are drawn with a float's precision. So in a range of over 2^53 integers some are never
   drawn, and a log range whose ends agree to about 15 digits gives only a few values.
