@@ -36,6 +36,8 @@ pub fn value_at<C: Owned + Copy + Equal>(domain: Domain<C>, position: Position) 
 
 // Returns none for a value of another kind, or a category that isn't listed.
 pub fn cell_of<C: Owned + Equal>(domain: Domain<C>, value: Value<C>) -> Cell? {
+  require not domain.is_empty()
+
   claim if is_within(value, domain) { result is not none }
 
   match domain {
@@ -68,31 +70,36 @@ inline fn kept_within(number: F64, low: F64, high: F64) -> F64 {
   number.max_ignoring_nan(low).min_ignoring_nan(high)
 }
 
-// The integer n covers n - 0.5 to n + 0.5. Integers are counted from the low end before they become
-// floats, since a float can't tell large neighbors apart.
+// Each value's cell is one step wide, even at the ends. Values are counted in steps from the low
+// end before they become floats, since a float can't tell large neighbors apart.
 fn integer_at(range: Integers, position: Position) -> Int {
-  require range.low <= range.high
+  require not range.is_empty()
 
-  count = distance(range.low, range.high) + 1.0
+  last = range.steps_to(range.high)
+  count = F64(last) + 1.0
   steps = match range.scale {
     :linear => position * count
-    :log => (F64(range.low) - 0.5) * (position * log_distance(range, count)).expm1()
+    :log => first_edge(range) * (position * log_distance(range, count)).expm1()
   }
 
-  // A range can be wider than an Int, but all of it is within an Int of its member nearest to 0.
-  origin = 0.clamp(range.low, range.high)
-  offset = (steps - distance(range.low, origin)).floor()
-  origin + offset.to_int_clamped(range.low - origin, range.high - origin)
+  // There can be more steps than an Int holds, but all are within an Int of the one nearest to 0.
+  origin = range.steps_to(0.clamp(range.low, range.high))
+  offset = (steps - F64(origin)).floor().to_int_clamped(Int(-origin), Int(last - origin))
+  range.after_steps(origin + i128(offset))
 }
 
 fn integer_cell(range: Integers, number: Int) -> Cell {
+  require not range.is_empty()
+
   (start, end) = integer_edges(range, number)
   Cell { center: kept_within((start + end) / 2.0, 0.0, 1.0), width: end - start }
 }
 
 fn integer_edges(range: Integers, number: Int) -> (F64, F64) {
-  count = distance(range.low, range.high) + 1.0
-  steps = distance(range.low, number)
+  require not range.is_empty()
+
+  count = F64(range.steps_to(range.high)) + 1.0
+  steps = F64(range.steps_to(number))
   match range.scale {
     :linear => (steps / count, (steps + 1.0) / count)
     :log => {
@@ -105,7 +112,13 @@ fn integer_edges(range: Integers, number: Int) -> (F64, F64) {
 fn distance(from: Int, to: Int) -> F64 { F64(i128(to) - i128(from)) }
 
 // The log of how many times larger a number is, `steps` above the edge of the range's first cell.
-fn log_distance(range: Integers, steps: F64) -> F64 { (steps / (F64(range.low) - 0.5)).log1p() }
+fn log_distance(range: Integers, steps: F64) -> F64 { (steps / first_edge(range)).log1p() }
+
+// Where a log scale's first cell starts, in steps above 0. A cell starts half a step below its
+// value, or half the low end below it if that's less, since the scale can't reach 0.
+fn first_edge(range: Integers) -> F64 {
+  (F64(range.low) - F64(min(range.step, range.low)) / 2.0) / F64(range.step)
+}
 
 fn real_at(range: Reals, position: Position) -> F64 {
   kept_within(rough_real_at(range, position), range.low, range.high)

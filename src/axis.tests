@@ -1,7 +1,7 @@
 import ./domain { Scale }
 
-fn integers(low: Int, high: Int, scale: Scale = :linear) -> Domain<Text> {
-  :integers(Integers { low, high, scale })
+fn integers(low: Int, high: Int, scale: Scale = :linear, step: Int = 1) -> Domain<Text> {
+  :integers(Integers { low, high, scale, step })
 }
 
 fn reals(low: F64, high: F64, scale: Scale = :linear) -> Domain<Text> {
@@ -40,6 +40,40 @@ test "an integer's cell leads back to it, however large it is" {
   expect covered.is_near(1.0, 1e-12)
 }
 
+test "steps get equal shares of a linear axis, wherever the high end is" {
+  domain = integers(10, each(100, 110, 129), step: 30)
+  for at, number in [10, 40, 70, 100] {
+    expect cell(domain, :integer(number)) == slot_cell(4, at)
+    expect value_at(domain, F64(at) / 4.0) == :integer(number)
+    expect value_at(domain, F64(at) / 4.0 + 0.249) == :integer(number)
+  }
+
+  expect value_at(domain, 1.0) == :integer(100)
+}
+
+test "each step gets less of a log axis than the one before, even from under half a step" {
+  (low, step) = (each(1, 5, 16, 1000), each(2, 10, 16, 1 << 60))
+  domain = integers(low, low + 6 * step + 1, :log, step)
+  var covered = 0.0, before = 1.0
+  for at in 0..=6 {
+    found = cell(domain, :integer(low + at * step))
+    expect value_at(domain, found.center) == :integer(low + at * step)
+    expect 0.0 < found.width < before
+    covered += found.width
+    before = found.width
+  }
+
+  expect covered.is_near(1.0, 1e-12)
+}
+
+test "the widest steps cross the widest range" {
+  (least, most) = (Int.min_value(), Int.max_value())
+  domain = integers(least, most, step: most)
+  (position, number) = each((0.0, least), (0.5, -1), (1.0, most - 1))
+  expect value_at(domain, position) == :integer(number)
+  expect domain.has(:integer(number)) and not domain.has(:integer(number + 1))
+}
+
 test "a category's cell leads back to it" {
   domain: Domain<Text> = :categories(["a", "b", "c"])
   value: Value<Text> = :category(each("a", "b", "c"))
@@ -51,6 +85,8 @@ test "the widest ranges are covered from end to end" {
   position: Position = each(0.0, 0.25, 0.5, 0.75, 1.0)
   for domain in [
     integers(Int.min_value(), Int.max_value()),
+    integers(Int.min_value(), Int.max_value(), step: 2),
+    integers(Int.min_value(), Int.max_value(), step: 7),
     reals(-most, most),
     reals(5e-324, most, :log),
     reals(0.0, 2e-323),
@@ -91,10 +127,14 @@ fn expect_only_rounding_in_reals(a: F64, b: F64, scale: Scale, position: Positio
 
 fn expect_only_rounding_in_integers(a: Int, b: Int, scale: Scale, position: Position) {
   if scale == :log and min(a, b) <= 0 { return }
-  range = Integers { low: min(a, b), high: max(a, b), scale }
-  for number in [a, b, integer_at(range, position)] {
-    (start, end) = integer_edges(range, number)
-    expect 0.0 <= start <= end <= 1.0 + 1e-12
+  for step in [1, 2, 3, 1000, (1 << 53) + 1, Int.max_value()] {
+    range = Integers { low: min(a, b), high: max(a, b), scale, step }
+    drawn = integer_at(range, position)
+    expect range.low <= drawn <= range.high and (i128(drawn) - i128(range.low)) % i128(step) == 0
+    for number in [a, b, drawn] {
+      (start, end) = integer_edges(range, number)
+      expect 0.0 <= start <= end <= 1.0 + 1e-12
+    }
   }
 }
 

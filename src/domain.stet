@@ -6,15 +6,17 @@ import ./config { Value }
 // to 100.
 pub type Scale = linear | log
 
+// The values are low, low + step, low + 2 * step and so on, as far as they don't pass `high`.
+pub data Integers { low: Int, high: Int, scale: Scale, step: Int = 1 }
+
 // Both ends are included.
-pub data Integers { low: Int, high: Int, scale: Scale }
 pub data Reals { low: F64, high: F64, scale: Scale }
 
 pub type Domain<C: Owned> = integers(Integers) | reals(Reals) | categories(List<C>)
 
 pub fn Domain.has<C: Owned + Equal>(self, value: Value<C>) -> Bool {
   match self {
-    :integers(range) => value is :integer(number) and range.low <= number <= range.high
+    :integers(range) => value is :integer(number) and range.has_any(number, number)
     :reals(range) => value is :real(number) and range.low <= number <= range.high
     :categories(categories) => value is :category(category) and categories.has(category)
   }
@@ -22,8 +24,33 @@ pub fn Domain.has<C: Owned + Equal>(self, value: Value<C>) -> Bool {
 
 pub fn Domain.is_empty(self) -> Bool {
   match self {
-    :integers(range) => range.low > range.high
+    :integers(range) => range.is_empty()
     :reals(range) => not (range.low <= range.high)
     :categories(categories) => categories.is_empty()
   }
 }
+
+// A step under 1 gives no values.
+internal fn Integers.is_empty(self) -> Bool { @low > @high or @step < 1 }
+
+// Whether any of the values is from `from` to `to`, including both.
+internal fn Integers.has_any(self, from: Int, to: Int) -> Bool {
+  top = min(to, @high)
+  @step >= 1 and @low <= top and from <= @round_down(top)
+}
+
+// Returns the nearest step that's at or below the number.
+internal fn Integers.round_down(self, number: Int) -> Int {
+  require @step >= 1 and @low <= number
+
+  @after_steps(@steps_to(number))
+}
+
+// How many whole steps fit between the low end and the number. That can be too many for an Int.
+internal fn Integers.steps_to(self, number: Int) -> i128 {
+  require @step >= 1
+
+  (i128(number) - i128(@low)) / i128(@step)
+}
+
+internal fn Integers.after_steps(self, steps: i128) -> Int { Int(i128(@low) + steps * i128(@step)) }

@@ -4,7 +4,7 @@
 part of axis
 
 pub type Span = integers(SomeIntegers) | reals(Reals)
-pub type SomeIntegers = Integers where it.low <= it.high
+pub type SomeIntegers = Integers where it.low <= it.high and it.step >= 1
 
 // The values whose rise is at most `reach`, or none for categories.
 pub fn Span.of<C: Owned + Equal>(domain: Domain<C>, reach: F64) -> Span? {
