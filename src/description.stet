@@ -36,11 +36,12 @@ pub spec fn all_make_sense<C: Owned + Equal>(
   }
 }
 
-// It isn't empty, its bounds are finite, and positive on a log scale, and each of its categories
-// equals itself and no other.
+// It isn't empty, its bounds are finite, and positive on a log scale, its step is at least 1, and
+// each of its categories equals itself and no other.
 pub spec fn is_searchable<C: Owned + Equal>(domain: Domain<C>) -> Bool {
   match domain {
-    :integers(range) => range.low <= range.high and (range.scale is :linear or range.low >= 1)
+    :integers(range) =>
+      range.low <= range.high and range.step >= 1 and (range.scale is :linear or range.low >= 1)
     :reals(range) => -F64.max_value() <= range.low <= range.high <= F64.max_value()
       and (range.scale is :linear or range.low > 0.0)
     :categories(categories) => categories.size >= 1 and every at in 0..categories.size {

@@ -242,7 +242,8 @@ fn digits_of<C: Owned + Equal>(space: Space<C>, config: Config<C>) -> List<Int?>
 // Returns none if this digit is the last.
 fn value_after<C: Owned + Copy + Equal>(domain: Domain<C>, digit: Int) -> Value<C>? {
   match domain {
-    :integers(range) if digit < range.high => :integer(digit + 1)
+    :integers(range) if digit.checked_add(range.step) is some(next) and next <= range.high =>
+      :integer(next)
     :categories(listed) if digit < listed.size => :category(try listed.get(digit + 1))
     else => none
   }

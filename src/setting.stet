@@ -13,18 +13,20 @@ pub type Setting<C: Owned> {
 // Holds when the setting named `parent` is active and its value is among `values`.
 pub type Condition<C: Owned> { pub readonly parent: Text, pub readonly values: Domain<C> }
 
-// A whole number from `low` to `high`, including both.
+// A whole number from `low` to `high`, going up by `step`. That includes `high` if a step lands on
+// it. The step comes last, since callers may pass the others by position.
 pub fn Setting.integer(
   name: Str,
   low: Int,
   high: Int,
   scale: Scale = :linear,
   take when: List<Condition<C>> = [],
+  step: Int = 1,
 ) -> Setting<C> {
   claim result.name == name and identical(result.conditions, old when)
-  claim result.domain is :integers(range) and range == Integers { low, high, scale }
+  claim result.domain is :integers(range) and range == Integers { low, high, scale, step }
 
-  Setting { name, domain: :integers(Integers { low, high, scale }), conditions: when }
+  Setting { name, domain: :integers(Integers { low, high, scale, step }), conditions: when }
 }
 
 // A real number from `low` to `high`, including both.

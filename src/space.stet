@@ -39,6 +39,7 @@ pub table Flaw      | description: Str {
   unknown_parent    | "has a condition on a setting that isn't listed before it"
   bad_condition     | "has a condition on values that the other setting can't take"
   never_active      | "can never be active, since its conditions can't all hold at once"
+  bad_step          | "has a step under 1"
 }
 
 pub BadSetting is Shown {
@@ -138,7 +139,11 @@ fn domain_flaw<C: Owned + Equal>(domain: Domain<C>) -> Flaw? {
   claim (result is none) == is_searchable(domain)
 
   match domain {
-    :integers(range) => if range.scale == :log and range.low <= 0 { return :log_not_positive }
+    :integers(range) => {
+      if range.scale == :log and range.low <= 0 { return :log_not_positive }
+      if range.low > range.high { return :no_values }
+      if range.step < 1 { return :bad_step }
+    }
     :reals(range) => {
       if not (range.low.is_finite() and range.high.is_finite()) { return :not_finite }
       if range.scale == :log and range.low <= 0.0 { return :log_not_positive }
@@ -166,8 +171,8 @@ fn suits<C: Owned + Equal>(condition: Condition<C>, parent: Domain<C>) -> Bool {
   }
 }
 
-// Whether the configuration has exactly the active settings, each within its range, and breaks no
-// limit.
+// Whether the configuration has exactly the active settings, each within its range and on a step,
+// and breaks no limit.
 pub fn Space.allows(self, config: Config<C>) -> Bool {
   claim result == is_valid(self, config)
 
@@ -191,8 +196,8 @@ pub fn Space.broken_limit(self, config: Config<C>) -> Text? {
   @limits[try @limits.find_where(limit => limit.is_broken_by(config))].name
 }
 
-// Names a setting that's unknown, out of range, missing though it's active, or present though it
-// isn't.
+// Names a setting that's unknown, out of range, between steps, missing though it's active, or
+// present though it isn't.
 pub fn Space.misfit(self, config: Config<C>) -> Text? {
   claim (result is none) == is_well_formed(@settings, config)
 

@@ -20,6 +20,22 @@ test "a range or a list of categories has to make sense" {
   expect refusal([Part.integer("a", 1, 2), Part.real("a", 1.0, 2.0)]) == ("a", :repeated_name)
 }
 
+test "a step under 1 is refused, after the name and the range and ahead of the conditions" {
+  step = each(0, -30, Int.min_value())
+  minutes = Part.integer("minutes", 10, 110, step: step)
+  expect refusal([minutes, Part.integer("later", 2, 1)]) == ("minutes", :bad_step)
+  expect refusal([Part.integer("minutes", 1, 2), minutes]) == ("minutes", :repeated_name)
+  expect refusal([Part.integer("minutes", 110, 10, step: step)]) == ("minutes", :no_values)
+  expect refusal([Part.integer("minutes", 0, 110, :log, step: step)])
+    == ("minutes", :log_not_positive)
+
+  orphan = Part.integer("minutes", 10, 110, when: [Condition.between("coats", 1, 2)], step: step)
+  expect refusal([orphan]) == ("minutes", :bad_step)
+
+  bad = BadSetting { name: "minutes", flaw: :bad_step }
+  expect "{bad}" == "the setting minutes has a step under 1"
+}
+
 test "a refusal says which setting is at fault, and how" {
   bad = BadSetting { name: "hours", flaw: :no_values }
   expect "{bad}" == "the setting hours has no values to choose from"

@@ -2,7 +2,7 @@
 // the functions that make or check a configuration.
 
 import ./config { Config, Value }
-import ./domain { Domain }
+import ./domain { Domain, Integers }
 import ./limit { Limit, Term }
 import ./setting { Setting }
 import ./space { Space }
@@ -12,7 +12,7 @@ pub spec fn is_valid<C: Owned + Equal>(space: Space<C>, config: Config<C>) -> Bo
   is_well_formed(space.settings, config) and keeps_limits(space.limits, config)
 }
 
-// Exactly the active settings are present, and each is within its range.
+// Exactly the active settings are present, and each is within its range and on one of its steps.
 pub spec fn is_well_formed<C: Owned + Equal>(settings: [Setting<C>], config: Config<C>) -> Bool {
   has_only(settings, config) and every setting in settings { is_right(setting, config) }
 }
@@ -41,10 +41,15 @@ pub spec fn takes<C: Owned + Equal>(config: Config<C>, name: Str, domain: Domain
 
 pub spec fn is_within<C: Owned + Equal>(value: Value<C>, domain: Domain<C>) -> Bool {
   match value {
-    :integer(number) => domain is :integers(range) and range.low <= number <= range.high
+    :integer(number) =>
+      domain is :integers(range) and range.low <= number <= range.high and is_on_step(number, range)
     :real(number) => domain is :reals(range) and range.low <= number <= range.high
     :category(category) => domain is :categories(categories) and categories.has(category)
   }
+}
+
+pub spec fn is_on_step(number: Int, range: Integers) -> Bool {
+  range.step >= 1 and (number - range.low) % range.step == 0
 }
 
 pub spec fn keeps_limits<C: Owned + Equal>(limits: [Limit<C>], config: Config<C>) -> Bool {

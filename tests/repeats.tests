@@ -180,3 +180,17 @@ test "huge ranges are used up when their limits leave few configurations" {
     expect study.trials.all(trial => space.allows(trial.config))
   }
 }
+
+test "steps are used up before any repeat, even at the ends of the integers" {
+  (least, most) = (Int.min_value(), Int.max_value())
+  (setting, count) = each(
+    (Setting<Int>.integer("n", 1, 1000, :log, step: 10), 100),
+    (Setting<Int>.integer("n", most - 100, most, step: 30), 4),
+    (Setting<Int>.integer("n", least, most, step: most), 3),
+  )
+
+  var study = Tuner.new(Space.new([setting]), :minimize), rng = random.new(each(0..10))
+  expect_no_repeats(edit study, count, :score, edit rng)
+  _ = study.ask(edit rng)
+  expect study.trials.all(trial => study.space.allows(trial.config))
+}

@@ -1,0 +1,62 @@
+// Integer settings that go up in steps.
+
+import random
+import tuner { BadConfig, Config, Setting, Space, Tuner, Value }
+
+// The first suggestion from each of 2,000 seeds.
+fn first_suggestions(setting: Setting<Text>) -> List<Int> {
+  space = Space.new([setting])
+  List.filled_by(2000, seed => {
+    var study = Tuner.new(space, :minimize), rng = random.new(seed)
+    study.ask(edit rng).config.integer(setting.name)
+  })
+}
+
+test "the opening favors no step on a linear scale, not even the ends" {
+  (low, high, step, values) = each((10, 110, 30, [10, 40, 70, 100]), (-7, 8, 5, [-7, -2, 3, 8]))
+  firsts = first_suggestions(Setting.integer("minutes", low, high, step: step))
+  expect firsts.all(first => values.has(first))
+  for value in values { expect 420 <= firsts.count(first => first == value) <= 580 }
+}
+
+test "the opening favors the lower steps on a log scale" {
+  firsts = first_suggestions(Setting.integer("width", 16, 1024, :log, step: 16))
+  expect firsts.all(width => 16 <= width <= 1024 and width % 16 == 0)
+  expect 900 <= firsts.count(width => width <= 128) <= 1300
+  expect Set.of(firsts).size == 64
+}
+
+test "a step that's wider than the range leaves only the low end" {
+  minutes = Setting<Text>.integer("minutes", 10, 110, each(:linear, :log), step: 500)
+  expect first_suggestions(minutes).all(first => first == 10)
+}
+
+fn lasting(minutes: Int) -> Config<Text> {
+  Config { values: Map.of_pairs([("minutes", Value<Text>.integer(minutes))]) }
+}
+
+test "adding a value between two steps is refused, as one out of range is" {
+  var study = Tuner.new(Space<Text>.new([Setting.integer("minutes", 10, 110, step: 30)]), :minimize)
+  for minutes in [10, 100] { expect study.add(lasting(minutes)) succeeds }
+  for minutes in [30, 110, 130, -20, Int.min_value(), Int.max_value()] {
+    expect study.add(lasting(minutes)) fails BadConfig { name: "minutes", fault: :setting }
+  }
+
+  expect study.trials.map(trial => trial.config) == [lasting(10), lasting(100)]
+}
+
+fn train(layers: Setting<Text>, seed: Int) -> List<Config<Text>> {
+  space = Space<Text>.new([layers, Setting.real("rate", 0.00001, 1.0, :log)])
+  var study = Tuner.new(space, :minimize), rng = random.new(seed)
+  List.filled_by(60, _ => {
+    trial = study.ask(edit rng)
+    study.tell(trial, trial.config.real("rate") + 1.0 / F64(trial.config.integer("layers")))
+    trial.config
+  })
+}
+
+test "a step of 1 gives the same suggestions as no step" {
+  seed = each(0..20)
+  expect train(Setting.integer("layers", 1, 8, step: 1), seed)
+    == train(Setting.integer("layers", 1, 8), seed)
+}
