@@ -79,7 +79,7 @@ fn has_value_for<C: Owned + Equal>(parent: Setting<C>, conditions: [read Conditi
         high = min(high, wanted.high)
       }
 
-      low <= high
+      range.has_any(low, high)
     }
     :reals(_) => false
   }

@@ -5,7 +5,7 @@ import ./config { Value }
 import ./domain { Domain }
 import ./limit { Limit, Term }
 import ./setting { Condition, Setting }
-import ./validity { is_too_high, is_within }
+import ./validity { is_on_step, is_too_high, is_within }
 
 pub spec fn is_good<C: Owned + Equal>(settings: [Setting<C>]) -> Bool {
   every at in 0..settings.size { is_good_at(settings, at) }
@@ -51,15 +51,15 @@ pub spec fn is_searchable<C: Owned + Equal>(domain: Domain<C>) -> Bool {
   }
 }
 
-// A range of integers has to overlap the parent's. A list of categories can't be empty, and the
-// parent has to have them all.
+// A range of integers has to include one of the parent's values. A list of categories can't be
+// empty, and the parent has to have them all.
 pub spec fn can_take<C: Owned + Equal>(parent: Domain<C>, wanted: Domain<C>) -> Bool {
   match parent {
-    :integers(range) => wanted is :integers(part)
-      and range.low <= range.high
-      and part.low <= part.high
-      and part.low <= range.high
-      and range.low <= part.high
+    :integers(range) => wanted is :integers(part) and any number: Int {
+      part.low <= number <= part.high
+        and range.low <= number <= range.high
+        and is_on_step(number, range)
+    }
     :reals(_) => false
     :categories(categories) => wanted is :categories(part)
       and part.size >= 1

@@ -157,13 +157,13 @@ fn domain_flaw<C: Owned + Equal>(domain: Domain<C>) -> Flaw? {
 }
 
 // A condition that can't hold is a slip that would leave its setting untuned without a word. A
-// range only has to overlap the parent's, so that "2 or more" can be written with any upper end.
+// range only has to include one of the parent's values, so that "2 or more" can be written with any
+// upper end.
 fn suits<C: Owned + Equal>(condition: Condition<C>, parent: Domain<C>) -> Bool {
   claim result == can_take(parent, condition.values)
 
   match condition.values {
-    :integers(wanted) =>
-      parent is :integers(range) and max(wanted.low, range.low) <= min(wanted.high, range.high)
+    :integers(wanted) => parent is :integers(range) and range.has_any(wanted.low, wanted.high)
     :categories(wanted) => parent is :categories(categories)
       and not wanted.is_empty()
       and wanted.all(category => categories.has(category))

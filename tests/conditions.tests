@@ -1,7 +1,7 @@
 // Conditions that can't all hold, and so would leave a setting untuned.
 
 import random
-import tuner { BadSetting, Condition, Config, Setting, Space, Tuner }
+import tuner { BadLimit, BadSetting, Condition, Config, Limit, Setting, Space, Tuner }
 import ./small { any_settings, configs_of }
 
 type Optimizer = sgd | rms | adam
@@ -58,6 +58,36 @@ test "a setting's ranges on one integer have to share a value" {
   configs = suggestions(after_warmup("dropout", [shallow, Condition.between("layers", 3, 8)]))
   expect configs.any(config => config.has("dropout"))
   expect configs.all(config => config.has("dropout") == (config.integer("layers") == 3))
+}
+
+// The minutes are 10, 40, 70 or 100.
+fn timer() -> Setting<Optimizer> { Setting.integer("minutes", 10, 110, step: 30) }
+
+fn during(ranges: [(Int, Int)]) -> List<Condition<Optimizer>> {
+  ranges.map(((low, high)) => Condition.between("minutes", low, high))
+}
+
+fn with_rest(ranges: [(Int, Int)]) -> Space<Optimizer> {
+  Space.new([timer(), Setting.real("rest", 0.0, 1.0, when: during(ranges))])
+}
+
+test "a condition has to include one of its parent's steps" {
+  missed = each((11, 39), (101, 110), (-20, 9))
+  expect with_rest([missed]) fails BadSetting { name: "rest", flaw: :bad_condition }
+  expect with_rest([(10, 39), (11, 40)]) fails BadSetting { name: "rest", flaw: :never_active }
+
+  configs = suggestions(with_rest([(0, 45), (35, 99)]))
+  expect configs.any(config => config.has("rest"))
+  expect configs.all(config => config.has("rest") == (config.integer("minutes") == 40))
+}
+
+test "so does a limit's condition" {
+  when = each(during([(11, 39)]), during([(10, 39), (11, 40)]))
+  limit = Limit.at_most("short", [("rest", 1.0)], 0.5, when)
+  expect Space.with_limits(with_rest([]).settings, [limit]) fails BadLimit {
+    name: "short",
+    flaw: :bad_condition,
+  }
 }
 
 test "the setting that's refused is the first that no configuration has" (seed: u32) {

@@ -1,7 +1,7 @@
 // Random spaces with no real setting, that are small enough to list in full.
 
 import random { Rng }
-import tuner { Condition, Config, Limit, Scale, Setting, Value }
+import tuner { Condition, Config, Integers, Limit, Scale, Setting, Value }
 
 // Each condition makes sense by itself, but they often clash. Categories are numbers too.
 pub fn any_settings(count: Size, edit rng: Rng) -> List<Setting<Int>> {
@@ -17,7 +17,9 @@ pub fn any_settings(count: Size, edit rng: Rng) -> List<Setting<Int>> {
       if rng.chance(0.5) {
         Setting.category("s{at}", rng.sample([1, 2, 3], size), when)
       } else {
-        Setting.integer("s{at}", low, low + size - 1, Scale.all[rng.below(2)], when)
+        step = if rng.chance(0.5) { 1 } else { 2 + rng.below(2) }
+        high = low + (size - 1) * step + rng.below(step)
+        Setting.integer("s{at}", low, high, Scale.all[rng.below(2)], when, step)
       }
     )
   }
@@ -53,18 +55,32 @@ fn any_condition(parent: Setting<Int>, edit rng: Rng) -> Condition<Int> {
     :categories(listed) =>
       Condition.one_of(parent.name, rng.sample(listed, 1 + rng.below(listed.size)))
     :integers(range) => {
-      inside = range.low + rng.below(range.high - range.low + 1)
-      Condition.between(parent.name, inside - rng.below(2), inside + rng.below(2))
+      numbers = numbers_of(range)
+      inside = numbers[rng.below(numbers.size)]
+      Condition.between(
+        parent.name,
+        inside - rng.below(range.step + 1),
+        inside + rng.below(range.step + 1),
+      )
     }
     :reals(_) => panic("a small space has no real setting")
   }
 }
 
+fn numbers_of(range: Integers) -> List<Int> {
+  var numbers = List<Int>(), number = range.low
+  while number <= range.high {
+    numbers.push(number)
+    number += range.step
+  }
+
+  numbers
+}
+
 fn values_of(setting: Setting<Int>) -> List<Value<Int>> {
   match setting.domain {
     :categories(listed) => listed.map(category => Value<Int>.category(category))
-    :integers(range) =>
-      List.filled_by(range.high - range.low + 1, step => Value<Int>.integer(range.low + step))
+    :integers(range) => numbers_of(range).map(number => Value<Int>.integer(number))
     :reals(_) => panic("a small space has no real setting")
   }
 }
