@@ -79,8 +79,13 @@ fn pull_back(edit parts: List<Part>, drawn: Usage, edit rng: Rng) -> Usage {
   for edit part in parts {
     shrunk = part.rise / max(drawn.fullest(part.bounds), 1.0)
 
-    // Always rounding down would send every small integer to its low end.
-    wanted = if part.span is :integers(_) { shrunk + rng.float() } else { shrunk }
+    // Always rounding down would send every integer with few steps to its low end.
+    wanted = if part.span is :integers(range) {
+      shrunk + rng.float() * F64(range.step)
+    } else {
+      shrunk
+    }
+
     part.place(part.span.cell_at(min(wanted, usage.room_for(part.bounds))).center, edit usage)
   }
 

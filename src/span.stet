@@ -52,6 +52,7 @@ pub fn Span.draw_under(self, rise: F64, edit rng: Rng) -> Position {
   kept_within(rng.float() * (last.center + last.width / 2.0), 0.0, 1.0)
 }
 
+// This may be between two steps, and is then in the lower one's cell.
 fn highest_integer(range: Integers, rise: F64) -> Int {
   Int(min(i128(range.low) + i128(rise.to_int_clamped(0)), i128(range.high)))
 }

@@ -35,6 +35,16 @@ test "the tightest limit ends an axis, and rounding doesn't cost it an integer" 
   expect point.config_at(space, [1.0]).integer("n") == 3
 }
 
+test "an axis ends at the last step that a limit allows" {
+  (maximum, hottest) = each((90.0, 900), (92.4, 900), (117.5, 1175), (119.9, 1175), (999.0, 1500))
+  space = Space<Choice>.with_limits(
+    [Setting.integer("celsius", 900, 1510, each(Scale.all), step: 25)],
+    [Limit.at_most("power", [("celsius", 0.1)], maximum)],
+  )
+
+  expect point.config_at(space, [1.0]).integer("celsius") == hottest
+}
+
 fn squeezes(space: Space<Choice>) -> List<F64> {
   config = point.config_at(space, space.settings.map(_ => Position(0.0)))
   point.point_of(space, config).filter_map(cell => cell?.squeeze)

@@ -1,7 +1,7 @@
 // Integer settings that go up in steps.
 
 import random
-import tuner { BadConfig, Config, Setting, Space, Tuner, Value }
+import tuner { BadConfig, Config, Limit, Setting, Space, Tuner, Value }
 
 // The first suggestion from each of 2,000 seeds.
 fn first_suggestions(setting: Setting<Text>) -> List<Int> {
@@ -59,4 +59,25 @@ test "a step of 1 gives the same suggestions as no step" {
   seed = each(0..20)
   expect train(Setting.integer("layers", 1, 8, step: 1), seed)
     == train(Setting.integer("layers", 1, 8), seed)
+}
+
+// Searches five additives of up to 4 scoops each, with 9 scoops between them, for a target that's
+// past that limit. Returns the scoops in each trial.
+fn scoops_tried(low: Int, scoop: Int, seed: Int) -> List<List<Int>> {
+  names: List<Text> = ["a", "b", "c", "d", "e"]
+  settings = names.map(name => Setting<Text>.integer(name, low, low + 5 * scoop - 1, step: scoop))
+  batch = Limit<Text>.at_most("batch", names.map(name => (name, 1.0)), F64(5 * low + 9 * scoop))
+  var study = Tuner.new(Space.with_limits(settings, [batch]), :minimize), rng = random.new(seed)
+  List.filled_by(40, _ => {
+    trial = study.ask(edit rng)
+    scoops = names.map(name => (trial.config.integer(name) - low) / scoop)
+    study.tell(trial, F64(scoops.sum(count => (count - 3).pow(2))))
+    scoops
+  })
+}
+
+test "against a limit, steps are searched just as their counts would be" {
+  (low, scoop) = each((0, 25), (7, 30))
+  seed = each(0..10)
+  expect scoops_tried(low, scoop, seed) == scoops_tried(0, 1, seed)
 }
