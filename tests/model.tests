@@ -195,7 +195,12 @@ test "each suggestion is the one that the README's rules choose" (
   candidates: Candidates,
 ) {
   small = Space<Choice>.new([Setting.integer("layers", 1, 4), Setting.category("a", [:sgd, :adam])])
-  for space in [training(), cube(1), small] {
+  stepped = Space<Choice>.new([
+    Setting.integer("period", 10, 110, step: 30),
+    Setting.integer("width", 16, 1024, :log, step: 16),
+  ])
+
+  for space in [training(), cube(1), small, stepped] {
     var study = Tuner.new(space, goal, Options { opening_trials, candidates })
     var rng = random.new(seed)
     for _ in 0..32 {

@@ -1,7 +1,8 @@
 // Integer settings that go up in steps.
 
-import random
-import tuner { BadConfig, Config, Limit, Setting, Space, Tuner, Value }
+import json { Json }
+import random { Rng }
+import tuner { BadConfig, Config, Limit, Setting, Space, Trial, Tuner, Value }
 
 // The first suggestion from each of 2,000 seeds.
 fn first_suggestions(setting: Setting<Text>) -> List<Int> {
@@ -80,4 +81,54 @@ test "against a limit, steps are searched just as their counts would be" {
   (low, scoop) = each((0, 25), (7, 30))
   seed = each(0..10)
   expect scoops_tried(low, scoop, seed) == scoops_tried(0, 1, seed)
+}
+
+fn kiln() -> Space<Text> {
+  Space.new([
+    Setting.integer("celsius", 900, 1500, step: 25),
+    Setting.integer("minutes", 30, 240, step: 30),
+    Setting.integer("binder", 5, 50, step: 5),
+  ])
+}
+
+fn flaws(config: Config<Text>) -> F64 {
+  (F64(config.integer("celsius") - 1275) / 250.0).powi(2)
+    + (F64(config.integer("minutes") - 120) / 200.0).powi(2)
+    + (F64(config.integer("binder") - 20) / 40.0).powi(2)
+}
+
+fn sixty_firings(edit rng: Rng) -> Tuner<Text> {
+  var study = Tuner.new(kiln(), :minimize)
+  for _ in 0..60 {
+    trial = study.ask(edit rng)
+    study.tell(trial, flaws(trial.config))
+  }
+
+  study
+}
+
+test "the search closes in on the best steps, and repeats no firing" {
+  set_time_limit(120s)
+  var found = 0
+  for seed in 0..100 {
+    var rng = random.new(seed)
+    study = sixty_firings(edit rng)
+    expect Set.of(study.trials.map(trial => trial.config.summary())).size == 60
+    if study.best()?.config.summary() == "celsius=1275 minutes=120 binder=20" { found += 1 }
+  }
+
+  expect found >= 90
+}
+
+data Saved { trials: List<Trial<Text>>, rng: Rng }
+
+Saved is Json
+
+test "a study with steps resumes from its saved history" {
+  var rng = random.new(each(0..10)), study = sixty_firings(edit rng)
+  var saved = json.decode<Saved>(json.encode(Saved { trials: study.trials, rng }))
+  var resumed = Tuner.new(kiln(), :minimize)
+  for trial in saved.trials { resumed.tell(resumed.add(trial.config), flaws(trial.config)) }
+
+  expect resumed.ask(edit saved.rng) == study.ask(edit rng)
 }
