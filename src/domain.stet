@@ -50,7 +50,9 @@ internal fn Integers.round_down(self, number: Int) -> Int {
 internal fn Integers.steps_to(self, number: Int) -> i128 {
   require @step >= 1
 
-  (i128(number) - i128(@low)) / i128(@step)
+  // Dividing by 1 would measurably slow a search that has no steps.
+  rise = i128(number) - i128(@low)
+  if @step > 1 { rise / i128(@step) } else { rise }
 }
 
 internal fn Integers.after_steps(self, steps: i128) -> Int { Int(i128(@low) + steps * i128(@step)) }
