@@ -85,6 +85,20 @@ pub fn reads_within_range(
   low <= study.ask(edit own_rng).config.real("x") <= high
 }
 
+// Whatever else is in the description, and whatever has been tried, a dial that moves 25 degrees at
+// a time can be set to what's suggested.
+pub fn can_set_the_dial(take study: Tuner<Additive>, high: Int, scale: Scale, rng: Rng) -> Bool {
+  proved require any setting in study.space.settings {
+    identical(setting, Setting<Additive>.integer("celsius", 900, high, scale, step: 25))
+  }
+
+  claim succeeds and result
+
+  var own_study = study, own_rng = copy rng
+  celsius = own_study.ask(edit own_rng).config.integer("celsius")
+  900 <= celsius <= high and celsius % 25 == 0
+}
+
 // Whatever else is in the description, the kiln is never set hotter than the user allowed, give or
 // take a billionth of a degree or two.
 pub fn never_overheats(

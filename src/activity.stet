@@ -70,7 +70,8 @@ fn has_value_for<C: Owned + Equal>(parent: Setting<C>, conditions: [read Conditi
       var low = range.low, high = range.high
       for at, condition in conditions {
         invariant every number: Int {
-          (low <= number <= high) == serves(:integer(number), parent, conditions[..at])
+          (low <= number <= high and is_on_step(number, range))
+            == serves(:integer(number), parent, conditions[..at])
         }
 
         if condition.parent != parent.name { continue }

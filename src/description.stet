@@ -56,9 +56,7 @@ pub spec fn is_searchable<C: Owned + Equal>(domain: Domain<C>) -> Bool {
 pub spec fn can_take<C: Owned + Equal>(parent: Domain<C>, wanted: Domain<C>) -> Bool {
   match parent {
     :integers(range) => wanted is :integers(part) and any number: Int {
-      part.low <= number <= part.high
-        and range.low <= number <= range.high
-        and is_on_step(number, range)
+      part.low <= number <= part.high and is_on_step(number, range)
     }
     :reals(_) => false
     :categories(categories) => wanted is :categories(part)

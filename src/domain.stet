@@ -1,6 +1,7 @@
 // The values that one setting can take.
 
 import ./config { Value }
+import ./validity { is_on_step }
 
 // On a log scale, equal ratios count as equal distances, so 1 to 10 is searched as much as 10
 // to 100.
@@ -35,13 +36,20 @@ internal fn Integers.is_empty(self) -> Bool { @low > @high or @step < 1 }
 
 // Whether any of the values is from `from` to `to`, including both.
 internal fn Integers.has_any(self, from: Int, to: Int) -> Bool {
+  claim result == any number: Int { from <= number <= to and is_on_step(number, self) }
+
   top = min(to, @high)
   @step >= 1 and @low <= top and from <= @round_down(top)
 }
 
 // Returns the nearest step that's at or below the number.
 internal fn Integers.round_down(self, number: Int) -> Int {
-  require @step >= 1 and @low <= number
+  require @step >= 1 and @low <= number <= @high
+
+  claim result <= number and is_on_step(result, self)
+  claim every other: Int {
+    if other <= number and is_on_step(other, self) { other <= result }
+  }
 
   @after_steps(@steps_to(number))
 }
@@ -55,4 +63,8 @@ internal fn Integers.steps_to(self, number: Int) -> i128 {
   if @step > 1 { rise / i128(@step) } else { rise }
 }
 
-internal fn Integers.after_steps(self, steps: i128) -> Int { Int(i128(@low) + steps * i128(@step)) }
+internal fn Integers.after_steps(self, steps: i128) -> Int {
+  require @step >= 1 and 0 <= steps <= @steps_to(@high)
+
+  Int(i128(@low) + steps * i128(@step))
+}

@@ -149,6 +149,7 @@ fn next_after<C: Owned + Copy + Equal>(space: Space<C>, config: Config<C>) -> Co
 
     at = if wheel < count { wheel } else { wheel - count }
     if wheels[at] != wheel { continue }
+    proof digits_are_a_stride_apart(space, config, at)
     next = turn(space, wheels, config, at) else continue
     if space.broken_limit(next) is none {
       prove every other: Config<C> {
@@ -187,7 +188,7 @@ fn turn<C: Owned + Copy + Equal>(
   claim match result {
     some(next) => is_well_formed(space.settings, next) and is_turned(space, config, next, at)
     none => if digit_at(space, config, at) is some(held) {
-      held >= highest(space.settings[at].domain)
+      held + stride(space.settings[at].domain) > highest(space.settings[at].domain)
     }
   }
 

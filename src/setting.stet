@@ -12,6 +12,7 @@ pub type Setting<C: Owned> {
 
 // Holds when the setting named `parent` is active and its value is among `values`.
 pub type Condition<C: Owned> { pub readonly parent: Text, pub readonly values: Domain<C> }
+  claim if @values is :integers(range) { range.step == 1 }
 
 // A whole number from `low` to `high`, going up by `step`. That includes `high` if a step lands on
 // it. The step comes last, since callers may pass the others by position.

@@ -10,7 +10,7 @@ import ./description {
 import ./domain { Domain }
 import ./limit { Limit, Term }
 import ./setting { Condition, Setting }
-import ./validity { breaks, is_valid, is_well_formed, is_within, keeps_limits }
+import ./validity { breaks, is_on_step, is_valid, is_well_formed, is_within, keeps_limits }
 
 pub type Space<C: Owned + Equal> {
   pub readonly settings: List<Setting<C>>,

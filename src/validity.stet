@@ -41,15 +41,14 @@ pub spec fn takes<C: Owned + Equal>(config: Config<C>, name: Str, domain: Domain
 
 pub spec fn is_within<C: Owned + Equal>(value: Value<C>, domain: Domain<C>) -> Bool {
   match value {
-    :integer(number) =>
-      domain is :integers(range) and range.low <= number <= range.high and is_on_step(number, range)
+    :integer(number) => domain is :integers(range) and is_on_step(number, range)
     :real(number) => domain is :reals(range) and range.low <= number <= range.high
     :category(category) => domain is :categories(categories) and categories.has(category)
   }
 }
 
 pub spec fn is_on_step(number: Int, range: Integers) -> Bool {
-  range.step >= 1 and (number - range.low) % range.step == 0
+  range.low <= number <= range.high and range.step >= 1 and (number - range.low) % range.step == 0
 }
 
 pub spec fn keeps_limits<C: Owned + Equal>(limits: [Limit<C>], config: Config<C>) -> Bool {

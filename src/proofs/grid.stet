@@ -19,6 +19,11 @@ spec fn highest<C: Owned>(domain: Domain<C>) -> Int {
   }
 }
 
+// How far it is from one digit to the next.
+spec fn stride<C: Owned>(domain: Domain<C>) -> Int {
+  if domain is :integers(range) { range.step } else { 1 }
+}
+
 spec fn wheel_of<C: Owned + Equal>(space: Space<C>, at: Int) -> Int {
   if 0 <= at < space.settings.size and space.is_limited(space.settings[at].name) {
     space.settings.size + at
@@ -180,7 +185,20 @@ proof fn start_is_kept<C: Owned + Equal>(space: Space<C>, a: Config<C>, b: Confi
   }
 }
 
-// One setting's digit has gone up by one, and the later wheels have started again.
+proof fn digits_are_a_stride_apart<C: Owned + Equal>(space: Space<C>, a: Config<C>, at: Int) {
+  require 0 <= at < space.settings.size, is_well_formed(space.settings, a)
+
+  claim every b: Config<C> {
+    if is_well_formed(space.settings, b)
+        and digit_at(space, a, at) is some(x)
+        and digit_at(space, b, at) is some(y)
+        and x < y {
+      x + stride(space.settings[at].domain) <= y
+    }
+  }
+}
+
+// One setting's digit has gone up to the next, and the later wheels have started again.
 spec fn is_turned<C: Owned + Equal>(
   space: Space<C>,
   a: Config<C>,
@@ -189,7 +207,9 @@ spec fn is_turned<C: Owned + Equal>(
 ) -> Bool {
   0 <= at < space.settings.size
     and agree(space, a, next, wheel_of(space, at))
-    and (digit_at(space, a, at) is some(x) and digit_at(space, next, at) is some(y) and y == x + 1)
+    and (digit_at(space, a, at) is some(x)
+      and digit_at(space, next, at) is some(y)
+      and y == x + stride(space.settings[at].domain))
     and is_lowest_from(space, next, wheel_of(space, at) + 1)
 }
 
@@ -203,11 +223,14 @@ proof fn is_next<C: Owned + Equal>(
   require has_no_reals(space.settings),
     is_well_formed(space.settings, next),
     is_well_formed(space.settings, other)
-  require is_turned(space, a, next, turned), precedes(space, a, other)
+  require is_well_formed(space.settings, a),
+    is_turned(space, a, next, turned),
+    precedes(space, a, other)
   require not agree(space, a, other, wheel_of(space, turned) + 1)
 
   claim is_at_most(space, next, other)
 
+  digits_are_a_stride_apart(space, a, turned)
   if agree(space, next, other, wheel_of(space, turned) + 1) {
     lowest_comes_first(space, next, other, wheel_of(space, turned) + 1)
   }
@@ -222,10 +245,13 @@ proof fn next_keeps_limits<C: Owned + Equal>(
   turned: Int,
 ) {
   require has_no_reals(space.settings), is_well_formed(space.settings, next), is_valid(space, other)
-  require is_turned(space, a, next, turned), rises_at(space, a, other, turned)
+  require is_well_formed(space.settings, a),
+    is_turned(space, a, next, turned),
+    rises_at(space, a, other, turned)
 
   claim keeps_limits(space.limits, next)
 
+  digits_are_a_stride_apart(space, a, turned)
   if wheel_of(space, turned) < space.settings.size {
     low_ends_keep_limits(space, next)
   } else {
