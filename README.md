@@ -89,11 +89,48 @@ the remainder can come out a hair under 0.
 An inactive setting counts as 0. A limited setting can't reach below 0 or be named by a condition, and a
 limit has to have room for the low ends of all its settings. NOTES.md lists the seven reasons for a refusal.
 
+## Steps
+
+An integer setting can go up in steps. Its values are the low end, the low end plus one step, and so on,
+as far as they stay in its range. You read and write them as they are, such as 1275, and `add` refuses one
+that's between two steps.
+
+```stet
+import random
+import lab/tuner { Setting, Space, Tuner }
+
+fn main() {
+  space = Space<Text>.new([
+    Setting.integer("celsius", 900, 1500, step: 25),
+    Setting.integer("minutes", 10, 110, step: 30),  // That's 10, 40, 70 or 100.
+    Setting.integer("binder", 5, 50, step: 5),  // In tenths of a gram.
+  ])
+
+  var study = Tuner.new(space, :minimize), rng = random.new(42)
+  for _ in 0..60 {
+    trial = study.ask(edit rng)
+    (celsius, minutes) = (trial.config.integer("celsius"), trial.config.integer("minutes"))
+    grams = F64(trial.config.integer("binder")) / 10.0
+
+    // Stands in for your experiment.
+    flaws = (F64(celsius - 1275) / 250.0).powi(2) + (F64(minutes - 70) / 100.0).powi(2)
+    study.tell(trial, flaws + ((grams - 2.5) / 4.0).powi(2))
+  }
+
+  if study.best() is some(best) { Console.print(best.config.summary()) }
+}
+```
+
+A step is a whole number, and real settings have none. **For a step such as half a gram, count in smaller
+units,** like the binder here. The values are the same on a `:log` scale, which favors the lower ones. A
+condition on a setting with a step has to include at least one of its values.
+
 ## Calls
 
 | Call | What it does |
 |-|-|
 | `Setting.integer`, `Setting.real` | A range that includes both ends, on a `:linear` or a `:log` scale. |
+| `step: 25` | Makes a `Setting.integer` go up in steps from its low end, so it may miss the high end. A step under 1 is refused as `:bad_step`. |
 | `Setting.category` | One of a list of your own values. With no such setting, use `Space<Text>`. |
 | `when: [Condition.one_of(…), Condition.between(…)]` | Makes a setting active only while all of these hold. Each names an earlier categorical or integer setting, which has to be active itself. For "or", list several categories in one `one_of`. |
 | `Space.new(settings)` | Checks the description, and fails with the first setting that's at fault. One whose conditions clash, with each other or with those of the settings that it depends on, is refused as `:never_active`. |
@@ -118,6 +155,8 @@ configuration, wherever your copy came from. The status in your copy is ignored.
 
 ## How it chooses
 
+- **Integers.** Each value covers a stretch of its scale that's one step wide, and starts half a step below
+  it. A log scale can't reach 0, so there each starts half the low end below its value, if that's less.
 - **Opening.** `opening_trials` is how many scores it takes before their values steer the search. Failed
   trials don't count toward it, but they're avoided from the start. The opening's suggestions are random,
   weighted by the fourth power of the share of nearby finished trials that have a score, with the prior
@@ -137,7 +176,7 @@ configuration, wherever your copy came from. The status in your copy is ignored.
   before it looks good, can still be missed. One that always fails still gets its share.
 - **Bandwidths.** With a range scaled to 1, and n of a group's trials having the setting, the bandwidth
   is their standard deviation times n^-0.2. It's at least s × 0.5 / (n + 1), s × 0.01, and half an
-  integer step, where s is those trials' average squeeze, which is 1 without limits. A kernel over k
+  integer's step, where s is those trials' average squeeze, which is 1 without limits. A kernel over k
   categories is uniform with probability k / (k + n).
 - **Limits.** A candidate's branch is drawn first and never changed, so tight limits don't starve one.
   - On each branch, a limited setting's range is cut to what it can reach with the others at their low
@@ -170,12 +209,14 @@ suggestion took 0.1 s.
 - No call panics or loops forever, short of running out of memory. A huge `candidates` can do that.
 - `Space.new` accepts exactly the descriptions that NOTES.md allows, keeps them as you wrote them, and
   otherwise names the first setting at fault. So a space's ranges are non-empty, finite, and positive on
-  a log scale. Here a setting "can be active" if those that it depends on have values that make it so.
+  a log scale, and its steps are at least 1. Here a setting "can be active" if those that it depends on
+  have values that make it so.
 - `Space.with_limits` refuses a setting just when `Space.new` would. Otherwise it accepts exactly the
   limits that NOTES.md allows, keeps them as you wrote them, or names the first one at fault.
 - Every suggestion, and every trial in the history, has exactly the active settings, each within its
-  range, and breaks no limit, with totals in floating point. `add` accepts exactly the configurations
-  that do. It blames a limit just when the settings are right, and then names the first broken one.
+  range and on one of its steps, and breaks no limit, with totals in floating point. `add` accepts exactly
+  the configurations that do. It blames a limit just when the settings are right, and then names the first
+  broken one.
 - Reading a value gives the one that's held, and fails only if it's absent or of another kind.
 - In a space with no real setting, `ask` only repeats a configuration once every one that keeps the limits
   has a pending, scored or failed trial.
@@ -212,6 +253,8 @@ That `candidates` is at least 1 is checked where you make the `Options`, and 0 i
   tests/spread.tests compares the opening with an even spread, and test/mixtures.stet checks the median
   result on eight mixtures of up to 30 settings, with the best inside the limit, on it and past it.
   test/large.stet times finding the last untried configuration.
+- **How well it searches in steps.** tests/steps.tests checks the opening on both scales, that the search
+  closes in on the best steps, and that against a limit it treats steps just as it would their counts.
 - **That the arithmetic makes sense.** The prover can't follow `ln` or `exp`. A NaN would give the low end
   of a range, and unusable weights a random draw, so the suggestion would be valid but poor. Tests on
   generated and extreme inputs find neither.
@@ -219,7 +262,8 @@ That `candidates` is at least 1 is checked where you make the `Options`, and 0 i
   to the settings that it depends on. Tests compare `Space.new` with a list of every configuration, for
   random small spaces, and check that accepted limits leave each setting one.
 - Which reason a refusal gives, which setting `add` or `Space.with_limits` names, the default options,
-  `summary`, resuming from a saved history, and that a space with no limits is searched as it was before.
+  `summary`, resuming from a saved history, and that a space with no limits or no steps is searched as it
+  was before those.
 
 Seeds repeat exactly with one release of Stet, but another may round the last digits of its math
 differently, and so suggest something else.

@@ -32,3 +32,7 @@ out/main | grep '^clay=.* atmosphere=argon celsius='
 
 example 2 | sed 's/^type Atmosphere = air | argon/& | mix(F64)/' > src/main.stet
 stet release
+
+example 3 > src/main.stet
+stet release
+out/main | grep -x 'celsius=1275 minutes=70 binder=25'
