@@ -49,6 +49,22 @@ fn run_full_grid() {
   Console.print("the last of 10,000 configurations: {Clock.monotonic() - start}")
 }
 
+// The steps are so wide that a walk through the numbers between them would never end.
+fn run_full_stepped_grid() {
+  step = Int.max_value() / 99
+  settings =
+    List.filled_by(2, at => Setting<Int>.integer("n{at}", 1, Int.max_value(), :log, step: step))
+  var study = Tuner.new(Space.new(settings), :minimize), rng = random.new(1)
+  for id in 0..9999 {
+    study.tell(study.add(pair(1 + id / 100 * step, 1 + id % 100 * step)), rng.float())
+  }
+
+  last = 1 + 99 * step
+  start = Clock.monotonic()
+  if study.ask(edit rng).config != pair(last, last) { panic("the last configuration is suggested") }
+  Console.print("the last of 10,000 in the widest steps: {Clock.monotonic() - start}")
+}
+
 // Each setting has a condition on the one before it, and on the first.
 fn run_long_chain() {
   var chain = List<Setting<Int>>(), when = List<Condition<Int>>()
@@ -136,6 +152,7 @@ fn main() {
 
   run_huge_grid()
   run_full_grid()
+  run_full_stepped_grid()
   run_long_chain()
   run_few_left()
   run_full_limited_grid()
