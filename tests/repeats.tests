@@ -101,7 +101,12 @@ fn is_accepted(settings: List<Setting<Int>>) -> Bool {
 test "whatever the space and its history, the untried configurations come first" (seed: u32) {
   set_time_limit(120s)
   var rng = random.new(seed), settings = any_settings(9, edit rng)
-  while not is_accepted(settings) { settings = any_settings(9, edit rng) }
+
+  // The time goes up with the square of the size, and a rare seed gives thousands of
+  // configurations.
+  while not is_accepted(settings) or configs_of(settings).size > 1000 {
+    settings = any_settings(9, edit rng)
+  }
 
   expect_untried_first(Space.new(settings), configs_of(settings), edit rng)
 }
