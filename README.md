@@ -206,39 +206,40 @@ suggestion took 0.1 s.
 
 ## What's proved
 
-- No call panics or loops forever, short of running out of memory. A huge `candidates` can do that.
+- No call panics or loops forever, unless memory runs out, as it can with a huge `candidates`.
 - `Space.new` accepts exactly the descriptions that NOTES.md allows, keeps them as you wrote them, and
   otherwise names the first setting at fault. So a space's ranges are non-empty, finite, and positive on
-  a log scale, and its steps are at least 1. Here a setting "can be active" if those that it depends on
-  have values that make it so.
+  a log scale, and its steps are at least 1. Each setting's conditions can be met by some values of the
+  settings that it depends on.
 - `Space.with_limits` refuses a setting just when `Space.new` would. Otherwise it accepts exactly the
   limits that NOTES.md allows, keeps them as you wrote them, or names the first one at fault.
 - Every suggestion, and every trial in the history, has exactly the active settings, each within its
-  range and on one of its steps, and breaks no limit, with totals in floating point. `add` accepts exactly
-  the configurations that do. It blames a limit just when the settings are right, and then names the first
-  broken one.
+  range and on one of its steps, and breaks no limit. A total is added up in floating point, and may pass
+  its maximum by a trillionth of it, even for integers: that's 10 over a maximum of 10^13.
+- `add` accepts every such configuration, and no other. It blames a limit just when the settings are
+  right, and then names the first broken one.
 - Reading a value gives the one that's held, and fails only if it's absent or of another kind.
 - In a space with no real setting, `ask` only repeats a configuration once every one that keeps the limits
-  has a pending, scored or failed trial.
+  has a pending, scored or failed trial. Any real setting ends this guarantee, even one with a single value.
 - A tuner keeps the space, goal and options that it was given.
 - The same space, goal, options, history and random generator give the same suggestion. `ask` reads
   no clock and no other source of chance.
 - A report is accepted exactly when the tuner has a pending trial with its id and an equal configuration,
-  and any score is finite. It then sets that trial's status and nothing else. A refused report changes
-  nothing. What `ask` and `add` return is such a trial.
+  and the score, if it gives one, is finite. It then sets that trial's status and nothing else. A refused
+  report changes nothing. `ask` and `add` return a pending trial that you can report.
 - Two reports with different ids leave the same tuner in either order.
 - No trial is ever removed, no configuration changes, and a finished trial keeps its result.
 - `best` returns the trial with the best score, the earliest in a tie, and none only if there's no score.
-- Off a plateau, the better group has at least one trial if any has a score, and no more than a tenth of
-  the scores (rounded up) or 25. If the scores all differ, there's no plateau and it has that full number.
-  Telling a plateau among equal scores, which trials are better and what's done with them are only tested.
+- If the scores all differ, a tenth of them (rounded up, and at most 25) count as the better ones. With
+  ties it's from one to that many, except on a plateau. Only that count is proved. Which trials are
+  picked, what's done with them and when ties make a plateau are only tested.
 
-Each proof is checked for one or more of the category types that this project uses (Int, Text, the
-demo's variant and a variant that holds a float), and not for every type at once. The two rules that
-compare calls, on the same suggestion and on the order of reports, are checked for Text. The proofs
-assume the claims of Stet's own libraries.
+The proofs don't cover every type of category. Each is checked for one or more of those that this project
+uses: Int, Text, the demo's variant and a variant that holds a float. The two rules that compare calls, on
+the same suggestion and on the order of reports, are checked for Text. The proofs assume the claims of
+Stet's own libraries.
 
-That `candidates` is at least 1 is checked where you make the `Options`, and 0 is your code's panic.
+`candidates` has to be at least 1. Making an `Options` with 0 panics, in your own code.
 
 ## What's only tested
 
