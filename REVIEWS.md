@@ -68,3 +68,98 @@ branch far more often than random search does.**
   suggestion was 1 for 1,383 of 2,000 seeds.
 - **`candidates: 1` doesn't keep pending trials apart.** Two of four were within 1% of the range for 63 of
   500 seeds, against none by default.
+
+## 2027-01-07, at d700b5d
+
+A second review of the same code, from a separate project that imports it. I looked where the first didn't:
+releasing a user's program, large batches, long studies, and scores that mislead. These were all right:
+- `stet release` with F64, Bool, `Int?`, `List<Int>`, a record or a recursive variant as the category type,
+  and with a case that holds F32, `F64?`, two F64s or `List<Text>`.
+- The median beat random search's where only one of up to 30 settings matters, with 30 categories, and in
+  batches of 24 and 96.
+- With the best on a limit shared by integers and reals, or where two limits cross, no two of a study's
+  100 trials came within a millionth of each other.
+
+Studies below use the default options and `:minimize`. Each has its own `random.new(seed)`, for seeds from 0,
+and tells each score before the next ask unless it says otherwise.
+
+### Bugs
+
+**1. A program can't be released if its category type holds a list of floats, a Set or a Map.**
+
+- Input: in a new project, `stet add` the package and copy README.md's first example. Change `:adam =>` to
+  `else =>`, give the type one more case, and run `stet release`. The case needn't be used.
+
+  ```stet
+  type Optimizer = sgd | adam | custom(List<F64>)
+  ```
+- Right answer: it's released, as it is with `custom(List<Int>)` or `custom(F64, F64)`. SPEC.md says that
+  categories can be the user's own type, and a firing curve or a list of rates is an ordinary one. README.md
+  says that the proofs don't cover every type, but not that a program with another may be refused.
+- What it did: `stet build` worked and the program ran, but the release built nothing:
+
+  ```
+  release: FAILED: the claim at deps/lab.tuner/src/proofs/grid.stet:129 isn't proved.
+  ```
+
+  It also fails with `custom([F64; 3])`, `custom(Set<Text>)` and `custom(Map<Text, Int>)`, the last at line 77
+  too. So do programs whose category type is plain `List<F64>` or `Set<Text>`.
+
+**2. A branch with no real setting loses its promised share while it still has values to try.**
+
+- Input: 1,000 studies of this space, where the score is |celsius − 1275|, plus the flow in air, or plus 1000
+  in argon.
+
+  ```stet
+  Space<Text>.new([
+    Setting.category("atmosphere", ["air", "argon"]),
+    Setting.real("flow", 0.0, 1.0, when: [Condition.one_of("atmosphere", ["air"])]),
+    Setting.integer("celsius", 900, 1500, step: 10),
+  ])
+  ```
+- Right answer: argon averages at least a sixth of the trials after the opening. README.md's "Branches" promises
+  "a branch with anything left to try" a third of what random search would give it. No study tried more than
+  53 of argon's 61 temperatures, so it always had some left.
+- What it did: argon averaged this many trials after the opening.
+
+  | Trials | Promised | The tuner | The tuner with a real celsius |
+  |-|-|-|-|
+  | 100 | 15.0 | 15.2 | 15.5 |
+  | 200 | 31.7 | 25.5 | 32.1 |
+  | 300 | 48.3 | 31.5 | 48.8 |
+  | 400 | 65.0 | 36.3 | 65.6 |
+
+  There's no limit here, so it's separate from the first review's bug 2.
+
+**3. The opening favors the ends of a stepped setting when trials are asked for in a batch.**
+
+- Input: celsius from 900 to 1500 in steps of 25. For each of 2,000 seeds, ask for 8 trials and report none.
+- Right answer: each of the 25 values turns up about 640 times. TICKET.md says that the opening "favors none of
+  them on a linear scale, not even the ends". With each score told before the next ask, all got 606 to 681.
+- What it did: 900 turned up 923 times and 1500 turned up 946 times, against 578 to 708 for the others.
+  With minutes from 30 to 240 in steps of 30 as well, and 96 trials at once, each end of celsius got about
+  13,190, against 6,920 to 8,125. The ends of a real setting are favored too.
+
+### Another input for the first review's bug 1
+
+It needs no `when:` on the limit. Take binder as none or wax, clay as a real from 0 to 100, and wax as a real
+from 50 to 60 that's only active with that binder. Limit clay + wax to 100, and score |clay − 40|, plus 3 with
+wax. Of 1,000 studies of 100 trials, 387 never scored under 3, against 46 at random and 0 with no limit. Their
+trials with no binder had a median clay of 80.
+
+### Documented gaps that could hurt, for the owner to decide
+
+README.md allows that other problems may do worse than random search. These do, though NOTES.md's rule 6 makes
+no exception. Each count is of 1,000 studies.
+
+- **Categories whose best values differ can hide the better one.** With a real celsius from 900 to 1500, score
+  |celsius − 1000| + 20 in air and |celsius − 1400| in argon. After 100 trials 218 studies hadn't beaten air,
+  against 33 at random, and after 300 it was 119 against 0. With a condition on the atmosphere, which makes
+  argon a branch, it was 161 and 52.
+- **Chance failures spoil the search of a plateau.** With two reals from 0 to 1, score 0 within 0.1 of
+  (0.8, 0.7) and 1 elsewhere. If any trial has one chance in five of a `tell_failed`, 135 studies of 150 trials
+  never scored 0, against 27 at random. With no failures it was 11 against 10. `abandon` is meant for these,
+  but a user may not know why a sample cracked.
+- **A small additive gets stuck when it shares a limit with many large ones.** Limit 30 reals from 0 to 100 and
+  a dopant from 0 to 1 to a total of 100, and score 1 − dopant. In 55 studies of 100 trials the dopant never
+  passed 0.9, against 0 at random and 0 with the dopant left out of the limit.
