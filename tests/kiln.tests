@@ -1,0 +1,66 @@
+// Whole studies of a kiln that can't get as hot in air as it can in argon.
+
+import random
+import tuner { Condition, Config, Limit, Setting, Space, Tuner }
+import ./glazes { Choice, sum_of }
+
+fn kiln() -> Space<Choice> {
+  Space.with_limits(
+    [Setting.category("atmosphere", [:air, :argon]), Setting.real("celsius", 900.0, 1500.0)],
+    [sum_of("kiln", ["celsius"], 1200.0, when: [Condition.one_of("atmosphere", [:air])])],
+  )
+}
+
+fn is_argon(config: Config<Choice>) -> Bool { config.category("atmosphere") == :argon }
+
+// Tells each score before the next ask, and returns the configurations in order.
+fn run<E>(
+  space: Space<Choice>,
+  seed: Int,
+  count: Size,
+  score_of: fn(Config<Choice>) -> F64 fails E,
+) -> List<Config<Choice>> {
+  var study = Tuner.new(space, :minimize), rng = random.new(seed)
+  List.filled_by(count, _ => {
+    trial = study.ask(edit rng)
+    study.tell(trial, score_of(trial.config))
+    trial.config
+  })
+}
+
+// How many of 1,000 studies of 100 trials never score under the mark.
+fn misses<E>(space: Space<Choice>, mark: F64, score_of: fn(Config<Choice>) -> F64 fails E) -> Int {
+  var count = 0
+  for seed in 0..1000 {
+    configs = run(space, seed, 100, config => score_of(config))
+    if configs.all(config => score_of(config) >= mark) { count += 1 }
+  }
+
+  count
+}
+
+test "argon is found to be better, whether or not air can reach the best temperature" {
+  set_time_limit(300s)
+  best = each(1150.0, 1400.0)
+  missed = misses(kiln(), 20.0, config => {
+    (config.real("celsius") - best).abs() + if is_argon(config) { 0.0 } else { 20.0 }
+  })
+
+  expect missed <= 30
+}
+
+test "no binder is found to be better, though wax leaves less room for clay" {
+  set_time_limit(300s)
+  settings: List<Setting<Choice>> = [
+    Setting.category("binder", [:plain, :wax]),
+    Setting.real("clay", 0.0, 100.0),
+    Setting.real("wax", 50.0, 60.0, when: [Condition.one_of("binder", [:wax])]),
+  ]
+
+  space = Space.with_limits(settings, [sum_of("batch", ["clay", "wax"], 100.0)])
+  missed = misses(space, 3.0, config => {
+    (config.real("clay") - 40.0).abs() + if config.has("wax") { 3.0 } else { 0.0 }
+  })
+
+  expect missed <= 30
+}
