@@ -21,6 +21,7 @@ None.
 10. Every setting of an accepted space can be active.
 11. With no real setting, I'm never told to repeat an experiment while another that keeps the limits is
     untried. A configuration is tried if a pending, scored or failed trial has it, added ones included.
+12. A limit on one branch doesn't change what its results say about the values to try on another.
 
 ## Other rules that a user would notice
 - A description is refused for a repeated name or category, a category that doesn't equal itself (such
@@ -44,8 +45,9 @@ None.
      Rounding is forgiven here too.
 - `add` names a setting that's at fault ahead of a broken limit, and otherwise the first broken limit.
   A value between two steps gets the same refusal as one that's out of range, in the same words.
-- A description with no limits gives the suggestions that it gave before there were limits.
-- A description with no steps, or only steps of 1, gives the answers that it gave before there were steps.
+- A study with no conditions, limits or pending trials gives the suggestions that it always has. In any
+  other, a seed's suggestions may change from one version of the package to the next.
+- A step of 1 gives the same answers as no step.
 - A condition is never on a real setting.
 - The history is each trial's configuration and status, in the order that the trials were started. The
   order in which results arrived is no part of it.

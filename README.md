@@ -176,11 +176,14 @@ configuration, wherever your copy came from. The status in your copy is ignored.
   before it looks good, can still be missed. One that always fails still gets its share.
 - **Bandwidths.** With a range scaled to 1, and n of a group's trials having the setting, the bandwidth
   is their standard deviation times n^-0.2. It's at least s × 0.5 / (n + 1), s × 0.01, and half an
-  integer's step, where s is those trials' average squeeze, which is 1 without limits. A kernel over k
-  categories is uniform with probability k / (k + n).
+  integer's step, where s is the setting's squeeze on the candidate's branch, which is 1 without limits.
+  A kernel over k categories is uniform with probability k / (k + n).
 - **Limits.** A candidate's branch is drawn first and never changed, so tight limits don't starve one.
   - On each branch, a limited setting's range is cut to what it can reach with the others at their low
     ends. That's the range that's scaled to 1.
+  - A candidate is drawn and judged with every trial laid along its own branch's ranges, so a result at
+    1150 counts at 1150 whichever branch it came from. A value beyond such a range counts as its top end if
+    the trial is one to resemble, and otherwise as if the setting were inactive.
   - A draw that still breaks a limit is shrunk toward the low ends until it fits, which puts it right
     against the limit. That's how the search reaches a best result there.
   - Those of its limited settings that were drawn from anywhere, as all are in the opening, are then drawn
@@ -202,7 +205,8 @@ about 1 ms at 100 trials, and 100 ms at 10,000. `Space.new` compares each pair o
 categories, which took 0.1 s for 10,000 of them, and 11 s for 100,000. It also follows each setting's
 conditions back, which took 0.7 s for settings nested 1,000 deep. Limits add time in proportion to
 their combined length × (trials + candidates). With 1,000 settings in 100 limits of 100 or more each, a
-suggestion took 0.1 s.
+suggestion took 0.1 s. The history is laid out again for each different room that the limits leave the
+candidates. With ten optional settings in one limit, that made a suggestion take twice as long.
 
 ## What's proved
 

@@ -34,7 +34,7 @@ pub type Parzen { pub readonly axis_count: Size, weights: List<F64>, components:
 pub fn Parzen.new(axes: [Axis], points: [Point], weights: [F64]) -> Parzen {
   require weights.size == points.size, points.all(point => point.size == axes.size)
 
-  claim result.axis_count == axes.size
+  claim result.axis_count == axes.size and result.component_count() == points.size + 1
 
   spreads = List.filled_by(axes.size, at => spread(axes[at], points.filter_map(point => point[at])))
   total = math.sum(weights) + 1.0
@@ -51,10 +51,12 @@ pub fn Parzen.new(axes: [Axis], points: [Point], weights: [F64]) -> Parzen {
 }
 
 pub fn Parzen.uniform(axes: [Axis]) -> Parzen {
-  claim result.axis_count == axes.size
+  claim result.axis_count == axes.size and result.component_count() == 1
 
   Parzen.new(axes, [], [])
 }
+
+pub fn Parzen.component_count(self) -> Size { @components.size }
 
 inline fn component_of(weight: F64, take kernels: List<Kernel>) -> Component {
   Component { log_weight: weight.ln(), kernels }
@@ -67,11 +69,10 @@ fn spread(kind: Axis, cells: [Cell]) -> F64 {
   match kind {
     :unordered(categories) => F64(categories) / (F64(categories) + count)
     :ordered => {
-      if cells.is_empty() { return 0.5 }
+      first = cells.first() else return 0.5  // In one frame, they all have the same squeeze.
       mean = math.sum_of(cells, cell => cell.center) / count
       variance = math.sum_of(cells, cell => (cell.center - mean).powi(2)) / count
-      squeeze = math.sum_of(cells, cell => cell.squeeze) / count
-      max(variance.sqrt() * count.pow(-0.2), squeeze * max(0.5 / (count + 1.0), 0.01))
+      max(variance.sqrt() * count.pow(-0.2), first.squeeze * max(0.5 / (count + 1.0), 0.01))
     }
   }
 }
@@ -94,19 +95,28 @@ fn kernel_at(kind: Axis, cell: Cell?, reach: F64) -> Kernel {
 }
 
 // A position on every axis, and whether it was drawn from anywhere and not near one of the points.
-pub data Sample { positions: List<Position>, is_uniform: List<Bool> }
+pub data Sample { component: Size, positions: List<Position>, is_uniform: List<Bool> }
 
 pub fn Parzen.sample(self, edit rng: Rng) -> Sample {
   claim result.positions.size == @axis_count and result.is_uniform.size == @axis_count
+  claim result.component < @component_count()
 
   // There's always an answer, since the weights add up to 1, but that's only tested. Without one, a
   // draw from the prior would cost less than a panic in the middle of a study.
   index = rng.weighted(@weights) else (@components.size - 1)
   kernels = @components[index].kernels
   Sample {
+    component: index,
     positions: kernels.map(kernel => kernel.sample(edit rng)),
     is_uniform: kernels.map(kernel => kernel is :uniform),
   }
+}
+
+// Draws from one component, on one axis.
+pub fn Parzen.sample_axis(self, component: Size, at: Size, edit rng: Rng) -> Position {
+  require component < @component_count() and at < @axis_count
+
+  @components[component].kernels[at].sample(edit rng)
 }
 
 fn Kernel.sample(self, edit rng: Rng) -> Position {

@@ -1,7 +1,7 @@
-// Converts between configurations and the unit cube, which has one axis for each setting. A limited
+// Makes configurations from places in the unit cube, which has one axis for each setting. A limited
 // setting's axis only covers what it can reach on the configuration's branch.
 
-import ./axis { Axis, Cell, Point, Position }
+import ./axis { Axis, Position }
 import ./config { Config, Value }
 import ./proofs/limits { low_ends_keep_limits }
 import ./room { Room }
@@ -96,28 +96,6 @@ pub fn config_with<C: Owned + Copy + Equal>(space: Space<C>, values: [Value<C>])
   }
 
   config
-}
-
-pub fn point_of<C: Owned + Equal>(space: Space<C>, config: Config<C>) -> Point {
-  claim result.size == space.settings.size
-
-  // A valid configuration loses none of its values.
-  claim if is_well_formed(space.settings, config) {
-    every at, setting in space.settings { (result[at] is not none) == config.has(setting.name) }
-  }
-
-  room = Room.of(space, config)
-  halfway = room.usage_halfway(space)
-  space.settings.map(setting => {
-    value = try config.values.get(setting.name)
-    match room.span_of(setting) {
-      some(span) => {
-        cell = try axis.cell_of(span.domain<C>(), value)
-        Cell { ..cell, squeeze: room.squeeze_of(setting.name, span, halfway) }
-      }
-      none => axis.cell_of(setting.domain, value)
-    }
-  })
 }
 
 pub fn axes_of<C: Owned + Equal>(space: Space<C>) -> List<Axis> {

@@ -1,22 +1,17 @@
-import ./config { Config, Value }
-import ./setting { Setting }
+import ./config { Value }
 import ./trial { Status }
-
-expect rank_weights(3) == [1.5, 1.0, 0.5]
-expect rank_weights(1) == [1.0]
 
 // The ids of the trials in each group.
 data Groups { better: List<Int>, worse: List<Int>, failed: List<Int>, pending: List<Int> }
 
-// Each trial has its id as its only value, so its point says which trial it is.
+// Each trial has its id as its only value, so its configuration says which trial it is.
 fn groups_of(goal: Goal, statuses: [Status]) -> Groups {
-  space = Space<Text>.new([Setting.integer("id", 0, 999)])
   trials = List.filled_by(statuses.size, id => {
     config = Config<Text> { values: Map.of_pairs([("id", Value<Text>.integer(id))]) }
     Trial { id, config, status: statuses[id] }
   })
 
-  history = history_of(space, goal, trials)
+  history = history_of(goal, trials)
   Groups {
     better: ids(history.better),
     worse: ids(history.worse),
@@ -25,9 +20,7 @@ fn groups_of(goal: Goal, statuses: [Status]) -> Groups {
   }
 }
 
-fn ids(points: [Point]) -> List<Int> {
-  points.map(at => axis.slot_at(1000, at[0]?.center else panic("the id is always active")))
-}
+fn ids(configs: [read Config<Text>]) -> List<Int> { configs.map(config => config.integer("id")) }
 
 test "the better group is the best tenth, rounded up, and at most 25" {
   (count, size) =

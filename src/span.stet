@@ -31,6 +31,25 @@ pub fn Span.scale(self) -> Scale {
   }
 }
 
+// Returns none for a value of another kind.
+pub fn Span.nearest_cell<C: Owned>(self, value: Value<C>) -> Cell? {
+  match self {
+    :integers(range) if value is :integer(number) => integer_cell(range, min(number, range.high))
+    :reals(range) if value is :real(number) => real_cell(range, number)
+    else => none
+  }
+}
+
+// Rounding can end a span a hair below a value that's right on a limit, so that's forgiven.
+pub fn Span.ends_below(self, number: F64) -> Bool {
+  high = match self {
+    :integers(range) => F64(range.high)
+    :reals(range) => range.high
+  }
+
+  number - high > high / 1e9
+}
+
 pub fn Span.rise_at(self, position: Position) -> F64 {
   match self {
     :integers(range) => distance(range.low, integer_at(range, position))

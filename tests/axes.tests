@@ -1,7 +1,8 @@
 // A limited setting's axis covers just what it can reach.
 
 import tuner { Limit, Scale, Setting, Space }
-import /src/axis { Position }
+import /src/axis { Point, Position }
+import /src/frame { Frame }
 import /src/point
 import ./glazes { Choice, additives, kiln, mixture, sum_of }
 
@@ -17,9 +18,31 @@ test "positions that break a limit together give the low ends" {
     == "atmosphere=argon celsius=900 binder=wax dose=2 filler=0"
 }
 
+// The point of the configuration at these positions, as it's seen from its own branch.
+fn point_at(space: Space<Choice>, positions: [Position]) -> Point {
+  Frame.at(space, positions).point_of(space, point.config_at(space, positions))
+}
+
 test "a configuration's point is where it was drawn" (atmosphere: Position, celsius: Position) {
-  at = point.point_of(kiln(), point.config_at(kiln(), [atmosphere, celsius, 0.0, 0.0, 0.0]))
+  at = point_at(kiln(), [atmosphere, celsius, 0.0, 0.0, 0.0])
   expect at[1] is some(cell) and (cell.center - celsius).abs() < 1e-12
+}
+
+test "from air, a firing that's too hot for it is at the end of the axis, or else off it" {
+  air = Frame.at(kiln(), [0.0, 0.0, 0.0, 0.0, 0.0])
+  (in_argon, nearest, center) =
+    each((0.25, 0.5, some(0.5)), (0.5, 1.0, some(1.0)), (0.75, 1.0, none))
+  config = point.config_at(kiln(), [1.0, in_argon, 0.0, 0.0, 0.0])
+  expect air.nearest_point(kiln(), config)[1]?.center == nearest
+  expect air.point_of(kiln(), config)[1]?.center == center
+}
+
+test "rounding doesn't put a value that's right on a limit out of reach" {
+  settings: List<Setting<Choice>> = [Setting.real("x", 0.0, 3.0)]
+  space = Space.with_limits(settings, [Limit.at_most("cost", [("x", 0.1)], 0.3)])
+  config = point.config_at(Space.new(settings), [1.0])
+  expect space.allows(config) and point.config_at(space, [1.0]).real("x") < 3.0
+  expect Frame.at(space, [1.0]).point_of(space, config)[0]?.center == 1.0
 }
 
 test "the tightest limit ends an axis, and rounding doesn't cost it an integer" {
@@ -46,8 +69,7 @@ test "an axis ends at the last step that a limit allows" {
 }
 
 fn squeezes(space: Space<Choice>) -> List<F64> {
-  config = point.config_at(space, space.settings.map(_ => Position(0.0)))
-  point.point_of(space, config).filter_map(cell => cell?.squeeze)
+  point_at(space, space.settings.map(_ => Position(0.0))).filter_map(cell => cell?.squeeze)
 }
 
 test "linear axes are squeezed once their halfway points would fill a limit twice over" {

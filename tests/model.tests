@@ -4,18 +4,38 @@
 
 import math
 import random { Rng }
-import tuner { Condition, Goal, Limit, Options, Setting, Space, Status, Tuner }
+import tuner { Condition, Config, Goal, Limit, Options, Setting, Space, Status, Tuner }
 import /src/axis { Axis, Cell, Point, Position }
 import /src/fit
+import /src/frame { Frame }
 import /src/parzen { Parzen }
 import /src/point
 import ./spaces { Choice, cube, set_status, training }
 
-data Group { points: List<Point> = [], weights: List<F64> = [] }
+data Group { points: List<Point>, weights: List<F64> }
 
-fn Group.add(edit self, at: Point, weight: F64) {
-  @points.push(at)
-  @weights.push(weight)
+// Trials, each with its weight.
+type Members = List<(Config<Choice>, F64)>
+
+// A value that's beyond the branch's reach counts as the nearest one if its trial is a better one,
+// and otherwise as inactive.
+fn seen_from(frame: Frame, space: Space<Choice>, members: Members, are_better: Bool) -> Group {
+  points = members.map(((config, _)) => {
+    var cells = frame.nearest_point(space, config)
+    for index, cut in frame.cuts {
+      is_beyond = match (config.values.get(space.settings[index].name), cut.span) {
+        (some(:integer(number)), :integers(range)) => number > range.high
+        (some(:real(number)), :reals(range)) => number > range.high * (1.0 + 1e-9)
+        else => false
+      }
+
+      if is_beyond and not are_better { cells[index] = none }
+    }
+
+    cells
+  })
+
+  Group { points, weights: members.map(member => member.1) }
 }
 
 // The density on one axis at x, of the kernel around a cell. `cells` are all that its group has.
@@ -63,20 +83,37 @@ fn clearance(axes: [Axis], a: Point, b: Point, radius: F64) -> F64 {
   1.0 - (-(distance / radius).powi(2) / 2.0).exp()
 }
 
+// Draws near these trials, or from anywhere if there are none. Each candidate comes with its
+// branch's frame.
 fn draw(
   space: Space<Choice>,
-  source: Parzen,
+  near: Members,
   held: [(Int, Position)],
   count: Size,
   edit rng: Rng,
-) -> List<Point> {
+) -> List<(Config<Choice>, Frame)> {
+  source = density_of(Frame.whole(), space, near)
   List.filled_by(count, _ => {
     sample = source.sample(edit rng)
     var positions = copy sample.positions
     for (index, position) in held { positions[index] = position }
-    fitted = fit.within_limits(space, positions, sample.is_uniform, edit rng)
-    point.point_of(space, point.config_at(space, fitted))
+    frame = Frame.at(space, positions)
+    for index, _ in frame.cuts {
+      if sample.is_uniform[index] { continue }
+      positions[index] =
+        density_of(frame, space, near).sample_axis(sample.component, index, edit rng)
+    }
+
+    (
+      point.config_at(space, fit.within_limits(space, positions, sample.is_uniform, edit rng)),
+      frame,
+    )
   })
+}
+
+fn density_of(frame: Frame, space: Space<Choice>, members: Members) -> Parzen {
+  group = seen_from(frame, space, members, true)
+  Parzen.new(point.axes_of(space), group.points, group.weights)
 }
 
 // One time in three, gives a random position to each setting that a condition names.
@@ -92,8 +129,8 @@ fn held_positions(settings: [Setting<Choice>], edit rng: Rng) -> List<(Int, Posi
   held
 }
 
-// Returns the points that `ask` may choose. There's more than one if only rounding separates them.
-fn choices(study: Tuner<Choice>, edit rng: Rng) -> List<Point> {
+// Returns what `ask` may choose. There's more than one if only rounding separates them.
+fn choices(study: Tuner<Choice>, edit rng: Rng) -> List<Config<Choice>> {
   axes = point.axes_of(study.space)
   losses = study.trials.filter_map(trial => match trial.status {
     :scored(score) => some((if study.goal == :minimize { score } else { -score }, trial.id))
@@ -119,22 +156,19 @@ fn choices(study: Tuner<Choice>, edit rng: Rng) -> List<Point> {
 
   size = best.size
   best_ids = best.map(entry => entry.1)
-  var better = Group {}, worse = Group {}, pending = List<Point>(), finished = List<Point>()
+  var best_trials: Members = [], other_trials: Members = []
+  var pending = List<Config<Choice>>(), finished = List<Config<Choice>>()
   for rank, id in best_ids {
     weight = if is_random { 1.0 } else { 2.0 * F64(size - rank) / F64(size + 1) }
-    better.add(point.point_of(study.space, study.trials[id].config), weight)
+    best_trials.push((study.trials[id].config, weight))
   }
 
   for trial in study.trials {
     if trial.status == :abandoned { continue }
-    at = point.point_of(study.space, trial.config)
     is_left_out = is_random and trial.status == :pending
-    if not (best_ids.has(trial.id) or is_left_out) { worse.add(at, 1.0) }
-    if trial.status == :pending { pending.push(at) } else { finished.push(at) }
+    if not (best_ids.has(trial.id) or is_left_out) { other_trials.push((trial.config, 1.0)) }
+    if trial.status == :pending { pending.push(trial.config) } else { finished.push(trial.config) }
   }
-
-  anywhere = Parzen.uniform(axes)
-  source = if is_random { anywhere } else { Parzen.new(axes, better.points, better.weights) }
 
   held = if is_opening {
     List<(Int, Position)>()
@@ -142,13 +176,18 @@ fn choices(study: Tuner<Choice>, edit rng: Rng) -> List<Point> {
     held_positions(study.space.settings, edit rng)
   }
 
-  var candidates = draw(study.space, source, held, study.options.candidates, edit rng)
-  if candidates.all(at => pending.has(at) or finished.has(at)) {
-    candidates += draw(study.space, anywhere, [], 100, edit rng)
+  near: Members = if is_random { [] } else { best_trials }
+  var candidates = draw(study.space, near, held, study.options.candidates, edit rng)
+  if candidates.all(((config, _)) => pending.has(config) or finished.has(config)) {
+    candidates += draw(study.space, [], [], 100, edit rng)
   }
 
   radius = 0.1 / F64(losses.size + 1).sqrt()
-  ranks = candidates.map(at => {
+  ranks = candidates.map(((config, frame)) => {
+    at = frame.nearest_point(study.space, config)
+    better = seen_from(frame, study.space, best_trials, true)
+    worse = seen_from(frame, study.space, other_trials, false)
+    running = seen_from(frame, study.space, pending.map(other => (other, 1.0)), false)
     var merit = if is_random {
       near_better = better.density(axes, at) * F64(size + 1)
       near_worse = worse.density(axes, at) * F64(worse.points.size + 1) - 1.0
@@ -157,8 +196,8 @@ fn choices(study: Tuner<Choice>, edit rng: Rng) -> List<Point> {
       better.density(axes, at) / worse.density(axes, at)
     }
 
-    for other in pending { merit *= clearance(axes, at, other, radius) }
-    ((pending.count(other => other == at), finished.has(at)), -merit, at)
+    for other in running.points { merit *= clearance(axes, at, other, radius) }
+    ((pending.count(other => other == config), finished.has(config)), -merit, config)
   })
 
   (repeats, cost, _) = ranks.min_by(rank => (rank.0, rank.1)) else panic("there's a candidate")
@@ -169,14 +208,14 @@ fn ask_both(edit study: Tuner<Choice>, edit rng: Rng) -> Int {
   var same_rng = copy rng
   expected = choices(study, edit same_rng)
   trial = study.ask(edit rng)
-  expect expected.has(point.point_of(study.space, trial.config))
+  expect expected.has(trial.config)
   expect rng.next() == same_rng.next()  // They drew equally many numbers.
   trial.id
 }
 
 // Scores often tie, and favor low values of the first setting.
 fn outcome(study: Tuner<Choice>, id: Int, edit rng: Rng) -> Status {
-  first = point.point_of(study.space, study.trials[id].config)[0]?.center else 0.0
+  first = Frame.whole().point_of(study.space, study.trials[id].config)[0]?.center else 0.0
   match rng.below(8) {
     0 => :failed
     1 => :abandoned

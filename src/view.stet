@@ -1,0 +1,140 @@
+// Judges a candidate by the trials so far, as they look from its own branch.
+
+import ./axis { Axis, Point }
+import ./config { Config }
+import ./crowding
+import ./frame { Frame }
+import ./parzen { Parzen }
+import ./point
+import ./space { Space }
+
+// In the opening and on a plateau, a candidate's chance of doing well is raised to this power. At
+// 2, about twice as many of a plateau's trials land among failed ones.
+const caution = 4.0
+
+// The trials that a suggestion should be like, be unlike, and keep clear of. Suggestions are random
+// in the opening and on a plateau. Otherwise `good` has the best first.
+pub data Evidence<C: Owned> {
+  good: List<read Config<C>>,
+  poor: List<read Config<C>>,
+  pending: List<read Config<C>>,
+  scored_count: Size,
+  is_random: Bool,
+}
+
+// The density that candidates are drawn from, over the settings' whole ranges.
+pub fn Evidence.source<C: Owned + Equal>(self, space: Space<C>) -> Parzen {
+  claim result.axis_count == space.settings.size and result.component_count() == @source_size()
+
+  axes = point.axes_of(space)
+  if @is_random { return Parzen.uniform(axes) }
+
+  whole = Frame.whole()
+  Parzen.new(
+    axes,
+    @good.map(config => whole.nearest_point(space, config)),
+    rank_weights(@good.size),
+  )
+}
+
+// How many components the source has.
+pub fn Evidence.source_size(self) -> Int {
+  if @is_random { 1 } else { @good.size + 1 }
+}
+
+// The evidence as points in one frame, and the densities that are fitted to them.
+pub data View {
+  frame: Frame,
+  axes: List<Axis>,
+  good: List<Point>,
+  poor: List<Point>,
+  pending: List<Point>,
+  better: Parzen,
+  worse: Parzen,
+  radius: F64,
+  is_random: Bool,
+}
+  where better.axis_count == axes.size
+    and worse.axis_count == axes.size
+    and have_axes(pending, axes.size)
+
+fn have_axes(points: [Point], count: Size) -> Bool { points.all(at => at.size == count) }
+
+// Whether it has the space's axes, and a component to stand for each of the source's.
+pub fn View.suits<C: Owned + Equal>(self, space: Space<C>, evidence: Evidence<C>) -> Bool {
+  @axes.size == space.settings.size and @better.component_count() >= evidence.source_size()
+}
+
+// A good result that's beyond the frame's reach draws the search as near to it as it can go. Any
+// other trial there says nothing against the values that are in reach.
+pub fn View.new<C: Owned + Equal>(
+  space: Space<C>,
+  evidence: Evidence<C>,
+  take frame: Frame,
+) -> View {
+  claim result.suits(space, evidence)
+
+  axes = point.axes_of(space)
+  good = evidence.good.map(config => frame.nearest_point(space, config))
+  poor = evidence.poor.map(config => frame.point_of(space, config))
+  pending = evidence.pending.map(config => frame.point_of(space, config))
+  (better, worse) = if not evidence.is_random {
+    // A pending trial counts as a poor result until it's known to be anything else.
+    (Parzen.new(axes, good, rank_weights(good.size)), unweighted(axes, joined(axes, poor, pending)))
+  } else if poor.is_empty() {
+    (Parzen.uniform(axes), Parzen.uniform(axes))
+  } else {
+    (unweighted(axes, good), unweighted(axes, poor))
+  }
+
+  radius = crowding.radius_after(evidence.scored_count)
+  View { frame, axes, good, poor, pending, better, worse, radius, is_random: evidence.is_random }
+}
+
+// With `+` in place of this, the points' sizes would be checked again at run time.
+fn joined(axes: [Axis], take first: List<Point>, second: [Point]) -> List<Point> {
+  require have_axes(first, axes.size) and have_axes(second, axes.size)
+
+  claim have_axes(result, axes.size)
+
+  var both = first
+  for at in second { both.push(at) }
+  both
+}
+
+fn unweighted(axes: [Axis], points: [Point]) -> Parzen {
+  require have_axes(points, axes.size)
+
+  claim result.axis_count == axes.size
+
+  Parzen.new(axes, points, List.filled(points.size, 1.0))
+}
+
+// These fall evenly from the best point to the last, and average 1. Only ranks count, so a score's
+// scale and its outliers make no difference.
+fn rank_weights(count: Size) -> List<F64> {
+  claim result.size == count
+
+  List.filled_by(count, rank => 2.0 * F64(count - rank) / F64(count + 1))
+}
+
+// The log of a candidate's weight. It has a penalty for being near pending trials. Their share of
+// the worse density isn't enough by itself, since it shrinks as the history grows.
+pub fn View.merit_of(self, at: Point) -> F64 {
+  require at.size == @axes.size
+
+  clearance = crowding.log_clearance(@axes, at, @pending, @radius)
+  if not @is_random {
+    return @better.log_density(at) - @worse.log_density(at) + clearance
+  }
+
+  if @poor.is_empty() { return clearance }
+
+  // How many of each group's trials are near, where its prior counts as one everywhere.
+  log_better = @better.log_density(at) + F64(@good.size).log1p()
+  log_worse = @worse.log_density(at) + F64(@poor.size).log1p()
+
+  // Without the worse group's prior, there's no penalty for being far from every trial.
+  odds_of_worse = (log_worse - log_better).exp() - (-log_better).exp()
+  clearance - caution * odds_of_worse.log1p()
+}
