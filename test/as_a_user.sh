@@ -26,6 +26,30 @@ sed 's/^type Optimizer = sgd | adam/& | mix(F64)/; s/:adam => /else => /' src/ma
 mv mixed.txt src/main.stet
 stet release
 
+for held in 'List<F64>' '[F64; 3]' 'Set<Text>' 'Map<Text, Int>'; do
+  example 1 | sed "s/^type Optimizer = sgd | adam/& | custom($held)/; s/:adam => /else => /" > src/main.stet
+  stet release
+done
+
+cat > src/main.stet <<'END'
+import random
+import lab/tuner { Setting, Space, Tuner }
+
+fn main() {
+  curves: List<List<F64>> = [[600.0, 1200.0], [900.0, 1100.0, 1250.0]]
+  var study = Tuner.new(Space.new([Setting.category("curve", curves)]), :minimize)
+  var rng = random.new(0)
+  for _ in 0..2 {
+    trial = study.ask(edit rng)
+    study.tell(trial, F64(trial.config.category("curve").size))
+  }
+
+  if study.best() is some(best) { Console.print("{best.config.category("curve")}") }
+}
+END
+stet release
+out/main | grep -Fx '[600, 1200]'
+
 example 2 > src/main.stet
 stet release
 out/main | grep '^clay=.* atmosphere=argon celsius='
