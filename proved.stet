@@ -67,6 +67,32 @@ pub fn same_history_same_suggestion(
 // too.
 pub type Additive = plain | salt(F64)
 
+// A user's release proves the package's claims again for their own type of category. That's hardest
+// where values can be equal without being identical, and this has every such kind of part.
+pub type Program =
+  | soak(F32?, Text)
+  | curve(List<F64>)
+  | zones([F64; 3])
+  | gases(Set<Text>)
+  | doses(Map<Text, Int>)
+  | ramps(Map<Text, List<(F64, Set<Int>)>>)
+  | queue(Deque<F64>)
+
+// Whatever its categories hold, a space is checked, and its suggestions are valid.
+pub fn takes_any_category(
+  settings: List<Setting<Program>>,
+  limits: List<Limit<Program>>,
+  rng: Rng,
+) -> Bool {
+  claim result
+
+  space = Space.with_limits(settings, limits) catch _ { return true }
+  var study = Tuner.new(space, :minimize), own_rng = copy rng
+  config = study.ask(edit own_rng).config
+  _ = study.add(config) catch _ { return false }
+  true
+}
+
 // Whatever description was accepted, the range that the user wrote is the one that holds for the
 // value that they read.
 pub fn reads_within_range(
