@@ -125,6 +125,20 @@ A step is a whole number, and real settings have none. **For a step such as half
 units,** like the binder here. The values are the same on a `:log` scale, which favors the lower ones. A
 condition on a setting with a step has to include at least one of its values.
 
+## Types of category
+
+A category can be, or hold, numbers, texts, records, variants, lists, arrays, a `Set` or a `Map`, so a firing
+curve can be a `List<F64>`. Your release proves the package's claims again for your type, and we know of
+three kinds for which it can't. A program with one of these builds and runs, but isn't released:
+
+- a type that holds itself and also a float, a `Set`, a `Map` or a `Deque`, such as
+  `type Ramp = hold(F64) | both(Ramp, Ramp)`
+- one that holds a `SortedMap` or a `SortedSet`
+- one that holds a function
+
+For those, keep the values in a list of your own, and use their positions or names as the categories, as in
+`Setting.category("ramp", [0, 1, 2])`. Then look up `ramps[trial.config.category("ramp")]`.
+
 ## Calls
 
 | Call | What it does |
@@ -239,9 +253,9 @@ candidates. With ten optional settings in one limit, that made a suggestion take
   picked, what's done with them and when ties make a plateau are only tested.
 
 The proofs don't cover every type of category. Each is checked for one or more of those that this project
-uses: Int, Text, the demo's variant and a variant that holds a float. The two rules that compare calls, on
-the same suggestion and on the order of reports, are checked for Text. The proofs assume the claims of
-Stet's own libraries.
+uses: Int, Text, the demo's variant, a variant that holds a float, and one that holds lists, arrays, sets
+and maps. The two rules that compare calls, on the same suggestion and on the order of reports, are checked
+for Text. The proofs assume the claims of Stet's own libraries.
 
 `candidates` has to be at least 1. Making an `Options` with 0 panics, in your own code.
 

@@ -12,6 +12,7 @@ import ./src/domain
 import ./src/grid
 import ./src/limit
 import ./src/point
+import ./src/proofs/equality { equals_itself }
 import ./src/search
 import ./src/setting
 import ./src/space
@@ -149,6 +150,9 @@ pub fn Tuner.add(edit self, take config: Config<C>) -> Trial<C> fails BadConfig 
 fn Tuner.start(edit self, take config: Config<C>) -> Trial<C> {
   proved require is_valid(@space, config)
 
+  claim @is_pending(result)
+
+  proof equals_itself(@space.settings, config)
   started = Trial { id: @trials.size, config, status: :pending }
   @trials.push(started)
   started

@@ -61,6 +61,14 @@ fn has_value_for<C: Owned + Equal>(parent: Setting<C>, conditions: [read Conditi
     }
   }
 
+  prove every value: Value<C> {
+    if parent.domain is :categories(listed) and serves(value, parent, conditions) {
+      any category in listed { serves(:category(category), parent, conditions) }
+    }
+  } by {
+    listed_one_serves(value, parent, conditions)
+  }
+
   match parent.domain {
     :categories(categories) => categories.any(category => conditions.all(condition => {
       condition.parent != parent.name

@@ -6,12 +6,14 @@ part proofs/grid
 import ./config { Config, Value }
 import ./domain { Domain }
 import ./point
+import ./proofs/equality { equals_meet_the_same, same_place_same_category }
 import ./proofs/limits { low_ends_keep_limits, lower_keeps_limits, no_parent_is_limited }
 import ./setting { Setting }
 import ./space { Space }
 import ./trial { Trial }
 import ./validity {
-  amount_of, has_no_reals, is_tried, is_used_up, is_valid, is_well_formed, keeps_limits,
+  amount_of, has_no_reals, is_right, is_tried, is_used_up, is_valid, is_well_formed, keeps_limits,
+  takes,
 }
 
 // Returns the proposal, unless it's a repeat and the space is a grid with something left to try.

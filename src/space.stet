@@ -9,6 +9,7 @@ import ./description {
 }
 import ./domain { Domain }
 import ./limit { Limit, Term }
+import ./proofs/equality { equals_are_listed_alike }
 import ./setting { Condition, Setting }
 import ./validity { breaks, is_on_step, is_valid, is_well_formed, is_within, keeps_limits }
 

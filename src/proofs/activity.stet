@@ -26,6 +26,32 @@ spec fn serves<C: Owned + Equal>(
   }
 }
 
+// If a category serves, then so does the equal one in the parent's own list.
+proof fn listed_one_serves<C: Owned + Equal>(
+  value: Value<C>,
+  parent: Setting<C>,
+  conditions: [Condition<C>],
+) {
+  claim if parent.domain is :categories(listed) and serves(value, parent, conditions) {
+    any category in listed { serves(:category(category), parent, conditions) }
+  }
+
+  if parent.domain is :categories(listed)
+      and value is :category(given)
+      and listed.find(given) is some(at) {
+    prove every condition in conditions {
+      is_within(:category(listed[at]), condition.values) == is_within(value, condition.values)
+    } by {
+      if condition.values is :categories(wanted) {
+        equals_are_listed_alike(wanted, listed[at], given)
+      }
+    }
+
+    equals_are_listed_alike(listed, listed[at], given)
+    prove serves(:category(listed[at]), parent, conditions) == serves(value, parent, conditions)
+  }
+}
+
 proof fn all_hold_for<C: Owned + Equal>(
   values: SpecMap<Text, Value<C>>,
   conditions: [Condition<C>],

@@ -69,12 +69,40 @@ spec fn has_trial<C: Owned + Equal>(space: Space<C>, trials: [Trial<C>], digits:
   }
 }
 
+proof fn same_digit_same_value<C: Owned + Equal>(setting: Setting<C>, a: Config<C>, b: Config<C>) {
+  require setting.domain is not :reals(_), is_right(setting, a), is_right(setting, b)
+
+  claim (digit_of(setting, a) == digit_of(setting, b))
+    == (a.values.get(setting.name) == b.values.get(setting.name))
+
+  if setting.domain is :categories(listed)
+      and a.values.get(setting.name) is some(:category(x))
+      and b.values.get(setting.name) is some(:category(y)) {
+    same_place_same_category(listed, x, y)
+  }
+}
+
+proof fn same_digits_same_values<C: Owned + Equal>(space: Space<C>, a: Config<C>, b: Config<C>) {
+  require has_no_reals(space.settings),
+    is_well_formed(space.settings, a),
+    is_well_formed(space.settings, b)
+
+  claim every at, setting in space.settings {
+    (digit_at(space, a, at) == digit_at(space, b, at))
+      == (a.values.get(setting.name) == b.values.get(setting.name))
+  } by {
+    same_digit_same_value(setting, a, b)
+  }
+}
+
 proof fn same_digits_same_config<C: Owned + Equal>(space: Space<C>, a: Config<C>, b: Config<C>) {
   require has_no_reals(space.settings),
     is_well_formed(space.settings, a),
     is_well_formed(space.settings, b)
 
   claim agree(space, a, b, 2 * space.settings.size) == (a == b)
+
+  same_digits_same_values(space, a, b)
 }
 
 proof fn digits_say_what_is_tried<C: Owned + Equal>(
@@ -129,6 +157,12 @@ proof fn same_start_same_activity<C: Owned + Equal>(
   claim (digit_at(space, a, at) is none) == (digit_at(space, b, at) is none)
 
   no_parent_is_limited(space)
+  same_digits_same_values(space, a, b)
+  prove every condition in space.settings[at].conditions {
+    takes(a, condition.parent, condition.values) == takes(b, condition.parent, condition.values)
+  } by {
+    equals_meet_the_same(condition, a, b)
+  }
 }
 
 // The setting that's on this wheel, if any is.
@@ -290,5 +324,6 @@ proof fn lower_digits_keep_limits<C: Owned + Equal>(space: Space<C>, a: Config<C
     }
   }
 
+  same_digits_same_values(space, a, b)
   lower_keeps_limits(space, a, b)
 }

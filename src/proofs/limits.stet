@@ -7,8 +7,9 @@ import ../limit { Term }
 import ../setting { Setting }
 import ../space { Space }
 import ../validity {
-  amount_of, applies, breaks, is_too_high, is_well_formed, keeps_limits, total_of,
+  amount_of, applies, breaks, is_too_high, is_well_formed, keeps_limits, takes, total_of,
 }
+import ./equality { equals_meet_the_same }
 
 spec fn are_positive(terms: [Term]) -> Bool {
   every term in terms { 0.0 < term.weight <= F64.max_value() }
@@ -155,6 +156,13 @@ pub proof fn lower_keeps_limits<C: Owned + Equal>(
   prove every at, limit in space.limits { not breaks(lower, limit) } by {
     prove is_good_limit_at(space.settings, space.limits, at)
     prove every term in limit.terms { space.is_limited(term.setting) }
+    prove every condition in limit.conditions {
+      takes(lower, condition.parent, condition.values)
+        == takes(higher, condition.parent, condition.values)
+    } by {
+      equals_meet_the_same(condition, lower, higher)
+    }
+
     prove if applies(limit, lower) { applies(limit, higher) }
     prove every term in limit.terms { 0.0 <= amount_of(term.setting, lower) } by {
       amount_is_not_negative(space, lower, term.setting)
