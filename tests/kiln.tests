@@ -64,3 +64,17 @@ test "no binder is found to be better, though wax leaves less room for clay" {
 
   expect missed <= 30
 }
+
+test "argon keeps its share after poor results, though only a limit's condition names it" {
+  set_time_limit(300s)
+  var in_argon = 0
+  for seed in 0..1000 {
+    configs = run(kiln(), seed, 100, config => {
+      (config.real("celsius") - 1150.0).abs() + if is_argon(config) { 1000.0 } else { 0.0 }
+    })
+
+    in_argon += configs[10..].count(is_argon)
+  }
+
+  expect in_argon >= 14_500  // A third of what random search gives is 15 in each study.
+}
