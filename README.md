@@ -183,11 +183,12 @@ configuration, wherever your copy came from. The status in your copy is ignored.
   for the best, and the study is on a plateau. Suggestions are then random again, weighted by the fourth
   power of the share of nearby trials that tie for the best, with the prior counting as one of those.
 - **Branches.** In a space with conditions, each suggestion after the opening has one chance in three of
-  going to a random branch. The settings that conditions name are then drawn once, whatever the results
-  so far, and every candidate has those values. The other settings are chosen as usual. So a branch with
-  anything left to try gets, on average, at least a third of the trials that random search would give it.
-  That's also the rule's limit. A branch that random search seldom reaches, or that needs many trials
-  before it looks good, can still be missed. One that always fails still gets its share.
+  going to a random branch. The settings that a setting's or a limit's conditions name are then drawn
+  once, whatever the results so far, and every candidate has those values. The other settings are chosen
+  as usual. So a branch with anything left to try gets, on average, at least a third of the trials that
+  random search would give it. That's also the rule's limit. A branch that random search seldom reaches,
+  or that needs many trials before it looks good, can still be missed. One that always fails still gets
+  its share.
 - **Bandwidths.** With a range scaled to 1, and n of a group's trials having the setting, the bandwidth
   is their standard deviation times n^-0.2. It's at least s × 0.5 / (n + 1), s × 0.01, and half an
   integer's step, where s is the setting's squeeze on the candidate's branch, which is 1 without limits.

@@ -1,8 +1,10 @@
 // Holds some suggestions to a branch that's picked at random, so that a few poor results can't
-// write one off. A branch is a value for each setting that a condition names.
+// write one off. A branch is a value for each setting that a condition names, whether that
+// condition is on a setting or on a limit.
 
 import random { Rng }
 import ./axis { Position }
+import ./setting { Condition }
 import ./space { Space }
 
 // At a quarter, about three times as many studies end on the wrong branch.
@@ -17,11 +19,7 @@ pub fn Branch.free() -> Branch { Branch { held: Map() } }
 // Returns a random branch for a share of the calls, and otherwise a free one. A space with no
 // conditions uses no random numbers.
 pub fn Branch.pick<C: Owned + Equal>(space: Space<C>, edit rng: Rng) -> Branch {
-  var parents = Set<Text>()
-  for setting in space.settings {
-    for condition in setting.conditions { parents.add(condition.parent) }
-  }
-
+  parents = Set.of(conditions_of(space).map(condition => condition.parent))
   if parents.is_empty() or not rng.chance(held_share) { return Branch.free() }
 
   var held = Map<Int, Position>()
@@ -30,6 +28,19 @@ pub fn Branch.pick<C: Owned + Equal>(space: Space<C>, edit rng: Rng) -> Branch {
   }
 
   Branch { held }
+}
+
+fn conditions_of<C: Owned + Equal>(space: Space<C>) -> List<read Condition<C>> {
+  var conditions = List<read Condition<C>>()
+  for setting in space.settings {
+    for condition in setting.conditions { conditions.push(condition) }
+  }
+
+  for limit in space.limits {
+    for condition in limit.conditions { conditions.push(condition) }
+  }
+
+  conditions
 }
 
 // Moves a candidate's positions onto this branch.

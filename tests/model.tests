@@ -117,11 +117,13 @@ fn density_of(frame: Frame, space: Space<Choice>, members: Members) -> Parzen {
 }
 
 // One time in three, gives a random position to each setting that a condition names.
-fn held_positions(settings: [Setting<Choice>], edit rng: Rng) -> List<(Int, Position)> {
-  named = settings.flat_map(setting => setting.conditions.map(condition => condition.parent))
+fn held_positions(space: Space<Choice>, edit rng: Rng) -> List<(Int, Position)> {
+  conditions = space.settings.flat_map(setting => setting.conditions)
+    + space.limits.flat_map(limit => limit.conditions)
+  named = conditions.map(condition => condition.parent)
   var held = List<(Int, Position)>()
   if named.size > 0 and rng.chance(1.0 / 3.0) {
-    for index, setting in settings {
+    for index, setting in space.settings {
       if named.has(setting.name) { held.push((index, rng.float())) }
     }
   }
@@ -170,11 +172,7 @@ fn choices(study: Tuner<Choice>, edit rng: Rng) -> List<Config<Choice>> {
     if trial.status == :pending { pending.push(trial.config) } else { finished.push(trial.config) }
   }
 
-  held = if is_opening {
-    List<(Int, Position)>()
-  } else {
-    held_positions(study.space.settings, edit rng)
-  }
+  held = if is_opening { List<(Int, Position)>() } else { held_positions(study.space, edit rng) }
 
   near: Members = if is_random { [] } else { best_trials }
   var candidates = draw(study.space, near, held, study.options.candidates, edit rng)
@@ -254,7 +252,9 @@ test "the README's rules still choose within limits" (
   goal: Goal,
   opening_trials: Opening,
 ) {
-  space = Space.with_limits(training().settings + cube(6).settings, [
+  coats: List<Setting<Choice>> = [Setting.integer("coats", 1, 3)]
+  space = Space.with_limits(training().settings + cube(6).settings + coats, [
+    Limit.at_most("drying", [("x1", 1.0)], 0.2, when: [Condition.between("coats", 3, 3)]),
     Limit.at_most("shares", List.filled_by(6, at => ("x{at}", 1.0)), 1.0),
     Limit.at_most("cost", [("period", 0.01), ("rate", 2.0), ("x0", 1.0)], 0.5, when: [
       Condition.between("layers", 2, 4),
