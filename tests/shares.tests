@@ -59,3 +59,78 @@ test "a branch gets its share whatever has the condition" {
   visits = next_ones(edit study, 1500, edit rng).count(config => kind_of(config) == poor_kind)
   expect reaches(visits, 1500.0 / F64(fork.count) / 3.0)
 }
+
+// What there is to try on the branch where `kind` is :sgd. The other branch has a real.
+type Stock = steps | rare_end | limited_pair | pinned_real | inner_branches | named_integer
+
+fn Stock.space(self) -> Space<Choice> {
+  when: List<Condition<Choice>> = [Condition.one_of("kind", [:sgd])]
+  own: List<Setting<Choice>> = match self {
+    :steps => [Setting.integer("a", 900, 1500, when: when, step: 10)]
+    :rare_end => [Setting.integer("a", 1, 150, :log, when)]
+    :limited_pair => [
+      Setting.integer("a", 1, 999, :log, when),
+      Setting.integer("b", 1, 99, :log, when),
+    ]
+    :pinned_real => [
+      Setting.real("b", 0.5, 0.5, when: when),
+      Setting.integer("a", 1, 150, :log, when),
+    ]
+    :inner_branches => [
+      Setting.category("b", [:constant, :cosine], when),
+      Setting.integer("a", 1, 8, when: [Condition.one_of("b", [:cosine])]),
+    ]
+    :named_integer => [
+      Setting.integer("a", 1, 8, when: when),
+      Setting.integer("b", 1, 1, when: [Condition.between("a", 5, 8)]),
+    ]
+  }
+
+  common: List<Setting<Choice>> = [
+    Setting.category("kind", [:sgd, :adam]),
+    Setting.real("x", 0.0, 1.0, when: [Condition.one_of("kind", [:adam])]),
+  ]
+
+  pair = Limit<Choice>.at_most("pair", [("a", 1.0), ("b", 2.0)], 24.0)
+  Space.with_limits(common + own, if self == :limited_pair { [pair] } else { [] })
+}
+
+// Every valid configuration on that branch.
+fn Stock.configs(self) -> List<Config<Choice>> {
+  space = @space()
+  var bs: List<Value<Choice>?> = [none, :real(0.5), :category(:constant), :category(:cosine)]
+  for b in 1..=12 { bs.push(:integer(b)) }
+
+  var configs = List<Config<Choice>>()
+  for a in 0..=1500 {
+    for b in bs {
+      var config = Config<Choice> { values: Map.of_pairs([("kind", Value<Choice>.category(:sgd))]) }
+      if a > 0 { config.values["a"] = :integer(a) }
+      if b is some(value) { config.values["b"] = value }
+      if space.allows(config) { configs.push(config) }
+    }
+  }
+
+  configs
+}
+
+test "a branch's last untried configuration gets its whole share, and then nothing is repeated" {
+  set_time_limit(120s)
+  (stock, is_plateau) = (each(Stock.all), each(false, true))
+  var rng = random.new(each(0..2)), tried = stock.configs()
+  last = tried.swap_remove(tried.size - 1 - rng.below(tried.size / 2))
+  var study = Tuner.new(stock.space(), :minimize)
+  for config in tried { study.tell(study.add(config), 9.0) }
+  for _ in 0..tried.size + 10 {
+    x = rng.float()
+    values: Map<Text, Value<Choice>> =
+      Map.of_pairs([("kind", Value<Choice>.category(:adam)), ("x", Value<Choice>.real(x))])
+    study.tell(study.add(Config { values }), if is_plateau { 1.0 } else { x })
+  }
+
+  visits = next_ones(edit study, 900, edit rng).filter(config => kind_of(config) == 0)
+  expect reaches(visits.size, 900.0 / 2.0 / 3.0) and visits.all(config => config == last)
+
+  _ = study.add(last)
+  expect next_ones(edit study, 50, edit rng).all(config => kind_of(config) == 1)
+}
