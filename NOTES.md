@@ -22,6 +22,9 @@ None.
 11. With no real setting, I'm never told to repeat an experiment while another that keeps the limits is
     untried. A configuration is tried if a pending, scored or failed trial has it, added ones included.
 12. A limit on one branch doesn't change what its results say about the values to try on another.
+13. Every branch with anything left to try gets, on average, at least a third of the trials that random
+    search would give it after the opening, and not by repeating one. A branch is a value for each setting
+    that a condition names, whether that condition is a setting's or a limit's.
 
 ## Other rules that a user would notice
 - A description is refused for a repeated name or category, a category that doesn't equal itself (such
@@ -61,5 +64,5 @@ None.
   ranks higher. Only exactly equal scores make a plateau, so noise on one is taken for a signal.
 - `ask` never refuses. When it finds nothing new it repeats, and prefers configurations with the fewest
   pending trials. With any real setting, even one that's seldom active, only random draws look for
-  something new.
+  something new, except on a branch that was picked for the suggestion.
 - `add` accepts a configuration that has been tried before, as for measuring noise.

@@ -211,9 +211,14 @@ configuration, wherever your copy came from. The status in your copy is ignored.
 - **Pending trials.** A candidate is also penalized for being near one, within a radius of
   0.1 / sqrt(scores + 1). With `candidates: 1` there's nothing to compare, so it only avoids exact
   repeats, and not settings near a pending or a failed trial.
-- **Repeats.** If every candidate has been tried, 100 more are drawn from anywhere. If those have too, and
-  the space has no real setting, it goes through the configurations in order for an untried one,
-  skipping whole runs that break a limit. Failing that, it repeats one. Abandoned trials don't count as tried.
+- **Repeats.** Abandoned trials don't count as tried. For as long as every candidate has been tried:
+  1. If a branch was picked, 100 more are drawn from anywhere on it.
+  2. It goes through that branch's configurations in order for an untried one, with any real at its low end.
+  3. 100 more are drawn from anywhere. Of the new ones, those that meet the same conditions as that branch
+     come first, or else those that do so furthest down the list of settings. So when argon with wax is
+     used up, its turn usually stays in argon, if the atmosphere is listed first.
+  4. If the space has no real setting, it goes through all of its configurations in order, skipping whole
+     runs that break a limit. Failing that, it repeats one.
 
 A suggestion takes time in proportion to trials × settings × candidates. With 30 settings, that was
 about 1 ms at 100 trials, and 100 ms at 10,000. `Space.new` compares each pair of a setting's

@@ -4,6 +4,10 @@
 
 import random { Rng }
 import ./axis { Position }
+import ./config { Config }
+import ./frame { Frame }
+import ./grid
+import ./point
 import ./setting { Condition }
 import ./space { Space }
 
@@ -16,18 +20,28 @@ pub type Branch { held: Map<Int, Position> }
 // Leaves every setting to the search.
 pub fn Branch.free() -> Branch { Branch { held: Map() } }
 
+pub fn Branch.is_free(self) -> Bool { @held.is_empty() }
+
 // Returns a random branch for a share of the calls, and otherwise a free one. A space with no
 // conditions uses no random numbers.
 pub fn Branch.pick<C: Owned + Equal>(space: Space<C>, edit rng: Rng) -> Branch {
-  parents = Set.of(conditions_of(space).map(condition => condition.parent))
-  if parents.is_empty() or not rng.chance(held_share) { return Branch.free() }
+  if conditions_of(space).is_empty() or not rng.chance(held_share) { return Branch.free() }
+  Branch.any(space, edit rng)
+}
 
+// Each branch is as likely as random search makes it.
+pub fn Branch.any<C: Owned + Equal>(space: Space<C>, edit rng: Rng) -> Branch {
+  parents = parents_of(space)
   var held = Map<Int, Position>()
   for at, setting in space.settings {
     if parents.has(setting.name) { held[at] = rng.float() }
   }
 
   Branch { held }
+}
+
+fn parents_of<C: Owned + Equal>(space: Space<C>) -> Set<Text> {
+  Set.of(conditions_of(space).map(condition => condition.parent))
 }
 
 fn conditions_of<C: Owned + Equal>(space: Space<C>) -> List<read Condition<C>> {
@@ -48,4 +62,44 @@ pub fn Branch.hold(self, positions: [Position]) -> List<Position> {
   claim result.size == positions.size
 
   List.filled_by(positions.size, at => @held.get(at) else positions[at])
+}
+
+// The positions with every setting that isn't held at its low end.
+fn Branch.start<C: Owned + Equal>(self, space: Space<C>) -> List<Position> {
+  claim result.size == space.settings.size
+
+  @hold(List.filled(space.settings.size, Position(0.0)))
+}
+
+// Returns the positions of a configuration on this branch that isn't among those that were tried.
+pub fn Branch.untried<C: Owned + Copy + Equal>(
+  self,
+  space: Space<C>,
+  tried: [read Config<C>],
+) -> List<Position>? {
+  claim if result is some(positions) { positions.size == space.settings.size }
+
+  start = @start(space)
+  found = try grid.untried_on_branch(space, tried, point.config_at(space, start), parents_of(space))
+  @hold(Frame.at(space, start).nearest_point(space, found).map(cell => cell?.center else 0.0))
+}
+
+// Is 0 for a configuration that meets the same conditions as this branch, and for a free branch.
+// Otherwise it's higher the earlier that a setting meets other conditions.
+pub fn Branch.distance_to<C: Owned + Copy + Equal>(
+  self,
+  space: Space<C>,
+  positions: [Position],
+) -> Int {
+  require positions.size == space.settings.size
+
+  if @is_free() { return 0 }
+
+  (own, other) = (point.config_at(space, @start(space)), point.config_at(space, positions))
+  differing = Set.of(conditions_of(space).filter_map(condition => {
+    if condition.holds_for(own) == condition.holds_for(other) { none } else { condition.parent }
+  }))
+
+  first = space.settings.find_where(setting => differing.has(setting.name)) else return 0
+  space.settings.size - first
 }

@@ -1,5 +1,6 @@
 // Goes through a space with no real setting in order, as an odometer does, to find an untried
-// configuration when random draws have turned up none.
+// configuration when random draws have turned up none. It does the same for one branch of any
+// space.
 
 part proofs/grid
 
@@ -223,6 +224,48 @@ fn wheels_of<C: Owned + Equal>(space: Space<C>) -> List<Int> {
   } else {
     at
   })
+}
+
+// Returns an untried configuration of the branch that starts at `first`, whose other settings are
+// all at their low ends. A real stays at its low end, so this is for when reals have no other
+// value.
+pub fn untried_on_branch<C: Owned + Copy + Equal>(
+  space: Space<C>,
+  tried: [read Config<C>],
+  first: Config<C>,
+  parents: Set<Text>,
+) -> Config<C>? {
+  var ahead = Set.of(tried.map(config => digits_of(space, config))), config = copy first
+  loop {
+    decreases ahead.size
+
+    if not ahead.swap_remove(digits_of(space, config)) { return config }
+    config = try next_on_branch(space, first, parents, config)
+  }
+}
+
+// On one branch the same limits always apply, and turning a digit only raises their totals. So if
+// that breaks one, the rest of its wheel can be skipped.
+fn next_on_branch<C: Owned + Copy + Equal>(
+  space: Space<C>,
+  first: Config<C>,
+  parents: Set<Text>,
+  take config: Config<C>,
+) -> Config<C>? {
+  var next = config
+  for setting in reverse space.settings {
+    lowest_value = first.values.get(setting.name) else continue
+    if parents.has(setting.name) { continue }
+    if digit_of(setting, next) is some(digit)
+        and value_after(setting.domain, digit) is some(value) {
+      next.values[setting.name] = value
+      if space.broken_limit(next) is none { return next }
+    }
+
+    next.values[setting.name] = lowest_value
+  }
+
+  none
 }
 
 // A digit is an integer's value or a category's place in its list, and none for an inactive

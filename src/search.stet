@@ -26,7 +26,7 @@ pub data Options {
 const better_percent = 10
 const max_better = 25
 
-// How many more candidates are drawn at random when all of the first ones are repeats.
+// How many more candidates are drawn at random each time that all of those so far are repeats.
 const spare_draws = 100
 
 // The trials, apart from the abandoned ones. `better` has the best first, and `worse` has the other
@@ -41,13 +41,17 @@ data History<C: Owned> {
   is_plateau: Bool,
 }
 
-// The counts say how many trials have this very configuration.
+// The counts say how many trials have this very configuration. The distance is from the branch that
+// was picked, if one was.
 data Candidate {
   positions: List<Position>,
   merit: F64,
   pending_repeats: Size,
   finished_repeats: Size,
+  distance: Int = 0,
 }
+
+fn Candidate.is_repeat(self) -> Bool { @pending_repeats + @finished_repeats > 0 }
 
 // Returns a position for each setting. Nothing here can make a suggestion invalid, since
 // point.config_at makes a valid one from any positions.
@@ -76,10 +80,10 @@ pub fn propose<C: Owned + Copy + Equal>(
   candidates = draw(space, evidence, within, options.candidates, edit rng)
 
   // Something new beats repeating a finished trial, which beats repeating a pending one. After
-  // that, the highest merit wins.
+  // that, the nearest to the branch wins, and then the highest merit.
   ranks = candidates.map(each => {
     luck = if evidence.is_random { gumbel(edit rng) } else { 0.0 }
-    (each.pending_repeats, each.finished_repeats > 0, -(luck + each.merit))
+    (each.pending_repeats, each.finished_repeats > 0, each.distance, -(luck + each.merit))
   })
 
   winner = ranks.find_min_by(rank => rank) else never
@@ -108,12 +112,29 @@ fn draw<C: Owned + Copy + Equal>(
     )
   }
 
-  if candidates.all(each => each.pending_repeats + each.finished_repeats > 0) {
-    anywhere = Parzen.uniform(point.axes_of(space))
+  if not candidates.all(each => each.is_repeat()) { return candidates }
+
+  // A branch that was picked keeps its turn for as long as it has anything left to try.
+  anywhere = Parzen.uniform(point.axes_of(space))
+  if not within.is_free() {
     for _ in 0..spare_draws {
-      sample = anywhere.sample(edit rng)
-      candidates.push(draw_one(space, evidence, sample, Branch.free(), edit views, edit rng))
+      spare = draw_one(space, evidence, anywhere.sample(edit rng), within, edit views, edit rng)
+      if not spare.is_repeat() { candidates.push(spare) }
     }
+
+    if candidates.size == count
+        and within.untried(space, evidence.good + evidence.poor + evidence.pending) is some(found) {
+      sample = Sample { component: 0, is_uniform: found.map(_ => true), positions: found }
+      candidates.push(draw_one(space, evidence, sample, within, edit views, edit rng))
+    }
+
+    if not candidates.all(each => each.is_repeat()) { return candidates }
+  }
+
+  for _ in 0..spare_draws {
+    spare =
+      draw_one(space, evidence, anywhere.sample(edit rng), Branch.free(), edit views, edit rng)
+    candidates.push(Candidate { ..spare, distance: within.distance_to(space, spare.positions) })
   }
 
   candidates

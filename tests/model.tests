@@ -116,11 +116,26 @@ fn density_of(frame: Frame, space: Space<Choice>, members: Members) -> Parzen {
   Parzen.new(point.axes_of(space), group.points, group.weights)
 }
 
+fn conditions_of(space: Space<Choice>) -> List<Condition<Choice>> {
+  space.settings.flat_map(setting => setting.conditions)
+    + space.limits.flat_map(limit => limit.conditions)
+}
+
+// How many of the first settings meet the same conditions in both.
+fn kinship(space: Space<Choice>, a: Config<Choice>, b: Config<Choice>) -> Int {
+  for index, setting in space.settings {
+    for condition in conditions_of(space).filter(each => each.parent == setting.name) {
+      probe = Setting<Choice>.integer("probe", 0, 0, when: [condition])
+      if probe.is_active(a) != probe.is_active(b) { return index }
+    }
+  }
+
+  space.settings.size
+}
+
 // One time in three, gives a random position to each setting that a condition names.
 fn held_positions(space: Space<Choice>, edit rng: Rng) -> List<(Int, Position)> {
-  conditions = space.settings.flat_map(setting => setting.conditions)
-    + space.limits.flat_map(limit => limit.conditions)
-  named = conditions.map(condition => condition.parent)
+  named = conditions_of(space).map(condition => condition.parent)
   var held = List<(Int, Position)>()
   if named.size > 0 and rng.chance(1.0 / 3.0) {
     for index, setting in space.settings {
@@ -176,9 +191,17 @@ fn choices(study: Tuner<Choice>, edit rng: Rng) -> List<Config<Choice>> {
 
   near: Members = if is_random { [] } else { best_trials }
   var candidates = draw(study.space, near, held, study.options.candidates, edit rng)
-  if candidates.all(((config, _)) => pending.has(config) or finished.has(config)) {
+  tried = pending + finished
+  if not held.is_empty() and candidates.all(each => tried.has(each.0)) {
+    candidates += draw(study.space, [], held, 100, edit rng).filter(each => not tried.has(each.0))
+  }
+
+  // The spaces here are so small that the walk through a branch finds nothing that those missed.
+  if candidates.all(each => tried.has(each.0)) {
     candidates += draw(study.space, [], [], 100, edit rng)
   }
+
+  on_branch = candidates[0].0
 
   radius = 0.1 / F64(losses.size + 1).sqrt()
   ranks = candidates.map(((config, frame)) => {
@@ -195,7 +218,8 @@ fn choices(study: Tuner<Choice>, edit rng: Rng) -> List<Config<Choice>> {
     }
 
     for other in running.points { merit *= clearance(axes, at, other, radius) }
-    ((pending.count(other => other == config), finished.has(config)), -merit, config)
+    kin = if held.is_empty() { 0 } else { kinship(study.space, on_branch, config) }
+    ((pending.count(other => other == config), finished.has(config), -kin), -merit, config)
   })
 
   (repeats, cost, _) = ranks.min_by(rank => (rank.0, rank.1)) else panic("there's a candidate")
@@ -237,7 +261,14 @@ test "each suggestion is the one that the README's rules choose" (
     Setting.integer("width", 16, 1024, :log, step: 16),
   ])
 
-  for space in [training(), cube(1), small, stepped] {
+  forked = Space<Choice>.new([
+    Setting.category("a", [:sgd, :adam]),
+    Setting.integer("layers", 1, 3),
+    Setting.integer("heads", 1, 2, when: [Condition.between("layers", 2, 3)]),
+    Setting.real("rate", 0.0, 1.0, when: [Condition.one_of("a", [:adam])]),
+  ])
+
+  for space in [training(), cube(1), small, stepped, forked] {
     var study = Tuner.new(space, goal, Options { opening_trials, candidates })
     var rng = random.new(seed)
     for _ in 0..32 {

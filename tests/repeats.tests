@@ -2,6 +2,9 @@
 
 import random { Rng }
 import tuner { Condition, Config, Limit, Options, Setting, Space, Trial, Tuner, Value }
+import /src/axis { Position }
+import /src/branch { Branch }
+import /src/point
 import ./small { any_limit, any_settings, configs_of, keeps }
 
 type Report = no_report | score | failure | abandonment
@@ -151,6 +154,40 @@ fn expect_untried_first(space: Space<Int>, take valid: List<Config<Int>>, edit r
   }
 
   expect study.space.allows(study.ask(edit rng).config)
+}
+
+test "the walk through a branch finds each of its untried configurations" (seed: u32) {
+  var rng = random.new(seed), settings = any_settings(5, edit rng)
+  while not is_accepted(settings) { settings = any_settings(5, edit rng) }
+
+  settings.insert(0, Setting.integer("first", 0, 3))
+  var space = Space.new(settings)
+  for at in 0..10 {
+    limit = any_limit("limit{at}", settings, edit rng)
+    space = Space.with_limits(settings, space.limits + [limit]) catch _ { continue }
+  }
+
+  conditions =
+    settings.flat_map(each => each.conditions) + space.limits.flat_map(each => each.conditions)
+  branch = Branch.any(space, edit rng)
+  start = point.config_at(space, branch.hold(settings.map(_ => Position(0.0))))
+  var tried = List<Config<Int>>(), untried = List<Config<Int>>()
+  for config in configs_of(settings).filter(config => space.allows(config)) {
+    is_on_branch =
+      conditions.all(each => config.values.get(each.parent) == start.values.get(each.parent))
+    if rng.chance(0.5) { tried.push(config) } else if is_on_branch { untried.push(config) }
+  }
+
+  loop {
+    var borrowed = List<read Config<Int>>()
+    for config in tried { borrowed.push(config) }
+    found = point.config_at(space, branch.untried(space, borrowed) else break)
+    expect untried.has(found)
+    untried.retain(config => config != found)
+    tried.push(found)
+  }
+
+  expect untried.is_empty()
 }
 
 // Random draws would reach the last of these settings once in 2^39 tries.
