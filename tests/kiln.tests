@@ -2,7 +2,7 @@
 
 import random
 import tuner { Condition, Config, Limit, Setting, Space, Tuner }
-import ./glazes { Choice, sum_of }
+import ./glazes { Choice, amounts, sum_of }
 
 fn kiln() -> Space<Choice> {
   Space.with_limits(
@@ -77,4 +77,34 @@ test "argon keeps its share after poor results, though only a limit's condition 
   }
 
   expect in_argon >= 14_500  // A third of what random search gives is 15 in each study.
+}
+
+// For each of 2,000 seeds, the temperatures of eight samples that are loaded at once.
+fn opening_batches(celsius: Setting<Choice>) -> List<List<F64>> {
+  List.filled_by(2000, seed => {
+    var study = Tuner.new(Space.new([celsius]), :minimize), rng = random.new(seed)
+    List.filled_by(8, _ => amounts(study.ask(edit rng).config)[0])
+  })
+}
+
+test "an opening batch favors none of 25 temperatures" {
+  all = opening_batches(Setting.integer("celsius", 900, 1500, step: 25)).flat_map(batch => batch)
+  for step in 0..25 {
+    expect 540 <= all.count(celsius => celsius == 900.0 + 25.0 * F64(step)) <= 740
+  }
+}
+
+test "an opening batch favors no band of a real temperature, and is well spread out" {
+  batches = opening_batches(Setting.real("celsius", 900.0, 1500.0))
+  all = batches.flat_map(batch => batch)
+  for band in 0..25 {
+    expect 540 <= all.count(celsius => ((celsius - 900.0) / 24.0).floor() == F64(band)) <= 740
+  }
+
+  closest = batches.filter_map(batch => {
+    rising = batch.sorted()
+    List.filled_by(7, at => rising[at + 1] - rising[at]).min()
+  })
+
+  expect closest.sorted()[999] >= 25.0
 }
