@@ -25,6 +25,8 @@ None.
 13. Every branch with anything left to try gets, on average, at least a third of the trials that random
     search would give it after the opening, and not by repeating one. A branch is a value for each setting
     that a condition names, whether that condition is a setting's or a limit's.
+14. On a linear scale with no limits and no failures, the opening favors no value, however many trials are
+    pending. Where a branch runs out of configurations, not repeating one comes first.
 
 ## Other rules that a user would notice
 - A description is refused for a repeated name or category, a category that doesn't equal itself (such

@@ -174,7 +174,11 @@ configuration, wherever your copy came from. The status in your copy is ignored.
 - **Opening.** `opening_trials` is how many scores it takes before their values steer the search. Failed
   trials don't count toward it, but they're avoided from the start. The opening's suggestions are random,
   weighted by the fourth power of the share of nearby finished trials that have a score, with the prior
-  counting as one of those. With no failures, that share is 1 everywhere.
+  counting as one of those. With no failures, that share is 1 everywhere, and the branch is settled
+  first. Each setting that a condition names is drawn `candidates` times by itself. Of the values that the
+  fewest pending trials have, one is picked at random, with the penalty below on that one axis. Every
+  candidate then has those values. So on a linear scale with no limits and no failures, the opening
+  favors no value, except that it doesn't repeat a configuration to keep that up.
 - **Better and worse.** The best tenth of the scores (rounded up, and at most 25) make one density,
   weighted by rank. The rest make another, with the failed and the pending trials. Candidates are
   drawn from the first, and compared by the ratio of the two. Both include a uniform prior.
@@ -209,8 +213,9 @@ configuration, wherever your copy came from. The status in your copy is ignored.
   - Last, the limits are checked exactly. Should rounding have broken one, the limited settings go to
     their low ends, which always fit.
 - **Pending trials.** A candidate is also penalized for being near one, within a radius of
-  0.1 / sqrt(scores + 1). With `candidates: 1` there's nothing to compare, so it only avoids exact
-  repeats, and not settings near a pending or a failed trial.
+  0.1 / sqrt(scores + 1). In the opening and on a plateau, distances wrap around from one end of a range
+  to the other, so the ends are as crowded as the middle. With `candidates: 1` there's nothing to compare,
+  so it only avoids exact repeats, and not settings near a pending or a failed trial.
 - **Repeats.** Abandoned trials don't count as tried. For as long as every candidate has been tried:
   1. If a branch was picked, 100 more are drawn from anywhere on it.
   2. It goes through that branch's configurations in order for an untried one, with any real at its low end.
@@ -270,6 +275,11 @@ for Text. The proofs assume the claims of Stet's own libraries.
 - **How it chooses.** tests/model.tests compares suggestions with a plain version of that section.
   Other tests cover the scales, drawing from a density, avoiding failures, searching a plateau,
   returning to a branch after poor results, and keeping away from pending trials.
+- **That it's fair to branches and values.** tests/across.tests checks that results carry over between
+  branches with different limits, tests/shares.tests that each branch gets its share down to its last
+  configuration, and tests/batches.tests that the opening favors no value. tests/kiln.tests and
+  test/last_steps.stet measure those in whole studies. The walk through one branch isn't proved, and
+  tests/repeats.tests compares it with a list of every configuration.
 - **That it beats random search.** test/benchmarks.stet runs nine problems for 100 trials, from 400 seeds
   each. The median run, and the unlucky runs that only 1 in 10 and 1 in 50 are worse than, each have to
   beat random search's and stay under a limit. Rarer runs and other problems may do worse. To see the
@@ -287,8 +297,8 @@ for Text. The proofs assume the claims of Stet's own libraries.
   to the settings that it depends on. Tests compare `Space.new` with a list of every configuration, for
   random small spaces, and check that accepted limits leave each setting one.
 - Which reason a refusal gives, which setting `add` or `Space.with_limits` names, the default options,
-  `summary`, resuming from a saved history, and that a space with no limits or no steps is searched as it
-  was before those.
+  `summary`, resuming from a saved history, and that a study with no conditions, limits or pending trials
+  gets the suggestions that it always has.
 
 Seeds repeat exactly with one release of Stet, but another may round the last digits of its math
 differently, and so suggest something else.

@@ -3,8 +3,9 @@
 // condition is on a setting or on a limit.
 
 import random { Rng }
-import ./axis { Position }
+import ./axis { Point, Position }
 import ./config { Config }
+import ./crowding { Reach }
 import ./frame { Frame }
 import ./grid
 import ./point
@@ -26,15 +27,47 @@ pub fn Branch.is_free(self) -> Bool { @held.is_empty() }
 // conditions uses no random numbers.
 pub fn Branch.pick<C: Owned + Equal>(space: Space<C>, edit rng: Rng) -> Branch {
   if conditions_of(space).is_empty() or not rng.chance(held_share) { return Branch.free() }
-  Branch.any(space, edit rng)
+  Branch.by(space, _ => rng.float())
 }
 
-// Each branch is as likely as random search makes it.
-pub fn Branch.any<C: Owned + Equal>(space: Space<C>, edit rng: Rng) -> Branch {
+// Returns a random branch that's away from the pending trials'. Each setting is spread by itself,
+// so that a value's chance doesn't depend on how much room its branch has for more trials.
+pub fn Branch.clear_of<C: Owned + Copy + Equal>(
+  space: Space<C>,
+  pending: [read Config<C>],
+  reach: Reach,
+  count: Size,
+  edit rng: Rng,
+) -> Branch {
+  require count >= 1
+
+  axes = point.axes_of(space)
+  Branch.by(space, at => {
+    setting = space.settings[at]
+    taken = pending.filter_map(
+      config => axis.cell_of(setting.domain, try config.values.get(setting.name))
+    )
+    others: List<Point> = taken.map(cell => [cell])
+    draws = List.filled_by(count, _ => Position(rng.float()))
+    ranks = draws.map(position => {
+      own: Point = [axis.cell_of(setting.domain, axis.value_at(setting.domain, position))]
+      clearance = crowding.log_clearance(axes[at..at + 1], own, others, reach)
+      (others.count(other => other == own), -(crowding.gumbel(edit rng) + clearance))
+    })
+
+    draws[ranks.find_min_by(rank => rank) else never]
+  })
+}
+
+// Holds each setting that a condition names at the position that's given for its axis.
+pub inline fn Branch.by<C: Owned + Equal>(
+  space: Space<C>,
+  position_for: fn(Int) -> Position,
+) -> Branch {
   parents = parents_of(space)
   var held = Map<Int, Position>()
   for at, setting in space.settings {
-    if parents.has(setting.name) { held[at] = rng.float() }
+    if parents.has(setting.name) { held[at] = position_for(at) }
   }
 
   Branch { held }

@@ -6,7 +6,9 @@ fn at(slot: Int, center: Position) -> Point {
   [axis.slot_cell(1000, slot), Cell { center, width: 0.0 }]
 }
 
-fn clearance(point: Point, others: [Point]) -> F64 { log_clearance(axes, point, others, 0.05) }
+fn clearance(point: Point, others: [Point]) -> F64 {
+  log_clearance(axes, point, others, Reach { radius: 0.05, wraps: false })
+}
 
 test "clearance grows with distance, and shrinks with each neighbor" {
   others: List<Point> = [at(0, 0.5)]
@@ -15,6 +17,12 @@ test "clearance grows with distance, and shrinks with each neighbor" {
   expect near < clearance(at(0, 0.55), others) < 0.0
   expect clearance(at(0, 1.0), others).is_near(0.0, 1e-9)
   expect clearance(at(0, 0.51), [at(0, 0.5), at(0, 0.55)]) < near
+}
+
+test "the ends of an axis are only neighbors if it wraps" {
+  wrapped = log_clearance(axes, at(0, 0.98), [at(0, 0.03)], Reach { radius: 0.05, wraps: true })
+  expect wrapped.is_near(clearance(at(0, 0.55), [at(0, 0.5)]), 1e-9)
+  expect clearance(at(0, 0.98), [at(0, 0.03)]).is_near(0.0, 1e-9)
 }
 
 test "another category or branch isn't a neighbor" {

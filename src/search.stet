@@ -5,6 +5,7 @@ import random { Rng }
 import ./axis { Position }
 import ./branch { Branch }
 import ./config { Config }
+import ./crowding { Reach }
 import ./fit
 import ./frame { Frame }
 import ./parzen { Parzen, Sample }
@@ -66,33 +67,40 @@ pub fn propose<C: Owned + Copy + Equal>(
 
   history = history_of(goal, trials)
   is_opening = history.scored_count < options.opening_trials
+
+  // Staying near trials that all score the same would find less than random search does.
+  is_random = is_opening or history.is_plateau
+  reach = Reach { radius: crowding.radius_after(history.scored_count), wraps: is_random }
   evidence = Evidence {
     good: if is_opening { history.better + history.worse } else { history.better },
     poor: if is_opening { history.failed } else { history.failed + history.worse },
     pending: history.pending,
-    scored_count: history.scored_count,
-    // Staying near trials that all score the same would find less than random search does.
-    is_random: is_opening or history.is_plateau,
+    reach,
+    is_random,
   }
 
-  // Candidates that all share a branch can't lose to one on a branch with better results.
-  within = if is_opening { Branch.free() } else { Branch.pick(space, edit rng) }
+  // Candidates that all share a branch can't lose to one on a branch that has better results, or is
+  // less crowded. In the opening, only failures are a reason to prefer one branch to another.
+  within = if not is_opening {
+    Branch.pick(space, edit rng)
+  } else if history.failed.is_empty() {
+    Branch.clear_of(space, history.pending, reach, options.candidates, edit rng)
+  } else {
+    Branch.free()
+  }
+
   candidates = draw(space, evidence, within, options.candidates, edit rng)
 
   // Something new beats repeating a finished trial, which beats repeating a pending one. After
   // that, the nearest to the branch wins, and then the highest merit.
   ranks = candidates.map(each => {
-    luck = if evidence.is_random { gumbel(edit rng) } else { 0.0 }
+    luck = if is_random { crowding.gumbel(edit rng) } else { 0.0 }
     (each.pending_repeats, each.finished_repeats > 0, each.distance, -(luck + each.merit))
   })
 
   winner = ranks.find_min_by(rank => rank) else never
   candidates[winner].positions
 }
-
-// With this noise added to their merits, each candidate's chance is in proportion to its weight.
-// Just taking the clearest would drive the opening into the corners of the space.
-fn gumbel(edit rng: Rng) -> F64 { -(-rng.float().ln()).ln() }
 
 fn draw<C: Owned + Copy + Equal>(
   space: Space<C>,

@@ -2,7 +2,7 @@
 
 import ./axis { Axis, Point }
 import ./config { Config }
-import ./crowding
+import ./crowding { Reach }
 import ./frame { Frame }
 import ./parzen { Parzen }
 import ./point
@@ -18,7 +18,7 @@ pub data Evidence<C: Owned> {
   good: List<read Config<C>>,
   poor: List<read Config<C>>,
   pending: List<read Config<C>>,
-  scored_count: Size,
+  reach: Reach,
   is_random: Bool,
 }
 
@@ -51,7 +51,7 @@ pub data View {
   pending: List<Point>,
   better: Parzen,
   worse: Parzen,
-  radius: F64,
+  reach: Reach,
   is_random: Bool,
 }
   where better.axis_count == axes.size
@@ -87,8 +87,17 @@ pub fn View.new<C: Owned + Equal>(
     (unweighted(axes, good), unweighted(axes, poor))
   }
 
-  radius = crowding.radius_after(evidence.scored_count)
-  View { frame, axes, good, poor, pending, better, worse, radius, is_random: evidence.is_random }
+  View {
+    frame,
+    axes,
+    good,
+    poor,
+    pending,
+    better,
+    worse,
+    reach: evidence.reach,
+    is_random: evidence.is_random,
+  }
 }
 
 // With `+` in place of this, the points' sizes would be checked again at run time.
@@ -123,7 +132,7 @@ fn rank_weights(count: Size) -> List<F64> {
 pub fn View.merit_of(self, at: Point) -> F64 {
   require at.size == @axes.size
 
-  clearance = crowding.log_clearance(@axes, at, @pending, @radius)
+  clearance = crowding.log_clearance(@axes, at, @pending, @reach)
   if not @is_random {
     return @better.log_density(at) - @worse.log_density(at) + clearance
   }

@@ -72,12 +72,13 @@ fn Group.density(self, axes: [Axis], at: Point) -> F64 {
 }
 
 // From 0, where the points are the same, to 1 where they're far apart or on different branches.
-fn clearance(axes: [Axis], a: Point, b: Point, radius: F64) -> F64 {
+fn clearance(axes: [Axis], a: Point, b: Point, radius: F64, wraps: Bool) -> F64 {
   var distance = 0.0
   for index, kind in axes {
     if a[index] == b[index] { continue }
     (some(x), some(y), :ordered) = (a[index], b[index], kind) else return 1.0
-    distance = distance.hypot(x.center - y.center)
+    (low, high) = (min(x.center, y.center), max(x.center, y.center))
+    distance = distance.hypot(if wraps { min(high - low, 1.0 - high + low) } else { high - low })
   }
 
   1.0 - (-(distance / radius).powi(2) / 2.0).exp()
@@ -146,6 +147,38 @@ fn held_positions(space: Space<Choice>, edit rng: Rng) -> List<(Int, Position)> 
   held
 }
 
+// Gives each setting that a condition names one of several draws. It's among those that the fewest
+// pending trials have, with a chance in proportion to its clearance on that one axis.
+fn spread_positions(
+  study: Tuner<Choice>,
+  pending: [Config<Choice>],
+  radius: F64,
+  edit rng: Rng,
+) -> List<(Int, Position)> {
+  named = conditions_of(study.space).map(condition => condition.parent)
+  axes = point.axes_of(study.space)
+  var held = List<(Int, Position)>()
+  for index, setting in study.space.settings {
+    if not named.has(setting.name) { continue }
+    taken = pending.filter_map(config => config.values.get(setting.name))
+    draws = List.filled_by(study.options.candidates, _ => Position(rng.float()))
+    ranks = draws.map(position => {
+      value = axis.value_at(setting.domain, position)
+      var weight = -1.0 / rng.float().ln()
+      for other in taken {
+        (a, b) = (axis.cell_of(setting.domain, value), axis.cell_of(setting.domain, other))
+        weight *= clearance([axes[index]], [a], [b], radius, true)
+      }
+
+      (taken.count(other => other == value), -weight)
+    })
+
+    held.push((index, draws[ranks.find_min_by(rank => rank) else panic("there's a draw")]))
+  }
+
+  held
+}
+
 // Returns what `ask` may choose. There's more than one if only rounding separates them.
 fn choices(study: Tuner<Choice>, edit rng: Rng) -> List<Config<Choice>> {
   axes = point.axes_of(study.space)
@@ -187,7 +220,14 @@ fn choices(study: Tuner<Choice>, edit rng: Rng) -> List<Config<Choice>> {
     if trial.status == :pending { pending.push(trial.config) } else { finished.push(trial.config) }
   }
 
-  held = if is_opening { List<(Int, Position)>() } else { held_positions(study.space, edit rng) }
+  radius = 0.1 / F64(losses.size + 1).sqrt()
+  held = if not is_opening {
+    held_positions(study.space, edit rng)
+  } else if failures == 0 {
+    spread_positions(study, pending, radius, edit rng)
+  } else {
+    List<(Int, Position)>()
+  }
 
   near: Members = if is_random { [] } else { best_trials }
   var candidates = draw(study.space, near, held, study.options.candidates, edit rng)
@@ -203,7 +243,6 @@ fn choices(study: Tuner<Choice>, edit rng: Rng) -> List<Config<Choice>> {
 
   on_branch = candidates[0].0
 
-  radius = 0.1 / F64(losses.size + 1).sqrt()
   ranks = candidates.map(((config, frame)) => {
     at = frame.nearest_point(study.space, config)
     better = seen_from(frame, study.space, best_trials, true)
@@ -217,7 +256,7 @@ fn choices(study: Tuner<Choice>, edit rng: Rng) -> List<Config<Choice>> {
       better.density(axes, at) / worse.density(axes, at)
     }
 
-    for other in running.points { merit *= clearance(axes, at, other, radius) }
+    for other in running.points { merit *= clearance(axes, at, other, radius, is_random) }
     kin = if held.is_empty() { 0 } else { kinship(study.space, on_branch, config) }
     ((pending.count(other => other == config), finished.has(config), -kin), -merit, config)
   })

@@ -345,22 +345,23 @@ test "a small space is used up before anything is repeated" {
   }
 }
 
-// These come from the package as it was before it had limits.
-test "with no limits, a seed gives the suggestions that it always has" {
-  var study = Tuner.new(training(), :minimize)
-  run(edit study, 1, 30, training_loss)
-  periods = study.trials
-    .filter(trial => trial.config.has("period"))
-    .map(trial => (trial.id, trial.config.integer("period")))
-  expect periods == [
-    (13, 1),
-    (15, 141),
-    (16, 543),
-    (17, 219),
-    (19, 279),
-    (23, 249),
-    (24, 187),
-    (27, 75),
-    (28, 142),
-  ]
+// These come from an earlier version of the package.
+test "with no conditions, limits or pending trials, a seed gives the suggestions that it always has" {
+  space = Space<Text>.new([
+    Setting.category("optimizer", ["sgd", "adam"]),
+    Setting.real("rate", 1e-5, 1.0, :log),
+    Setting.integer("period", 1, 1000, :log),
+  ])
+
+  var study = Tuner.new(space, :minimize), rng = random.new(1)
+  for id in 0..30 {
+    trial = study.ask(edit rng)
+    (rate, period) = (trial.config.real("rate"), trial.config.integer("period"))
+    loss = (rate.log10() + 2.0).abs() + F64((period - 100).abs()) / 100.0
+    if id % 7 == 3 { study.tell_failed(trial) } else { study.tell(trial, loss) }
+  }
+
+  periods = study.trials.map(trial => trial.config.integer("period"))
+  expect periods[..15] == [3, 146, 1, 585, 3, 1, 1, 94, 39, 2, 793, 9, 260, 63, 115]
+  expect periods[15..] == [88, 98, 50, 111, 86, 84, 97, 5, 268, 54, 71, 70, 101, 91, 107]
 }
