@@ -230,8 +230,9 @@ about 1 ms at 100 trials, and 100 ms at 10,000. `Space.new` compares each pair o
 categories, which took 0.1 s for 10,000 of them, and 11 s for 100,000. It also follows each setting's
 conditions back, which took 0.7 s for settings nested 1,000 deep. Limits add time in proportion to
 their combined length × (trials + candidates). With 1,000 settings in 100 limits of 100 or more each, a
-suggestion took 0.1 s. The history is laid out again for each different room that the limits leave the
-candidates. With ten optional settings in one limit, that made a suggestion take twice as long.
+suggestion took 0.1 s. Where the limits leave candidates on different branches different room, the history
+is laid out once for each. With 15 optional settings in one limit, a suggestion took 5 ms at 100 trials, and
+0.5 s and 500 MB at 10,000.
 
 ## What's proved
 

@@ -122,6 +122,49 @@ fn run_many_limits() {
   )
 }
 
+// Nearly every candidate has other additives, and so sees the history in another frame.
+fn run_many_frames() {
+  var settings = List<Setting<Int>>(), shares = List<Setting<Int>>()
+  for at in 0..15 {
+    settings.push(Setting.category("has{at}", [0, 1]))
+    shares.push(Setting.real("x{at}", 1.0, 100.0, when: [Condition.one_of("has{at}", [1])]))
+  }
+
+  space = Space.with_limits(settings + shares, [sum_of("all", shares, 100.0)])
+  var study = Tuner.new(space, :minimize), rng = random.new(1)
+  for size in [100, 10_000] {
+    while study.trials.size < size {
+      var fresh = Tuner.new(space, :minimize, Options { candidates: 1 })
+      study.tell(study.add(fresh.ask(edit rng).config), rng.float())
+    }
+
+    start = Clock.monotonic()
+    for _ in 0..5 { _ = study.ask(edit rng) }
+    Console.print(
+      "15 optional settings in a limit, {size} trials: {(Clock.monotonic() - start) / 5} for a suggestion"
+    )
+  }
+}
+
+// The other branch has a real, so it never runs out.
+fn run_full_branch() {
+  space = Space<Int>.new([
+    Setting.integer("n0", 0, 1),
+    Setting.integer("n1", 1, 10_000, :log),
+    Setting.real("x", 0.0, 1.0, when: [Condition.between("n0", 1, 1)]),
+  ])
+
+  var study = Tuner.new(space, :minimize), rng = random.new(1)
+  for number in 1..10_000 { study.tell(study.add(pair(0, number)), rng.float()) }
+
+  start = Clock.monotonic()
+  found = List.filled_by(50, _ => study.ask(edit rng).config).filter(config => not config.has("x"))
+  if found != [pair(0, 10_000)] { panic("the branch's last configuration is suggested, once") }
+  Console.print(
+    "the last of 10,000 on a branch: {(Clock.monotonic() - start) / 50} for a suggestion"
+  )
+}
+
 fn main() {
   space = wide_space()
   var study = Tuner.new(space, :minimize), rng = random.new(1)
@@ -157,4 +200,6 @@ fn main() {
   run_few_left()
   run_full_limited_grid()
   run_many_limits()
+  run_many_frames()
+  run_full_branch()
 }

@@ -33,6 +33,8 @@ fn main() -> u8 {
       if 10 < number <= 200 { by_200 += 1 }
       if 10 < number { by_300 += 1 }
     }
+
+    if not (study.best() is some(best) and best.config.has("flow")) { panic("the best is in air") }
   }
 
   Console.print(
