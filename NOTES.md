@@ -1,7 +1,9 @@
 # Notes
 
 ## Open questions about the spec
-None.
+Is argon one branch, if it has branches of its own for each binder? Rule 13 takes each combination as a branch.
+One that's used up passes its turn to its nearest relatives, but only random draws look for those, and where
+two unrelated settings have conditions, the one that's listed first keeps the turn.
 
 ## Rules that must always hold
 1. I'm never told to run an experiment that I can't: a suggestion has exactly the active settings,
