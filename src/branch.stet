@@ -27,7 +27,18 @@ pub fn Branch.is_free(self) -> Bool { @held.is_empty() }
 // conditions uses no random numbers.
 pub fn Branch.pick<C: Owned + Equal>(space: Space<C>, edit rng: Rng) -> Branch {
   if conditions_of(space).is_empty() or not rng.chance(held_share) { return Branch.free() }
-  Branch.by(space, _ => rng.float())
+  Branch.any(space, edit rng)
+}
+
+// Each branch is as likely as random search makes it.
+pub fn Branch.any<C: Owned + Equal>(space: Space<C>, edit rng: Rng) -> Branch {
+  parents = parents_of(space)
+  var held = Map<Int, Position>()
+  for at, setting in space.settings {
+    if parents.has(setting.name) { held[at] = rng.float() }
+  }
+
+  Branch { held }
 }
 
 // Returns a random branch that's away from the pending trials'. Each setting is spread by itself,
@@ -41,9 +52,10 @@ pub fn Branch.clear_of<C: Owned + Copy + Equal>(
 ) -> Branch {
   require count >= 1
 
-  axes = point.axes_of(space)
-  Branch.by(space, at => {
-    setting = space.settings[at]
+  (axes, parents) = (point.axes_of(space), parents_of(space))
+  var held = Map<Int, Position>()
+  for at, setting in space.settings {
+    if not parents.has(setting.name) { continue }
     taken = pending.filter_map(
       config => axis.cell_of(setting.domain, try config.values.get(setting.name))
     )
@@ -55,19 +67,7 @@ pub fn Branch.clear_of<C: Owned + Copy + Equal>(
       (others.count(other => other == own), -(crowding.gumbel(edit rng) + clearance))
     })
 
-    draws[ranks.find_min_by(rank => rank) else never]
-  })
-}
-
-// Holds each setting that a condition names at the position that's given for its axis.
-pub inline fn Branch.by<C: Owned + Equal>(
-  space: Space<C>,
-  position_for: fn(Int) -> Position,
-) -> Branch {
-  parents = parents_of(space)
-  var held = Map<Int, Position>()
-  for at, setting in space.settings {
-    if parents.has(setting.name) { held[at] = position_for(at) }
+    held[at] = draws[ranks.find_min_by(rank => rank) else never]
   }
 
   Branch { held }

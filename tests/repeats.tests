@@ -169,7 +169,7 @@ test "the walk through a branch finds each of its untried configurations" (seed:
 
   conditions =
     settings.flat_map(each => each.conditions) + space.limits.flat_map(each => each.conditions)
-  branch = Branch.by(space, _ => rng.float())
+  branch = Branch.any(space, edit rng)
   start = point.config_at(space, branch.hold(settings.map(_ => Position(0.0))))
   var tried = List<Config<Int>>(), untried = List<Config<Int>>()
   for config in configs_of(settings).filter(config => space.allows(config)) {
