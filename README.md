@@ -279,8 +279,9 @@ for Text. The proofs assume the claims of Stet's own libraries.
 - **That it's fair to branches and values.** tests/across.tests checks that results carry over between
   branches with different limits, tests/shares.tests that each branch gets its share down to its last
   configuration, and tests/batches.tests that the opening favors no value. tests/kiln.tests and
-  test/last_steps.stet measure those in whole studies. The walk through one branch isn't proved, and
-  tests/repeats.tests compares it with a list of every configuration.
+  slow/last_steps.stet, which you build and run yourself, measure those in whole studies. The walk
+  through one branch isn't proved, and tests/repeats.tests compares it with a list of every
+  configuration.
 - **That it beats random search.** test/benchmarks.stet runs nine problems for 100 trials, from 400 seeds
   each. The median run, and the unlucky runs that only 1 in 10 and 1 in 50 are worse than, each have to
   beat random search's and stay under a limit. Rarer runs and other problems may do worse. To see the
