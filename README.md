@@ -192,7 +192,9 @@ configuration, wherever your copy came from. The status in your copy is ignored.
   as usual. So a branch with anything left to try gets, on average, at least a third of the trials that
   random search would give it. That's also the rule's limit. A branch that random search seldom reaches,
   or that needs many trials before it looks good, can still be missed. One that always fails still gets
-  its share.
+  its share. Each combination of those settings' values is a branch, so a group such as "argon with any
+  binder" has no share of its own. When a branch is used up, the setting that's listed first usually keeps
+  the turn.
 - **Bandwidths.** With a range scaled to 1, and n of a group's trials having the setting, the bandwidth
   is their standard deviation times n^-0.2. It's at least s × 0.5 / (n + 1), s × 0.01, and half an
   integer's step, where s is the setting's squeeze on the candidate's branch, which is 1 without limits.
@@ -303,4 +305,9 @@ for Text. The proofs assume the claims of Stet's own libraries.
   gets the suggestions that it always has.
 
 Seeds repeat exactly with one release of Stet, but another may round the last digits of its math
-differently, and so suggest something else.
+differently, and so suggest something else. With conditions, limits or pending trials, a seed's suggestions
+may also change from one version of the package to the next.
+
+Values are drawn with a float's precision. So in a range of over 2^53 integers some are never drawn, and a
+log range whose ends agree to about 15 digits gives only a few values. Only exactly equal scores make a
+plateau, so noise on one is taken for a signal.
