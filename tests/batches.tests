@@ -5,6 +5,7 @@ import tuner { Condition, Config, Setting, Space, Tuner }
 import /src/axis
 import /src/frame { Frame }
 import ./spaces { Choice, cube }
+import ./studies { run }
 
 // Each integer has a multiple of 10 values, so that its axis divides into ten equal bands.
 type Shape = one_real | two_reals | integers | uneven_branches | integer_parent | nested_parents
@@ -28,7 +29,7 @@ fn Shape.space(self) -> Space<Choice> {
 fn batches(space: Space<Choice>, size: Size, score_count: Size) -> List<List<Config<Choice>>> {
   List.filled_by(16_000 / size, seed => {
     var study = Tuner.new(space, :minimize), rng = random.new(seed)
-    for _ in 0..score_count { study.tell(study.ask(edit rng), 1.0) }
+    run(edit study, score_count, edit rng, _ => 1.0)
     List.filled_by(size, _ => study.ask(edit rng).config)
   })
 }

@@ -2,7 +2,8 @@
 
 import random
 import tuner { Condition, Config, Setting, Space, Status, Tuner }
-import ./spaces { Choice, set_status, training }
+import ./spaces { Choice, training }
+import ./studies { next_ones, report, study_of }
 
 type Model = linear | forest | net
 
@@ -33,13 +34,7 @@ test "it seldom settles on the wrong model, and still refines the right one" {
   set_time_limit(120s)
   var losses = List<F64>()
   for seed in 0..400 {
-    var study = Tuner.new(models(), :minimize), rng = random.new(seed)
-    for _ in 0..100 {
-      trial = study.ask(edit rng)
-      study.tell(trial, model_loss(trial.config))
-    }
-
-    best = study.best() else panic("every trial has a score")
+    best = study_of(models(), seed, 100, model_loss).best() else panic("every trial has a score")
     losses.push(model_loss(best.config))
   }
 
@@ -71,15 +66,9 @@ test "every branch is still suggested after poor scores or failures, on a platea
   var study = Tuner.new(training(), :minimize), rng = random.new(each(0..3))
   for trial in List.filled_by(40, _ => study.ask(edit rng)) {
     good = Status.scored(if is_plateau { 1.0 } else { rng.float() })
-    set_status(edit study, trial.id, if branch_of(trial.config) == branch { poor } else { good })
+    report(edit study, trial, if branch_of(trial.config) == branch { poor } else { good })
   }
 
-  var visits = 0
-  for _ in 0..480 {
-    trial = study.ask(edit rng)
-    study.abandon(trial)
-    if branch_of(trial.config) == branch { visits += 1 }
-  }
-
+  visits = next_ones(edit study, 480, edit rng).count(config => branch_of(config) == branch)
   expect visits >= branch.at_random / 6
 }

@@ -31,6 +31,11 @@ pub fn kiln() -> Space<Choice> {
   ])
 }
 
+// This drives a study of the kiln against both of its limits.
+pub fn hot_and_full_loss(config: Config<Choice>) -> F64 {
+  -config.real("celsius") - 10.0 * F64(config.integer("filler"))
+}
+
 // The kiln's settings, with one that reaches below 0 and an integer that a condition names.
 pub fn coating_settings() -> List<Setting<Choice>> {
   var settings = kiln_settings()

@@ -3,6 +3,7 @@
 import random
 import tuner { Condition, Config, Limit, Setting, Space, Tuner }
 import ./glazes { Choice, amounts, sum_of }
+import ./studies { configs_in, study_of }
 
 fn kiln() -> Space<Choice> {
   Space.with_limits(
@@ -13,26 +14,11 @@ fn kiln() -> Space<Choice> {
 
 fn is_argon(config: Config<Choice>) -> Bool { config.category("atmosphere") == :argon }
 
-// Tells each score before the next ask, and returns the configurations in order.
-fn run<E>(
-  space: Space<Choice>,
-  seed: Int,
-  count: Size,
-  score_of: fn(Config<Choice>) -> F64 fails E,
-) -> List<Config<Choice>> {
-  var study = Tuner.new(space, :minimize), rng = random.new(seed)
-  List.filled_by(count, _ => {
-    trial = study.ask(edit rng)
-    study.tell(trial, score_of(trial.config))
-    trial.config
-  })
-}
-
 // How many of 1,000 studies of 100 trials never score under the mark.
 fn misses<E>(space: Space<Choice>, mark: F64, score_of: fn(Config<Choice>) -> F64 fails E) -> Int {
   var count = 0
   for seed in 0..1000 {
-    configs = run(space, seed, 100, config => score_of(config))
+    configs = configs_in(study_of(space, seed, 100, config => score_of(config)))
     if configs.all(config => score_of(config) >= mark) { count += 1 }
   }
 
@@ -69,11 +55,11 @@ test "argon keeps its share after poor results, though only a limit's condition 
   set_time_limit(300s)
   var in_argon = 0
   for seed in 0..1000 {
-    configs = run(kiln(), seed, 100, config => {
+    study = study_of(kiln(), seed, 100, config => {
       (config.real("celsius") - 1150.0).abs() + if is_argon(config) { 1000.0 } else { 0.0 }
     })
 
-    in_argon += configs[10..].count(is_argon)
+    in_argon += study.trials[10..].count(trial => is_argon(trial.config))
   }
 
   expect in_argon >= 14_500  // A third of what random search gives is 15 in each study.

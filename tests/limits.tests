@@ -1,11 +1,11 @@
 // No trial breaks a limit, whether it's added or suggested.
 
-import json { Json }
 import random { Rng }
 import tuner {
-  BadConfig, Config, Fault, Limit, Options, Scale, Setting, Space, Trial, Tuner, Value,
+  BadConfig, Config, Fault, Limit, Options, Scale, Setting, Space, Status, Tuner, Value,
 }
-import ./glazes { Choice, amounts, coating_settings, kiln, sum_of }
+import ./glazes { Choice, amounts, coating_settings, hot_and_full_loss, kiln, sum_of }
+import ./studies { report }
 
 type Recipe = List<(Text, Value<Choice>)>
 
@@ -81,15 +81,14 @@ test "the refusal's words name the limit" {
   expect "{bad}" == "the limit cost is broken"
 }
 
-type Report = no_report | failure | same_score | hot_and_full
+type Feedback = no_report | failure | same_score | hot_and_full
 
-fn Report.send(self, edit study: Tuner<Choice>, trial: Trial<Choice>) {
+fn Feedback.status(self, config: Config<Choice>) -> Status {
   match self {
-    :no_report => {}
-    :failure => study.tell_failed(trial)
-    :same_score => study.tell(trial, 1.0)
-    :hot_and_full =>
-      study.tell(trial, -trial.config.real("celsius") - 10.0 * F64(trial.config.integer("filler")))
+    :no_report => :pending
+    :failure => :failed
+    :same_score => :scored(1.0)
+    :hot_and_full => :scored(hot_and_full_loss(config))
   }
 }
 
@@ -103,51 +102,27 @@ fn expect_safe_firing(config: Config<Choice>) {
 
 test "suggestions keep the limits at every stage, whatever is reported" {
   set_time_limit(120s)
-  (report, candidates) = (each(Report.all), each(1, 24))
+  (feedback, candidates) = (each(Feedback.all), each(1, 24))
   for seed in 0..50 {
     var study = Tuner.new(kiln(), :minimize, Options { candidates }), rng = random.new(seed)
     for id in 0..100 {
       trial = study.ask(edit rng)
       expect_safe_firing(trial.config)
       expect study.trials.size == id + 1
-      report.send(edit study, trial)
+      report(edit study, trial, feedback.status(trial.config))
     }
-  }
-}
-
-data Saved { trials: List<Trial<Choice>>, rng: Rng }
-
-Saved is Json
-
-test "a study that presses against its limits resumes from its saved history" {
-  set_time_limit(120s)
-  options = Options { candidates: each(1, 24) }
-  for seed in 0..50 {
-    var study = Tuner.new(kiln(), :minimize, options), resumed = copy study, rng = random.new(seed)
-    for _ in 0..100 {
-      trial = study.ask(edit rng)
-      Report.hot_and_full.send(edit study, trial)
-    }
-
-    var saved = json.decode<Saved>(json.encode(Saved { trials: study.trials, rng }))
-    for trial in saved.trials {
-      _ = resumed.add(trial.config)
-      Report.hot_and_full.send(edit resumed, trial)
-    }
-
-    expect resumed.ask(edit saved.rng) == study.ask(edit rng)
   }
 }
 
 test "a limit with no room to spare leaves the other settings free" {
   space = Space.with_limits(coating_settings(), [sum_of("tight", ["celsius", "filler"], 900.0)])
   var study = Tuner.new(space, :minimize), rng = random.new(1)
-  report = each(Report.all)
+  feedback = each(Feedback.all)
   for _ in 0..100 {
     trial = study.ask(edit rng)
     expect trial.config.integer("filler") == 0
       and (trial.config.real("celsius") - 900.0).abs() <= 1e-6
-    report.send(edit study, trial)
+    report(edit study, trial, feedback.status(trial.config))
   }
 
   expect 20 <= study.trials.count(trial => trial.config.category("atmosphere") == :air) <= 80

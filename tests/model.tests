@@ -4,13 +4,14 @@
 
 import math
 import random { Rng }
-import tuner { Condition, Config, Goal, Limit, Options, Setting, Space, Status, Tuner }
+import tuner { Condition, Config, Goal, Limit, Options, Setting, Space, Status, Trial, Tuner }
 import /src/axis { Axis, Cell, Point, Position }
 import /src/fit
 import /src/frame { Frame }
 import /src/parzen { Parzen }
 import /src/point
-import ./spaces { Choice, cube, set_status, training }
+import ./spaces { Choice, cube, training }
+import ./studies { report }
 
 data Group { points: List<Point>, weights: List<F64> }
 
@@ -265,18 +266,18 @@ fn choices(study: Tuner<Choice>, edit rng: Rng) -> List<Config<Choice>> {
   ranks.filter(rank => rank.0 == repeats and rank.1 <= cost * (1.0 - 1e-9)).map(rank => rank.2)
 }
 
-fn ask_both(edit study: Tuner<Choice>, edit rng: Rng) -> Int {
+fn ask_both(edit study: Tuner<Choice>, edit rng: Rng) -> Trial<Choice> {
   var same_rng = copy rng
   expected = choices(study, edit same_rng)
   trial = study.ask(edit rng)
   expect expected.has(trial.config)
   expect rng.next() == same_rng.next()  // They drew equally many numbers.
-  trial.id
+  trial
 }
 
 // Scores often tie, and favor low values of the first setting.
-fn outcome(study: Tuner<Choice>, id: Int, edit rng: Rng) -> Status {
-  first = Frame.whole().point_of(study.space, study.trials[id].config)[0]?.center else 0.0
+fn outcome(space: Space<Choice>, trial: Trial<Choice>, edit rng: Rng) -> Status {
+  first = Frame.whole().point_of(space, trial.config)[0]?.center else 0.0
   match rng.below(8) {
     0 => :failed
     1 => :abandoned
@@ -311,8 +312,8 @@ test "each suggestion is the one that the README's rules choose" (
     var study = Tuner.new(space, goal, Options { opening_trials, candidates })
     var rng = random.new(seed)
     for _ in 0..32 {
-      id = ask_both(edit study, edit rng)
-      set_status(edit study, id, outcome(study, id, edit rng))
+      trial = ask_both(edit study, edit rng)
+      report(edit study, trial, outcome(space, trial, edit rng))
     }
   }
 }
@@ -334,8 +335,8 @@ test "the README's rules still choose within limits" (
   var study = Tuner.new(space, goal, Options { opening_trials, candidates: 6 })
   var rng = random.new(seed)
   for _ in 0..24 {
-    id = ask_both(edit study, edit rng)
-    set_status(edit study, id, outcome(study, id, edit rng))
+    trial = ask_both(edit study, edit rng)
+    report(edit study, trial, outcome(space, trial, edit rng))
   }
 }
 
@@ -344,19 +345,19 @@ test "the README's rules still choose when most scores are equal" (seed: u8, goa
     var study = Tuner.new(space, goal, Options { opening_trials: seed % 4 })
     var rng = random.new(seed)
     for _ in 0..32 {
-      id = ask_both(edit study, edit rng)
-      status = if rng.chance(0.6) { Status.scored(10.0) } else { outcome(study, id, edit rng) }
-      set_status(edit study, id, status)
+      trial = ask_both(edit study, edit rng)
+      status = if rng.chance(0.6) { Status.scored(10.0) } else { outcome(space, trial, edit rng) }
+      report(edit study, trial, status)
     }
   }
 }
 
 test "the README's rules still choose once the better group is full" {
   var study = Tuner.new(cube(2), :minimize), rng = random.new(each(0..3))
-  for id in 0..600 {
+  for _ in 0..600 {
     var fresh = Tuner.new(cube(2), :minimize, Options { candidates: 1 })
-    _ = study.add(fresh.ask(edit rng).config)
-    set_status(edit study, id, outcome(study, id, edit rng))
+    trial = study.add(fresh.ask(edit rng).config)
+    report(edit study, trial, outcome(cube(2), trial, edit rng))
   }
 
   expect study.trials.count(trial => trial.status is :scored(_)) > 260

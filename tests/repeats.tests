@@ -1,30 +1,31 @@
 // Spaces with no real setting, which are used up before anything is repeated.
 
 import random { Rng }
-import tuner { Condition, Config, Limit, Options, Setting, Space, Trial, Tuner, Value }
+import tuner { Condition, Config, Limit, Options, Setting, Space, Status, Tuner, Value }
 import /src/axis { Position }
 import /src/branch { Branch }
 import /src/point
 import ./small { any_limit, any_settings, configs_of, keeps }
+import ./studies { report }
 
-type Report = no_report | score | failure | abandonment
+type Ending = no_report | score | failure | abandonment
 
-fn Report.send(self, edit study: Tuner<Int>, trial: Trial<Int>, edit rng: Rng) {
+fn Ending.status(self, edit rng: Rng) -> Status {
   match self {
-    :no_report => {}
-    :score => study.tell(trial, rng.float())
-    :failure => study.tell_failed(trial)
-    :abandonment => study.abandon(trial)
+    :no_report => :pending
+    :score => :scored(rng.float())
+    :failure => :failed
+    :abandonment => :abandoned
   }
 }
 
 // Asks for this many trials, and reports each in turn. Expects them all to differ.
-fn expect_no_repeats(edit study: Tuner<Int>, count: Int, report: Report, edit rng: Rng) {
+fn expect_no_repeats(edit study: Tuner<Int>, count: Int, ending: Ending, edit rng: Rng) {
   var seen = Set<Text>()
   for _ in 0..count {
     trial = study.ask(edit rng)
     seen.add(trial.config.summary())
-    report.send(edit study, trial, edit rng)
+    report(edit study, trial, ending.status(edit rng))
   }
 
   expect seen.size == count
@@ -41,13 +42,13 @@ fn grid() -> Space<Int> {
 test "a grid's 96 configurations are all suggested before a 97th" {
   set_time_limit(300s)
   options = Options { candidates: each(1, 24) }
-  report = each(Report.no_report, Report.score, Report.failure)
+  ending = each(Ending.no_report, Ending.score, Ending.failure)
   for seed in 0..400 {
     var study = Tuner.new(grid(), :minimize, options), rng = random.new(seed)
-    expect_no_repeats(edit study, 96, report, edit rng)
+    expect_no_repeats(edit study, 96, ending, edit rng)
     var exhausted = copy study
     expect grid().allows(exhausted.ask(edit rng).config)
-    if report == :no_report {
+    if ending == :no_report {
       lost = study.trials[rng.below(96)]
       study.abandon(lost)
       expect study.ask(edit rng).config == lost.config
@@ -62,10 +63,10 @@ fn with_count(number: Int) -> Config<Int> {
 test "the rare end of a log scale is suggested before any repeat" {
   set_time_limit(120s)
   space = Space<Int>.new([Setting.integer("count", 1, 100, :log)])
-  report = each(Report.no_report, Report.score)
+  ending = each(Ending.no_report, Ending.score)
   for seed in 0..200 {
     var study = Tuner.new(space, :minimize), rng = random.new(seed)
-    expect_no_repeats(edit study, 100, report, edit rng)
+    expect_no_repeats(edit study, 100, ending, edit rng)
   }
 }
 
@@ -88,10 +89,10 @@ test "a branch with no settings of its own is one configuration" {
     Setting.integer("columns", 1, 8, when: [Condition.one_of("method", [b])]),
   ])
 
-  report = each(Report.no_report, Report.score)
+  ending = each(Ending.no_report, Ending.score)
   for seed in 0..200 {
     var study = Tuner.new(space, :minimize), rng = random.new(seed)
-    expect_no_repeats(edit study, 65, report, edit rng)
+    expect_no_repeats(edit study, 65, ending, edit rng)
     expect study.trials.count(trial => trial.config.category("method") == a) == 1
   }
 }
@@ -139,18 +140,18 @@ fn expect_untried_first(space: Space<Int>, take valid: List<Config<Int>>, edit r
   options = Options { opening_trials: rng.below(12), candidates: 1 + rng.below(24) }
   var study = Tuner.new(space, :minimize, options), untried = valid
   for config in List.filled_by(2 * untried.size, _ => untried[rng.below(untried.size)]) {
-    report = Report.all[rng.below(4)]
+    ending = Ending.all[rng.below(4)]
     trial = study.add(config)
-    report.send(edit study, trial, edit rng)
-    if report != :abandonment { untried.retain(other => other != config) }
+    report(edit study, trial, ending.status(edit rng))
+    if ending != :abandonment { untried.retain(other => other != config) }
   }
 
   while not untried.is_empty() {
-    report = Report.all[rng.below(4)]
+    ending = Ending.all[rng.below(4)]
     trial = study.ask(edit rng)
     expect untried.has(trial.config)
-    report.send(edit study, trial, edit rng)
-    if report != :abandonment { untried.retain(other => other != trial.config) }
+    report(edit study, trial, ending.status(edit rng))
+    if ending != :abandonment { untried.retain(other => other != trial.config) }
   }
 
   expect study.space.allows(study.ask(edit rng).config)
@@ -214,10 +215,10 @@ test "huge ranges are used up when their limits leave few configurations" {
 
   (limit_count, valid_count) = each((1, 56), (2, 36))
   space = Space.with_limits(settings, copy limits[..limit_count])
-  report = each(Report.no_report, Report.score)
+  ending = each(Ending.no_report, Ending.score)
   for seed in 0..50 {
     var study = Tuner.new(space, :minimize), rng = random.new(seed)
-    expect_no_repeats(edit study, valid_count, report, edit rng)
+    expect_no_repeats(edit study, valid_count, ending, edit rng)
     _ = study.ask(edit rng)
     expect study.trials.all(trial => space.allows(trial.config))
   }

@@ -3,6 +3,7 @@
 import random
 import tuner { Config, Goal, Refusal, Setting, Space, Status, Trial, Tuner, Value }
 import ./spaces { Choice, expect_valid_training, training }
+import ./studies { report }
 
 fn with_pending(count: Int, goal: Goal = :minimize) -> Tuner<Choice> {
   var study = Tuner.new(training(), goal), rng = random.new(1)
@@ -93,18 +94,8 @@ fn Copied.trial(self, trials: [Trial<Choice>]) -> Trial<Choice> {
   Trial { id, config: trials.get(source)?.config else Config { values: Map() }, status: :pending }
 }
 
-fn report(edit study: Tuner<Choice>, ran: Trial<Choice>, status: Status) -> Refusal? {
-  {
-    match status {
-      :scored(score) => study.tell(ran, score)
-      :failed => study.tell_failed(ran)
-      :abandoned => study.abandon(ran)
-      :pending => panic("a trial isn't reported as pending")
-    }
-  } catch e {
-    return e
-  }
-
+fn refusal(edit study: Tuner<Choice>, ran: Trial<Choice>, status: Status) -> Refusal? {
+  report(edit study, ran, status) catch e { return e }
   none
 }
 
@@ -137,7 +128,7 @@ test "the history agrees with a plain list" (steps: List<Step>, seed: u8, goal: 
       else => :already_finished(id)
     }
 
-    expect report(edit study, ran, status) == expected
+    expect refusal(edit study, ran, status) == expected
     if expected is none { model[id].status = status }
     expect study.trials == model
   }

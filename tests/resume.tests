@@ -2,8 +2,10 @@
 
 import json { Json }
 import random { Rng }
-import tuner { BadConfig, Config, Trial, Tuner, Value }
-import ./spaces { Choice, training, training_loss }
+import tuner { BadConfig, Config, Options, Trial, Tuner, Value }
+import ./glazes { hot_and_full_loss, kiln }
+import ./spaces { Choice, dials, dials_loss, training, training_loss }
+import ./studies { report, run }
 
 fn known_recipe() -> Config<Choice> {
   var values = Map<Text, Value<Choice>>()
@@ -44,37 +46,57 @@ test "the refusal's words name the setting" {
   expect "{bad}" == "the setting rate is unknown, inactive, missing or out of range"
 }
 
-data Saved { trials: List<Trial<Choice>>, rng: Rng }
+data Saved<C: Owned> { trials: List<Trial<C>>, rng: Rng }
 
-Saved is Json
+Saved<C: Owned + Json> is Json
+
+// Saves a study as JSON, and adds and reports its trials to a new one. Expects the two to make the
+// same suggestion, and returns the new one.
+fn expect_to_resume<C: Owned + Copy + Equal + Json>(
+  edit study: Tuner<C>,
+  edit rng: Rng,
+) -> Tuner<C> {
+  var saved = json.decode<Saved<C>>(json.encode(Saved { trials: study.trials, rng }))
+  var resumed = Tuner.new(study.space, study.goal, study.options)
+  for trial in saved.trials {
+    _ = resumed.add(trial.config)
+    report(edit resumed, trial, trial.status)
+  }
+
+  expect resumed.ask(edit saved.rng) == study.ask(edit rng)
+  resumed
+}
 
 test "a history that's saved and added again gives the same suggestion" (seed: u8) {
   var original = Tuner.new(training(), :minimize), rng = random.new(seed)
   for id in 0..24 {
     trial = original.ask(edit rng)
-    match id % 8 {
-      1 => original.tell_failed(trial)
-      3 => original.abandon(trial)
-      5 => {}
-      else => original.tell(trial, training_loss(trial.config))
-    }
+    report(edit original, trial, match id % 8 {
+      1 => :failed
+      3 => :abandoned
+      5 => :pending
+      else => :scored(training_loss(trial.config))
+    })
   }
 
-  saved = json.decode<Saved>(json.encode(Saved { trials: original.trials, rng }))
-  var resumed = Tuner.new(training(), :minimize)
-  for trial in saved.trials {
-    _ = resumed.add(trial.config)
-    match trial.status {
-      :scored(score) => resumed.tell(trial, score)
-      :failed => resumed.tell_failed(trial)
-      :abandoned => resumed.abandon(trial)
-      :pending => {}
-    }
-  }
-
-  var saved_rng = copy saved.rng
-  expect resumed.ask(edit saved_rng) == original.ask(edit rng)
+  var resumed = expect_to_resume(edit original, edit rng)
 
   // An experiment that was running all along can still be reported.
   expect resumed.tell(original.trials[5], 1.0) succeeds
+}
+
+test "a study that presses against its limits resumes from its saved history" {
+  set_time_limit(120s)
+  options = Options { candidates: each(1, 24) }
+  for seed in 0..50 {
+    var study = Tuner.new(kiln(), :minimize, options), rng = random.new(seed)
+    run(edit study, 100, edit rng, hot_and_full_loss)
+    _ = expect_to_resume(edit study, edit rng)
+  }
+}
+
+test "a study with steps resumes from its saved history" {
+  var study = Tuner.new(dials(), :minimize), rng = random.new(each(0..10))
+  run(edit study, 60, edit rng, dials_loss)
+  _ = expect_to_resume(edit study, edit rng)
 }

@@ -3,22 +3,10 @@
 
 import random
 import tuner { Config, Goal, Options, Setting, Space, Status, Trial, Tuner }
-import ./spaces { Choice, bowl, cube, expect_valid_training, set_status, training, training_loss }
+import ./spaces { Choice, bowl, cube, expect_valid_training, training, training_loss }
+import ./studies { configs_in, report, run, study_of }
 
 const never_stop_opening = Options { opening_trials: 1000 }
-
-fn run<E>(
-  edit study: Tuner<Choice>,
-  seed: Int,
-  count: Int,
-  score_of: fn(Config<Choice>) -> F64 fails E,
-) {
-  var rng = random.new(seed)
-  for _ in 0..count {
-    trial = study.ask(edit rng)
-    study.tell(trial, score_of(trial.config))
-  }
-}
 
 // The median, over nine seeds, of the lowest loss in 70 trials.
 fn typical_loss<E>(
@@ -28,8 +16,7 @@ fn typical_loss<E>(
 ) -> F64 {
   var losses = List<F64>()
   for seed in 0..9 {
-    var study = Tuner.new(space, :minimize, options)
-    run(edit study, seed, 70, config => loss_of(config))
+    study = study_of(space, seed, 70, config => loss_of(config), options)
     best = study.best() else panic("every trial has a score")
     losses.push(loss_of(best.config))
   }
@@ -48,18 +35,17 @@ test "it gets far closer than random search among conditional settings" {
 }
 
 test "only the ranks of the scores matter, whichever the goal is" {
-  var lowest = Tuner.new(training(), :minimize), highest = Tuner.new(training(), :maximize)
-  run(edit lowest, 1, 40, training_loss)
-  run(edit highest, 1, 40, config => -1e300 * training_loss(config).powi(3))
-  expect lowest.trials.map(trial => trial.config) == highest.trials.map(trial => trial.config)
+  lowest = study_of(training(), 1, 40, training_loss)
+  var highest = Tuner.new(training(), :maximize), rng = random.new(1)
+  run(edit highest, 40, edit rng, config => -1e300 * training_loss(config).powi(3))
+  expect configs_in(lowest) == configs_in(highest)
 }
 
 test "scores make no difference until the opening is over" {
   options = Options { opening_trials: 6 }
-  var lowest = Tuner.new(cube(2), :minimize, options)
-  var highest = Tuner.new(cube(2), :maximize, options)
-  run(edit lowest, 1, 7, bowl)
-  run(edit highest, 1, 7, bowl)
+  lowest = study_of(cube(2), 1, 7, bowl, options)
+  var highest = Tuner.new(cube(2), :maximize, options), rng = random.new(1)
+  run(edit highest, 7, edit rng, bowl)
   expect lowest.trials[..6] == highest.trials[..6] and lowest.trials[6] != highest.trials[6]
 }
 
@@ -77,8 +63,8 @@ test "only trials with a score count toward the opening" {
     expect still_opening.ask(edit same_rng) == trial
 
     status = if id < 12 { without_score } else { Status.scored(bowl(trial.config)) }
-    set_status(edit study, id, status)
-    set_status(edit still_opening, id, status)
+    report(edit study, trial, status)
+    report(edit still_opening, trial, status)
   }
 
   var same_rng = copy rng
@@ -157,11 +143,7 @@ fn finds_basin(seed: Int, in_strip: Status) -> Bool {
   for _ in 0..100 {
     trial = study.ask(edit rng)
     if bowl(trial.config) < 0.33 { return true }
-    set_status(
-      edit study,
-      trial.id,
-      if trial.config.real("x0") > 0.9 { in_strip } else { :scored(1.0) },
-    )
+    report(edit study, trial, if trial.config.real("x0") > 0.9 { in_strip } else { :scored(1.0) })
   }
 
   false
@@ -186,7 +168,7 @@ test "when most trials share a score, none of them is favored for coming first" 
   for _ in 0..2 {
     var study = Tuner.new(training(), goal), same_rng = copy rng
     for config in common { study.tell(study.add(config), 0.0) }
-    for (config, status) in rest { set_status(edit study, study.add(config).id, status) }
+    for (config, status) in rest { report(edit study, study.add(config), status) }
     suggestions.push(study.ask(edit same_rng).config)
     common.reverse()
   }
@@ -205,8 +187,7 @@ fn Outcome.status(self) -> Status {
 }
 
 test "an abandoned trial has no effect on suggestions" {
-  var plain = Tuner.new(training(), :minimize), other_rng = random.new(9)
-  run(edit plain, 1, 15, training_loss)
+  var plain = study_of(training(), 1, 15, training_loss), other_rng = random.new(9)
   var interrupted = copy plain
   interrupted.abandon(interrupted.ask(edit other_rng))
   var a = random.new(2), b = random.new(2)
@@ -261,8 +242,8 @@ test "suggestions are valid in the widest and narrowest spaces" {
     Setting.category("one category", [:sgd]),
   ])
 
-  var study = Tuner.new(each(extremes, cube(0)), :minimize), scores = random.new(2)
-  run(edit study, 1, 60, _ => scores.float())
+  var scores = random.new(2)
+  study = study_of(each(extremes, cube(0)), 1, 60, _ => scores.float())
   expect study.trials.all(trial => study.space.allows(trial.config))
 }
 
@@ -286,8 +267,7 @@ test "pending trials keep new ones at a distance, early and late" {
   (dimensions, finished, least) = each((2, 0, 0.11), (2, 20, 0.05), (2, 60, 0.02), (4, 20, 0.2))
   var total = 0.0
   for seed in 0..20 {
-    var study = Tuner.new(cube(dimensions), :minimize)
-    run(edit study, seed, finished, bowl)
+    var study = study_of(cube(dimensions), seed, finished, bowl)
     total += closest_in_batch(edit study, 100 + seed)
   }
 
@@ -333,8 +313,8 @@ fn times_tried(trials: [Trial<Choice>]) -> List<Int> {
 }
 
 test "a small space is used up before anything is repeated" {
-  var study = Tuner.new(six_ways(), :minimize, Options { opening_trials: each(0, 2, 10) })
-  run(edit study, each(0..10), 6, config => F64(config.integer("layers")))
+  options = Options { opening_trials: each(0, 2, 10) }
+  var study = study_of(six_ways(), each(0..10), 6, config => F64(config.integer("layers")), options)
   expect times_tried(study.trials) == List.filled(6, 1)
 
   // After that, trials that run at the same time are shared out evenly.

@@ -1,8 +1,9 @@
 // Every branch gets a third of the trials that random search would give it, however poor it looks.
 
-import random { Rng }
+import random
 import tuner { Condition, Config, Limit, Options, Setting, Space, Status, Tuner, Value }
-import ./spaces { Choice, set_status }
+import ./spaces { Choice }
+import ./studies { next_ones, report }
 
 // What has the condition that makes a branch of the first of `kind`'s values.
 type Holder = a_setting | a_limit
@@ -34,15 +35,6 @@ fn kind_of(config: Config<Choice>) -> Int {
   }
 }
 
-// Asks this many times what to try next, without changing the history.
-fn next_ones(edit study: Tuner<Choice>, count: Size, edit rng: Rng) -> List<Config<Choice>> {
-  List.filled_by(count, _ => {
-    trial = study.ask(edit rng)
-    study.abandon(trial)
-    trial.config
-  })
-}
-
 // Whether a count is within five standard deviations of what's expected, or above that.
 fn reaches(count: Int, expected: F64) -> Bool { F64(count) >= expected - 5.0 * expected.sqrt() }
 
@@ -53,7 +45,7 @@ test "a branch gets its share whatever has the condition" {
   var study = Tuner.new(fork.space(), :minimize, Options { opening_trials: 1 }), rng = random.new(1)
   for trial in List.filled_by(40, _ => study.ask(edit rng)) {
     status = if kind_of(trial.config) == poor_kind { poor } else { Status.scored(rng.float()) }
-    set_status(edit study, trial.id, status)
+    report(edit study, trial, status)
   }
 
   visits = next_ones(edit study, 1500, edit rng).count(config => kind_of(config) == poor_kind)

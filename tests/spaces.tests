@@ -1,6 +1,6 @@
-// Spaces and helpers that several files of tests use.
+// Spaces with no limits, that several files of tests use.
 
-import tuner { Condition, Config, Setting, Space, Status, Tuner }
+import tuner { Condition, Config, Setting, Space }
 
 pub type Choice = sgd | adam | constant | cosine
 
@@ -65,13 +65,18 @@ pub fn bowl(config: Config<Choice>) -> F64 {
   total
 }
 
-// Gives a pending trial this status.
-pub fn set_status(edit study: Tuner<Choice>, id: Int, status: Status) {
-  trial = study.trials[id]
-  match status {
-    :scored(score) => study.tell(trial, score)
-    :failed => study.tell_failed(trial)
-    :abandoned => study.abandon(trial)
-    :pending => {}
-  }
+// Three dials that each go up in steps.
+pub fn dials() -> Space<Text> {
+  Space.new([
+    Setting.integer("celsius", 900, 1500, step: 25),
+    Setting.integer("minutes", 30, 240, step: 30),
+    Setting.integer("binder", 5, 50, step: 5),
+  ])
+}
+
+// This is 0 at 1275 degrees, 120 minutes and 20 of binder.
+pub fn dials_loss(config: Config<Text>) -> F64 {
+  (F64(config.integer("celsius") - 1275) / 250.0).powi(2)
+    + (F64(config.integer("minutes") - 120) / 200.0).powi(2)
+    + (F64(config.integer("binder") - 20) / 40.0).powi(2)
 }

@@ -1,18 +1,11 @@
 // The opening spreads evenly over what the limits allow.
 
 import math
-import random
-import tuner { Condition, Config, Limit, Options, Setting, Space, Tuner }
+import tuner { Condition, Limit, Options, Setting, Space }
 import ./glazes { Choice, additives, amounts, mixture, sum_of }
+import ./studies { first_suggestions }
 
 const one_draw = Options { candidates: 1 }
-
-fn first_suggestions(space: Space<Choice>, count: Size, options: Options) -> List<Config<Choice>> {
-  List.filled_by(count, seed => {
-    var study = Tuner.new(space, :minimize, options), rng = random.new(seed)
-    study.ask(edit rng).config
-  })
-}
 
 test "eight additives share a batch evenly" {
   set_time_limit(120s)
@@ -32,7 +25,7 @@ test "a branch with a tight limit gets its share" {
   blended = additives(8, [Condition.one_of("method", [:blend])])
   method: List<Setting<Choice>> = [Setting.category("method", [:pure, :blend])]
   space = Space.with_limits(method + blended, mixture(additives(8)).limits)
-  expect 800 <= first_suggestions(space, 2000, Options {}).count(config => config.has("x0")) <= 1200
+  expect 800 <= first_suggestions(space, 2000).count(config => config.has("x0")) <= 1200
 }
 
 // The largest gap between two lists' shares of numbers up to some value, as in a Kolmogorov-Smirnov

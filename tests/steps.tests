@@ -1,27 +1,24 @@
 // Integer settings that go up in steps.
 
-import json { Json }
-import random { Rng }
-import tuner { BadConfig, Config, Limit, Setting, Space, Trial, Tuner, Value }
+import random
+import tuner { BadConfig, Config, Limit, Setting, Space, Tuner, Value }
+import ./spaces { dials, dials_loss }
+import ./studies { configs_in, first_suggestions, study_of }
 
-// The first suggestion from each of 2,000 seeds.
-fn first_suggestions(setting: Setting<Text>) -> List<Int> {
-  space = Space.new([setting])
-  List.filled_by(2000, seed => {
-    var study = Tuner.new(space, :minimize), rng = random.new(seed)
-    study.ask(edit rng).config.integer(setting.name)
-  })
+// The setting's value in the first suggestion from each of 2,000 seeds.
+fn first_values(setting: Setting<Text>) -> List<Int> {
+  first_suggestions(Space.new([setting]), 2000).map(config => config.integer(setting.name))
 }
 
 test "the opening favors no step on a linear scale, not even the ends" {
   (low, high, step, values) = each((10, 110, 30, [10, 40, 70, 100]), (-7, 8, 5, [-7, -2, 3, 8]))
-  firsts = first_suggestions(Setting.integer("minutes", low, high, step: step))
+  firsts = first_values(Setting.integer("minutes", low, high, step: step))
   expect firsts.all(first => values.has(first))
   for value in values { expect 420 <= firsts.count(first => first == value) <= 580 }
 }
 
 test "the opening favors the lower steps on a log scale" {
-  firsts = first_suggestions(Setting.integer("width", 16, 1024, :log, step: 16))
+  firsts = first_values(Setting.integer("width", 16, 1024, :log, step: 16))
   expect firsts.all(width => 16 <= width <= 1024 and width % 16 == 0)
   expect 900 <= firsts.count(width => width <= 128) <= 1300
   expect Set.of(firsts).size == 64
@@ -29,7 +26,7 @@ test "the opening favors the lower steps on a log scale" {
 
 test "a step that's wider than the range leaves only the low end" {
   minutes = Setting<Text>.integer("minutes", 10, 110, each(:linear, :log), step: 500)
-  expect first_suggestions(minutes).all(first => first == 10)
+  expect first_values(minutes).all(first => first == 10)
 }
 
 fn lasting(minutes: Int) -> Config<Text> {
@@ -48,12 +45,9 @@ test "adding a value between two steps is refused, as one out of range is" {
 
 fn train(layers: Setting<Text>, seed: Int) -> List<Config<Text>> {
   space = Space<Text>.new([layers, Setting.real("rate", 0.00001, 1.0, :log)])
-  var study = Tuner.new(space, :minimize), rng = random.new(seed)
-  List.filled_by(60, _ => {
-    trial = study.ask(edit rng)
-    study.tell(trial, trial.config.real("rate") + 1.0 / F64(trial.config.integer("layers")))
-    trial.config
-  })
+  study =
+    study_of(space, seed, 60, config => config.real("rate") + 1.0 / F64(config.integer("layers")))
+  configs_in(study)
 }
 
 test "a step of 1 gives the same suggestions as no step" {
@@ -83,52 +77,14 @@ test "against a limit, steps are searched just as their counts would be" {
   expect scoops_tried(low, scoop, seed) == scoops_tried(0, 1, seed)
 }
 
-fn kiln() -> Space<Text> {
-  Space.new([
-    Setting.integer("celsius", 900, 1500, step: 25),
-    Setting.integer("minutes", 30, 240, step: 30),
-    Setting.integer("binder", 5, 50, step: 5),
-  ])
-}
-
-fn flaws(config: Config<Text>) -> F64 {
-  (F64(config.integer("celsius") - 1275) / 250.0).powi(2)
-    + (F64(config.integer("minutes") - 120) / 200.0).powi(2)
-    + (F64(config.integer("binder") - 20) / 40.0).powi(2)
-}
-
-fn sixty_firings(edit rng: Rng) -> Tuner<Text> {
-  var study = Tuner.new(kiln(), :minimize)
-  for _ in 0..60 {
-    trial = study.ask(edit rng)
-    study.tell(trial, flaws(trial.config))
-  }
-
-  study
-}
-
 test "the search closes in on the best steps, and repeats no firing" {
   set_time_limit(120s)
   var found = 0
   for seed in 0..100 {
-    var rng = random.new(seed)
-    study = sixty_firings(edit rng)
+    study = study_of(dials(), seed, 60, dials_loss)
     expect Set.of(study.trials.map(trial => trial.config.summary())).size == 60
     if study.best()?.config.summary() == "celsius=1275 minutes=120 binder=20" { found += 1 }
   }
 
   expect found >= 90
-}
-
-data Saved { trials: List<Trial<Text>>, rng: Rng }
-
-Saved is Json
-
-test "a study with steps resumes from its saved history" {
-  var rng = random.new(each(0..10)), study = sixty_firings(edit rng)
-  var saved = json.decode<Saved>(json.encode(Saved { trials: study.trials, rng }))
-  var resumed = Tuner.new(kiln(), :minimize)
-  for trial in saved.trials { resumed.tell(resumed.add(trial.config), flaws(trial.config)) }
-
-  expect resumed.ask(edit saved.rng) == study.ask(edit rng)
 }
