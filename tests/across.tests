@@ -2,7 +2,7 @@
 
 import random { Rng }
 import tuner { Condition, Config, Limit, Options, Scale, Setting, Space, Tuner, Value }
-import ./glazes { Choice, sum_of }
+import ./glazes { Process, sum_of }
 
 // The ways in which x can have less room in air than in argon.
 type Cause = limit_in_air | setting_in_air | limit_in_each
@@ -11,12 +11,12 @@ type Cause = limit_in_air | setting_in_air | limit_in_each
 data Lab { cause: Cause, scale: Scale, is_real: Bool, most: Most }
 type Most = Int where 300 <= it <= 600
 
-fn only(atmosphere: Choice) -> List<Condition<Choice>> {
+fn only(atmosphere: Process) -> List<Condition<Process>> {
   [Condition.one_of("atmosphere", [atmosphere])]
 }
 
-fn Lab.space(self) -> Space<Choice> {
-  var settings: List<Setting<Choice>> = [
+fn Lab.space(self) -> Space<Process> {
+  var settings: List<Setting<Process>> = [
     if @is_real {
       Setting.real("x", 100.0, 1000.0, @scale)
     } else {
@@ -35,8 +35,8 @@ fn Lab.space(self) -> Space<Choice> {
   })
 }
 
-fn Lab.config(self, atmosphere: Choice, x: Int) -> Config<Choice> {
-  var values = Map<Text, Value<Choice>>()
+fn Lab.config(self, atmosphere: Process, x: Int) -> Config<Process> {
+  var values = Map<Text, Value<Process>>()
   values["x"] = if @is_real { :real(F64(x)) } else { :integer(x) }
   values["atmosphere"] = :category(atmosphere)
   values["hours"] = :real(0.5)
@@ -46,7 +46,7 @@ fn Lab.config(self, atmosphere: Choice, x: Int) -> Config<Choice> {
 
 // Has 25 good results at `best`, and 225 poor ones that are spread over what one atmosphere allows.
 // With one candidate, a suggestion only shows where it was drawn to, and not what's unexplored.
-fn Lab.study(self, space: Space<Choice>, atmosphere: Choice, best: Int) -> Tuner<Choice> {
+fn Lab.study(self, space: Space<Process>, atmosphere: Process, best: Int) -> Tuner<Process> {
   top = if atmosphere == :air { @most } else { 900 }
   var study = Tuner.new(space, :minimize, Options { candidates: 1 })
   for _ in 0..25 { study.tell(study.add(@config(atmosphere, best)), 0.0) }
@@ -58,7 +58,7 @@ fn Lab.study(self, space: Space<Choice>, atmosphere: Choice, best: Int) -> Tuner
 }
 
 // The median x of 31 suggestions in one atmosphere, any of which could come next.
-fn Lab.usual_x(self, take study: Tuner<Choice>, atmosphere: Choice, edit rng: Rng) -> F64 {
+fn Lab.usual_x(self, take study: Tuner<Process>, atmosphere: Process, edit rng: Rng) -> F64 {
   var own = study, xs = List<F64>()
   while xs.size < 31 {
     trial = own.ask(edit rng)
@@ -81,7 +81,7 @@ test "a good result draws every branch that allows its value toward it" (
   seed: u8,
 ) {
   set_time_limit(120s)
-  (from, to) = if is_from_air { (Choice.air, Choice.argon) } else { (Choice.argon, Choice.air) }
+  (from, to) = if is_from_air { (Process.air, Process.argon) } else { (Process.argon, Process.air) }
   var rng = random.new(seed)
   usual = lab.usual_x(lab.study(lab.space(), from, best), to, edit rng)
   expect (usual - F64(best)).abs() < 40.0

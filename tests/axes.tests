@@ -4,7 +4,7 @@ import tuner { Limit, Scale, Setting, Space }
 import /src/axis { Point, Position }
 import /src/frame { Frame }
 import /src/point
-import ./glazes { Choice, additives, kiln, mixture, sum_of }
+import ./glazes { Process, additives, kiln, mixture, sum_of }
 
 test "an axis ends where its branch's limits do" {
   expect point.config_at(kiln(), [0.0, 1.0, 1.0, 0.0, 1.0]).summary()
@@ -19,7 +19,7 @@ test "positions that break a limit together give the low ends" {
 }
 
 // The point of the configuration at these positions, as it's seen from its own branch.
-fn point_at(space: Space<Choice>, positions: [Position]) -> Point {
+fn point_at(space: Space<Process>, positions: [Position]) -> Point {
   Frame.at(space, positions).point_of(space, point.config_at(space, positions))
 }
 
@@ -38,7 +38,7 @@ test "from air, a firing that's too hot for it is at the end of the axis, or els
 }
 
 test "rounding doesn't put a value that's right on a limit out of reach" {
-  settings: List<Setting<Choice>> = [Setting.real("x", 0.0, 3.0)]
+  settings: List<Setting<Process>> = [Setting.real("x", 0.0, 3.0)]
   space = Space.with_limits(settings, [Limit.at_most("cost", [("x", 0.1)], 0.3)])
   config = point.config_at(Space.new(settings), [1.0])
   expect space.allows(config) and point.config_at(space, [1.0]).real("x") < 3.0
@@ -46,7 +46,7 @@ test "rounding doesn't put a value that's right on a limit out of reach" {
 }
 
 test "the tightest limit ends an axis, and rounding doesn't cost it an integer" {
-  space = Space<Choice>.with_limits(
+  space = Space<Process>.with_limits(
     [Setting.integer("n", 1, Int.max_value(), each(Scale.all))],
     [
       sum_of("loose", ["n"], 9.0),
@@ -60,7 +60,7 @@ test "the tightest limit ends an axis, and rounding doesn't cost it an integer" 
 
 test "an axis ends at the last step that a limit allows" {
   (maximum, hottest) = each((90.0, 900), (92.4, 900), (117.5, 1175), (119.9, 1175), (999.0, 1500))
-  space = Space<Choice>.with_limits(
+  space = Space<Process>.with_limits(
     [Setting.integer("celsius", 900, 1510, each(Scale.all), step: 25)],
     [Limit.at_most("power", [("celsius", 0.1)], maximum)],
   )
@@ -68,7 +68,7 @@ test "an axis ends at the last step that a limit allows" {
   expect point.config_at(space, [1.0]).integer("celsius") == hottest
 }
 
-fn squeezes(space: Space<Choice>) -> List<F64> {
+fn squeezes(space: Space<Process>) -> List<F64> {
   point_at(space, space.settings.map(_ => Position(0.0))).filter_map(cell => cell?.squeeze)
 }
 

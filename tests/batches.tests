@@ -4,16 +4,16 @@ import random
 import tuner { Condition, Config, Setting, Space, Tuner }
 import /src/axis
 import /src/frame { Frame }
-import ./spaces { Choice, cube }
+import ./spaces { Method, cube }
 import ./studies { run }
 
 // Each integer has a multiple of 10 values, so that its axis divides into ten equal bands.
 type Shape = one_real | two_reals | integers | uneven_branches | integer_parent | nested_parents
 
-fn Shape.space(self) -> Space<Choice> {
-  (kind, x) = (Setting<Choice>.category("kind", [:sgd, :adam]), Setting<Choice>.real("x", 0.0, 1.0))
-  with_sgd: List<Condition<Choice>> = [Condition.one_of("kind", [:sgd])]
-  with_high_n = Setting<Choice>.real("y", 0.0, 1.0, when: [Condition.between("n", 61, 100)])
+fn Shape.space(self) -> Space<Method> {
+  (kind, x) = (Setting<Method>.category("kind", [:sgd, :adam]), Setting<Method>.real("x", 0.0, 1.0))
+  with_sgd: List<Condition<Method>> = [Condition.one_of("kind", [:sgd])]
+  with_high_n = Setting<Method>.real("y", 0.0, 1.0, when: [Condition.between("n", 61, 100)])
   match self {
     :one_real => cube(1)
     :two_reals => cube(2)
@@ -26,7 +26,7 @@ fn Shape.space(self) -> Space<Choice> {
 }
 
 // Asks for 16,000 trials in batches, each in a new study that already has this many equal scores.
-fn batches(space: Space<Choice>, size: Size, score_count: Size) -> List<List<Config<Choice>>> {
+fn batches(space: Space<Method>, size: Size, score_count: Size) -> List<List<Config<Method>>> {
   List.filled_by(16_000 / size, seed => {
     var study = Tuner.new(space, :minimize), rng = random.new(seed)
     run(edit study, score_count, edit rng, _ => 1.0)
@@ -35,7 +35,7 @@ fn batches(space: Space<Choice>, size: Size, score_count: Size) -> List<List<Con
 }
 
 // Expects each category, and each tenth of a range, within four standard deviations of its share.
-fn expect_even(space: Space<Choice>, configs: [Config<Choice>]) {
+fn expect_even(space: Space<Method>, configs: [Config<Method>]) {
   points = configs.map(config => Frame.whole().point_of(space, config))
   for at, setting in space.settings {
     count = if setting.domain is :categories(listed) { listed.size } else { 10 }

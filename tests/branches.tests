@@ -2,7 +2,7 @@
 
 import random
 import tuner { Condition, Config, Setting, Space, Status, Tuner }
-import ./spaces { Choice, training }
+import ./spaces { Method, training }
 import ./studies { next_ones, report, study_of }
 
 type Model = linear | forest | net
@@ -50,7 +50,7 @@ table Branch   | at_random: Int {
   adam_deep    | 180
 }
 
-fn branch_of(config: Config<Choice>) -> Branch {
+fn branch_of(config: Config<Method>) -> Branch {
   if config.has("schedule") {
     return if config.has("period") { :sgd_cosine } else { :sgd_constant }
   }

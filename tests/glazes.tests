@@ -2,19 +2,20 @@
 
 import tuner { Condition, Config, Limit, Setting, Space }
 
-pub type Choice = air | argon | plain | wax | pure | blend
+// The categories for mixing and firing a glaze.
+pub type Process = air | argon | plain | wax | pure | blend
 
 // A limit whose weights are all 1.
 pub fn sum_of(
   name: Str,
   settings: [Text],
   maximum: F64,
-  when: List<Condition<Choice>> = [],
-) -> Limit<Choice> {
+  when: List<Condition<Process>> = [],
+) -> Limit<Process> {
   Limit.at_most(name, settings.map(setting => (setting, 1.0)), maximum, when)
 }
 
-fn kiln_settings() -> List<Setting<Choice>> {
+fn kiln_settings() -> List<Setting<Process>> {
   [
     Setting.category("atmosphere", [:air, :argon]),
     Setting.real("celsius", 900.0, 1500.0),
@@ -24,7 +25,7 @@ fn kiln_settings() -> List<Setting<Choice>> {
   ]
 }
 
-pub fn kiln() -> Space<Choice> {
+pub fn kiln() -> Space<Process> {
   Space.with_limits(kiln_settings(), [
     sum_of("oxidation", ["celsius"], 1200.0, when: [Condition.one_of("atmosphere", [:air])]),
     sum_of("solids", ["filler", "dose"], 50.0),
@@ -32,12 +33,12 @@ pub fn kiln() -> Space<Choice> {
 }
 
 // This drives a study of the kiln against both of its limits.
-pub fn hot_and_full_loss(config: Config<Choice>) -> F64 {
+pub fn hot_and_full_loss(config: Config<Process>) -> F64 {
   -config.real("celsius") - 10.0 * F64(config.integer("filler"))
 }
 
 // The kiln's settings, with one that reaches below 0 and an integer that a condition names.
-pub fn coating_settings() -> List<Setting<Choice>> {
+pub fn coating_settings() -> List<Setting<Process>> {
   var settings = kiln_settings()
   settings.push(Setting.integer("offset", -5, 5))
   settings.push(Setting.integer("coats", 1, 4))
@@ -46,17 +47,17 @@ pub fn coating_settings() -> List<Setting<Choice>> {
 }
 
 // The reals x0, x1 and so on, each from 0 to 100.
-pub fn additives(count: Size, when: List<Condition<Choice>> = []) -> List<Setting<Choice>> {
+pub fn additives(count: Size, when: List<Condition<Process>> = []) -> List<Setting<Process>> {
   List.filled_by(count, at => Setting.real("x{at}", 0.0, 100.0, when: when))
 }
 
 // These settings, with one limit on the sum of them all.
-pub fn mixture(settings: List<Setting<Choice>>, maximum: F64 = 100.0) -> Space<Choice> {
+pub fn mixture(settings: List<Setting<Process>>, maximum: F64 = 100.0) -> Space<Process> {
   Space.with_limits(settings, [sum_of("batch", settings.map(setting => setting.name), maximum)])
 }
 
 // The integers and reals, in the order of their settings.
-pub fn amounts(config: Config<Choice>) -> List<F64> {
+pub fn amounts(config: Config<Process>) -> List<F64> {
   config.values.filter_map((_, value) => match value {
     :integer(number) => some(F64(number))
     :real(number) => some(number)

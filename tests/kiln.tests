@@ -2,20 +2,24 @@
 
 import random
 import tuner { Condition, Config, Limit, Setting, Space, Tuner }
-import ./glazes { Choice, amounts, sum_of }
+import ./glazes { Process, amounts, sum_of }
 import ./studies { configs_in, study_of }
 
-fn kiln() -> Space<Choice> {
+fn two_atmospheres() -> Space<Process> {
   Space.with_limits(
     [Setting.category("atmosphere", [:air, :argon]), Setting.real("celsius", 900.0, 1500.0)],
     [sum_of("kiln", ["celsius"], 1200.0, when: [Condition.one_of("atmosphere", [:air])])],
   )
 }
 
-fn is_argon(config: Config<Choice>) -> Bool { config.category("atmosphere") == :argon }
+fn is_argon(config: Config<Process>) -> Bool { config.category("atmosphere") == :argon }
 
 // How many of 1,000 studies of 100 trials never score under the mark.
-fn misses<E>(space: Space<Choice>, mark: F64, score_of: fn(Config<Choice>) -> F64 fails E) -> Int {
+fn misses<E>(
+  space: Space<Process>,
+  mark: F64,
+  score_of: fn(Config<Process>) -> F64 fails E,
+) -> Int {
   var count = 0
   for seed in 0..1000 {
     configs = configs_in(study_of(space, seed, 100, config => score_of(config)))
@@ -28,7 +32,7 @@ fn misses<E>(space: Space<Choice>, mark: F64, score_of: fn(Config<Choice>) -> F6
 test "argon is found to be better, whether or not air can reach the best temperature" {
   set_time_limit(300s)
   best = each(1150.0, 1400.0)
-  missed = misses(kiln(), 20.0, config => {
+  missed = misses(two_atmospheres(), 20.0, config => {
     (config.real("celsius") - best).abs() + if is_argon(config) { 0.0 } else { 20.0 }
   })
 
@@ -37,7 +41,7 @@ test "argon is found to be better, whether or not air can reach the best tempera
 
 test "no binder is found to be better, though wax leaves less room for clay" {
   set_time_limit(300s)
-  settings: List<Setting<Choice>> = [
+  settings: List<Setting<Process>> = [
     Setting.category("binder", [:plain, :wax]),
     Setting.real("clay", 0.0, 100.0),
     Setting.real("wax", 50.0, 60.0, when: [Condition.one_of("binder", [:wax])]),
@@ -55,7 +59,7 @@ test "argon keeps its share after poor results, though only a limit's condition 
   set_time_limit(300s)
   var in_argon = 0
   for seed in 0..1000 {
-    study = study_of(kiln(), seed, 100, config => {
+    study = study_of(two_atmospheres(), seed, 100, config => {
       (config.real("celsius") - 1150.0).abs() + if is_argon(config) { 1000.0 } else { 0.0 }
     })
 
@@ -66,7 +70,7 @@ test "argon keeps its share after poor results, though only a limit's condition 
 }
 
 // For each of 2,000 seeds, the temperatures of eight samples that are loaded at once.
-fn opening_batches(celsius: Setting<Choice>) -> List<List<F64>> {
+fn opening_batches(celsius: Setting<Process>) -> List<List<F64>> {
   List.filled_by(2000, seed => {
     var study = Tuner.new(Space.new([celsius]), :minimize), rng = random.new(seed)
     List.filled_by(8, _ => amounts(study.ask(edit rng).config)[0])

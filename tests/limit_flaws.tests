@@ -1,21 +1,21 @@
 // Which limits a description is refused for.
 
 import tuner { BadLimit, BadSetting, Condition, Limit, LimitFlaw, Setting, Space }
-import ./glazes { Choice, coating_settings, kiln, sum_of }
+import ./glazes { Process, coating_settings, kiln, sum_of }
 
-fn refusal(take limits: List<Limit<Choice>>) -> (Text, LimitFlaw)? {
+fn refusal(take limits: List<Limit<Process>>) -> (Text, LimitFlaw)? {
   _ = Space.with_limits(coating_settings(), limits) catch BadLimit(e) { return (e.name, e.flaw) }
   none
 }
 
 // Why this limit is refused, when it follows two good ones.
-fn flaw_of(limit: Limit<Choice>) -> LimitFlaw? {
+fn flaw_of(limit: Limit<Process>) -> LimitFlaw? {
   (name, flaw) = try refusal(kiln().limits + [limit])
   expect name == limit.name
   flaw
 }
 
-fn clash() -> List<Condition<Choice>> {
+fn clash() -> List<Condition<Process>> {
   [Condition.one_of("atmosphere", [:air]), Condition.one_of("atmosphere", [:argon])]
 }
 
@@ -43,14 +43,14 @@ test "a limited setting can't reach below 0, or be named by any condition" {
   expect flaw_of(sum_of("x", ["offset"], 3.0)) == :below_zero
   expect flaw_of(sum_of("x", ["coats"], 3.0)) == :lists_a_parent
 
-  when = [Condition<Choice>.between("filler", 0, 9)]
+  when = [Condition<Process>.between("filler", 0, 9)]
   expect refusal([sum_of("x", ["filler"], 5.0, when)]) == ("x", :lists_a_parent)
   expect refusal([sum_of("x", ["filler"], 5.0), sum_of("y", [each("dose", "sand")], 5.0, when)])
     == ("x", :lists_a_parent)
 }
 
 test "a limit's conditions are checked as a last setting's would be" {
-  bad: List<List<Condition<Choice>>> = [
+  bad: List<List<Condition<Process>>> = [
     clash(),
     [Condition.one_of("fuel", [:air])],
     [Condition.one_of("binder", [:air])],
@@ -85,7 +85,7 @@ test "the first limit at fault is named, with the first reason that fits" {
 }
 
 test "the settings are checked before the limits" {
-  expect Space<Choice>.with_limits(
+  expect Space<Process>.with_limits(
     [Setting.integer("a", 2, 1)],
     [sum_of("a", [], 0.0)],
   ) fails BadSetting { name: "a", flaw: :no_values }

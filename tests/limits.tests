@@ -4,13 +4,13 @@ import random { Rng }
 import tuner {
   BadConfig, Config, Fault, Limit, Options, Scale, Setting, Space, Status, Tuner, Value,
 }
-import ./glazes { Choice, amounts, coating_settings, hot_and_full_loss, kiln, sum_of }
+import ./glazes { Process, amounts, coating_settings, hot_and_full_loss, kiln, sum_of }
 import ./studies { report }
 
-type Recipe = List<(Text, Value<Choice>)>
+type Recipe = List<(Text, Value<Process>)>
 
 // Adds the recipe, or says why it was refused.
-fn refusal(edit study: Tuner<Choice>, recipe: Recipe) -> (Fault, Text)? {
+fn refusal(edit study: Tuner<Process>, recipe: Recipe) -> (Fault, Text)? {
   before = copy study.trials
   config = Config { values: Map.of_pairs(recipe) }
   _ = study.add(config) catch e {
@@ -27,7 +27,7 @@ fn body(clay: Int, silica: Int) -> Recipe {
 }
 
 test "adding a configuration names a setting at fault, or else the first broken limit" {
-  space = Space<Choice>.with_limits(
+  space = Space<Process>.with_limits(
     [Setting.integer("clay", 0, 100), Setting.integer("silica", 0, 100)],
     [
       sum_of("batch", ["clay", "silica"], 100.0),
@@ -46,7 +46,7 @@ test "adding a configuration names a setting at fault, or else the first broken 
 }
 
 test "a total that only rounding takes past its limit is accepted" {
-  space = Space<Choice>.with_limits(
+  space = Space<Process>.with_limits(
     [Setting.real("a", 0.0, 1.0), Setting.real("b", 0.0, 1.0)],
     [sum_of("both", ["a", "b"], 0.3)],
   )
@@ -56,7 +56,7 @@ test "a total that only rounding takes past its limit is accepted" {
   expect refusal(edit study, [("a", :real(0.1)), ("b", :real(0.2000001))]) == (:limit, "both")
 }
 
-fn firing(atmosphere: Choice, celsius: F64, dose: F64?, filler: Int) -> Recipe {
+fn firing(atmosphere: Process, celsius: F64, dose: F64?, filler: Int) -> Recipe {
   var recipe: Recipe = [
     ("atmosphere", :category(atmosphere)),
     ("celsius", :real(celsius)),
@@ -83,7 +83,7 @@ test "the refusal's words name the limit" {
 
 type Feedback = no_report | failure | same_score | hot_and_full
 
-fn Feedback.status(self, config: Config<Choice>) -> Status {
+fn Feedback.status(self, config: Config<Process>) -> Status {
   match self {
     :no_report => :pending
     :failure => :failed
@@ -93,7 +93,7 @@ fn Feedback.status(self, config: Config<Choice>) -> Status {
 }
 
 // Says in its own words what the kiln's two limits are.
-fn expect_safe_firing(config: Config<Choice>) {
+fn expect_safe_firing(config: Config<Process>) {
   dose = if config.has("dose") { config.real("dose") } else { 0.0 }
   expect config.category("atmosphere") == :argon or config.real("celsius") <= 1200.0 + 1200e-12
   expect F64(config.integer("filler")) + dose <= 50.0 + 50e-12
@@ -133,7 +133,7 @@ fn any_size(edit rng: Rng) -> F64 {
   sizes[rng.below(sizes.size)]
 }
 
-fn extreme_setting(name: Str, edit rng: Rng) -> Setting<Choice> {
+fn extreme_setting(name: Str, edit rng: Rng) -> Setting<Process> {
   (a, b, scale) = (any_size(edit rng), any_size(edit rng), Scale.all[rng.below(2)])
   match rng.below(4) {
     0 => Setting.real(name, 0.0, a)
@@ -149,7 +149,7 @@ test "limits hold with the largest and smallest ranges, weights and maximums" (s
   var space = Space.new(settings)
   for at in 0..8 {
     weights = rng.sample(settings, 1 + rng.below(3)).map(each => (each.name, any_size(edit rng)))
-    limit = Limit<Choice>.at_most("limit{at}", weights, any_size(edit rng))
+    limit = Limit<Process>.at_most("limit{at}", weights, any_size(edit rng))
     space = Space.with_limits(settings, space.limits + [limit]) catch _ { continue }
   }
 
@@ -166,8 +166,8 @@ test "limits hold with the largest and smallest ranges, weights and maximums" (s
 test "the search doesn't fall back on the low ends, at any magnitude" {
   (weight, maximum) = (each(1e-100, 0.1, 1e100), each(1e-200, 0.3, 1e200))
   (low, scale) = (maximum / weight / 100.0, each(Scale.all))
-  settings = List.filled_by(5, at => Setting<Choice>.real("x{at}", low, F64.max_value(), scale))
-  limit = Limit<Choice>.at_most("all", settings.map(each => (each.name, weight)), maximum)
+  settings = List.filled_by(5, at => Setting<Process>.real("x{at}", low, F64.max_value(), scale))
+  limit = Limit<Process>.at_most("all", settings.map(each => (each.name, weight)), maximum)
   var study = Tuner.new(Space.with_limits(settings, [limit]), :maximize, Options { candidates: 1 })
   var rng = random.new(1)
   for _ in 0..200 {

@@ -10,17 +10,17 @@ import /src/fit
 import /src/frame { Frame }
 import /src/parzen { Parzen }
 import /src/point
-import ./spaces { Choice, cube, training }
+import ./spaces { Method, cube, training }
 import ./studies { report }
 
 data Group { points: List<Point>, weights: List<F64> }
 
 // Trials, each with its weight.
-type Members = List<(Config<Choice>, F64)>
+type Members = List<(Config<Method>, F64)>
 
 // A value that's beyond the branch's reach counts as the nearest one if its trial is a better one,
 // and otherwise as inactive.
-fn seen_from(frame: Frame, space: Space<Choice>, members: Members, are_better: Bool) -> Group {
+fn seen_from(frame: Frame, space: Space<Method>, members: Members, are_better: Bool) -> Group {
   points = members.map(((config, _)) => {
     var cells = frame.nearest_point(space, config)
     for index, cut in frame.cuts {
@@ -88,12 +88,12 @@ fn clearance(axes: [Axis], a: Point, b: Point, radius: F64, wraps: Bool) -> F64 
 // Draws near these trials, or from anywhere if there are none. Each candidate comes with its
 // branch's frame.
 fn draw(
-  space: Space<Choice>,
+  space: Space<Method>,
   near: Members,
   held: [(Int, Position)],
   count: Size,
   edit rng: Rng,
-) -> List<(Config<Choice>, Frame)> {
+) -> List<(Config<Method>, Frame)> {
   source = density_of(Frame.whole(), space, near)
   List.filled_by(count, _ => {
     sample = source.sample(edit rng)
@@ -113,21 +113,21 @@ fn draw(
   })
 }
 
-fn density_of(frame: Frame, space: Space<Choice>, members: Members) -> Parzen {
+fn density_of(frame: Frame, space: Space<Method>, members: Members) -> Parzen {
   group = seen_from(frame, space, members, true)
   Parzen.new(point.axes_of(space), group.points, group.weights)
 }
 
-fn conditions_of(space: Space<Choice>) -> List<Condition<Choice>> {
+fn conditions_of(space: Space<Method>) -> List<Condition<Method>> {
   space.settings.flat_map(setting => setting.conditions)
     + space.limits.flat_map(limit => limit.conditions)
 }
 
 // How many of the first settings meet the same conditions in both.
-fn kinship(space: Space<Choice>, a: Config<Choice>, b: Config<Choice>) -> Int {
+fn kinship(space: Space<Method>, a: Config<Method>, b: Config<Method>) -> Int {
   for index, setting in space.settings {
     for condition in conditions_of(space).filter(each => each.parent == setting.name) {
-      probe = Setting<Choice>.integer("probe", 0, 0, when: [condition])
+      probe = Setting<Method>.integer("probe", 0, 0, when: [condition])
       if probe.is_active(a) != probe.is_active(b) { return index }
     }
   }
@@ -136,7 +136,7 @@ fn kinship(space: Space<Choice>, a: Config<Choice>, b: Config<Choice>) -> Int {
 }
 
 // One time in three, gives a random position to each setting that a condition names.
-fn held_positions(space: Space<Choice>, edit rng: Rng) -> List<(Int, Position)> {
+fn held_positions(space: Space<Method>, edit rng: Rng) -> List<(Int, Position)> {
   named = conditions_of(space).map(condition => condition.parent)
   var held = List<(Int, Position)>()
   if named.size > 0 and rng.chance(1.0 / 3.0) {
@@ -151,8 +151,8 @@ fn held_positions(space: Space<Choice>, edit rng: Rng) -> List<(Int, Position)> 
 // Gives each setting that a condition names one of several draws. It's among those that the fewest
 // pending trials have, with a chance in proportion to its clearance on that one axis.
 fn spread_positions(
-  study: Tuner<Choice>,
-  pending: [Config<Choice>],
+  study: Tuner<Method>,
+  pending: [Config<Method>],
   radius: F64,
   edit rng: Rng,
 ) -> List<(Int, Position)> {
@@ -181,7 +181,7 @@ fn spread_positions(
 }
 
 // Returns what `ask` may choose. There's more than one if only rounding separates them.
-fn choices(study: Tuner<Choice>, edit rng: Rng) -> List<Config<Choice>> {
+fn choices(study: Tuner<Method>, edit rng: Rng) -> List<Config<Method>> {
   axes = point.axes_of(study.space)
   losses = study.trials.filter_map(trial => match trial.status {
     :scored(score) => some((if study.goal == :minimize { score } else { -score }, trial.id))
@@ -208,7 +208,7 @@ fn choices(study: Tuner<Choice>, edit rng: Rng) -> List<Config<Choice>> {
   size = best.size
   best_ids = best.map(entry => entry.1)
   var best_trials: Members = [], other_trials: Members = []
-  var pending = List<Config<Choice>>(), finished = List<Config<Choice>>()
+  var pending = List<Config<Method>>(), finished = List<Config<Method>>()
   for rank, id in best_ids {
     weight = if is_random { 1.0 } else { 2.0 * F64(size - rank) / F64(size + 1) }
     best_trials.push((study.trials[id].config, weight))
@@ -266,7 +266,7 @@ fn choices(study: Tuner<Choice>, edit rng: Rng) -> List<Config<Choice>> {
   ranks.filter(rank => rank.0 == repeats and rank.1 <= cost * (1.0 - 1e-9)).map(rank => rank.2)
 }
 
-fn ask_both(edit study: Tuner<Choice>, edit rng: Rng) -> Trial<Choice> {
+fn ask_both(edit study: Tuner<Method>, edit rng: Rng) -> Trial<Method> {
   var same_rng = copy rng
   expected = choices(study, edit same_rng)
   trial = study.ask(edit rng)
@@ -276,7 +276,7 @@ fn ask_both(edit study: Tuner<Choice>, edit rng: Rng) -> Trial<Choice> {
 }
 
 // Scores often tie, and favor low values of the first setting.
-fn outcome(space: Space<Choice>, trial: Trial<Choice>, edit rng: Rng) -> Status {
+fn outcome(space: Space<Method>, trial: Trial<Method>, edit rng: Rng) -> Status {
   first = Frame.whole().point_of(space, trial.config)[0]?.center else 0.0
   match rng.below(8) {
     0 => :failed
@@ -295,13 +295,13 @@ test "each suggestion is the one that the README's rules choose" (
   opening_trials: Opening,
   candidates: Candidates,
 ) {
-  small = Space<Choice>.new([Setting.integer("layers", 1, 4), Setting.category("a", [:sgd, :adam])])
-  stepped = Space<Choice>.new([
+  small = Space<Method>.new([Setting.integer("layers", 1, 4), Setting.category("a", [:sgd, :adam])])
+  stepped = Space<Method>.new([
     Setting.integer("period", 10, 110, step: 30),
     Setting.integer("width", 16, 1024, :log, step: 16),
   ])
 
-  forked = Space<Choice>.new([
+  forked = Space<Method>.new([
     Setting.category("a", [:sgd, :adam]),
     Setting.integer("layers", 1, 3),
     Setting.integer("heads", 1, 2, when: [Condition.between("layers", 2, 3)]),
@@ -323,7 +323,7 @@ test "the README's rules still choose within limits" (
   goal: Goal,
   opening_trials: Opening,
 ) {
-  coats: List<Setting<Choice>> = [Setting.integer("coats", 1, 3)]
+  coats: List<Setting<Method>> = [Setting.integer("coats", 1, 3)]
   space = Space.with_limits(training().settings + cube(6).settings + coats, [
     Limit.at_most("drying", [("x1", 1.0)], 0.2, when: [Condition.between("coats", 3, 3)]),
     Limit.at_most("shares", List.filled_by(6, at => ("x{at}", 1.0)), 1.0),

@@ -2,10 +2,10 @@
 
 import random
 import tuner { Config, Goal, Refusal, Setting, Space, Status, Trial, Tuner, Value }
-import ./spaces { Choice, expect_valid_training, training }
+import ./spaces { Method, expect_valid_training, training }
 import ./studies { report }
 
-fn with_pending(count: Int, goal: Goal = :minimize) -> Tuner<Choice> {
+fn with_pending(count: Int, goal: Goal = :minimize) -> Tuner<Method> {
   var study = Tuner.new(training(), goal), rng = random.new(1)
   for _ in 0..count { _ = study.ask(edit rng) }
   study
@@ -38,10 +38,10 @@ test "a refused report changes nothing" {
   expect study.trials == before
 }
 
-fn with_temps(temps: [Int]) -> Tuner<Choice> {
-  var study = Tuner.new(Space<Choice>.new([Setting.integer("temp", 900, 1300)]), :minimize)
+fn with_temps(temps: [Int]) -> Tuner<Method> {
+  var study = Tuner.new(Space<Method>.new([Setting.integer("temp", 900, 1300)]), :minimize)
   for temp in temps {
-    _ = study.add(Config { values: Map.of_pairs([("temp", Value<Choice>.integer(temp))]) })
+    _ = study.add(Config { values: Map.of_pairs([("temp", Value<Method>.integer(temp))]) })
   }
 
   study
@@ -85,7 +85,7 @@ type Id = Int where -1 <= it <= 12
 type Copied = own(Id) | stranger(Id, Id)
 type Step = ask | ask_three | tell(Copied, F64) | tell_failed(Copied) | abandon(Copied)
 
-fn Copied.trial(self, trials: [Trial<Choice>]) -> Trial<Choice> {
+fn Copied.trial(self, trials: [Trial<Method>]) -> Trial<Method> {
   (id, source) = match self {
     :own(id) => (id, id)
     :stranger(id, source) => (id, source)
@@ -94,13 +94,13 @@ fn Copied.trial(self, trials: [Trial<Choice>]) -> Trial<Choice> {
   Trial { id, config: trials.get(source)?.config else Config { values: Map() }, status: :pending }
 }
 
-fn refusal(edit study: Tuner<Choice>, ran: Trial<Choice>, status: Status) -> Refusal? {
+fn refusal(edit study: Tuner<Method>, ran: Trial<Method>, status: Status) -> Refusal? {
   report(edit study, ran, status) catch e { return e }
   none
 }
 
 test "the history agrees with a plain list" (steps: List<Step>, seed: u8, goal: Goal) {
-  var study = Tuner.new(training(), goal), rng = random.new(seed), model = List<Trial<Choice>>()
+  var study = Tuner.new(training(), goal), rng = random.new(seed), model = List<Trial<Method>>()
   for step in steps {
     (copied, status) = match step {
       :tell(copied, score) => (copied, Status.scored(score))

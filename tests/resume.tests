@@ -4,11 +4,11 @@ import json { Json }
 import random { Rng }
 import tuner { BadConfig, Config, Options, Trial, Tuner, Value }
 import ./glazes { hot_and_full_loss, kiln }
-import ./spaces { Choice, dials, dials_loss, training, training_loss }
+import ./spaces { Method, dials, dials_loss, training, training_loss }
 import ./studies { report, run }
 
-fn known_recipe() -> Config<Choice> {
-  var values = Map<Text, Value<Choice>>()
+fn known_recipe() -> Config<Method> {
+  var values = Map<Text, Value<Method>>()
   values["layers"] = :integer(1)
   values["rate"] = :real(0.01)
   values["optimizer"] = :category(:adam)
@@ -23,7 +23,7 @@ test "a known recipe becomes a trial like any other" {
 }
 
 test "an invalid configuration is refused, with the setting that's at fault" {
-  changes: List<(Text, Value<Choice>, Text)> = [
+  changes: List<(Text, Value<Method>, Text)> = [
     ("rate", :real(2.0), "rate"),
     ("rate", :real(F64.nan()), "rate"),
     ("rate", :integer(1), "rate"),

@@ -3,16 +3,16 @@
 
 import random
 import tuner { Config, Goal, Options, Setting, Space, Status, Trial, Tuner }
-import ./spaces { Choice, bowl, cube, expect_valid_training, training, training_loss }
+import ./spaces { Method, bowl, cube, expect_valid_training, training, training_loss }
 import ./studies { configs_in, report, run, study_of }
 
 const never_stop_opening = Options { opening_trials: 1000 }
 
 // The median, over nine seeds, of the lowest loss in 70 trials.
 fn typical_loss<E>(
-  space: Space<Choice>,
+  space: Space<Method>,
   options: Options,
-  loss_of: fn(Config<Choice>) -> F64 fails E,
+  loss_of: fn(Config<Method>) -> F64 fails E,
 ) -> F64 {
   var losses = List<F64>()
   for seed in 0..9 {
@@ -164,7 +164,7 @@ test "when most trials share a score, none of them is favored for coming first" 
   var rng = random.new(seed), source = Tuner.new(training(), goal)
   var common = List.filled_by(others.size + 10, _ => source.ask(edit rng).config)
   rest = others.map(other => (source.ask(edit rng).config, other.status()))
-  var suggestions = List<Config<Choice>>()
+  var suggestions = List<Config<Method>>()
   for _ in 0..2 {
     var study = Tuner.new(training(), goal), same_rng = copy rng
     for config in common { study.tell(study.add(config), 0.0) }
@@ -229,7 +229,7 @@ type Few = Int where 0 <= it <= 3
 
 test "suggestions are valid in the widest and narrowest spaces" {
   most = F64.max_value()
-  extremes = Space<Choice>.new([
+  extremes = Space<Method>.new([
     Setting.integer("any integer", Int.min_value(), Int.max_value()),
     Setting.integer("any count", 1, Int.max_value(), :log),
     Setting.integer("top two", Int.max_value() - 1, Int.max_value(), :log),
@@ -248,7 +248,7 @@ test "suggestions are valid in the widest and narrowest spaces" {
 }
 
 // Asks for eight trials of a cube at once, and returns the distance between the closest two.
-fn closest_in_batch(edit study: Tuner<Choice>, seed: Int) -> F64 {
+fn closest_in_batch(edit study: Tuner<Method>, seed: Int) -> F64 {
   var rng = random.new(seed), closest = F64.infinity()
   batch = List.filled_by(8, _ => study.ask(edit rng).config)
   for at, a in batch {
@@ -304,11 +304,11 @@ test "batches that finish out of order still beat random search" {
   expect losses.sorted()[4] < typical_loss(training(), never_stop_opening, training_loss) / 3.0
 }
 
-fn six_ways() -> Space<Choice> {
+fn six_ways() -> Space<Method> {
   Space.new([Setting.category("optimizer", [:sgd, :adam]), Setting.integer("layers", 1, 3)])
 }
 
-fn times_tried(trials: [Trial<Choice>]) -> List<Int> {
+fn times_tried(trials: [Trial<Method>]) -> List<Int> {
   trials.map(trial => trials.count(other => other.config == trial.config))
 }
 

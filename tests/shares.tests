@@ -2,7 +2,7 @@
 
 import random
 import tuner { Condition, Config, Limit, Options, Setting, Space, Status, Tuner, Value }
-import ./spaces { Choice }
+import ./spaces { Method }
 import ./studies { next_ones, report }
 
 // What has the condition that makes a branch of the first of `kind`'s values.
@@ -11,14 +11,14 @@ type Count = Int where 2 <= it <= 4
 
 data Fork { holder: Holder, is_integer: Bool, count: Count }
 
-fn Fork.space(self) -> Space<Choice> {
+fn Fork.space(self) -> Space<Method> {
   (kind, first) = if @is_integer {
-    (Setting<Choice>.integer("kind", 1, @count), Condition<Choice>.between("kind", 1, 1))
+    (Setting<Method>.integer("kind", 1, @count), Condition<Method>.between("kind", 1, 1))
   } else {
-    (Setting.category("kind", copy Choice.all[..@count]), Condition.one_of("kind", [Choice.sgd]))
+    (Setting.category("kind", copy Method.all[..@count]), Condition.one_of("kind", [Method.sgd]))
   }
 
-  x = Setting<Choice>.real("x", 0.0, 1.0)
+  x = Setting<Method>.real("x", 0.0, 1.0)
   match @holder {
     :a_setting => Space.new([kind, x, Setting.real("y", 0.0, 1.0, when: [first])])
     :a_limit =>
@@ -27,7 +27,7 @@ fn Fork.space(self) -> Space<Choice> {
 }
 
 // Counts from 0.
-fn kind_of(config: Config<Choice>) -> Int {
+fn kind_of(config: Config<Method>) -> Int {
   match config.values["kind"] {
     :integer(number) => number - 1
     :category(category) => Int(category)
@@ -55,9 +55,9 @@ test "a branch gets its share whatever has the condition" {
 // What there is to try on the branch where `kind` is :sgd. The other branch has a real.
 type Stock = steps | rare_end | limited_pair | pinned_real | inner_branches | named_integer
 
-fn Stock.space(self) -> Space<Choice> {
-  when: List<Condition<Choice>> = [Condition.one_of("kind", [:sgd])]
-  own: List<Setting<Choice>> = match self {
+fn Stock.space(self) -> Space<Method> {
+  when: List<Condition<Method>> = [Condition.one_of("kind", [:sgd])]
+  own: List<Setting<Method>> = match self {
     :steps => [Setting.integer("a", 900, 1500, when: when, step: 10)]
     :rare_end => [Setting.integer("a", 1, 150, :log, when)]
     :limited_pair => [
@@ -78,25 +78,25 @@ fn Stock.space(self) -> Space<Choice> {
     ]
   }
 
-  common: List<Setting<Choice>> = [
+  common: List<Setting<Method>> = [
     Setting.category("kind", [:sgd, :adam]),
     Setting.real("x", 0.0, 1.0, when: [Condition.one_of("kind", [:adam])]),
   ]
 
-  pair = Limit<Choice>.at_most("pair", [("a", 1.0), ("b", 2.0)], 24.0)
+  pair = Limit<Method>.at_most("pair", [("a", 1.0), ("b", 2.0)], 24.0)
   Space.with_limits(common + own, if self == :limited_pair { [pair] } else { [] })
 }
 
 // Every valid configuration on that branch.
-fn Stock.configs(self) -> List<Config<Choice>> {
+fn Stock.configs(self) -> List<Config<Method>> {
   space = @space()
-  var bs: List<Value<Choice>?> = [none, :real(0.5), :category(:constant), :category(:cosine)]
+  var bs: List<Value<Method>?> = [none, :real(0.5), :category(:constant), :category(:cosine)]
   for b in 1..=12 { bs.push(:integer(b)) }
 
-  var configs = List<Config<Choice>>()
+  var configs = List<Config<Method>>()
   for a in 0..=1500 {
     for b in bs {
-      var config = Config<Choice> { values: Map.of_pairs([("kind", Value<Choice>.category(:sgd))]) }
+      var config = Config<Method> { values: Map.of_pairs([("kind", Value<Method>.category(:sgd))]) }
       if a > 0 { config.values["a"] = :integer(a) }
       if b is some(value) { config.values["b"] = value }
       if space.allows(config) { configs.push(config) }
@@ -115,8 +115,8 @@ test "a branch's last untried configuration gets its whole share, and then nothi
   for config in tried { study.tell(study.add(config), 9.0) }
   for _ in 0..tried.size + 10 {
     x = rng.float()
-    values: Map<Text, Value<Choice>> =
-      Map.of_pairs([("kind", Value<Choice>.category(:adam)), ("x", Value<Choice>.real(x))])
+    values: Map<Text, Value<Method>> =
+      Map.of_pairs([("kind", Value<Method>.category(:adam)), ("x", Value<Method>.real(x))])
     study.tell(study.add(Config { values }), if is_plateau { 1.0 } else { x })
   }
 

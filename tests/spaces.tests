@@ -2,10 +2,11 @@
 
 import tuner { Condition, Config, Setting, Space }
 
-pub type Choice = sgd | adam | constant | cosine
+// The categories for training a model.
+pub type Method = sgd | adam | constant | cosine
 
 // Has every kind of setting, a condition within a condition, and a setting with two conditions.
-pub fn training() -> Space<Choice> {
+pub fn training() -> Space<Method> {
   Space.new([
     Setting.category("optimizer", [:sgd, :adam]),
     Setting.real("rate", 1e-5, 1.0, :log),
@@ -22,7 +23,7 @@ pub fn training() -> Space<Choice> {
 }
 
 // Says in its own words what a configuration of that space has to be.
-pub fn expect_valid_training(config: Config<Choice>) {
+pub fn expect_valid_training(config: Config<Method>) {
   optimizer = config.category("optimizer")
   layers = config.integer("layers")
   expect optimizer is :sgd | :adam
@@ -45,7 +46,7 @@ pub fn expect_valid_training(config: Config<Choice>) {
 }
 
 // This is 0 at its best, which is in the deepest branch.
-pub fn training_loss(config: Config<Choice>) -> F64 {
+pub fn training_loss(config: Config<Method>) -> F64 {
   rate_error = config.real("rate").log10() + 2.0
   common = rate_error.powi(2) + 0.2 * F64(config.integer("layers") - 3).abs()
   if config.category("optimizer") == :adam { return common + 1.0 }
@@ -54,12 +55,12 @@ pub fn training_loss(config: Config<Choice>) -> F64 {
 }
 
 // The reals x0, x1 and so on, each from 0 to 1.
-pub fn cube(dimensions: Size) -> Space<Choice> {
-  Space.new(List.filled_by(dimensions, at => Setting<Choice>.real("x{at}", 0.0, 1.0)))
+pub fn cube(dimensions: Size) -> Space<Method> {
+  Space.new(List.filled_by(dimensions, at => Setting<Method>.real("x{at}", 0.0, 1.0)))
 }
 
 // The squared distance from 0.3 on every axis of a cube.
-pub fn bowl(config: Config<Choice>) -> F64 {
+pub fn bowl(config: Config<Method>) -> F64 {
   var total = 0.0
   for name, _ in config.values { total += (config.real(name) - 0.3).powi(2) }
   total

@@ -2,7 +2,7 @@
 
 import math
 import tuner { Condition, Limit, Options, Setting, Space }
-import ./glazes { Choice, additives, amounts, mixture, sum_of }
+import ./glazes { Process, additives, amounts, mixture, sum_of }
 import ./studies { first_suggestions }
 
 const one_draw = Options { candidates: 1 }
@@ -23,7 +23,7 @@ test "eight additives share a batch evenly" {
 test "a branch with a tight limit gets its share" {
   set_time_limit(120s)
   blended = additives(8, [Condition.one_of("method", [:blend])])
-  method: List<Setting<Choice>> = [Setting.category("method", [:pure, :blend])]
+  method: List<Setting<Process>> = [Setting.category("method", [:pure, :blend])]
   space = Space.with_limits(method + blended, mixture(additives(8)).limits)
   expect 800 <= first_suggestions(space, 2000).count(config => config.has("x0")) <= 1200
 }
@@ -46,7 +46,7 @@ fn share_up_to(rising: [F64], edge: F64) -> F64 {
 
 test "with overlapping limits and every scale, it's like drawing until one fits" {
   set_time_limit(120s)
-  settings: List<Setting<Choice>> = [
+  settings: List<Setting<Process>> = [
     Setting.integer("a", 0, 3),
     Setting.real("b", 1.0, 12.0),
     Setting.real("c", 0.1, 100.0, :log),
@@ -82,7 +82,7 @@ test "many settings spread evenly, however little of their ranges is allowed" {
 }
 
 test "choosing up to three of thirty favors none of them" {
-  space = mixture(List.filled_by(30, at => Setting<Choice>.integer("x{at}", 0, 1)), 3.0)
+  space = mixture(List.filled_by(30, at => Setting<Process>.integer("x{at}", 0, 1)), 3.0)
   recipes = first_suggestions(space, 2000, one_draw).map(amounts)
   for at in 0..30 {
     expect 140 <= recipes.count(recipe => recipe[at] == 1.0) <= 250
