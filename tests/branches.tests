@@ -1,9 +1,8 @@
-// Spaces with conditions, where the search has to choose among branches.
+// Whole studies end on the best branch, even where the limits leave the branches different room.
 
-import random
-import tuner { Condition, Config, Setting, Space, Status, Tuner }
-import ./spaces { Method, training }
-import ./studies { next_ones, report, study_of }
+import tuner { Condition, Config, Setting, Space }
+import ./glazes { Process, is_argon, sum_of, two_atmospheres }
+import ./studies { configs_in, study_of }
 
 type Model = linear | forest | net
 
@@ -42,33 +41,43 @@ test "it seldom settles on the wrong model, and still refines the right one" {
   expect losses.sorted()[200] < 0.0001
 }
 
-// The branches of the training space, and how many of 480 random trials each would get.
-table Branch   | at_random: Int {
-  sgd_constant | 120
-  sgd_cosine   | 120
-  adam_shallow | 60
-  adam_deep    | 180
-}
-
-fn branch_of(config: Config<Method>) -> Branch {
-  if config.has("schedule") {
-    return if config.has("period") { :sgd_cosine } else { :sgd_constant }
+// How many of 1,000 studies of 100 trials never score under the mark.
+fn misses<E>(
+  space: Space<Process>,
+  mark: F64,
+  score_of: fn(Config<Process>) -> F64 fails E,
+) -> Int {
+  var count = 0
+  for seed in 0..1000 {
+    configs = configs_in(study_of(space, seed, 100, config => score_of(config)))
+    if configs.all(config => score_of(config) >= mark) { count += 1 }
   }
 
-  if config.has("dropout") { :adam_deep } else { :adam_shallow }
+  count
 }
 
-test "every branch is still suggested after poor scores or failures, on a plateau or not" {
-  set_time_limit(120s)
-  branch = each(Branch.all)
-  poor = each(Status.scored(9.0), Status.failed)
-  is_plateau = each(false, true)
-  var study = Tuner.new(training(), :minimize), rng = random.new(each(0..3))
-  for trial in List.filled_by(40, _ => study.ask(edit rng)) {
-    good = Status.scored(if is_plateau { 1.0 } else { rng.float() })
-    report(edit study, trial, if branch_of(trial.config) == branch { poor } else { good })
-  }
+test "argon is found to be better, whether or not air can reach the best temperature" {
+  set_time_limit(300s)
+  best = each(1150.0, 1400.0)
+  missed = misses(two_atmospheres(), 20.0, config => {
+    (config.real("celsius") - best).abs() + if is_argon(config) { 0.0 } else { 20.0 }
+  })
 
-  visits = next_ones(edit study, 480, edit rng).count(config => branch_of(config) == branch)
-  expect visits >= branch.at_random / 6
+  expect missed <= 30
+}
+
+test "no binder is found to be better, though wax leaves less room for clay" {
+  set_time_limit(300s)
+  settings: List<Setting<Process>> = [
+    Setting.category("binder", [:plain, :wax]),
+    Setting.real("clay", 0.0, 100.0),
+    Setting.real("wax", 50.0, 60.0, when: [Condition.one_of("binder", [:wax])]),
+  ]
+
+  space = Space.with_limits(settings, [sum_of("batch", ["clay", "wax"], 100.0)])
+  missed = misses(space, 3.0, config => {
+    (config.real("clay") - 40.0).abs() + if config.has("wax") { 3.0 } else { 0.0 }
+  })
+
+  expect missed <= 30
 }

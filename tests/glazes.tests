@@ -64,3 +64,13 @@ pub fn amounts(config: Config<Process>) -> List<F64> {
     :category(_) => none
   })
 }
+
+// Only the atmosphere and the temperature, which can't get as high in air as it can in argon.
+pub fn two_atmospheres() -> Space<Process> {
+  Space.with_limits(
+    [Setting.category("atmosphere", [:air, :argon]), Setting.real("celsius", 900.0, 1500.0)],
+    [sum_of("kiln", ["celsius"], 1200.0, when: [Condition.one_of("atmosphere", [:air])])],
+  )
+}
+
+pub fn is_argon(config: Config<Process>) -> Bool { config.category("atmosphere") == :argon }

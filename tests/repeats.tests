@@ -1,12 +1,13 @@
 // Spaces with no real setting, which are used up before anything is repeated.
 
 import random { Rng }
-import tuner { Condition, Config, Limit, Options, Setting, Space, Status, Tuner, Value }
+import tuner { Condition, Config, Limit, Options, Setting, Space, Status, Trial, Tuner, Value }
 import /src/axis { Position }
 import /src/branch { Branch }
 import /src/point
 import ./small { any_limit, any_settings, configs_of, keeps }
-import ./studies { report }
+import ./spaces { Method }
+import ./studies { report, study_of }
 
 type Ending = no_report | score | failure | abandonment
 
@@ -236,4 +237,25 @@ test "steps are used up before any repeat, even at the ends of the integers" {
   expect_no_repeats(edit study, count, :score, edit rng)
   _ = study.ask(edit rng)
   expect study.trials.all(trial => study.space.allows(trial.config))
+}
+
+fn six_ways() -> Space<Method> {
+  Space.new([Setting.category("optimizer", [:sgd, :adam]), Setting.integer("layers", 1, 3)])
+}
+
+fn times_tried(trials: [Trial<Method>]) -> List<Int> {
+  trials.map(trial => trials.count(other => other.config == trial.config))
+}
+
+test "a small space is used up before anything is repeated" {
+  options = Options { opening_trials: each(0, 2, 10) }
+  var study = study_of(six_ways(), each(0..10), 6, config => F64(config.integer("layers")), options)
+  expect times_tried(study.trials) == List.filled(6, 1)
+
+  // After that, trials that run at the same time are shared out evenly.
+  var rng = random.new(1)
+  for rounds in 1..=2 {
+    for _ in 0..6 { _ = study.ask(edit rng) }
+    expect times_tried(study.trials[6..]) == List.filled(6 * rounds, rounds)
+  }
 }

@@ -2,7 +2,7 @@
 // leave room for a change to the random numbers.
 
 import random
-import tuner { Config, Goal, Options, Setting, Space, Status, Trial, Tuner }
+import tuner { Config, Goal, Options, Setting, Space, Status, Tuner }
 import ./spaces { Method, bowl, cube, expect_valid_training, training, training_loss }
 import ./studies { configs_in, report, run, study_of }
 
@@ -274,18 +274,6 @@ test "pending trials keep new ones at a distance, early and late" {
   expect total / 20.0 > least
 }
 
-test "an opening batch isn't driven to the edges" {
-  var near_edge = 0
-  for seed in 0..50 {
-    var study = Tuner.new(cube(2), :minimize), rng = random.new(seed)
-    for _ in 0..8 {
-      if (study.ask(edit rng).config.real("x0") - 0.5).abs() > 0.4 { near_edge += 1 }
-    }
-  }
-
-  expect 55 <= near_edge <= 115  // An even spread would put 80 of these 400 there.
-}
-
 test "batches that finish out of order still beat random search" {
   var losses = List<F64>()
   for seed in 0..9 {
@@ -302,27 +290,6 @@ test "batches that finish out of order still beat random search" {
   }
 
   expect losses.sorted()[4] < typical_loss(training(), never_stop_opening, training_loss) / 3.0
-}
-
-fn six_ways() -> Space<Method> {
-  Space.new([Setting.category("optimizer", [:sgd, :adam]), Setting.integer("layers", 1, 3)])
-}
-
-fn times_tried(trials: [Trial<Method>]) -> List<Int> {
-  trials.map(trial => trials.count(other => other.config == trial.config))
-}
-
-test "a small space is used up before anything is repeated" {
-  options = Options { opening_trials: each(0, 2, 10) }
-  var study = study_of(six_ways(), each(0..10), 6, config => F64(config.integer("layers")), options)
-  expect times_tried(study.trials) == List.filled(6, 1)
-
-  // After that, trials that run at the same time are shared out evenly.
-  var rng = random.new(1)
-  for rounds in 1..=2 {
-    for _ in 0..6 { _ = study.ask(edit rng) }
-    expect times_tried(study.trials[6..]) == List.filled(6 * rounds, rounds)
-  }
 }
 
 // These come from an earlier version of the package.

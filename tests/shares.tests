@@ -2,8 +2,9 @@
 
 import random
 import tuner { Condition, Config, Limit, Options, Setting, Space, Status, Tuner, Value }
-import ./spaces { Method }
-import ./studies { next_ones, report }
+import ./glazes { Process, additives, is_argon, mixture, two_atmospheres }
+import ./spaces { Method, training }
+import ./studies { first_suggestions, next_ones, report, study_of }
 
 // What has the condition that makes a branch of the first of `kind`'s values.
 type Holder = a_setting | a_limit
@@ -125,4 +126,57 @@ test "a branch's last untried configuration gets its whole share, and then nothi
 
   _ = study.add(last)
   expect next_ones(edit study, 50, edit rng).all(config => kind_of(config) == 1)
+}
+
+// The branches of the training space, and how many of 480 random trials each would get.
+table Branch   | at_random: Int {
+  sgd_constant | 120
+  sgd_cosine   | 120
+  adam_shallow | 60
+  adam_deep    | 180
+}
+
+fn branch_of(config: Config<Method>) -> Branch {
+  if config.has("schedule") {
+    return if config.has("period") { :sgd_cosine } else { :sgd_constant }
+  }
+
+  if config.has("dropout") { :adam_deep } else { :adam_shallow }
+}
+
+test "every branch is still suggested after poor scores or failures, on a plateau or not" {
+  set_time_limit(120s)
+  branch = each(Branch.all)
+  poor = each(Status.scored(9.0), Status.failed)
+  is_plateau = each(false, true)
+  var study = Tuner.new(training(), :minimize), rng = random.new(each(0..3))
+  for trial in List.filled_by(40, _ => study.ask(edit rng)) {
+    good = Status.scored(if is_plateau { 1.0 } else { rng.float() })
+    report(edit study, trial, if branch_of(trial.config) == branch { poor } else { good })
+  }
+
+  visits = next_ones(edit study, 480, edit rng).count(config => branch_of(config) == branch)
+  expect visits >= branch.at_random / 6
+}
+
+test "argon keeps its share after poor results, though only a limit's condition names it" {
+  set_time_limit(300s)
+  var in_argon = 0
+  for seed in 0..1000 {
+    study = study_of(two_atmospheres(), seed, 100, config => {
+      (config.real("celsius") - 1150.0).abs() + if is_argon(config) { 1000.0 } else { 0.0 }
+    })
+
+    in_argon += study.trials[10..].count(trial => is_argon(trial.config))
+  }
+
+  expect in_argon >= 14_500  // A third of what random search gives is 15 in each study.
+}
+
+test "a branch with a tight limit gets its share of the opening" {
+  set_time_limit(120s)
+  blended = additives(8, [Condition.one_of("method", [:blend])])
+  method: List<Setting<Process>> = [Setting.category("method", [:pure, :blend])]
+  space = Space.with_limits(method + blended, mixture(additives(8)).limits)
+  expect 800 <= first_suggestions(space, 2000).count(config => config.has("x0")) <= 1200
 }

@@ -1,33 +1,9 @@
-// Integer settings that go up in steps.
+// Integer settings that go up in steps are added and searched as any others are.
 
 import random
 import tuner { BadConfig, Config, Limit, Setting, Space, Tuner, Value }
 import ./spaces { dials, dials_loss }
-import ./studies { configs_in, first_suggestions, study_of }
-
-// The setting's value in the first suggestion from each of 2,000 seeds.
-fn first_values(setting: Setting<Text>) -> List<Int> {
-  first_suggestions(Space.new([setting]), 2000).map(config => config.integer(setting.name))
-}
-
-test "the opening favors no step on a linear scale, not even the ends" {
-  (low, high, step, values) = each((10, 110, 30, [10, 40, 70, 100]), (-7, 8, 5, [-7, -2, 3, 8]))
-  firsts = first_values(Setting.integer("minutes", low, high, step: step))
-  expect firsts.all(first => values.has(first))
-  for value in values { expect 420 <= firsts.count(first => first == value) <= 580 }
-}
-
-test "the opening favors the lower steps on a log scale" {
-  firsts = first_values(Setting.integer("width", 16, 1024, :log, step: 16))
-  expect firsts.all(width => 16 <= width <= 1024 and width % 16 == 0)
-  expect 900 <= firsts.count(width => width <= 128) <= 1300
-  expect Set.of(firsts).size == 64
-}
-
-test "a step that's wider than the range leaves only the low end" {
-  minutes = Setting<Text>.integer("minutes", 10, 110, each(:linear, :log), step: 500)
-  expect first_values(minutes).all(first => first == 10)
-}
+import ./studies { configs_in, study_of }
 
 fn lasting(minutes: Int) -> Config<Text> {
   Config { values: Map.of_pairs([("minutes", Value<Text>.integer(minutes))]) }

@@ -1,7 +1,7 @@
 // The opening spreads evenly over what the limits allow.
 
 import math
-import tuner { Condition, Limit, Options, Setting, Space }
+import tuner { Limit, Options, Setting, Space }
 import ./glazes { Process, additives, amounts, mixture, sum_of }
 import ./studies { first_suggestions }
 
@@ -18,14 +18,6 @@ test "eight additives share a batch evenly" {
 
   expect recipes.count(recipe => math.sum(recipe) > 99.9) <= 35  // It gives 16,
   expect recipes.count(recipe => math.sum(recipe) < 50.0) <= 25  // and 8.
-}
-
-test "a branch with a tight limit gets its share" {
-  set_time_limit(120s)
-  blended = additives(8, [Condition.one_of("method", [:blend])])
-  method: List<Setting<Process>> = [Setting.category("method", [:pure, :blend])]
-  space = Space.with_limits(method + blended, mixture(additives(8)).limits)
-  expect 800 <= first_suggestions(space, 2000).count(config => config.has("x0")) <= 1200
 }
 
 // The largest gap between two lists' shares of numbers up to some value, as in a Kolmogorov-Smirnov

@@ -1,11 +1,12 @@
-// Random suggestions favor no value, however many trials are pending, and a batch is spread out.
+// The opening is even along each setting's scale, however many trials are pending, and a batch is
+// spread out. So are suggestions on a plateau. opening_in_limits.tests has the spaces with limits.
 
 import random
 import tuner { Condition, Config, Setting, Space, Tuner }
 import /src/axis
 import /src/frame { Frame }
 import ./spaces { Method, cube }
-import ./studies { run }
+import ./studies { first_suggestions, run }
 
 // Each integer has a multiple of 10 values, so that its axis divides into ten equal bands.
 type Shape = one_real | two_reals | integers | uneven_branches | integer_parent | nested_parents
@@ -68,4 +69,52 @@ test "an opening batch is spread over an integer that a condition names" {
   })
 
   expect closest.sorted()[closest.size / 2] >= 4  // It's 1 at random.
+}
+
+test "an opening batch favors none of 25 temperatures" {
+  space = Space<Method>.new([Setting.integer("celsius", 900, 1500, step: 25)])
+  all = batches(space, 8, 0).flat_map(batch => batch)
+  for step in 0..25 {
+    expect 540 <= all.count(config => config.integer("celsius") == 900 + 25 * step) <= 740
+  }
+}
+
+test "an opening batch favors no band of a real temperature, and is well spread out" {
+  space = Space<Method>.new([Setting.real("celsius", 900.0, 1500.0)])
+  loads = batches(space, 8, 0).map(batch => batch.map(config => config.real("celsius")))
+  all = loads.flat_map(batch => batch)
+  for band in 0..25 {
+    expect 540 <= all.count(celsius => ((celsius - 900.0) / 24.0).floor() == F64(band)) <= 740
+  }
+
+  closest = loads.filter_map(batch => {
+    rising = batch.sorted()
+    List.filled_by(7, at => rising[at + 1] - rising[at]).min()
+  })
+
+  expect closest.sorted()[999] >= 25.0
+}
+
+// The setting's value in the first suggestion from each of 2,000 seeds.
+fn first_values(setting: Setting<Text>) -> List<Int> {
+  first_suggestions(Space.new([setting]), 2000).map(config => config.integer(setting.name))
+}
+
+test "the opening favors no step on a linear scale, not even the ends" {
+  (low, high, step, values) = each((10, 110, 30, [10, 40, 70, 100]), (-7, 8, 5, [-7, -2, 3, 8]))
+  firsts = first_values(Setting.integer("minutes", low, high, step: step))
+  expect firsts.all(first => values.has(first))
+  for value in values { expect 420 <= firsts.count(first => first == value) <= 580 }
+}
+
+test "the opening favors the lower steps on a log scale" {
+  firsts = first_values(Setting.integer("width", 16, 1024, :log, step: 16))
+  expect firsts.all(width => 16 <= width <= 1024 and width % 16 == 0)
+  expect 900 <= firsts.count(width => width <= 128) <= 1300
+  expect Set.of(firsts).size == 64
+}
+
+test "a step that's wider than the range leaves only the low end" {
+  minutes = Setting<Text>.integer("minutes", 10, 110, each(:linear, :log), step: 500)
+  expect first_values(minutes).all(first => first == 10)
 }
