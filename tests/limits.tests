@@ -1,10 +1,11 @@
 // No trial breaks a limit, whether it's added or suggested.
 
+import math
 import random { Rng }
 import tuner {
   BadConfig, Config, Fault, Limit, Options, Scale, Setting, Space, Status, Tuner, Value,
 }
-import ./glazes { Process, amounts, coating_settings, hot_and_full_loss, kiln, sum_of }
+import ./glazes { Process, amounts, coating_settings, hot_and_full_loss, kiln, mixture, sum_of }
 import ./studies { report }
 
 type Recipe = List<(Text, Value<Process>)>
@@ -177,4 +178,19 @@ test "the search doesn't fall back on the low ends, at any magnitude" {
   }
 
   expect study.best()?.status is some(:scored(total)) and (total / maximum).is_near(1.0, 1e-12)
+}
+
+test "a draw that's pulled back within a limit isn't always rounded down" {
+  space = mixture(["a", "b", "c", "d"].map(name => Setting<Process>.integer(name, 0, 1)), 2.0)
+  known: Recipe = [("a", :integer(1)), ("b", :integer(1)), ("c", :integer(0)), ("d", :integer(0))]
+  totals = List.filled_by(2000, seed => {
+    var study = Tuner.new(space, :minimize, Options { opening_trials: 1, candidates: 1 })
+    var rng = random.new(seed)
+    study.tell(study.add(Config { values: Map.of_pairs(known) }), 1.0)
+    math.sum(amounts(study.ask(edit rng).config))
+  })
+
+  // Rounding down would give 373 and 549.
+  expect totals.count(total => total == 0.0) <= 200
+  expect totals.count(total => total == 2.0) >= 600
 }

@@ -114,6 +114,15 @@ test "the opening favors the lower steps on a log scale" {
   expect Set.of(firsts).size == 64
 }
 
+// The cells' edges are at 8, 24, 40, 56 and 72.
+test "on a log scale, each step opens as often as its cell is wide" {
+  space = Space<Text>.new([Setting.integer("width", 16, 64, :log, step: 16)])
+  widths = first_suggestions(space, 10_000).map(config => config.integer("width"))
+  for (width, expected) in [(16, 5000), (32, 2325), (48, 1531), (64, 1144)] {
+    expect (widths.count(each => each == width) - expected).abs() <= 200
+  }
+}
+
 test "a step that's wider than the range leaves only the low end" {
   minutes = Setting<Text>.integer("minutes", 10, 110, each(:linear, :log), step: 500)
   expect first_values(minutes).all(first => first == 10)

@@ -24,6 +24,15 @@ test "results arrive in any order, and the earliest of the best wins" {
   expect study.trials[5].status == :pending
 }
 
+test "a space with no settings gives empty trials, which are told apart by their ids" {
+  var study = Tuner.new(Space<Text>.new([]), :minimize), rng = random.new(0)
+  trials = List.filled_by(3, _ => study.ask(edit rng))
+  expect trials.map(trial => trial.id) == [0, 1, 2]
+  expect trials.all(trial => trial.config.values.is_empty() and trial.config.summary() == "")
+  for (id, score) in [(2, 1.0), (0, 2.0), (1, 1.0)] { study.tell(trials[id], score) }
+  expect study.best()?.id == 1
+}
+
 test "a refused report changes nothing" {
   var study = with_pending(2)
   study.tell(study.trials[0], 1.0)

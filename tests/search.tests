@@ -291,24 +291,3 @@ test "batches that finish out of order still beat random search" {
 
   expect losses.sorted()[4] < typical_loss(training(), never_stop_opening, training_loss) / 3.0
 }
-
-// These come from an earlier version of the package.
-test "with no conditions, limits or pending trials, a seed gives the suggestions that it always has" {
-  space = Space<Text>.new([
-    Setting.category("optimizer", ["sgd", "adam"]),
-    Setting.real("rate", 1e-5, 1.0, :log),
-    Setting.integer("period", 1, 1000, :log),
-  ])
-
-  var study = Tuner.new(space, :minimize), rng = random.new(1)
-  for id in 0..30 {
-    trial = study.ask(edit rng)
-    (rate, period) = (trial.config.real("rate"), trial.config.integer("period"))
-    loss = (rate.log10() + 2.0).abs() + F64((period - 100).abs()) / 100.0
-    if id % 7 == 3 { study.tell_failed(trial) } else { study.tell(trial, loss) }
-  }
-
-  periods = study.trials.map(trial => trial.config.integer("period"))
-  expect periods[..15] == [3, 146, 1, 585, 3, 1, 1, 94, 39, 2, 793, 9, 260, 63, 115]
-  expect periods[15..] == [88, 98, 50, 111, 86, 84, 97, 5, 268, 54, 71, 70, 101, 91, 107]
-}

@@ -4,7 +4,7 @@ import random
 import tuner { Condition, Config, Limit, Options, Setting, Space, Status, Tuner, Value }
 import ./glazes { Process, additives, is_argon, mixture, two_atmospheres }
 import ./spaces { Method, training }
-import ./studies { first_suggestions, next_ones, report, study_of }
+import ./studies { configs_in, first_suggestions, next_ones, report, study_of }
 
 // What has the condition that makes a branch of the first of `kind`'s values.
 type Holder = a_setting | a_limit
@@ -179,4 +179,38 @@ test "a branch with a tight limit gets its share of the opening" {
   method: List<Setting<Process>> = [Setting.category("method", [:pure, :blend])]
   space = Space.with_limits(method + blended, mixture(additives(8)).limits)
   expect 800 <= first_suggestions(space, 2000).count(config => config.has("x0")) <= 1200
+}
+
+// Argon with wax has three configurations, and is soon used up. Returns the trials after the
+// opening, from 500 studies in which argon does poorly.
+fn after_wax_runs_out(is_binder_first: Bool) -> List<Config<Process>> {
+  var settings: List<Setting<Process>> = [
+    Setting.category("atmosphere", [:air, :argon]),
+    Setting.category("binder", [:plain, :wax]),
+    Setting.real("flow", 0.0, 1.0, when: [Condition.one_of("atmosphere", [:air])]),
+    Setting.integer("dose", 1, 3, when: [Condition.one_of("binder", [:wax])]),
+    Setting.real("hold", 0.0, 1.0, when: [Condition.one_of("binder", [:plain])]),
+  ]
+
+  if is_binder_first { settings.swap(0, 1) }
+  space = Space.new(settings)
+  var configs = List<Config<Process>>()
+  for seed in 0..500 {
+    study =
+      study_of(space, seed, 100, config => if is_argon(config) { 9.0 } else { config.real("flow") })
+    configs.extend(configs_in(study)[10..])
+  }
+
+  configs
+}
+
+test "when a branch is used up, the setting that's listed first keeps the turn" {
+  set_time_limit(300s)
+  expect after_wax_runs_out(false).count(is_argon) >= 7250  // That's 14.5 in each study.
+}
+
+test "a branch keeps its own share when a used-up relative's turn goes elsewhere" {
+  set_time_limit(300s)
+  in_argon = after_wax_runs_out(true).filter(is_argon)
+  expect in_argon.count(config => config.category("binder") == :plain) >= 3600  // That's 7.2.
 }
