@@ -11,7 +11,7 @@ import ./src/config
 import ./src/domain
 import ./src/grid
 import ./src/limit
-import ./src/point
+import ./src/unit_cube
 import ./src/proofs/equality { equals_itself }
 import ./src/search
 import ./src/setting
@@ -113,7 +113,7 @@ pub fn Tuner.ask(edit self, edit rng: Rng) -> Trial<C> uses nothing {
   }
 
   positions = search.propose(@space, @goal, @options, @trials, edit rng)
-  @start(grid.avoid_repeat(@space, @trials, point.config_at(@space, positions)))
+  @start(grid.avoid_repeat(@space, @trials, unit_cube.config_at(@space, positions)))
 }
 
 // Starts a trial with a configuration of the caller's own, such as a known recipe. Adding and

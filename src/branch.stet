@@ -5,10 +5,10 @@
 import random { Rng }
 import ./axis { Point, Position }
 import ./config { Config }
-import ./crowding { Reach }
+import ./crowding { Neighborhood }
 import ./frame { Frame }
 import ./grid
-import ./point
+import ./unit_cube
 import ./setting { Condition }
 import ./space { Space }
 
@@ -46,13 +46,13 @@ pub fn Branch.any<C: Owned + Equal>(space: Space<C>, edit rng: Rng) -> Branch {
 pub fn Branch.clear_of<C: Owned + Copy + Equal>(
   space: Space<C>,
   pending: [read Config<C>],
-  reach: Reach,
+  neighborhood: Neighborhood,
   count: Size,
   edit rng: Rng,
 ) -> Branch {
   require count >= 1
 
-  (axes, parents) = (point.axes_of(space), parents_of(space))
+  (axes, parents) = (unit_cube.axes_of(space), parents_of(space))
   var held = Map<Int, Position>()
   for at, setting in space.settings {
     if not parents.has(setting.name) { continue }
@@ -63,7 +63,7 @@ pub fn Branch.clear_of<C: Owned + Copy + Equal>(
     draws = List.filled_by(count, _ => Position(rng.float()))
     ranks = draws.map(position => {
       own: Point = [axis.cell_of(setting.domain, axis.value_at(setting.domain, position))]
-      clearance = crowding.log_clearance(axes[at..at + 1], own, others, reach)
+      clearance = crowding.log_clearance(axes[at..at + 1], own, others, neighborhood)
       (others.count(other => other == own), -(crowding.gumbel(edit rng) + clearance))
     })
 
@@ -113,7 +113,8 @@ pub fn Branch.untried<C: Owned + Copy + Equal>(
   claim if result is some(positions) { positions.size == space.settings.size }
 
   start = @start(space)
-  found = try grid.untried_on_branch(space, tried, point.config_at(space, start), parents_of(space))
+  found =
+    try grid.untried_on_branch(space, tried, unit_cube.config_at(space, start), parents_of(space))
   @hold(Frame.at(space, start).nearest_point(space, found).map(cell => cell?.center else 0.0))
 }
 
@@ -128,7 +129,7 @@ pub fn Branch.distance_to<C: Owned + Copy + Equal>(
 
   if @is_free() { return 0 }
 
-  (own, other) = (point.config_at(space, @start(space)), point.config_at(space, positions))
+  (own, other) = (unit_cube.config_at(space, @start(space)), unit_cube.config_at(space, positions))
   differing = Set.of(conditions_of(space).filter_map(condition => {
     if condition.holds_for(own) == condition.holds_for(other) { none } else { condition.parent }
   }))

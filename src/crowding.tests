@@ -7,7 +7,7 @@ fn at(slot: Int, center: Position) -> Point {
 }
 
 fn clearance(point: Point, others: [Point]) -> F64 {
-  log_clearance(axes, point, others, Reach { radius: 0.05, wraps: false })
+  log_clearance(axes, point, others, Neighborhood { radius: 0.05, wraps: false })
 }
 
 test "clearance grows with distance, and shrinks with each neighbor" {
@@ -20,7 +20,8 @@ test "clearance grows with distance, and shrinks with each neighbor" {
 }
 
 test "the ends of an axis are only neighbors if it wraps" {
-  wrapped = log_clearance(axes, at(0, 0.98), [at(0, 0.03)], Reach { radius: 0.05, wraps: true })
+  wrapped =
+    log_clearance(axes, at(0, 0.98), [at(0, 0.03)], Neighborhood { radius: 0.05, wraps: true })
   expect wrapped.is_near(clearance(at(0, 0.55), [at(0, 0.5)]), 1e-9)
   expect clearance(at(0, 0.98), [at(0, 0.03)]).is_near(0.0, 1e-9)
 }

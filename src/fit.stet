@@ -1,14 +1,14 @@
 // Moves a draw that breaks a limit to somewhere within the limits, on the same branch. Drawing
 // again until one fits could take forever, and would starve the branches whose limits are tight.
-// Nothing here has to be exact, since point.config_at has the last word.
+// Nothing here has to be exact, since unit_cube.config_at has the last word.
 
 import random { Rng }
 import ./axis { Position, Span }
-import ./point
+import ./unit_cube
 import ./room { Bound, Usage }
 import ./space { Space }
 
-// How many times `spread` draws each setting.
+// How many times `redraw_uniform` draws each setting.
 const sweeps = 10
 
 // A limited setting, on the axis `at`. Its rise is how far its value is above the low end.
@@ -22,7 +22,7 @@ data Part {
 }
 
 // A draw that already keeps the limits stays as it is, and uses no random numbers. Otherwise the
-// settings that were drawn near a result stay near it, and those drawn from anywhere are spread.
+// settings that were drawn near a result stay near it, and those drawn from anywhere are redrawn.
 pub fn within_limits<C: Owned + Copy + Equal>(
   space: Space<C>,
   take positions: List<Position>,
@@ -40,7 +40,7 @@ pub fn within_limits<C: Owned + Copy + Equal>(
   if parts.all(part => drawn.fullest(part.bounds) <= 1.0) { return positions }
 
   var usage = pull_back(edit parts, drawn, edit rng)
-  spread(edit parts, edit usage, edit rng)
+  redraw_uniform(edit parts, edit usage, edit rng)
   moved = Map.of(parts, part => (part.at, part.position))
   List.filled_by(positions.size, at => moved.get(at) else positions[at])
 }
@@ -52,7 +52,7 @@ fn parts_of<C: Owned + Copy + Equal>(
 ) -> List<Part> {
   require positions.size == space.settings.size and is_uniform.size == space.settings.size
 
-  room = point.room_at(space, positions)
+  room = unit_cube.room_at(space, positions)
   var parts = List<Part>()
   for at, setting in space.settings {
     span = room.span_of(setting) else continue
@@ -94,7 +94,7 @@ fn pull_back(edit parts: List<Part>, drawn: Usage, edit rng: Rng) -> Usage {
 
 // Draws each uniform setting again, within the room that the others leave. That's Gibbs sampling,
 // so it tends to an even spread over all that's allowed, from wherever it starts.
-fn spread(edit parts: List<Part>, edit usage: Usage, edit rng: Rng) {
+fn redraw_uniform(edit parts: List<Part>, edit usage: Usage, edit rng: Rng) {
   for _ in 0..sweeps {
     rng.shuffle(edit parts)
     for edit part in parts {

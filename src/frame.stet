@@ -3,7 +3,7 @@
 
 import ./axis { Cell, Point, Position, Span }
 import ./config { Config }
-import ./point
+import ./unit_cube
 import ./space { Space }
 import ./validity { is_well_formed }
 
@@ -22,7 +22,7 @@ pub fn Frame.at<C: Owned + Copy + Equal>(space: Space<C>, positions: [Position])
   var frame = Frame.whole()
   if space.limits.is_empty() { return frame }
 
-  room = point.room_at(space, positions)
+  room = unit_cube.room_at(space, positions)
   halfway = room.usage_halfway(space)
   for at, setting in space.settings {
     span = room.span_of(setting) else continue

@@ -6,7 +6,7 @@ part proofs/grid
 
 import ./config { Config, Value }
 import ./domain { Domain }
-import ./point
+import ./unit_cube
 import ./proofs/equality { equals_meet_the_same, same_place_same_category }
 import ./proofs/limits { low_ends_keep_limits, lower_keeps_limits, no_parent_is_limited }
 import ./setting { Setting }
@@ -124,7 +124,7 @@ fn first_untried<C: Owned + Copy + Equal>(space: Space<C>, trials: [Trial<C>]) -
 fn first_config<C: Owned + Copy + Equal>(space: Space<C>) -> Config<C> {
   claim is_valid(space, result) and is_lowest_from(space, result, 0)
 
-  first = point.config_with(space, point.first_values(space))
+  first = unit_cube.config_with(space, unit_cube.first_values(space))
   proof low_ends_keep_limits(space, first)
   first
 }
@@ -196,8 +196,8 @@ fn turn<C: Owned + Copy + Equal>(
   }
 
   turned = try value_after(space.settings[at].domain, try digit_of(space.settings[at], config))
-  firsts = point.first_values(space)
-  next = point.config_with(space, List.filled_by(space.settings.size, index => {
+  firsts = unit_cube.first_values(space)
+  next = unit_cube.config_with(space, List.filled_by(space.settings.size, index => {
     if wheels[index] < wheels[at] and config.values.get(space.settings[index].name) is some(kept) {
       kept
     } else if index == at {

@@ -36,11 +36,12 @@ pub fn Parzen.new(axes: [Axis], points: [Point], weights: [F64]) -> Parzen {
 
   claim result.axis_count == axes.size and result.component_count() == points.size + 1
 
-  spreads = List.filled_by(axes.size, at => spread(axes[at], points.filter_map(point => point[at])))
+  bandwidths =
+    List.filled_by(axes.size, at => bandwidth_of(axes[at], points.filter_map(point => point[at])))
   total = math.sum(weights) + 1.0
   var shares = List<F64>(), components = List<Component>()
   for index, point in points {
-    kernels = List.filled_by(axes.size, at => kernel_at(axes[at], point[at], spreads[at]))
+    kernels = List.filled_by(axes.size, at => kernel_at(axes[at], point[at], bandwidths[at]))
     shares.push(weights[index] / total)
     components.push(component_of(weights[index] / total, kernels))
   }
@@ -62,9 +63,9 @@ inline fn component_of(weight: F64, take kernels: List<Kernel>) -> Component {
   Component { log_weight: weight.ln(), kernels }
 }
 
-// How far the kernels on an axis reach, given the cells that the points have there. That's a
+// How wide the kernels on an axis are, given the cells that the points have there. That's a
 // standard deviation on an ordered axis, and the probability of straying on an unordered one.
-fn spread(kind: Axis, cells: [Cell]) -> F64 {
+fn bandwidth_of(kind: Axis, cells: [Cell]) -> F64 {
   count = F64(cells.size)
   match kind {
     :unordered(categories) => F64(categories) / (F64(categories) + count)
@@ -77,16 +78,21 @@ fn spread(kind: Axis, cells: [Cell]) -> F64 {
   }
 }
 
-fn kernel_at(kind: Axis, cell: Cell?, reach: F64) -> Kernel {
+fn kernel_at(kind: Axis, cell: Cell?, bandwidth: F64) -> Kernel {
   some(Cell { center, width, squeeze: _ }) = cell else return :uniform
   match kind {
     :unordered(categories) => {
-      same = (1.0 - reach) * F64(categories) + reach
-      :favorite(Favorite { center, stray: reach, log_same: same.ln(), log_other: reach.ln() })
+      same = (1.0 - bandwidth) * F64(categories) + bandwidth
+      :favorite(Favorite {
+        center,
+        stray: bandwidth,
+        log_same: same.ln(),
+        log_other: bandwidth.ln(),
+      })
     }
     :ordered => {
-      // A bell that's much narrower than an integer's cell would never reach its neighbors.
-      deviation = max(reach, width / 2.0)
+      // A bell that's much narrower than an integer's cell would never draw its neighbors.
+      deviation = max(bandwidth, width / 2.0)
       scale = deviation * (2.0).sqrt()
       mass = ((center / scale).erf() + ((1.0 - center) / scale).erf()) / 2.0
       :bell(Bell { center, deviation, log_height: -(deviation * math.tau.sqrt() * mass).ln() })

@@ -63,7 +63,7 @@ test "the log density stays finite with a thousand axes" {
   expect parzen.log_density(List.filled(1000, real(1.0))).is_near((0.1).ln(), 1e-9)
 }
 
-test "however many points agree on an integer, its neighbors stay within reach" {
+test "however many points agree on an integer, its neighbors stay likely" {
   agreed: Point = [axis.slot_cell(5, 2)]
   parzen = Parzen.new([:ordered], List.filled(25, agreed), List.filled(25, 1.0))
   neighbor = parzen.log_density([axis.slot_cell(5, 3)])

@@ -5,8 +5,8 @@ import ./config { Config }
 import ./setting { Setting }
 import ./space { Space }
 
-// A setting would use up the limit with this index, all by itself, at `reach` above its low end.
-pub data Bound { limit: Int, reach: F64 }
+// A setting would use up the limit with this index, all by itself, at `max_rise` above its low end.
+pub data Bound { limit: Int, max_rise: F64 }
 
 // Has each active setting that's in a limit that applies.
 pub data Room { bounds: Map<Text, List<Bound>> }
@@ -27,8 +27,8 @@ pub fn Room.of<C: Owned + Equal>(space: Space<C>, config: Config<C>) -> Room {
 
       // Rounding mustn't cost an integer its last step, as it would with 0.3 / 0.1.
       leeway = if low is :integer(_) { limit.leeway() / 2.0 } else { 0.0 }
-      reach = spare / term.weight + leeway / term.weight
-      room.bounds.get_or_insert(term.setting, []).push(Bound { limit: at, reach })
+      max_rise = spare / term.weight + leeway / term.weight
+      room.bounds.get_or_insert(term.setting, []).push(Bound { limit: at, max_rise })
     }
   }
 
@@ -54,8 +54,8 @@ fn low_ends<C: Owned + Equal>(space: Space<C>, config: Config<C>) -> Config<C> {
 pub fn Room.span_of<C: Owned + Equal>(self, setting: Setting<C>) -> Span? {
   require not setting.domain.is_empty()
 
-  tightest = try (try @bounds.get(setting.name)).min_by(bound => bound.reach)
-  Span.of(setting.domain, tightest.reach)
+  tightest = try (try @bounds.get(setting.name)).min_by(bound => bound.max_rise)
+  Span.of(setting.domain, tightest.max_rise)
 }
 
 // What would be in use with every limited setting halfway along its axis.
@@ -83,9 +83,9 @@ pub data Usage { shares: Map<Int, F64> = Map() }
 
 // Counts a setting that has these bounds, and is this far above its low end.
 pub fn Usage.add(edit self, bounds: [Bound], rise: F64) {
-  if rise == 0.0 { return }  // Its reach may be 0 too.
+  if rise == 0.0 { return }  // Its `max_rise` may be 0 too.
   for bound in bounds {
-    @shares.get_or_insert(bound.limit, 0.0) += rise / bound.reach
+    @shares.get_or_insert(bound.limit, 0.0) += rise / bound.max_rise
   }
 }
 
@@ -104,7 +104,7 @@ pub fn Usage.room_for(self, bounds: [Bound]) -> F64 {
   for bound in bounds {
     free = 1.0 - @share(bound)
     if free <= 0.0 { return 0.0 }
-    least = min(least, free * bound.reach)
+    least = min(least, free * bound.max_rise)
   }
 
   least

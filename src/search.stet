@@ -5,11 +5,11 @@ import random { Rng }
 import ./axis { Position }
 import ./branch { Branch }
 import ./config { Config }
-import ./crowding { Reach }
+import ./crowding { Neighborhood }
 import ./fit
 import ./frame { Frame }
 import ./parzen { Parzen, Sample }
-import ./point
+import ./unit_cube
 import ./space { Space }
 import ./trial { Goal, Trial }
 import ./view { Evidence, View }
@@ -55,7 +55,7 @@ data Candidate {
 fn Candidate.is_repeat(self) -> Bool { @pending_repeats + @finished_repeats > 0 }
 
 // Returns a position for each setting. Nothing here can make a suggestion invalid, since
-// point.config_at makes a valid one from any positions.
+// unit_cube.config_at makes a valid one from any positions.
 pub fn propose<C: Owned + Copy + Equal>(
   space: Space<C>,
   goal: Goal,
@@ -70,12 +70,16 @@ pub fn propose<C: Owned + Copy + Equal>(
 
   // Staying near trials that all score the same would find less than random search does.
   is_random = is_opening or history.is_plateau
-  reach = Reach { radius: crowding.radius_after(history.scored_count), wraps: is_random }
+  neighborhood = Neighborhood {
+    radius: crowding.radius_after(history.scored_count),
+    wraps: is_random,
+  }
+
   evidence = Evidence {
     good: if is_opening { history.better + history.worse } else { history.better },
     poor: if is_opening { history.failed } else { history.failed + history.worse },
     pending: history.pending,
-    reach,
+    neighborhood,
     is_random,
   }
 
@@ -84,7 +88,7 @@ pub fn propose<C: Owned + Copy + Equal>(
   within = if not is_opening {
     Branch.pick(space, edit rng)
   } else if history.failed.is_empty() {
-    Branch.clear_of(space, history.pending, reach, options.candidates, edit rng)
+    Branch.clear_of(space, history.pending, neighborhood, options.candidates, edit rng)
   } else {
     Branch.free()
   }
@@ -123,7 +127,7 @@ fn draw<C: Owned + Copy + Equal>(
   if not candidates.all(each => each.is_repeat()) { return candidates }
 
   // A branch that was picked keeps its turn for as long as it has anything left to try.
-  anywhere = Parzen.uniform(point.axes_of(space))
+  anywhere = Parzen.uniform(unit_cube.axes_of(space))
   if not within.is_free() {
     for _ in 0..spare_draws {
       spare = draw_one(space, evidence, anywhere.sample(edit rng), within, edit views, edit rng)
@@ -180,7 +184,7 @@ fn draw_one<C: Owned + Copy + Equal>(
   })
 
   positions = fit.within_limits(space, drawn, sample.is_uniform, edit rng)
-  at = view.frame.nearest_point(space, point.config_at(space, positions))
+  at = view.frame.nearest_point(space, unit_cube.config_at(space, positions))
   Candidate {
     positions,
     merit: view.merit_of(at),

@@ -6,13 +6,13 @@ part of axis
 pub type Span = integers(SomeIntegers) | reals(Reals)
 pub type SomeIntegers = Integers where it.low <= it.high and it.step >= 1
 
-// The values whose rise is at most `reach`, or none for categories.
-pub fn Span.of<C: Owned + Equal>(domain: Domain<C>, reach: F64) -> Span? {
+// The values whose rise is at most `max_rise`, or none for categories.
+pub fn Span.of<C: Owned + Equal>(domain: Domain<C>, max_rise: F64) -> Span? {
   require not domain.is_empty()
 
   match domain {
-    :integers(range) => :integers(Integers { ..range, high: highest_integer(range, reach) })
-    :reals(range) => :reals(Reals { ..range, high: highest_real(range, reach) })
+    :integers(range) => :integers(Integers { ..range, high: highest_integer(range, max_rise) })
+    :reals(range) => :reals(Reals { ..range, high: highest_real(range, max_rise) })
     :categories(_) => none
   }
 }
@@ -40,7 +40,10 @@ pub fn Span.nearest_cell<C: Owned>(self, value: Value<C>) -> Cell? {
   }
 }
 
-// Rounding can end a span a hair below a value that's right on a limit, so that's forgiven.
+// Rounding can end a span a hair below a value that's right on a limit, so that's forgiven. A limit
+// forgives a trillionth of its maximum, which is more than a trillionth of this span's end if the
+// other settings' low ends take up most of it. A billionth still covers a setting that's left a
+// thousandth of the maximum. Forgiving more is safe, since this never decides what's valid.
 pub fn Span.ends_below(self, number: F64) -> Bool {
   high = match self {
     :integers(range) => F64(range.high)

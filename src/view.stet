@@ -2,10 +2,10 @@
 
 import ./axis { Axis, Point }
 import ./config { Config }
-import ./crowding { Reach }
+import ./crowding { Neighborhood }
 import ./frame { Frame }
 import ./parzen { Parzen }
-import ./point
+import ./unit_cube
 import ./space { Space }
 
 // In the opening and on a plateau, a candidate's chance of doing well is raised to this power. At
@@ -18,7 +18,7 @@ pub data Evidence<C: Owned> {
   good: List<read Config<C>>,
   poor: List<read Config<C>>,
   pending: List<read Config<C>>,
-  reach: Reach,
+  neighborhood: Neighborhood,
   is_random: Bool,
 }
 
@@ -26,7 +26,7 @@ pub data Evidence<C: Owned> {
 pub fn Evidence.source<C: Owned + Equal>(self, space: Space<C>) -> Parzen {
   claim result.axis_count == space.settings.size and result.component_count() == @source_size()
 
-  axes = point.axes_of(space)
+  axes = unit_cube.axes_of(space)
   if @is_random { return Parzen.uniform(axes) }
 
   whole = Frame.whole()
@@ -51,7 +51,7 @@ pub data View {
   pending: List<Point>,
   better: Parzen,
   worse: Parzen,
-  reach: Reach,
+  neighborhood: Neighborhood,
   is_random: Bool,
 }
   where better.axis_count == axes.size
@@ -74,7 +74,7 @@ pub fn View.new<C: Owned + Equal>(
 ) -> View {
   claim result.suits(space, evidence)
 
-  axes = point.axes_of(space)
+  axes = unit_cube.axes_of(space)
   good = evidence.good.map(config => frame.nearest_point(space, config))
   poor = evidence.poor.map(config => frame.point_of(space, config))
   pending = evidence.pending.map(config => frame.point_of(space, config))
@@ -95,7 +95,7 @@ pub fn View.new<C: Owned + Equal>(
     pending,
     better,
     worse,
-    reach: evidence.reach,
+    neighborhood: evidence.neighborhood,
     is_random: evidence.is_random,
   }
 }
@@ -132,7 +132,7 @@ fn rank_weights(count: Size) -> List<F64> {
 pub fn View.merit_of(self, at: Point) -> F64 {
   require at.size == @axes.size
 
-  clearance = crowding.log_clearance(@axes, at, @pending, @reach)
+  clearance = crowding.log_clearance(@axes, at, @pending, @neighborhood)
   if not @is_random {
     return @better.log_density(at) - @worse.log_density(at) + clearance
   }

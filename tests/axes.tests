@@ -3,24 +3,24 @@
 import tuner { Limit, Scale, Setting, Space }
 import /src/axis { Point, Position }
 import /src/frame { Frame }
-import /src/point
+import /src/unit_cube
 import ./glazes { Process, additives, kiln, mixture, sum_of }
 
 test "an axis ends where its branch's limits do" {
-  expect point.config_at(kiln(), [0.0, 1.0, 1.0, 0.0, 1.0]).summary()
+  expect unit_cube.config_at(kiln(), [0.0, 1.0, 1.0, 0.0, 1.0]).summary()
     == "atmosphere=air celsius=1200 binder=wax dose=2 filler=48"
-  expect point.config_at(kiln(), [1.0, 1.0, 0.0, 1.0, 1.0]).summary()
+  expect unit_cube.config_at(kiln(), [1.0, 1.0, 0.0, 1.0, 1.0]).summary()
     == "atmosphere=argon celsius=1500 binder=plain filler=50"
 }
 
 test "positions that break a limit together give the low ends" {
-  expect point.config_at(kiln(), [1.0, 1.0, 1.0, 1.0, 1.0]).summary()
+  expect unit_cube.config_at(kiln(), [1.0, 1.0, 1.0, 1.0, 1.0]).summary()
     == "atmosphere=argon celsius=900 binder=wax dose=2 filler=0"
 }
 
 // The point of the configuration at these positions, as it's seen from its own branch.
 fn point_at(space: Space<Process>, positions: [Position]) -> Point {
-  Frame.at(space, positions).point_of(space, point.config_at(space, positions))
+  Frame.at(space, positions).point_of(space, unit_cube.config_at(space, positions))
 }
 
 test "a configuration's point is where it was drawn" (atmosphere: Position, celsius: Position) {
@@ -32,7 +32,7 @@ test "from air, a firing that's too hot for it is at the end of the axis, or els
   air = Frame.at(kiln(), [0.0, 0.0, 0.0, 0.0, 0.0])
   (in_argon, nearest, center) =
     each((0.25, 0.5, some(0.5)), (0.5, 1.0, some(1.0)), (0.75, 1.0, none))
-  config = point.config_at(kiln(), [1.0, in_argon, 0.0, 0.0, 0.0])
+  config = unit_cube.config_at(kiln(), [1.0, in_argon, 0.0, 0.0, 0.0])
   expect air.nearest_point(kiln(), config)[1]?.center == nearest
   expect air.point_of(kiln(), config)[1]?.center == center
 }
@@ -40,8 +40,8 @@ test "from air, a firing that's too hot for it is at the end of the axis, or els
 test "rounding doesn't put a value that's right on a limit out of reach" {
   settings: List<Setting<Process>> = [Setting.real("x", 0.0, 3.0)]
   space = Space.with_limits(settings, [Limit.at_most("cost", [("x", 0.1)], 0.3)])
-  config = point.config_at(Space.new(settings), [1.0])
-  expect space.allows(config) and point.config_at(space, [1.0]).real("x") < 3.0
+  config = unit_cube.config_at(Space.new(settings), [1.0])
+  expect space.allows(config) and unit_cube.config_at(space, [1.0]).real("x") < 3.0
   expect Frame.at(space, [1.0]).point_of(space, config)[0]?.center == 1.0
 }
 
@@ -55,7 +55,7 @@ test "the tightest limit ends an axis, and rounding doesn't cost it an integer" 
     ],
   )
 
-  expect point.config_at(space, [1.0]).integer("n") == 3
+  expect unit_cube.config_at(space, [1.0]).integer("n") == 3
 }
 
 test "an axis ends at the last step that a limit allows" {
@@ -65,7 +65,7 @@ test "an axis ends at the last step that a limit allows" {
     [Limit.at_most("power", [("celsius", 0.1)], maximum)],
   )
 
-  expect point.config_at(space, [1.0]).integer("celsius") == hottest
+  expect unit_cube.config_at(space, [1.0]).integer("celsius") == hottest
 }
 
 fn squeezes(space: Space<Process>) -> List<F64> {

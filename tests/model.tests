@@ -9,7 +9,7 @@ import /src/axis { Axis, Cell, Point, Position }
 import /src/fit
 import /src/frame { Frame }
 import /src/parzen { Parzen }
-import /src/point
+import /src/unit_cube
 import ./spaces { Method, cube, training }
 import ./studies { report }
 
@@ -107,7 +107,7 @@ fn draw(
     }
 
     (
-      point.config_at(space, fit.within_limits(space, positions, sample.is_uniform, edit rng)),
+      unit_cube.config_at(space, fit.within_limits(space, positions, sample.is_uniform, edit rng)),
       frame,
     )
   })
@@ -115,7 +115,7 @@ fn draw(
 
 fn density_of(frame: Frame, space: Space<Method>, members: Members) -> Parzen {
   group = seen_from(frame, space, members, true)
-  Parzen.new(point.axes_of(space), group.points, group.weights)
+  Parzen.new(unit_cube.axes_of(space), group.points, group.weights)
 }
 
 fn conditions_of(space: Space<Method>) -> List<Condition<Method>> {
@@ -157,7 +157,7 @@ fn spread_positions(
   edit rng: Rng,
 ) -> List<(Int, Position)> {
   named = conditions_of(study.space).map(condition => condition.parent)
-  axes = point.axes_of(study.space)
+  axes = unit_cube.axes_of(study.space)
   var held = List<(Int, Position)>()
   for index, setting in study.space.settings {
     if not named.has(setting.name) { continue }
@@ -182,7 +182,7 @@ fn spread_positions(
 
 // Returns what `ask` may choose. There's more than one if only rounding separates them.
 fn choices(study: Tuner<Method>, edit rng: Rng) -> List<Config<Method>> {
-  axes = point.axes_of(study.space)
+  axes = unit_cube.axes_of(study.space)
   losses = study.trials.filter_map(trial => match trial.status {
     :scored(score) => some((if study.goal == :minimize { score } else { -score }, trial.id))
     else => none

@@ -4,7 +4,7 @@ import random { Rng }
 import tuner { Condition, Config, Limit, Options, Setting, Space, Status, Trial, Tuner, Value }
 import /src/axis { Position }
 import /src/branch { Branch }
-import /src/point
+import /src/unit_cube
 import ./small { any_limit, any_settings, configs_of, keeps }
 import ./spaces { Method }
 import ./studies { report, study_of }
@@ -172,7 +172,7 @@ test "the walk through a branch finds each of its untried configurations" (seed:
   conditions =
     settings.flat_map(each => each.conditions) + space.limits.flat_map(each => each.conditions)
   branch = Branch.any(space, edit rng)
-  start = point.config_at(space, branch.hold(settings.map(_ => Position(0.0))))
+  start = unit_cube.config_at(space, branch.hold(settings.map(_ => Position(0.0))))
   var tried = List<Config<Int>>(), untried = List<Config<Int>>()
   for config in configs_of(settings).filter(config => space.allows(config)) {
     is_on_branch =
@@ -183,7 +183,7 @@ test "the walk through a branch finds each of its untried configurations" (seed:
   loop {
     var borrowed = List<read Config<Int>>()
     for config in tried { borrowed.push(config) }
-    found = point.config_at(space, branch.untried(space, borrowed) else break)
+    found = unit_cube.config_at(space, branch.untried(space, borrowed) else break)
     expect untried.has(found)
     untried.retain(config => config != found)
     tried.push(found)
