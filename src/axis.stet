@@ -11,12 +11,15 @@ import ./validity { is_within }
 
 pub type Position = F64 where 0.0 <= it <= 1.0
 
-// The stretch of an axis that one value covers. A real covers a point, so its width is 0. The
-// squeeze is under 1 where so many settings share a limit that each seldom gets much of its axis.
-pub data Cell { center: Position, width: F64, squeeze: F64 = 1.0 }
+// The stretch of an axis that one value covers. A real covers a point, so its width is 0.
+pub data Cell { center: Position, width: F64 }
 
 // Neighbors on an ordered axis are alike. An unordered one has this many unrelated categories.
-pub type Axis = ordered | unordered(Size)
+pub type Axis = ordered(Squeeze) | unordered(Size)
+
+// How much narrower an axis's kernels may be. It's 1, unless so many settings share a limit that
+// each seldom gets much of its axis.
+pub type Squeeze = F64
 
 // A configuration as a cell on each axis, or none where a setting is inactive.
 pub type Point = List<Cell?>

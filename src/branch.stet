@@ -52,7 +52,7 @@ pub fn Branch.clear_of<C: Owned + Copy + Equal>(
 ) -> Branch {
   require count >= 1
 
-  (axes, parents) = (unit_cube.axes_of(space), parents_of(space))
+  (axes, parents) = (Frame.whole().axes(space), parents_of(space))
   var held = Map<Int, Position>()
   for at, setting in space.settings {
     if not parents.has(setting.name) { continue }

@@ -36,7 +36,7 @@ fn likeness(axes: [Axis], a: Point, b: Point, neighborhood: Neighborhood) -> F64
   var squared_distance = 0.0
   for at, kind in axes {
     match (a[at], b[at]) {
-      (some(x), some(y)) if kind is :ordered => {
+      (some(x), some(y)) if kind is :ordered(_) => {
         gap = (x.center - y.center).abs()
         squared_distance += (if neighborhood.wraps and gap > 0.5 { 1.0 - gap } else { gap }).powi(2)
       }

@@ -1,6 +1,6 @@
 import ./axis { Cell, Position }
 
-const axes: List<Axis> = [:unordered(1000), :ordered]
+const axes: List<Axis> = [:unordered(1000), :ordered(1.0)]
 
 fn at(slot: Int, center: Position) -> Point {
   [axis.slot_cell(1000, slot), Cell { center, width: 0.0 }]

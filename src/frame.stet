@@ -1,7 +1,7 @@
 // Lays configurations in the unit cube as it's seen from one branch. A limited setting's axis only
 // covers what it can reach there, so points can only be compared if they're from the same frame.
 
-import ./axis { Cell, Point, Position, Span }
+import ./axis { Axis, Point, Position, Span, Squeeze }
 import ./config { Config }
 import ./unit_cube
 import ./space { Space }
@@ -10,7 +10,7 @@ import ./validity { is_well_formed }
 // The axes that limits apply to, by their index. The others cover their settings' whole ranges.
 pub data Frame { cuts: Map<Int, Cut> }
 
-pub data Cut { span: Span, squeeze: F64 }
+pub data Cut { span: Span, squeeze: Squeeze }
 
 // The frame of a branch that has no limits.
 pub fn Frame.whole() -> Frame { Frame { cuts: Map() } }
@@ -32,6 +32,24 @@ pub fn Frame.at<C: Owned + Copy + Equal>(space: Space<C>, positions: [Position])
   frame
 }
 
+pub fn Frame.axes<C: Owned + Equal>(self, space: Space<C>) -> List<Axis> {
+  claim result.size == space.settings.size
+
+  // Neighboring numbers are alike, and no category is nearer to one than to another.
+  claim every at, setting in space.settings {
+    if setting.domain is :categories(listed) {
+      result[at] is :unordered(count) and count == listed.size
+    } else {
+      result[at] is :ordered(_)
+    }
+  }
+
+  List.filled_by(space.settings.size, at => match space.settings[at].domain {
+    :integers(_) | :reals(_) => Axis.ordered(@cuts.get(at)?.squeeze else 1.0)
+    :categories(categories) => Axis.unordered(categories.size)
+  })
+}
+
 // Puts a value that's beyond this branch's reach at the end of its axis.
 pub fn Frame.nearest_point<C: Owned + Equal>(self, space: Space<C>, config: Config<C>) -> Point {
   claim result.size == space.settings.size
@@ -45,7 +63,7 @@ pub fn Frame.nearest_point<C: Owned + Equal>(self, space: Space<C>, config: Conf
     setting = space.settings[at]
     value = try config.values.get(setting.name)
     if @cuts.get(at) is some(cut) and cut.span.nearest_cell(value) is some(cell) {
-      Cell { ..cell, squeeze: cut.squeeze }
+      cell
     } else {
       axis.cell_of(setting.domain, value)
     }

@@ -69,17 +69,17 @@ fn bandwidth_of(kind: Axis, cells: [Cell]) -> F64 {
   count = F64(cells.size)
   match kind {
     :unordered(categories) => F64(categories) / (F64(categories) + count)
-    :ordered => {
-      first = cells.first() else return 0.5  // In one frame, they all have the same squeeze.
+    :ordered(squeeze) => {
+      if cells.is_empty() { return 0.5 }
       mean = math.sum_of(cells, cell => cell.center) / count
       variance = math.sum_of(cells, cell => (cell.center - mean).powi(2)) / count
-      max(variance.sqrt() * count.pow(-0.2), first.squeeze * max(0.5 / (count + 1.0), 0.01))
+      max(variance.sqrt() * count.pow(-0.2), squeeze * max(0.5 / (count + 1.0), 0.01))
     }
   }
 }
 
 fn kernel_at(kind: Axis, cell: Cell?, bandwidth: F64) -> Kernel {
-  some(Cell { center, width, squeeze: _ }) = cell else return :uniform
+  some(Cell { center, width }) = cell else return :uniform
   match kind {
     :unordered(categories) => {
       same = (1.0 - bandwidth) * F64(categories) + bandwidth
@@ -90,7 +90,7 @@ fn kernel_at(kind: Axis, cell: Cell?, bandwidth: F64) -> Kernel {
         log_other: bandwidth.ln(),
       })
     }
-    :ordered => {
+    :ordered(_) => {
       // A bell that's much narrower than an integer's cell would never draw its neighbors.
       deviation = max(bandwidth, width / 2.0)
       scale = deviation * (2.0).sqrt()

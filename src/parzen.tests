@@ -10,7 +10,7 @@ fn tree() -> Parzen {
     [category(2), none],
   ]
 
-  Parzen.new([:unordered(3), :ordered], points, [2.0, 1.0, 0.5, 1.0])
+  Parzen.new([:unordered(3), :ordered(1.0)], points, [2.0, 1.0, 0.5, 1.0])
 }
 
 // The probability of a category with a real from `start` to `start + 0.25`, by the midpoint rule.
@@ -47,25 +47,26 @@ test "samples follow the density" {
 }
 
 test "the density is higher near the points, and near heavier ones" {
-  parzen = Parzen.new([:ordered], [[real(0.2)], [real(0.8)]], [2.0, 1.0])
+  parzen = Parzen.new([:ordered(1.0)], [[real(0.2)], [real(0.8)]], [2.0, 1.0])
   expect parzen.log_density([real(0.2)]) > parzen.log_density([real(0.8)])
   expect parzen.log_density([real(0.8)]) > parzen.log_density([real(1.0)])
 }
 
 test "with no points it's uniform" {
-  expect Parzen.uniform([:unordered(3), :ordered]).log_density([category(1), real(0.3)]) == 0.0
+  expect Parzen.uniform([:unordered(3), :ordered(1.0)]).log_density([category(1), real(0.3)]) == 0.0
 }
 
 test "the log density stays finite with a thousand axes" {
   near = List.filled(1000, real(0.0))
-  parzen = Parzen.new(List.filled(1000, Axis.ordered), List.filled(9, near), List.filled(9, 1.0))
+  parzen =
+    Parzen.new(List.filled(1000, Axis.ordered(1.0)), List.filled(9, near), List.filled(9, 1.0))
   expect parzen.log_density(near) > 1000.0 and parzen.log_density(near).is_finite()
   expect parzen.log_density(List.filled(1000, real(1.0))).is_near((0.1).ln(), 1e-9)
 }
 
 test "however many points agree on an integer, its neighbors stay likely" {
   agreed: Point = [axis.slot_cell(5, 2)]
-  parzen = Parzen.new([:ordered], List.filled(25, agreed), List.filled(25, 1.0))
+  parzen = Parzen.new([:ordered(1.0)], List.filled(25, agreed), List.filled(25, 1.0))
   neighbor = parzen.log_density([axis.slot_cell(5, 3)])
   expect neighbor > parzen.log_density([axis.slot_cell(5, 4)]) + 2.0
 }
@@ -75,7 +76,7 @@ test "the weights add up to 1, and no bell is too wide to draw from" (
   cells: List<(Position, Position, u8)>,
 ) {
   points: List<Point> = cells.map(((center, width, _)) => [Cell { center, width }])
-  parzen = Parzen.new([:ordered], points, cells.map(cell => F64(Int(cell.2) + 1) / 128.0))
+  parzen = Parzen.new([:ordered(1.0)], points, cells.map(cell => F64(Int(cell.2) + 1) / 128.0))
   expect math.sum(parzen.weights).is_near(1.0, 1e-12)
   for component in parzen.components.first_items(cells.size) {
     expect component.kernels is [:bell(bell)] and 0.01 <= bell.deviation <= 0.5

@@ -1,6 +1,6 @@
 // Works out how much room the limits leave each setting, on one branch.
 
-import ./axis { Span }
+import ./axis { Span, Squeeze }
 import ./config { Config }
 import ./setting { Setting }
 import ./space { Space }
@@ -69,10 +69,10 @@ pub fn Room.usage_halfway<C: Owned + Equal>(self, space: Space<C>) -> Usage {
   usage
 }
 
-// How much narrower a setting's kernels may be. Without this, kernels on thirty shares of one batch
-// are so wide that the search does worse than picking at random. With 1 in place of 2, it's slow to
-// reach a corner. A log scale already gives small values most of its axis.
-pub fn Room.squeeze_of(self, name: Str, span: Span, halfway: Usage) -> F64 {
+// Without a squeeze, kernels on thirty shares of one batch are so wide that the search does worse
+// than picking at random. With 1 in place of 2, it's slow to get into a corner. A log scale already
+// gives small values most of its axis.
+pub fn Room.squeeze_of(self, name: Str, span: Span, halfway: Usage) -> Squeeze {
   bounds = @bounds.get(name) else return 1.0
   if span.scale() == :log { 1.0 } else { 2.0 / max(halfway.fullest(bounds), 2.0) }
 }

@@ -127,7 +127,7 @@ fn draw<C: Owned + Copy + Equal>(
   if not candidates.all(each => each.is_repeat()) { return candidates }
 
   // A branch that was picked keeps its turn for as long as it has anything left to try.
-  anywhere = Parzen.uniform(unit_cube.axes_of(space))
+  anywhere = Parzen.uniform(Frame.whole().axes(space))
   if not within.is_free() {
     for _ in 0..spare_draws {
       spare = draw_one(space, evidence, anywhere.sample(edit rng), within, edit views, edit rng)

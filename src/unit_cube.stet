@@ -1,7 +1,7 @@
 // Makes configurations from places in the unit cube, which has one axis for each setting. A limited
 // setting's axis only covers what it can reach on the configuration's branch.
 
-import ./axis { Axis, Position }
+import ./axis { Position }
 import ./config { Config, Value }
 import ./proofs/limits { low_ends_keep_limits }
 import ./room { Room }
@@ -96,22 +96,4 @@ pub fn config_with<C: Owned + Copy + Equal>(space: Space<C>, values: [Value<C>])
   }
 
   config
-}
-
-pub fn axes_of<C: Owned + Equal>(space: Space<C>) -> List<Axis> {
-  claim result.size == space.settings.size
-
-  // Neighboring numbers are alike, and no category is nearer to one than to another.
-  claim every at, setting in space.settings {
-    if setting.domain is :categories(listed) {
-      result[at] is :unordered(count) and count == listed.size
-    } else {
-      result[at] is :ordered
-    }
-  }
-
-  space.settings.map(setting => match setting.domain {
-    :integers(_) | :reals(_) => Axis.ordered
-    :categories(categories) => Axis.unordered(categories.size)
-  })
 }

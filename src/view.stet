@@ -5,7 +5,6 @@ import ./config { Config }
 import ./crowding { Neighborhood }
 import ./frame { Frame }
 import ./parzen { Parzen }
-import ./unit_cube
 import ./space { Space }
 
 // In the opening and on a plateau, a candidate's chance of doing well is raised to this power. At
@@ -26,10 +25,10 @@ pub data Evidence<C: Owned> {
 pub fn Evidence.source<C: Owned + Equal>(self, space: Space<C>) -> Parzen {
   claim result.axis_count == space.settings.size and result.component_count() == @source_size()
 
-  axes = unit_cube.axes_of(space)
+  whole = Frame.whole()
+  axes = whole.axes(space)
   if @is_random { return Parzen.uniform(axes) }
 
-  whole = Frame.whole()
   Parzen.new(
     axes,
     @good.map(config => whole.nearest_point(space, config)),
@@ -74,7 +73,7 @@ pub fn View.new<C: Owned + Equal>(
 ) -> View {
   claim result.suits(space, evidence)
 
-  axes = unit_cube.axes_of(space)
+  axes = frame.axes(space)
   good = evidence.good.map(config => frame.nearest_point(space, config))
   poor = evidence.poor.map(config => frame.point_of(space, config))
   pending = evidence.pending.map(config => frame.point_of(space, config))

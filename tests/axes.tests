@@ -69,7 +69,8 @@ test "an axis ends at the last step that a limit allows" {
 }
 
 fn squeezes(space: Space<Process>) -> List<F64> {
-  point_at(space, space.settings.map(_ => Position(0.0))).filter_map(cell => cell?.squeeze)
+  frame = Frame.at(space, space.settings.map(_ => Position(0.0)))
+  frame.axes(space).filter_map(kind => if kind is :ordered(squeeze) { squeeze } else { none })
 }
 
 test "linear axes are squeezed once their halfway points would fill a limit twice over" {

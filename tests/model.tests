@@ -42,15 +42,17 @@ fn seen_from(frame: Frame, space: Space<Method>, members: Members, are_better: B
 // The density on one axis at x, of the kernel around a cell. `cells` are all that its group has.
 fn kernel(kind: Axis, cells: [Cell], cell: Cell, x: F64) -> F64 {
   n = F64(cells.size)
-  if kind is :unordered(categories) {
-    k = F64(categories)
-    stray = k / (k + n)
-    return if x == cell.center { stray + (1.0 - stray) * k } else { stray }
+  squeeze = match kind {
+    :ordered(squeeze) => squeeze
+    :unordered(categories) => {
+      k = F64(categories)
+      stray = k / (k + n)
+      return if x == cell.center { stray + (1.0 - stray) * k } else { stray }
+    }
   }
 
   mean = math.sum_of(cells, other => other.center) / n
   deviation = (math.sum_of(cells, other => (other.center - mean).powi(2)) / n).sqrt()
-  squeeze = math.sum_of(cells, other => other.squeeze) / n
   least = max(max(squeeze * 0.5 / (n + 1.0), squeeze * 0.01), cell.width / 2.0)
   width = max(deviation * n.pow(-0.2), least)
   inside = normal_below((1.0 - cell.center) / width) - normal_below(-cell.center / width)
@@ -77,7 +79,7 @@ fn clearance(axes: [Axis], a: Point, b: Point, radius: F64, wraps: Bool) -> F64 
   var distance = 0.0
   for index, kind in axes {
     if a[index] == b[index] { continue }
-    (some(x), some(y), :ordered) = (a[index], b[index], kind) else return 1.0
+    (some(x), some(y), :ordered(_)) = (a[index], b[index], kind) else return 1.0
     (low, high) = (min(x.center, y.center), max(x.center, y.center))
     distance = distance.hypot(if wraps { min(high - low, 1.0 - high + low) } else { high - low })
   }
@@ -115,7 +117,7 @@ fn draw(
 
 fn density_of(frame: Frame, space: Space<Method>, members: Members) -> Parzen {
   group = seen_from(frame, space, members, true)
-  Parzen.new(unit_cube.axes_of(space), group.points, group.weights)
+  Parzen.new(frame.axes(space), group.points, group.weights)
 }
 
 fn conditions_of(space: Space<Method>) -> List<Condition<Method>> {
@@ -157,7 +159,7 @@ fn spread_positions(
   edit rng: Rng,
 ) -> List<(Int, Position)> {
   named = conditions_of(study.space).map(condition => condition.parent)
-  axes = unit_cube.axes_of(study.space)
+  axes = Frame.whole().axes(study.space)
   var held = List<(Int, Position)>()
   for index, setting in study.space.settings {
     if not named.has(setting.name) { continue }
@@ -182,7 +184,6 @@ fn spread_positions(
 
 // Returns what `ask` may choose. There's more than one if only rounding separates them.
 fn choices(study: Tuner<Method>, edit rng: Rng) -> List<Config<Method>> {
-  axes = unit_cube.axes_of(study.space)
   losses = study.trials.filter_map(trial => match trial.status {
     :scored(score) => some((if study.goal == :minimize { score } else { -score }, trial.id))
     else => none
@@ -245,7 +246,7 @@ fn choices(study: Tuner<Method>, edit rng: Rng) -> List<Config<Method>> {
   on_branch = candidates[0].0
 
   ranks = candidates.map(((config, frame)) => {
-    at = frame.nearest_point(study.space, config)
+    (axes, at) = (frame.axes(study.space), frame.nearest_point(study.space, config))
     better = seen_from(frame, study.space, best_trials, true)
     worse = seen_from(frame, study.space, other_trials, false)
     running = seen_from(frame, study.space, pending.map(other => (other, 1.0)), false)
