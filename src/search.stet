@@ -4,15 +4,15 @@
 import random { Rng }
 import ./axis { Position }
 import ./branch { Branch }
-import ./config { Config }
-import ./crowding { Neighborhood }
+import ./crowding
 import ./fit
 import ./frame { Frame }
+import ./history { History }
 import ./parzen { Parzen, Sample }
 import ./unit_cube
 import ./space { Space }
 import ./trial { Goal, Trial }
-import ./view { Evidence, View }
+import ./view { View }
 
 pub data Options {
   // Until this many trials have a score, suggestions are random, apart from avoiding failed trials.
@@ -22,25 +22,8 @@ pub data Options {
   candidates: Size = 24,
 } where candidates >= 1
 
-// The better group is this percentage of the scored trials, rounded up, but no more than
-// max_better of them, so that it goes on narrowing as a long search goes on.
-const better_percent = 10
-const max_better = 25
-
 // How many more candidates are drawn at random each time that all of those so far are repeats.
 const spare_draws = 100
-
-// The trials, apart from the abandoned ones. `better` has the best first, and `worse` has the other
-// trials with a score. On a plateau, most finished trials tie for the best score, and `better` has
-// all of those.
-data History<C: Owned> {
-  better: List<read Config<C>>,
-  worse: List<read Config<C>>,
-  failed: List<read Config<C>>,
-  pending: List<read Config<C>>,
-  scored_count: Size,
-  is_plateau: Bool,
-}
 
 // The counts say how many trials have this very configuration. The distance is from the branch that
 // was picked, if one was.
@@ -65,40 +48,24 @@ pub fn propose<C: Owned + Copy + Equal>(
 ) -> List<Position> {
   claim result.size == space.settings.size
 
-  history = history_of(goal, trials)
-  is_opening = history.scored_count < options.opening_trials
-
-  // Staying near trials that all score the same would find less than random search does.
-  is_random = is_opening or history.is_plateau
-  neighborhood = Neighborhood {
-    radius: crowding.radius_after(history.scored_count),
-    wraps: is_random,
-  }
-
-  evidence = Evidence {
-    good: if is_opening { history.better + history.worse } else { history.better },
-    poor: if is_opening { history.failed } else { history.failed + history.worse },
-    pending: history.pending,
-    neighborhood,
-    is_random,
-  }
+  history = History.of(goal, trials, options.opening_trials)
 
   // Candidates that all share a branch can't lose to one on a branch that has better results, or is
   // less crowded. In the opening, only failures are a reason to prefer one branch to another.
-  within = if not is_opening {
+  within = if history.stage != :opening {
     Branch.pick(space, edit rng)
-  } else if history.failed.is_empty() {
-    Branch.clear_of(space, history.pending, neighborhood, options.candidates, edit rng)
+  } else if history.poor.is_empty() {
+    Branch.clear_of(space, history.pending, history.neighborhood(), options.candidates, edit rng)
   } else {
     Branch.free()
   }
 
-  candidates = draw(space, evidence, within, options.candidates, edit rng)
+  candidates = draw(space, history, within, options.candidates, edit rng)
 
   // Something new beats repeating a finished trial, which beats repeating a pending one. After
   // that, the nearest to the branch wins, and then the highest merit.
   ranks = candidates.map(each => {
-    luck = if is_random { crowding.gumbel(edit rng) } else { 0.0 }
+    luck = if history.is_random() { crowding.gumbel(edit rng) } else { 0.0 }
     (each.pending_repeats, each.finished_repeats > 0, each.distance, -(luck + each.merit))
   })
 
@@ -108,7 +75,7 @@ pub fn propose<C: Owned + Copy + Equal>(
 
 fn draw<C: Owned + Copy + Equal>(
   space: Space<C>,
-  evidence: Evidence<C>,
+  history: History<C>,
   within: Branch,
   count: Size,
   edit rng: Rng,
@@ -116,12 +83,10 @@ fn draw<C: Owned + Copy + Equal>(
   claim result.size >= count
   claim result.all(each => each.positions.size == space.settings.size)
 
-  source = evidence.source(space)
+  source = view.source(space, history)
   var views = List<View>(), candidates = List<Candidate>()
   for _ in 0..count {
-    candidates.push(
-      draw_one(space, evidence, source.sample(edit rng), within, edit views, edit rng)
-    )
+    candidates.push(draw_one(space, history, source.sample(edit rng), within, edit views, edit rng))
   }
 
   if not candidates.all(each => each.is_repeat()) { return candidates }
@@ -130,22 +95,21 @@ fn draw<C: Owned + Copy + Equal>(
   anywhere = Parzen.uniform(Frame.whole().axes(space))
   if not within.is_free() {
     for _ in 0..spare_draws {
-      spare = draw_one(space, evidence, anywhere.sample(edit rng), within, edit views, edit rng)
+      spare = draw_one(space, history, anywhere.sample(edit rng), within, edit views, edit rng)
       if not spare.is_repeat() { candidates.push(spare) }
     }
 
     if candidates.size == count
-        and within.untried(space, evidence.good + evidence.poor + evidence.pending) is some(found) {
+        and within.untried(space, history.good + history.poor + history.pending) is some(found) {
       sample = Sample { component: 0, is_uniform: found.map(_ => true), positions: found }
-      candidates.push(draw_one(space, evidence, sample, within, edit views, edit rng))
+      candidates.push(draw_one(space, history, sample, within, edit views, edit rng))
     }
 
     if not candidates.all(each => each.is_repeat()) { return candidates }
   }
 
   for _ in 0..spare_draws {
-    spare =
-      draw_one(space, evidence, anywhere.sample(edit rng), Branch.free(), edit views, edit rng)
+    spare = draw_one(space, history, anywhere.sample(edit rng), Branch.free(), edit views, edit rng)
     candidates.push(Candidate { ..spare, distance: within.distance_to(space, spare.positions) })
   }
 
@@ -156,7 +120,7 @@ fn draw<C: Owned + Copy + Equal>(
 // that an earlier candidate was in.
 fn draw_one<C: Owned + Copy + Equal>(
   space: Space<C>,
-  evidence: Evidence<C>,
+  history: History<C>,
   sample: Sample,
   within: Branch,
   edit views: List<View>,
@@ -164,16 +128,16 @@ fn draw_one<C: Owned + Copy + Equal>(
 ) -> Candidate {
   require sample.positions.size == space.settings.size
   require sample.is_uniform.size == space.settings.size
-  require sample.component < evidence.source_size()
-  require views.all(view => view.suits(space, evidence))
+  require sample.component < view.source_size(history)
+  require views.all(view => view.suits(space, history))
 
   claim result.positions.size == space.settings.size
-  claim views.all(view => view.suits(space, evidence))
+  claim views.all(view => view.suits(space, history))
 
   held = within.hold(sample.positions)
   frame = Frame.at(space, held)
   index = views.find_where(view => view.frame == frame) else views.size
-  if index == views.size { views.push(View.new(space, evidence, frame)) }
+  if index == views.size { views.push(View.new(space, history, frame)) }
   view = views[index]
 
   // The sample is from the settings' whole ranges, and the same value is elsewhere on a cut axis.
@@ -190,108 +154,5 @@ fn draw_one<C: Owned + Copy + Equal>(
     merit: view.merit_of(at),
     pending_repeats: view.pending.count(other => other == at),
     finished_repeats: view.good.count(other => other == at) + view.poor.count(other => other == at),
-  }
-}
-
-fn history_of<C: Owned>(goal: Goal, trials: [Trial<C>]) -> History<C> {
-  spec scores = trials.count(trial => trial.status is :scored(_))
-
-  // Only scores count toward the opening. Off a plateau, the better group is at most a tenth of
-  // them and at most 25, and it's only empty if there are none.
-  claim result.scored_count == scores
-  claim result.is_plateau or min(scores, 1) <= result.better.size <= min((scores + 9) / 10, 25)
-  claim result.worse.size == scores - result.better.size
-  claim result.failed.size == trials.count(trial => trial.status is :failed)
-  claim result.pending.size == trials.count(trial => trial.status is :pending)
-
-  // Only equal scores make the group anything but a full tenth.
-  claim if scores_differ(trials) {
-    not result.is_plateau and result.better.size == min((scores + 9) / 10, 25)
-  }
-
-  var scored = List<(F64, read Config<C>)>()
-  var failed = List<read Config<C>>(), pending = List<read Config<C>>()
-  for id, trial in trials {
-    invariant every entry in scored {
-      any each in trials[..id] {
-        each.status is :scored(score) and identical(entry.0, goal.loss(score))
-      }
-    }
-
-    invariant if scores_differ(trials) { losses_differ(scored) }
-
-    match trial.status {
-      :scored(score) => scored.push((goal.loss(score), trial.config))
-      :failed => failed.push(trial.config)
-      :pending => pending.push(trial.config)
-      :abandoned => {}
-    }
-  }
-
-  // The sort is stable, so a tie goes to the earlier trial, whichever was reported first.
-  scored.sort_by(entry => entry.0)
-  prove if scores_differ(trials) { losses_differ(scored) }
-  prove if scores_differ(trials) {
-    every at in 0..scored.size {
-      every before in 0..at { scored[before].0 < scored[at].0 }
-    }
-  }
-
-  scored_count = scored.size
-  Split { better_count, is_plateau } = split_of(scored.map(entry => entry.0), failed.size)
-  var better = List<read Config<C>>(), worse = List<read Config<C>>()
-  for rank, (_, config) in scored {
-    invariant better.size == min(rank, better_count)
-    invariant worse.size == rank - better.size
-
-    if better.size < better_count { better.push(config) } else { worse.push(config) }
-  }
-
-  History { better, worse, failed, pending, scored_count, is_plateau }
-}
-
-// The scores are finite, as all of a tuner's are, and no two are equal.
-spec fn scores_differ<C: Owned>(trials: [Trial<C>]) -> Bool {
-  every at, each in trials {
-    if each.status is :scored(score) {
-      score.is_finite() and every before in 0..at {
-        if trials[before].status is :scored(other) { other != score }
-      }
-    }
-  }
-}
-
-spec fn losses_differ<C: Owned>(scored: [(F64, read Config<C>)]) -> Bool {
-  (every entry in scored { entry.0.is_finite() }) and every at in 0..scored.size {
-    every other in 0..scored.size { at == other or scored[at].0 != scored[other].0 }
-  }
-}
-
-data Split { better_count: Size, is_plateau: Bool }
-
-// Says how many of the losses, which are in rising order, go in the better group. Each has to beat
-// the middle finished trial, or some would count as better just for having come first.
-fn split_of(losses: [F64], failed_count: Size) -> Split {
-  spec tenth = min((losses.size + 9) / 10, 25)
-
-  claim result.better_count <= losses.size
-  claim result.is_plateau or min(losses.size, 1) <= result.better_count <= tenth
-
-  // Only equal scores make the group anything but a full tenth.
-  claim if (every at in 0..losses.size {
-    every before in 0..at { losses[before] < losses[at] }
-  }) {
-    not result.is_plateau and result.better_count == tenth
-  }
-
-  most = min((losses.size * better_percent).ceil_div(100), max_better)
-
-  // There's no middle loss if that trial failed, or if there's only one.
-  middle = losses.get(max((losses.size + failed_count) / 2, 1))
-    else return Split { better_count: most, is_plateau: false }
-
-  match losses[..most].find_where(loss => loss >= middle) {
-    some(0) => Split { better_count: losses.count(loss => loss == middle), is_plateau: true }
-    first_tied => Split { better_count: first_tied else most, is_plateau: false }
   }
 }

@@ -1,9 +1,9 @@
 // Judges a candidate by the trials so far, as they look from its own branch.
 
 import ./axis { Axis, Point }
-import ./config { Config }
 import ./crowding { Neighborhood }
 import ./frame { Frame }
+import ./history { History }
 import ./parzen { Parzen }
 import ./space { Space }
 
@@ -11,37 +11,28 @@ import ./space { Space }
 // 2, about twice as many of a plateau's trials land among failed ones.
 const caution = 4.0
 
-// The trials that a suggestion should be like, be unlike, and keep clear of. Suggestions are random
-// in the opening and on a plateau. Otherwise `good` has the best first.
-pub data Evidence<C: Owned> {
-  good: List<read Config<C>>,
-  poor: List<read Config<C>>,
-  pending: List<read Config<C>>,
-  neighborhood: Neighborhood,
-  is_random: Bool,
-}
-
 // The density that candidates are drawn from, over the settings' whole ranges.
-pub fn Evidence.source<C: Owned + Equal>(self, space: Space<C>) -> Parzen {
-  claim result.axis_count == space.settings.size and result.component_count() == @source_size()
+pub fn source<C: Owned + Equal>(space: Space<C>, history: History<C>) -> Parzen {
+  claim result.axis_count == space.settings.size
+    and result.component_count() == source_size(history)
 
   whole = Frame.whole()
   axes = whole.axes(space)
-  if @is_random { return Parzen.uniform(axes) }
+  if history.is_random() { return Parzen.uniform(axes) }
 
   Parzen.new(
     axes,
-    @good.map(config => whole.nearest_point(space, config)),
-    rank_weights(@good.size),
+    history.good.map(config => whole.nearest_point(space, config)),
+    rank_weights(history.good.size),
   )
 }
 
 // How many components the source has.
-pub fn Evidence.source_size(self) -> Int {
-  if @is_random { 1 } else { @good.size + 1 }
+pub fn source_size<C: Owned>(history: History<C>) -> Int {
+  if history.is_random() { 1 } else { history.good.size + 1 }
 }
 
-// The evidence as points in one frame, and the densities that are fitted to them.
+// The history as points in one frame, and the densities that are fitted to them.
 pub data View {
   frame: Frame,
   axes: List<Axis>,
@@ -60,24 +51,20 @@ pub data View {
 fn have_axes(points: [Point], count: Size) -> Bool { points.all(at => at.size == count) }
 
 // Whether it has the space's axes, and a component to stand for each of the source's.
-pub fn View.suits<C: Owned + Equal>(self, space: Space<C>, evidence: Evidence<C>) -> Bool {
-  @axes.size == space.settings.size and @better.component_count() >= evidence.source_size()
+pub fn View.suits<C: Owned + Equal>(self, space: Space<C>, history: History<C>) -> Bool {
+  @axes.size == space.settings.size and @better.component_count() >= source_size(history)
 }
 
 // A good result that's beyond the frame's reach draws the search as near to it as it can go. Any
 // other trial there says nothing against the values that are in reach.
-pub fn View.new<C: Owned + Equal>(
-  space: Space<C>,
-  evidence: Evidence<C>,
-  take frame: Frame,
-) -> View {
-  claim result.suits(space, evidence)
+pub fn View.new<C: Owned + Equal>(space: Space<C>, history: History<C>, take frame: Frame) -> View {
+  claim result.suits(space, history)
 
   axes = frame.axes(space)
-  good = evidence.good.map(config => frame.nearest_point(space, config))
-  poor = evidence.poor.map(config => frame.point_of(space, config))
-  pending = evidence.pending.map(config => frame.point_of(space, config))
-  (better, worse) = if not evidence.is_random {
+  good = history.good.map(config => frame.nearest_point(space, config))
+  poor = history.poor.map(config => frame.point_of(space, config))
+  pending = history.pending.map(config => frame.point_of(space, config))
+  (better, worse) = if not history.is_random() {
     // A pending trial counts as a poor result until it's known to be anything else.
     (Parzen.new(axes, good, rank_weights(good.size)), unweighted(axes, joined(axes, poor, pending)))
   } else if poor.is_empty() {
@@ -94,8 +81,8 @@ pub fn View.new<C: Owned + Equal>(
     pending,
     better,
     worse,
-    neighborhood: evidence.neighborhood,
-    is_random: evidence.is_random,
+    neighborhood: history.neighborhood(),
+    is_random: history.is_random(),
   }
 }
 
