@@ -127,7 +127,8 @@ pub fn Branch.distance_to<C: Owned + Copy + Equal>(
 ) -> Int {
   require positions.size == space.settings.size
 
-  if @is_free() { return 0 }
+  // Most candidates were held to this branch, and need no closer look.
+  if @held.all((at, position) => positions.get(at) == position) { return 0 }
 
   (own, other) = (unit_cube.config_at(space, @start(space)), unit_cube.config_at(space, positions))
   differing = Set.of(conditions_of(space).filter_map(condition => {

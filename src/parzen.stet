@@ -34,7 +34,7 @@ pub type Parzen { pub readonly axis_count: Size, weights: List<F64>, components:
 pub fn Parzen.new(axes: [Axis], points: [Point], weights: [F64]) -> Parzen {
   require weights.size == points.size, points.all(point => point.size == axes.size)
 
-  claim result.axis_count == axes.size and result.component_count() == points.size + 1
+  claim result.axis_count == axes.size and result.point_count() == points.size
 
   bandwidths =
     List.filled_by(axes.size, at => bandwidth_of(axes[at], points.filter_map(point => point[at])))
@@ -52,12 +52,12 @@ pub fn Parzen.new(axes: [Axis], points: [Point], weights: [F64]) -> Parzen {
 }
 
 pub fn Parzen.uniform(axes: [Axis]) -> Parzen {
-  claim result.axis_count == axes.size and result.component_count() == 1
+  claim result.axis_count == axes.size and result.point_count() == 0
 
   Parzen.new(axes, [], [])
 }
 
-pub fn Parzen.component_count(self) -> Size { @components.size }
+pub fn Parzen.point_count(self) -> Size { @components.size - 1 }
 
 inline fn component_of(weight: F64, take kernels: List<Kernel>) -> Component {
   Component { log_weight: weight.ln(), kernels }
@@ -100,29 +100,31 @@ fn kernel_at(kind: Axis, cell: Cell?, bandwidth: F64) -> Kernel {
   }
 }
 
-// A position on every axis, and whether it was drawn from anywhere and not near one of the points.
-pub data Sample { component: Size, positions: List<Position>, is_uniform: List<Bool> }
+// A position on every axis. `near` is the index of the point that it was drawn near, or none for
+// the prior. `is_uniform` says which positions were drawn from anywhere, as where that point has no
+// value.
+pub data Sample { near: Size?, positions: List<Position>, is_uniform: List<Bool> }
 
 pub fn Parzen.sample(self, edit rng: Rng) -> Sample {
   claim result.positions.size == @axis_count and result.is_uniform.size == @axis_count
-  claim result.component < @component_count()
+  claim if result.near is some(point) { point < @point_count() }
 
   // There's always an answer, since the weights add up to 1, but that's only tested. Without one, a
   // draw from the prior would cost less than a panic in the middle of a study.
-  index = rng.weighted(@weights) else (@components.size - 1)
+  index = rng.weighted(@weights) else @point_count()
   kernels = @components[index].kernels
   Sample {
-    component: index,
+    near: if index < @point_count() { index } else { none },
     positions: kernels.map(kernel => kernel.sample(edit rng)),
     is_uniform: kernels.map(kernel => kernel is :uniform),
   }
 }
 
-// Draws from one component, on one axis.
-pub fn Parzen.sample_axis(self, component: Size, at: Size, edit rng: Rng) -> Position {
-  require component < @component_count() and at < @axis_count
+// Draws near the point with this index, on one axis.
+pub fn Parzen.sample_near(self, point: Size, at: Size, edit rng: Rng) -> Position {
+  require point < @point_count() and at < @axis_count
 
-  @components[component].kernels[at].sample(edit rng)
+  @components[point].kernels[at].sample(edit rng)
 }
 
 fn Kernel.sample(self, edit rng: Rng) -> Position {

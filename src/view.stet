@@ -11,27 +11,6 @@ import ./space { Space }
 // 2, about twice as many of a plateau's trials land among failed ones.
 const caution = 4.0
 
-// The density that candidates are drawn from, over the settings' whole ranges.
-pub fn source<C: Owned + Equal>(space: Space<C>, history: History<C>) -> Parzen {
-  claim result.axis_count == space.settings.size
-    and result.component_count() == source_size(history)
-
-  whole = Frame.whole()
-  axes = whole.axes(space)
-  if history.is_random() { return Parzen.uniform(axes) }
-
-  Parzen.new(
-    axes,
-    history.good.map(config => whole.nearest_point(space, config)),
-    rank_weights(history.good.size),
-  )
-}
-
-// How many components the source has.
-pub fn source_size<C: Owned>(history: History<C>) -> Int {
-  if history.is_random() { 1 } else { history.good.size + 1 }
-}
-
 // The history as points in one frame, and the densities that are fitted to them.
 pub data View {
   frame: Frame,
@@ -50,9 +29,10 @@ pub data View {
 
 fn have_axes(points: [Point], count: Size) -> Bool { points.all(at => at.size == count) }
 
-// Whether it has the space's axes, and a component to stand for each of the source's.
+// Whether it has the space's axes, and a point in `better` for each good trial that's drawn near.
 pub fn View.suits<C: Owned + Equal>(self, space: Space<C>, history: History<C>) -> Bool {
-  @axes.size == space.settings.size and @better.component_count() >= source_size(history)
+  @axes.size == space.settings.size
+    and (history.is_random() or @better.point_count() == history.good.size)
 }
 
 // A good result that's beyond the frame's reach draws the search as near to it as it can go. Any
@@ -66,7 +46,7 @@ pub fn View.new<C: Owned + Equal>(space: Space<C>, history: History<C>, take fra
   pending = history.pending.map(config => frame.point_of(space, config))
   (better, worse) = if not history.is_random() {
     // A pending trial counts as a poor result until it's known to be anything else.
-    (Parzen.new(axes, good, rank_weights(good.size)), unweighted(axes, joined(axes, poor, pending)))
+    (ranked(axes, good), unweighted(axes, joined(axes, poor, pending)))
   } else if poor.is_empty() {
     (Parzen.uniform(axes), Parzen.uniform(axes))
   } else {
@@ -103,6 +83,15 @@ fn unweighted(axes: [Axis], points: [Point]) -> Parzen {
   claim result.axis_count == axes.size
 
   Parzen.new(axes, points, List.filled(points.size, 1.0))
+}
+
+// The points have the best first.
+pub fn ranked(axes: [Axis], points: [Point]) -> Parzen {
+  require have_axes(points, axes.size)
+
+  claim result.axis_count == axes.size and result.point_count() == points.size
+
+  Parzen.new(axes, points, rank_weights(points.size))
 }
 
 // These fall evenly from the best point to the last, and average 1. Only ranks count, so a score's

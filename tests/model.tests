@@ -103,9 +103,9 @@ fn draw(
     for (index, position) in held { positions[index] = position }
     frame = Frame.at(space, positions)
     for index, _ in frame.cuts {
-      if sample.is_uniform[index] { continue }
-      positions[index] =
-        density_of(frame, space, near).sample_axis(sample.component, index, edit rng)
+      if sample.near is some(member) and not sample.is_uniform[index] {
+        positions[index] = density_of(frame, space, near).sample_near(member, index, edit rng)
+      }
     }
 
     (
