@@ -9,14 +9,14 @@ must not panic
 import random { Rng }
 import ./src/config
 import ./src/domain
-import ./src/grid
 import ./src/limit
-import ./src/unit_cube
 import ./src/proofs/equality { equals_itself }
+import ./src/repeats
 import ./src/search
 import ./src/setting
 import ./src/space
 import ./src/trial
+import ./src/unit_cube
 import ./src/validity {
   breaks, has_no_reals, is_tried, is_used_up, is_valid, is_well_formed, keeps_limits,
 }
@@ -113,7 +113,7 @@ pub fn Tuner.ask(edit self, edit rng: Rng) -> Trial<C> uses nothing {
   }
 
   positions = search.propose(@space, @goal, @options, @trials, edit rng)
-  @start(grid.avoid_repeat(@space, @trials, unit_cube.config_at(@space, positions)))
+  @start(repeats.avoid_repeat(@space, @trials, unit_cube.config_at(@space, positions)))
 }
 
 // Starts a trial with a configuration of the caller's own, such as a known recipe. Adding and

@@ -7,8 +7,6 @@ import ./axis { Point, Position }
 import ./config { Config }
 import ./crowding { Neighborhood }
 import ./frame { Frame }
-import ./grid
-import ./unit_cube
 import ./setting { Condition }
 import ./space { Space }
 
@@ -73,11 +71,11 @@ pub fn Branch.clear_of<C: Owned + Copy + Equal>(
   Branch { held }
 }
 
-fn parents_of<C: Owned + Equal>(space: Space<C>) -> Set<Text> {
+pub fn parents_of<C: Owned + Equal>(space: Space<C>) -> Set<Text> {
   Set.of(conditions_of(space).map(condition => condition.parent))
 }
 
-fn conditions_of<C: Owned + Equal>(space: Space<C>) -> List<read Condition<C>> {
+pub fn conditions_of<C: Owned + Equal>(space: Space<C>) -> List<read Condition<C>> {
   var conditions = List<read Condition<C>>()
   for setting in space.settings {
     for condition in setting.conditions { conditions.push(condition) }
@@ -97,44 +95,14 @@ pub fn Branch.hold(self, positions: [Position]) -> List<Position> {
   List.filled_by(positions.size, at => @held.get(at) else positions[at])
 }
 
+// Whether the positions are the very ones that `hold` would give.
+pub fn Branch.has(self, positions: [Position]) -> Bool {
+  @held.all((at, position) => positions.get(at) == position)
+}
+
 // The positions with every setting that isn't held at its low end.
-fn Branch.start<C: Owned + Equal>(self, space: Space<C>) -> List<Position> {
+pub fn Branch.start<C: Owned + Equal>(self, space: Space<C>) -> List<Position> {
   claim result.size == space.settings.size
 
   @hold(List.filled(space.settings.size, Position(0.0)))
-}
-
-// Returns the positions of a configuration on this branch that isn't among those that were tried.
-pub fn Branch.untried<C: Owned + Copy + Equal>(
-  self,
-  space: Space<C>,
-  tried: [read Config<C>],
-) -> List<Position>? {
-  claim if result is some(positions) { positions.size == space.settings.size }
-
-  start = @start(space)
-  found =
-    try grid.untried_on_branch(space, tried, unit_cube.config_at(space, start), parents_of(space))
-  @hold(Frame.at(space, start).nearest_point(space, found).map(cell => cell?.center else 0.0))
-}
-
-// Is 0 for a configuration that meets the same conditions as this branch, and for a free branch.
-// Otherwise it's higher the earlier that a setting meets other conditions.
-pub fn Branch.distance_to<C: Owned + Copy + Equal>(
-  self,
-  space: Space<C>,
-  positions: [Position],
-) -> Int {
-  require positions.size == space.settings.size
-
-  // Most candidates were held to this branch, and need no closer look.
-  if @held.all((at, position) => positions.get(at) == position) { return 0 }
-
-  (own, other) = (unit_cube.config_at(space, @start(space)), unit_cube.config_at(space, positions))
-  differing = Set.of(conditions_of(space).filter_map(condition => {
-    if condition.holds_for(own) == condition.holds_for(other) { none } else { condition.parent }
-  }))
-
-  first = space.settings.find_where(setting => differing.has(setting.name)) else return 0
-  space.settings.size - first
 }

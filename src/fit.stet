@@ -4,9 +4,9 @@
 
 import random { Rng }
 import ./axis { Position, Span }
-import ./unit_cube
 import ./room { Bound, Usage }
 import ./space { Space }
+import ./unit_cube
 
 // How many times `redraw_uniform` draws each setting.
 const sweeps = 10

@@ -3,8 +3,8 @@
 
 import ./axis { Axis, Point, Position, Span, Squeeze }
 import ./config { Config }
-import ./unit_cube
 import ./space { Space }
+import ./unit_cube
 import ./validity { is_well_formed }
 
 // The axes that limits apply to, by their index. The others cover their settings' whole ranges.

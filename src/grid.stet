@@ -1,43 +1,10 @@
-// Goes through a space with no real setting in order, as an odometer does, to find an untried
-// configuration when random draws have turned up none. It does the same for one branch of any
-// space.
+// Goes through a whole space that has no real setting, as an odometer does. proofs/grid.stet shows
+// that it misses nothing.
+//
+// Turning a setting that a condition names changes which others are active and which limits apply.
+// So each turn builds its configuration afresh, and the limited settings are on the last wheels.
 
-part proofs/grid
-
-import ./config { Config, Value }
-import ./domain { Domain }
-import ./unit_cube
-import ./proofs/equality { equals_meet_the_same, same_place_same_category }
-import ./proofs/limits { low_ends_keep_limits, lower_keeps_limits, no_parent_is_limited }
-import ./setting { Setting }
-import ./space { Space }
-import ./trial { Trial }
-import ./validity {
-  amount_of, has_no_reals, is_right, is_tried, is_used_up, is_valid, is_well_formed, keeps_limits,
-  takes,
-}
-
-// Returns the proposal, unless it's a repeat and the space is a grid with something left to try.
-pub fn avoid_repeat<C: Owned + Copy + Equal>(
-  space: Space<C>,
-  trials: [Trial<C>],
-  take proposal: Config<C>,
-) -> Config<C> {
-  spec are_valid = is_valid(space, old proposal)
-    and every each in trials { is_valid(space, each.config) }
-
-  claim if are_valid { is_valid(space, result) }
-  claim if are_valid and has_no_reals(space.settings) and is_tried(trials, result) {
-    is_used_up(space, trials)
-  }
-
-  if space.settings.any(setting => setting.domain is :reals(_)) { return proposal }
-  if not trials.any(each => each.status is not :abandoned and each.config == proposal) {
-    return proposal
-  }
-
-  first_untried(space, trials) else proposal
-}
+part of repeats
 
 // Each step passes a tried configuration, so the work doesn't depend on the size of the space.
 fn first_untried<C: Owned + Copy + Equal>(space: Space<C>, trials: [Trial<C>]) -> Config<C>? {
@@ -224,73 +191,4 @@ fn wheels_of<C: Owned + Equal>(space: Space<C>) -> List<Int> {
   } else {
     at
   })
-}
-
-// Returns an untried configuration of the branch that starts at `first`, whose other settings are
-// all at their low ends. A real stays at its low end, so this is for when reals have no other
-// value.
-pub fn untried_on_branch<C: Owned + Copy + Equal>(
-  space: Space<C>,
-  tried: [read Config<C>],
-  first: Config<C>,
-  parents: Set<Text>,
-) -> Config<C>? {
-  var ahead = Set.of(tried.map(config => digits_of(space, config))), config = copy first
-  loop {
-    decreases ahead.size
-
-    if not ahead.swap_remove(digits_of(space, config)) { return config }
-    config = try next_on_branch(space, first, parents, config)
-  }
-}
-
-// On one branch the same limits always apply, and turning a digit only raises their totals. So if
-// that breaks one, the rest of its wheel can be skipped.
-fn next_on_branch<C: Owned + Copy + Equal>(
-  space: Space<C>,
-  first: Config<C>,
-  parents: Set<Text>,
-  take config: Config<C>,
-) -> Config<C>? {
-  var next = config
-  for setting in reverse space.settings {
-    lowest_value = first.values.get(setting.name) else continue
-    if parents.has(setting.name) { continue }
-    if digit_of(setting, next) is some(digit)
-        and value_after(setting.domain, digit) is some(value) {
-      next.values[setting.name] = value
-      if space.broken_limit(next) is none { return next }
-    }
-
-    next.values[setting.name] = lowest_value
-  }
-
-  none
-}
-
-// A digit is an integer's value or a category's place in its list, and none for an inactive
-// setting. Unlike a point's floats, digits tell all configurations apart.
-fn digit_of<C: Owned + Equal>(setting: Setting<C>, config: Config<C>) -> Int? {
-  match try config.values.get(setting.name) {
-    :integer(number) => number
-    :category(category) if setting.domain is :categories(listed) => listed.find(category)
-    else => none
-  }
-}
-
-fn digits_of<C: Owned + Equal>(space: Space<C>, config: Config<C>) -> List<Int?> {
-  claim result.size == space.settings.size
-  claim every at in 0..result.size { result[at] == digit_at(space, config, at) }
-
-  space.settings.map(setting => digit_of(setting, config))
-}
-
-// Returns none if this digit is the last.
-fn value_after<C: Owned + Copy + Equal>(domain: Domain<C>, digit: Int) -> Value<C>? {
-  match domain {
-    :integers(range) if digit.checked_add(range.step) is some(next) and next <= range.high =>
-      :integer(next)
-    :categories(listed) if digit < listed.size => :category(try listed.get(digit + 1))
-    else => none
-  }
 }

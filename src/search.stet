@@ -6,8 +6,8 @@ import ./axis { Position }
 import ./branch { Branch }
 import ./crowding
 import ./history { History }
-import ./sampler { Candidate, Sampler }
-import ./unit_cube
+import ./repeats
+import ./sampler { Sampler }
 import ./space { Space }
 import ./trial { Goal, Trial }
 
@@ -18,9 +18,6 @@ pub data Options {
   // slower.
   candidates: Size = 24,
 } where candidates >= 1
-
-// How many more candidates are drawn at random each time that all of those so far are repeats.
-const spare_draws = 100
 
 // Returns a position for each setting. Nothing here can make a suggestion invalid, since
 // unit_cube.config_at makes a valid one from any positions.
@@ -53,7 +50,7 @@ pub fn propose<C: Owned + Copy + Equal>(
   }
 
   if candidates.all(each => each.is_repeat()) {
-    candidates.append(spares(edit sampler, within, edit rng))
+    candidates.append(repeats.spares(edit sampler, within, edit rng))
   }
 
   // Something new beats repeating a finished trial, which beats repeating a pending one. After
@@ -63,49 +60,11 @@ pub fn propose<C: Owned + Copy + Equal>(
     (
       each.pending_repeats,
       each.finished_repeats > 0,
-      within.distance_to(space, each.positions),
+      repeats.kin_rank(space, within, each.positions),
       -(luck + each.merit),
     )
   })
 
   winner = ranks.find_min_by(rank => rank) else never
   candidates[winner].positions
-}
-
-// A branch that was picked keeps its turn for as long as it has anything left to try.
-fn spares<C: Owned + Copy + Equal>(
-  edit sampler: Sampler<C>,
-  within: Branch,
-  edit rng: Rng,
-) -> List<Candidate> {
-  claim result.all(each => each.positions.size == sampler.space.settings.size)
-
-  var found = if within.is_free() {
-    List<Candidate>()
-  } else {
-    spares_on(edit sampler, within, edit rng)
-  }
-
-  if found.all(each => each.is_repeat()) {
-    found.append(sampler.draw_anywhere(spare_draws, Branch.free(), edit rng))
-  }
-
-  found
-}
-
-fn spares_on<C: Owned + Copy + Equal>(
-  edit sampler: Sampler<C>,
-  branch: Branch,
-  edit rng: Rng,
-) -> List<Candidate> {
-  claim result.all(each => each.positions.size == sampler.space.settings.size)
-
-  var drawn = sampler.draw_anywhere(spare_draws, branch, edit rng)
-  drawn.retain(each => not each.is_repeat())
-  if not drawn.is_empty() { return drawn }
-
-  history = sampler.history
-  positions =
-    branch.untried(sampler.space, history.good + history.poor + history.pending) else return []
-  [sampler.candidate_at(positions, edit rng)]
 }

@@ -4,6 +4,7 @@ import random { Rng }
 import tuner { Condition, Config, Limit, Options, Setting, Space, Status, Trial, Tuner, Value }
 import /src/axis { Position }
 import /src/branch { Branch }
+import /src/repeats
 import /src/unit_cube
 import ./small { any_limit, any_settings, configs_of, keeps }
 import ./spaces { Method }
@@ -183,7 +184,7 @@ test "the walk through a branch finds each of its untried configurations" (seed:
   loop {
     var borrowed = List<read Config<Int>>()
     for config in tried { borrowed.push(config) }
-    found = unit_cube.config_at(space, branch.untried(space, borrowed) else break)
+    found = unit_cube.config_at(space, repeats.untried_on(space, branch, borrowed) else break)
     expect untried.has(found)
     untried.retain(config => config != found)
     tried.push(found)

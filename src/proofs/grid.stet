@@ -1,7 +1,7 @@
-// Why the odometer misses nothing: configurations are ordered by the digits on their wheels, as
-// words are in a dictionary, and no valid one lies between a configuration and the next.
+// Why grid.stet's odometer misses nothing: configurations are ordered by the digits on their
+// wheels, as words are in a dictionary, and no valid one lies between a configuration and the next.
 
-part of grid
+part of repeats
 
 spec fn digit_at<C: Owned + Equal>(space: Space<C>, config: Config<C>, at: Int) -> Int? {
   if 0 <= at < space.settings.size { digit_of(space.settings[at], config) } else { none }
