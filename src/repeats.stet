@@ -35,19 +35,19 @@ const spare_draws = 100
 // Steps 1 to 3. Returns more candidates, for when all of those so far are repeats.
 pub fn spares<C: Owned + Copy + Equal>(
   edit sampler: Sampler<C>,
-  within: Branch,
+  picked: Branch?,
   edit rng: Rng,
 ) -> List<Candidate> {
   claim result.all(each => each.positions.size == sampler.space.settings.size)
 
-  var found = if within.is_free() {
-    List<Candidate>()
+  var found = if picked is some(branch) {
+    spares_on(edit sampler, branch, edit rng)
   } else {
-    spares_on(edit sampler, within, edit rng)
+    List<Candidate>()
   }
 
   if found.all(each => each.is_repeat()) {
-    found.append(sampler.draw_anywhere(spare_draws, Branch.free(), edit rng))
+    found.append(sampler.draw_anywhere(spare_draws, none, edit rng))
   }
 
   found

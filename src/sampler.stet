@@ -32,11 +32,12 @@ pub fn Sampler.new(space: read Space<C>, history: read History<C>) -> Sampler<C>
   Sampler { space, history, views: [] }
 }
 
-// Draws each candidate near a good trial, or now and then from the prior.
+// Draws each candidate near a good trial, or now and then from the prior. If there's a branch,
+// they're all held to it.
 pub fn Sampler.draw_near_good(
   edit self,
   count: Size,
-  branch: Branch,
+  branch: Branch?,
   edit rng: Rng,
 ) -> List<Candidate> {
   require not @history.is_random()
@@ -53,7 +54,7 @@ pub fn Sampler.draw_near_good(
   var candidates = List<Candidate>()
   for _ in 0..count {
     sample = source.sample(edit rng)
-    held = branch.hold(sample.positions)
+    held = held_to(branch, sample.positions)
     view = @views[@find_view(held)]
 
     // The same value is elsewhere on an axis that a limit cuts, so that's drawn again near the same
@@ -73,7 +74,7 @@ pub fn Sampler.draw_near_good(
 pub fn Sampler.draw_anywhere(
   edit self,
   count: Size,
-  branch: Branch,
+  branch: Branch?,
   edit rng: Rng,
 ) -> List<Candidate> {
   claim result.size == count
@@ -82,7 +83,7 @@ pub fn Sampler.draw_anywhere(
   source = Parzen.uniform(Frame.whole().axes(@space))
   var candidates = List<Candidate>()
   for _ in 0..count {
-    candidates.push(@candidate_at(branch.hold(source.sample(edit rng).positions), edit rng))
+    candidates.push(@candidate_at(held_to(branch, source.sample(edit rng).positions), edit rng))
   }
 
   candidates
@@ -109,6 +110,12 @@ fn Sampler.find_view(edit self, positions: [Position]) -> Size {
   if @views.find_where(view => view.frame == frame) is some(index) { return index }
   @views.push(View.new(@space, @history, frame))
   @views.size - 1
+}
+
+fn held_to(branch: Branch?, positions: [Position]) -> List<Position> {
+  claim result.size == positions.size
+
+  if branch is some(picked) { picked.hold(positions) } else { copy positions }
 }
 
 // Moves a draw within the limits, and judges it where it lands.
