@@ -1,4 +1,6 @@
-// Rules about more than one call. This file is only here for its proofs, and users can't import it.
+// Claims that belong to no one function: that every call ends, rules that compare calls, that the
+// proofs hold for awkward types of category, and a few promises in a user's own terms. This file is
+// only here for its proofs, and users can't import it.
 
 // This covers the whole package. It's here since in tuner.stet it makes `stet prove` report the
 // invariants in generic code as not built.

@@ -108,10 +108,14 @@ pub fn Space.with_limits(take settings: List<Setting<C>>, take limits: List<Limi
   Space { settings: take unlimited.settings, limits }
 }
 
-fn setting_flaw<C: Owned + Equal>(setting: Setting<C>, earlier: [Setting<C>]) -> Flaw? {
-  proved require every at in 0..earlier.size {
-    every before in 0..at { earlier[before].name != earlier[at].name }
+spec fn names_differ<C: Owned + Equal>(settings: [Setting<C>]) -> Bool {
+  every at in 0..settings.size {
+    every before in 0..at { settings[before].name != settings[at].name }
   }
+}
+
+fn setting_flaw<C: Owned + Equal>(setting: Setting<C>, earlier: [Setting<C>]) -> Flaw? {
+  proved require names_differ(earlier)
 
   claim (result is none) == may_follow(setting, earlier)
 
@@ -121,9 +125,7 @@ fn setting_flaw<C: Owned + Equal>(setting: Setting<C>, earlier: [Setting<C>]) ->
 }
 
 fn conditions_flaw<C: Owned + Equal>(conditions: [Condition<C>], earlier: [Setting<C>]) -> Flaw? {
-  proved require every at in 0..earlier.size {
-    every before in 0..at { earlier[before].name != earlier[at].name }
-  }
+  proved require names_differ(earlier)
 
   claim (result is none) == all_make_sense(conditions, earlier)
 

@@ -21,7 +21,8 @@ example 1 > src/main.stet
 stet release
 out/main | grep '^optimizer=sgd rate='
 
-# The package's guards are proved again for each type of category, and one with a float is hardest.
+# The package's claims and guards are proved again for each type of category. That's hardest where
+# values can be equal without being identical, as with a float, a list of floats, a Set or a Map.
 sed 's/^type Optimizer = sgd | adam/& | mix(F64)/; s/:adam => /else => /' src/main.stet > mixed.txt
 mv mixed.txt src/main.stet
 stet release

@@ -1,4 +1,4 @@
-// Why `can_be_active` is exact: at each setting, the conditions that are still needed can all hold
+// Why `can_be_met` is exact: at each setting, the conditions that are still needed can all hold
 // just if the ones that it started with can.
 
 part of space
