@@ -19,7 +19,8 @@ example() {
 rm -f src/main.tests
 example 1 > src/main.stet
 stet release
-out/main | grep '^optimizer=sgd rate='
+out/main > printed.txt
+awk '/^```/ { inside = /text/; next } inside' "$package/README.md" | diff - printed.txt
 
 # The package's claims and guards are proved again for each type of category. That's hardest where
 # values can be equal without being identical, as with a float, a list of floats, a Set or a Map.
