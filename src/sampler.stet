@@ -9,7 +9,7 @@ import ./history { History }
 import ./parzen { Parzen }
 import ./space { Space }
 import ./unit_cube
-import ./view { View }
+import ./view { View, ranked_density }
 
 // The counts say how many trials have this very configuration.
 pub data Candidate {
@@ -47,7 +47,7 @@ pub fn Sampler.draw_near_good(
 
   // The branch isn't known until it's drawn, so this is over the settings' whole ranges.
   whole = Frame.whole()
-  source = view.ranked(
+  source = ranked_density(
     whole.axes(@space),
     @history.good.map(config => whole.nearest_point(@space, config)),
   )

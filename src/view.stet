@@ -46,7 +46,7 @@ pub fn View.new<C: Owned + Equal>(space: Space<C>, history: History<C>, take fra
   pending = history.pending.map(config => frame.point_of(space, config))
   (better, worse) = if not history.is_random() {
     // A pending trial counts as a poor result until it's known to be anything else.
-    (ranked(axes, good), unweighted(axes, joined(axes, poor, pending)))
+    (ranked_density(axes, good), unweighted(axes, joined(axes, poor, pending)))
   } else if poor.is_empty() {
     (Parzen.uniform(axes), Parzen.uniform(axes))
   } else {
@@ -85,8 +85,8 @@ fn unweighted(axes: [Axis], points: [Point]) -> Parzen {
   Parzen.new(axes, points, List.filled(points.size, 1.0))
 }
 
-// The points have the best first.
-pub fn ranked(axes: [Axis], points: [Point]) -> Parzen {
+// Fits a density to points that have the best first.
+pub fn ranked_density(axes: [Axis], points: [Point]) -> Parzen {
   require have_axes(points, axes.size)
 
   claim result.axis_count == axes.size and result.point_count() == points.size
